@@ -1,0 +1,38 @@
+// What a stream needs of the file, pipe or terminal beneath it.
+
+part of seekbuf
+
+// A position in a file, counted in bytes from its start.
+pub type Offset = Int where it >= 0
+
+// Why an operation couldn't be done.
+pub table Fault | message: Str {
+  would_block   | "the device isn't ready"
+  interrupted   | "the call was interrupted"
+  no_space      | "the device is full"
+  closed        | "the other end is closed"
+  io_error      | "the device failed"
+  not_seekable  | "the device can't seek"
+}
+
+Fault is Shown {
+  fn text(self) -> Text { @message }
+}
+
+// Each transfer names its offset, as with pread and pwrite, so a device has no position of its own
+// to keep in step. One that can't seek ignores the offset. A call that fails transfers nothing.
+pub trait Device: Owned {
+  // The answer must never change.
+  is_seekable(self) -> Bool
+
+  // Fills the start of `into`, which isn't empty, and returns how many bytes it filled. It may stop
+  // short, but returns 0 only at the end of the input.
+  read(edit self, at: Offset, edit into: [u8]) -> Size fails Fault
+
+  // Stores the start of `bytes`, which isn't empty, and returns how many it stored. It may stop
+  // short. Writing past the end of a file leaves a gap that reads as zeros.
+  write(edit self, at: Offset, bytes: [u8]) -> Size fails Fault
+
+  // The size of a file. A stream only asks this of a device that can seek.
+  size(edit self) -> Size fails Fault
+}

@@ -1,0 +1,82 @@
+// Devices that live in memory, and a wrapper that makes any device misbehave on cue.
+
+pub module
+
+import ./seekbuf { Device, Fault, Offset }
+
+// A file on a disk that has room for `max_size` bytes.
+pub data File { bytes: List<u8> = [], max_size: Size = 1 << 30 }
+
+pub fn File.new(contents: [u8] = []) -> File { File { bytes: copy contents } }
+
+pub File is Device {
+  fn is_seekable(self) -> Bool { true }
+
+  fn read(edit self, at: Offset, edit into: [u8]) -> Size {
+    if at >= @bytes.size { return 0 }
+    count = min(into.size, @bytes.size - at)
+    into[..count].copy_from(@bytes[at..at + count])
+    count
+  }
+
+  fn write(edit self, at: Offset, bytes: [u8]) -> Size {
+    if at >= @max_size { fail Fault.no_space }
+    count = min(bytes.size, @max_size - at)
+    @bytes.grow_to(at, 0)
+    overlap = min(count, @bytes.size - at)
+    @bytes[at..at + overlap].copy_from(bytes[..overlap])
+    @bytes.extend(bytes[overlap..count])
+    count
+  }
+
+  fn size(edit self) -> Size { @bytes.size }
+}
+
+pub type Limit = Int where it >= 1
+
+// What happens to one call: it goes through, moves at most so many bytes, or fails.
+pub type Outcome = normal | short(Limit) | fault(Fault)
+
+// A transfer is recorded with its offset and the number of bytes that were asked for.
+pub type Call = read(Offset, Size) | write(Offset, Size) | size
+
+// Passes calls on to another device, and records them. Each call uses up one planned outcome, and
+// goes through when there are none left.
+pub type Scripted<D: Device> { pub inner: D, pub calls: List<Call>, plan: Deque<Outcome> }
+
+pub fn Scripted.new(take inner: D) -> Scripted<D> { Scripted { inner, calls: [], plan: Deque() } }
+
+// Replaces the outcomes of the next calls.
+pub fn Scripted.plan_next(edit self, outcomes: [Outcome]) {
+  @plan = Deque()
+  for outcome in outcomes { @plan.push_back(outcome) }
+}
+
+// Records a call, and returns how many of the bytes that it asks for may move.
+fn Scripted.admit(edit self, call: Call, wanted: Size) -> Size fails Fault {
+  @calls.push(call)
+  match @plan.pop_front() else :normal {
+    :normal => wanted
+    :short(limit) => min(wanted, limit)
+    :fault(fault) => fail fault
+  }
+}
+
+pub Scripted<D> is Device {
+  fn is_seekable(self) -> Bool { @inner.is_seekable() }
+
+  fn read(edit self, at: Offset, edit into: [u8]) -> Size {
+    count = @admit(:read(at, into.size), into.size)
+    @inner.read(at, edit into[..count])
+  }
+
+  fn write(edit self, at: Offset, bytes: [u8]) -> Size {
+    count = @admit(:write(at, bytes.size), bytes.size)
+    @inner.write(at, bytes[..count])
+  }
+
+  fn size(edit self) -> Size {
+    _ = @admit(:size, 0)
+    @inner.size()
+  }
+}

@@ -1,0 +1,40 @@
+// Returns what one call reads.
+fn read_once<D: Device>(edit device: D, at: Offset, size: Size) -> List<u8> {
+  var into = List.filled(size, u8(0))
+  into.truncate(device.read(at, edit into))
+  into
+}
+
+test "a file is read up to its end" {
+  var file = File.new("abcde")
+  expect read_once(edit file, 1, 2) == "bc"
+  expect read_once(edit file, 3, 9) == "de"
+  expect read_once(edit file, 5, 9) == ""
+  expect read_once(edit file, 99, 9) == ""
+}
+
+test "a write replaces bytes, extends the file and fills a gap with zeros" {
+  var file = File.new("abc")
+  expect file.write(2, "XY") == 2
+  expect file.write(6, "Z") == 1
+  expect file.bytes == "abXY\0\0Z" and file.size() == 7
+}
+
+test "a full disk takes what fits, and then fails" {
+  var file = File { max_size: 3 }
+  expect file.write(1, "abcd") == 2
+  expect file.write(3, "cd") fails :no_space
+  expect file.write(1 << 56, "cd") fails :no_space
+  expect file.bytes == "\0ab"
+}
+
+test "a scripted device follows its plan, and records every call" {
+  var device = Scripted.new(File.new())
+  device.plan_next([:short(2), :fault(:interrupted), :normal, :short(1)])
+  expect device.write(0, "abcd") == 2
+  expect device.write(2, "cd") fails :interrupted
+  expect device.write(2, "cd") == 2
+  expect read_once(edit device, 1, 3) == "b"
+  expect device.size() == 4
+  expect device.calls == [:write(0, 4), :write(2, 2), :write(2, 2), :read(1, 3), :size]
+}
