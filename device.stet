@@ -12,6 +12,7 @@ pub table Fault | message: Str {
   no_space      | "the device is full"
   closed        | "the other end is closed"
   io_error      | "the device failed"
+  stalled       | "the device took no bytes"
   not_seekable  | "the device can't seek"
 }
 

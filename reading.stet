@@ -30,8 +30,7 @@ pub fn Stream.read_some(edit self, edit into: [u8]) -> Size fails Error {
 // Fills the start of `into`, which isn't empty. Returns 0 only at the end of the input.
 fn Stream.receive(edit self, edit into: [u8]) -> Size fails Fault {
   if @window.ahead().is_empty() {
-    // Adding to the window, while there's room, keeps what's already in it within reach.
-    if not @window.has_room() { @window.slide() }
+    @make_room()
     _ = @window.load(edit @device)
   }
 

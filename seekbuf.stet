@@ -3,7 +3,7 @@
 
 pub module
 
-part device, reading
+part device, reading, writing
 
 import ./window { Window }
 
@@ -19,6 +19,8 @@ Error is Shown {
   }
 }
 
+// A stream can't be copied, since both copies would write its unsaved bytes. Dropping one doesn't
+// flush it, because nobody would hear of a failure.
 pub unique type Stream<D: Device> { pub device: D, window: Window }
 
 pub fn Stream.new(take device: D, capacity: Capacity = 8192) -> Stream<D> {
@@ -27,3 +29,18 @@ pub fn Stream.new(take device: D, capacity: Capacity = 8192) -> Stream<D> {
 
 // The offset of the next byte.
 pub fn Stream.position(self) -> Int { @window.position() }
+
+// Ends the stream, and returns its device. Flush it first, or discard what's unsaved.
+pub fn Stream.into_device(take self) -> D {
+  require @unsaved_size() == 0
+
+  take @device
+}
+
+// Makes sure that bytes can be added at the cursor. Using the room that the window has left keeps
+// what's already in it within reach.
+fn Stream.make_room(edit self) fails Fault {
+  if @window.has_room() { return }
+  @window.save(edit @device)
+  @window.slide()
+}

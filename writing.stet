@@ -1,0 +1,34 @@
+// Writing to a stream. A byte is "taken" once it's on the device or in the buffer.
+
+part of seekbuf
+
+// If this fails, the byte wasn't taken.
+pub fn Stream.write_byte(edit self, byte: u8) fails Error { @write([byte]) }
+
+// If this fails, exactly the first `transferred` bytes were taken, and at least one wasn't. To
+// retry, write the rest.
+pub fn Stream.write(edit self, bytes: [u8]) fails Error {
+  var done: Size = 0
+  while done < bytes.size {
+    done += @send(bytes[done..]) catch fault { fail Error { fault, transferred: done } }
+  }
+}
+
+// Writes all the unsaved bytes to the device. If it fails, the rest are kept for the next try.
+pub fn Stream.flush(edit self) fails Error {
+  @window.save(edit @device) catch fault { fail Error { fault } }
+}
+
+// How many bytes a flush would write.
+pub fn Stream.unsaved_size(self) -> Size { @window.unsaved_size() }
+
+// Gives up on the unsaved bytes, as when the device will never take them. The position stays.
+pub fn Stream.discard_unsaved(edit self) {
+  if @unsaved_size() > 0 { @window.slide() }
+}
+
+// Takes at least one of the bytes and returns how many, or fails and takes none.
+fn Stream.send(edit self, bytes: [u8]) -> Size fails Fault {
+  @make_room()
+  @window.put(bytes)
+}
