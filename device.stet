@@ -14,6 +14,7 @@ pub table Fault | message: Str {
   io_error      | "the device failed"
   stalled       | "the device took no bytes"
   not_seekable  | "the device can't seek"
+  out_of_range  | "the position is out of range"
 }
 
 Fault is Shown {

@@ -3,7 +3,7 @@
 
 pub module
 
-part device, reading, writing
+part device, reading, writing, seeking
 
 import ./window { Window }
 
@@ -26,9 +26,6 @@ pub unique type Stream<D: Device> { pub device: D, window: Window }
 pub fn Stream.new(take device: D, capacity: Capacity = 8192) -> Stream<D> {
   Stream { device, window: Window.new(capacity) }
 }
-
-// The offset of the next byte.
-pub fn Stream.position(self) -> Int { @window.position() }
 
 // Ends the stream, and returns its device. Flush it first, or discard what's unsaved.
 pub fn Stream.into_device(take self) -> D {

@@ -26,10 +26,18 @@ pub fn Window.position(self) -> Offset { @start + @cursor }
 
 pub fn Window.unsaved_size(self) -> Size { @unsaved_end - @unsaved_start }
 
+// The size that the file has to have for the unsaved bytes to fit in it.
+pub fn Window.unsaved_extent(self) -> Offset {
+  if @unsaved_size() == 0 { 0 } else { @start + @unsaved_end }
+}
+
 // The valid bytes from the cursor on.
 pub fn Window.ahead(self) -> [u8] {
   if 0 <= @cursor < @valid_end { @bytes[@cursor..@valid_end] } else { [] }
 }
+
+// The cursor may be outside the window, which stays where it is until a transfer needs it.
+pub fn Window.move_to(edit self, position: Offset) { @cursor = position - @start }
 
 pub fn Window.advance(edit self, count: Size) { @cursor += count }
 

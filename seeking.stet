@@ -1,0 +1,32 @@
+// Moving about in a stream. A seek that fails changes nothing.
+
+part of seekbuf
+
+// The offset of the next byte.
+pub fn Stream.position(self) -> Int { @window.position() }
+
+// Moves to an offset from 0 to 2^56, which may be past the end of the file. This never calls the
+// device: if the offset is outside the buffer, the next read or write does what's needed.
+pub fn Stream.seek(edit self, position: Int) fails Error {
+  if not @device.is_seekable() { fail Error { fault: :not_seekable } }
+  @window.move_to(Size.of(position) else fail Error { fault: :out_of_range })
+}
+
+// Moves forward, or back if the distance is negative.
+pub fn Stream.seek_by(edit self, distance: Int) fails Error { @seek_from(@position(), distance) }
+
+// Moves to the end of the file plus a distance. This asks the device for its size.
+pub fn Stream.seek_from_end(edit self, distance: Int = 0) fails Error {
+  @seek_from(@size(), distance)
+}
+
+// The size that the file will have once it's flushed.
+pub fn Stream.size(edit self) -> Offset fails Error {
+  if not @device.is_seekable() { fail Error { fault: :not_seekable } }
+  saved_size = @device.size() catch fault { fail Error { fault } }
+  max(saved_size, @window.unsaved_extent())
+}
+
+fn Stream.seek_from(edit self, base: Int, distance: Int) fails Error {
+  @seek(base.checked_add(distance) else fail Error { fault: :out_of_range })
+}

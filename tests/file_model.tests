@@ -1,0 +1,136 @@
+// Runs the same steps on a stream and on a plain unbuffered file, while the stream's device
+// transfers too little or fails.
+
+import random { Rng }
+import seekbuf { Stream }
+import seekbuf/simulated { File, Outcome, Scripted }
+import ./helpers { any_bytes, any_outcomes, open_file }
+
+type PlainFile { bytes: List<u8>, position: Int = 0 }
+
+fn PlainFile.read(edit self, size: Int) -> List<u8> {
+  var out = List<u8>()
+  while out.size < size and @position < @bytes.size {
+    out.push(@bytes[@position])
+    @position += 1
+  }
+
+  out
+}
+
+fn PlainFile.write(edit self, bytes: [u8]) {
+  for byte in bytes {
+    while @bytes.size <= @position { @bytes.push(0) }
+    @bytes[@position] = byte
+    @position += 1
+  }
+}
+
+// A stream and its model. Each method takes one step in both, and compares what they give.
+unique type Pair { stream: Stream<Scripted<File>>, model: PlainFile, faults_left: Int = 0 }
+
+fn Pair.plan(edit self, outcomes: [Outcome]) {
+  @stream.device.plan_next(outcomes)
+  @faults_left = outcomes.count(outcome => outcome is :fault(_))
+}
+
+// A stream may only fail because its device did.
+fn Pair.note_failure(edit self) {
+  @faults_left -= 1
+  expect @faults_left >= 0
+}
+
+fn Pair.read_byte(edit self) {
+  byte = @stream.read_byte() catch _ { return @note_failure() }
+  expect byte == @model.read(1).first()
+}
+
+fn Pair.read(edit self, size: Size) {
+  var into = List.filled(size, u8(0))
+  count = @stream.read(edit into) catch error {
+    expect into[..error.transferred] == @model.read(error.transferred)
+    return @note_failure()
+  }
+
+  expect into[..count] == @model.read(size)
+}
+
+fn Pair.read_some(edit self, size: Size) {
+  var into = List.filled(size, u8(0))
+  count = @stream.read_some(edit into) catch _ { return @note_failure() }
+  expect into[..count] == @model.read(max(count, min(size, 1)))
+}
+
+fn Pair.write_byte(edit self, byte: u8) {
+  @stream.write_byte(byte) catch _ { return @note_failure() }
+  @model.write([byte])
+}
+
+fn Pair.write(edit self, bytes: [u8]) {
+  @stream.write(bytes) catch error {
+    expect error.transferred < bytes.size
+    @model.write(bytes[..error.transferred])
+    return @note_failure()
+  }
+
+  @model.write(bytes)
+}
+
+fn Pair.flush(edit self) {
+  @stream.flush() catch _ { return @note_failure() }
+  expect @stream.device.inner.bytes == @model.bytes and @stream.unsaved_size() == 0
+}
+
+fn Pair.seek_by(edit self, distance: Int) {
+  target = @model.position + distance
+  calls = @stream.device.calls.size
+  @stream.seek_by(distance) catch error {
+    expect target < 0 and error.fault == :out_of_range
+    return
+  }
+
+  expect @stream.device.calls.size == calls
+  @model.position = target
+}
+
+fn Pair.seek_from_end(edit self, distance: Int) {
+  target = @model.bytes.size + distance
+  @stream.seek_from_end(distance) catch error {
+    if error.fault == :out_of_range { expect target < 0 } else { @note_failure() }
+    return
+  }
+
+  @model.position = target
+}
+
+// Sizes and distances are small, so that steps overlap, but reach past the capacity.
+fn Pair.take_any_step(edit self, edit rng: Rng, capacity: Size) {
+  size = rng.below(if rng.chance(0.3) { 2 * capacity + 2 } else { 4 })
+  match rng.below(14) {
+    0 | 1 => @read_byte()
+    2 => @read(size)
+    3 => @read_some(size)
+    4 | 5 => @write_byte(any_bytes(edit rng, 1)[0])
+    6 | 7 => @write(any_bytes(edit rng, size))
+    8 => @flush()
+    9 | 10 => @seek_by(-2 * size + rng.below(3))
+    11 => @seek_by(size)
+    12 => @seek_from_end(3 - rng.below(40))
+    else => @plan(any_outcomes(edit rng))
+  }
+}
+
+test "any mix of steps gives the bytes and positions of an unbuffered file" (seed: u64) {
+  var rng = random.new(seed)
+  for capacity in [1, 2, 3, 5, 8, 32] {
+    contents = any_bytes(edit rng, rng.below(40))
+    var pair = Pair { stream: open_file(contents, capacity), model: PlainFile { bytes: contents } }
+    for _ in 0..300 {
+      pair.take_any_step(edit rng, capacity)
+      expect pair.stream.position() == pair.model.position
+    }
+
+    pair.plan([])
+    pair.flush()
+  }
+}
