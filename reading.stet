@@ -30,6 +30,7 @@ pub fn Stream.read_some(edit self, edit into: [u8]) -> Size fails Error {
 // Fills the start of `into`, which isn't empty. Returns 0 only at the end of the input.
 fn Stream.receive(edit self, edit into: [u8]) -> Size fails Fault {
   if @window.ahead().is_empty() {
+    if into.size >= @window.capacity() { return @window.read_directly(edit @device, edit into) }
     @make_room()
     _ = @window.load(edit @device)
   }

@@ -82,6 +82,25 @@ pub fn Window.load<D: Device>(edit self, edit device: D) -> Size fails Fault {
   count
 }
 
+// Reads from the device at the cursor straight into the caller's memory, and moves past the bytes.
+pub fn Window.read_directly<D: Device>(edit self, edit device: D, edit into: [u8]) -> Size
+    fails Fault {
+  @save(edit device)  // The read may cover unsaved bytes, or the gap before them.
+  count = read_some(edit device, @position(), edit into)
+  @cursor += count
+  count
+}
+
+// Writes to the device at the cursor straight from the caller's memory, and moves past the bytes.
+pub fn Window.write_directly<D: Device>(edit self, edit device: D, bytes: [u8]) -> Size
+    fails Fault {
+  @save(edit device)
+  @slide()  // The write may replace what the window holds.
+  count = write_some(edit device, @start, bytes)
+  @start += count
+  count
+}
+
 // Every transfer goes through these two, which hold the device to its contract.
 
 fn read_some<D: Device>(edit device: D, at: Offset, edit into: [u8]) -> Size fails Fault {
