@@ -27,17 +27,56 @@ pub fn Stream.read_some(edit self, edit into: [u8]) -> Size fails Error {
   @receive(edit into) catch fault { fail Error { fault } }
 }
 
+// Returns the next byte without using it up, or none at the end of the input.
+pub fn Stream.peek_byte(edit self) -> u8? fails Error {
+  var one = [u8(0); 1]
+  if @peek(edit one) == 0 { none } else { one[0] }
+}
+
+// Like `read`, but the bytes are still there to be read, even if it fails. `into` may be larger
+// than the buffer.
+pub fn Stream.peek(edit self, edit into: [u8]) -> Size fails Error {
+  count = @read(edit into) catch error {
+    @unread(into[..error.transferred])
+    fail Error { fault: error.fault }
+  }
+
+  @unread(into[..count])
+  count
+}
+
+// Makes this the next byte to be read.
+pub fn Stream.unread_byte(edit self, byte: u8) { @unread([byte]) }
+
+// Makes these the next bytes to be read, in their order, and moves the position back by as many.
+// They needn't be the ones that were read, and never change the file. Seeking or writing in a file
+// forgets them.
+pub fn Stream.unread(edit self, bytes: [u8]) {
+  if @pushback.is_empty() and @window.step_back(bytes) { return }
+  @pushback.push_front(bytes)
+}
+
 // Fills the start of `into`, which isn't empty. Returns 0 only at the end of the input.
 fn Stream.receive(edit self, edit into: [u8]) -> Size fails Fault {
-  if @window.ahead().is_empty() {
+  if @ready().is_empty() {
     if into.size >= @window.capacity() { return @window.read_directly(edit @device, edit into) }
     @make_room()
     _ = @window.load(edit @device)
   }
 
-  ahead = @window.ahead()
-  count = min(ahead.size, into.size)
-  into[..count].copy_from(ahead[..count])
-  @window.advance(count)
+  ready = @ready()
+  count = min(ready.size, into.size)
+  into[..count].copy_from(ready[..count])
+  @use_up(count)
   count
+}
+
+// The next run of bytes that can be read without the device.
+fn Stream.ready(self) -> [u8] {
+  if @pushback.is_empty() { @window.ahead() } else { @pushback.waiting() }
+}
+
+// Moves past the start of that run.
+fn Stream.use_up(edit self, count: Size) {
+  if @pushback.is_empty() { @window.advance(count) } else { @pushback.advance(count) }
 }

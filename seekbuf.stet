@@ -5,6 +5,7 @@ pub module
 
 part device, reading, writing, seeking
 
+import ./pushback { Pushback }
 import ./window { Window }
 
 pub type Capacity = Size where it >= 1
@@ -21,10 +22,10 @@ Error is Shown {
 
 // A stream can't be copied, since both copies would write its unsaved bytes. Dropping one doesn't
 // flush it, because nobody would hear of a failure.
-pub unique type Stream<D: Device> { pub device: D, window: Window }
+pub unique type Stream<D: Device> { pub device: D, window: Window, pushback: Pushback }
 
 pub fn Stream.new(take device: D, capacity: Capacity = 8192) -> Stream<D> {
-  Stream { device, window: Window.new(capacity) }
+  Stream { device, window: Window.new(capacity), pushback: Pushback.new() }
 }
 
 // Ends the stream, and returns its device. Flush it first, or discard what's unsaved.

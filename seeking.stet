@@ -2,14 +2,14 @@
 
 part of seekbuf
 
-// The offset of the next byte.
-pub fn Stream.position(self) -> Int { @window.position() }
+// The offset of the next byte. It's negative while bytes are pushed back before the start.
+pub fn Stream.position(self) -> Int { @window.position() - @pushback.size() }
 
 // Moves to an offset from 0 to 2^56, which may be past the end of the file. This never calls the
 // device: if the offset is outside the buffer, the next read or write does what's needed.
 pub fn Stream.seek(edit self, position: Int) fails Error {
   if not @device.is_seekable() { fail Error { fault: :not_seekable } }
-  @window.move_to(Size.of(position) else fail Error { fault: :out_of_range })
+  @move_to(Size.of(position) else fail Error { fault: :out_of_range })
 }
 
 // Moves forward, or back if the distance is negative.
@@ -29,4 +29,9 @@ pub fn Stream.size(edit self) -> Offset fails Error {
 
 fn Stream.seek_from(edit self, base: Int, distance: Int) fails Error {
   @seek(base.checked_add(distance) else fail Error { fault: :out_of_range })
+}
+
+fn Stream.move_to(edit self, position: Offset) {
+  @pushback.clear()
+  @window.move_to(position)
 }

@@ -41,6 +41,13 @@ pub fn Window.move_to(edit self, position: Offset) { @cursor = position - @start
 
 pub fn Window.advance(edit self, count: Size) { @cursor += count }
 
+// Moves back over these bytes if they're the valid ones just before the cursor.
+pub fn Window.step_back(edit self, bytes: [u8]) -> Bool {
+  is_match = 0 <= @cursor <= @valid_end and @bytes[..@cursor].ends_with(bytes)
+  if is_match { @cursor -= bytes.size }
+  is_match
+}
+
 // Whether more bytes can be added at the cursor without leaving a gap in the valid part.
 pub fn Window.has_room(self) -> Bool { 0 <= @cursor <= @valid_end and @cursor < @bytes.size }
 

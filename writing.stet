@@ -29,6 +29,7 @@ pub fn Stream.discard_unsaved(edit self) {
 
 // Takes at least one of the bytes and returns how many, or fails and takes none.
 fn Stream.send(edit self, bytes: [u8]) -> Size fails Fault {
+  @move_to(Offset.of(@position()) else fail :out_of_range)
   if bytes.size >= @window.capacity() { return @window.write_directly(edit @device, bytes) }
   @make_room()
   @window.put(bytes)

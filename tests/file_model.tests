@@ -6,19 +6,38 @@ import seekbuf { Stream }
 import seekbuf/simulated { File, Outcome, Scripted }
 import ./helpers { any_bytes, any_outcomes, open_file }
 
-type PlainFile { bytes: List<u8>, position: Int = 0 }
+type PlainFile { bytes: List<u8>, position: Int = 0, pushed: List<u8> = [] }
 
 fn PlainFile.read(edit self, size: Int) -> List<u8> {
   var out = List<u8>()
-  while out.size < size and @position < @bytes.size {
-    out.push(@bytes[@position])
+  while out.size < size {
+    out.push(@pushed.pop() else @bytes.get(@position) else break)
     @position += 1
   }
 
   out
 }
 
+fn PlainFile.peek(self, size: Int) -> List<u8> {
+  var scout = copy self
+  scout.read(size)
+}
+
+fn PlainFile.unread(edit self, bytes: [u8]) {
+  for byte in reverse bytes {
+    @pushed.push(byte)
+    @position -= 1
+  }
+}
+
+fn PlainFile.seek(edit self, position: Int) {
+  @pushed.clear()
+  @position = position
+}
+
+// Even a write that takes nothing forgets what was pushed back.
 fn PlainFile.write(edit self, bytes: [u8]) {
+  @pushed.clear()
   for byte in bytes {
     while @bytes.size <= @position { @bytes.push(0) }
     @bytes[@position] = byte
@@ -61,19 +80,37 @@ fn Pair.read_some(edit self, size: Size) {
   expect into[..count] == @model.read(max(count, min(size, 1)))
 }
 
-fn Pair.write_byte(edit self, byte: u8) {
-  @stream.write_byte(byte) catch _ { return @note_failure() }
-  @model.write([byte])
+fn Pair.peek_byte(edit self) {
+  byte = @stream.peek_byte() catch _ { return @note_failure() }
+  expect byte == @model.peek(1).first()
+}
+
+fn Pair.peek(edit self, size: Size) {
+  var into = List.filled(size, u8(0))
+  count = @stream.peek(edit into) catch _ { return @note_failure() }
+  expect into[..count] == @model.peek(size)
+}
+
+fn Pair.unread(edit self, bytes: [u8]) {
+  if bytes is [byte] { @stream.unread_byte(byte) } else { @stream.unread(bytes) }
+  @model.unread(bytes)
 }
 
 fn Pair.write(edit self, bytes: [u8]) {
-  @stream.write(bytes) catch error {
+  {
+    if bytes is [byte] { @stream.write_byte(byte) } else { @stream.write(bytes) }
+  } catch error {
     expect error.transferred < bytes.size
+    if @model.position < 0 {
+      expect error.fault == :out_of_range
+      return
+    }
+
     @model.write(bytes[..error.transferred])
     return @note_failure()
   }
 
-  @model.write(bytes)
+  if not bytes.is_empty() { @model.write(bytes) }
 }
 
 fn Pair.flush(edit self) {
@@ -90,7 +127,7 @@ fn Pair.seek_by(edit self, distance: Int) {
   }
 
   expect @stream.device.calls.size == calls
-  @model.position = target
+  @model.seek(target)
 }
 
 fn Pair.seek_from_end(edit self, distance: Int) {
@@ -100,22 +137,26 @@ fn Pair.seek_from_end(edit self, distance: Int) {
     return
   }
 
-  @model.position = target
+  @model.seek(target)
 }
 
 // Sizes and distances are small, so that steps overlap, but reach past the capacity.
 fn Pair.take_any_step(edit self, edit rng: Rng, capacity: Size) {
   size = rng.below(if rng.chance(0.3) { 2 * capacity + 2 } else { 4 })
-  match rng.below(14) {
+  match rng.below(18) {
     0 | 1 => @read_byte()
     2 => @read(size)
     3 => @read_some(size)
-    4 | 5 => @write_byte(any_bytes(edit rng, 1)[0])
+    4 | 5 => @write(any_bytes(edit rng, 1))
     6 | 7 => @write(any_bytes(edit rng, size))
     8 => @flush()
     9 | 10 => @seek_by(-2 * size + rng.below(3))
     11 => @seek_by(size)
     12 => @seek_from_end(3 - rng.below(40))
+    13 => @peek_byte()
+    14 => @peek(size)
+    15 => @unread(any_bytes(edit rng, 1))
+    16 => @unread(any_bytes(edit rng, size))
     else => @plan(any_outcomes(edit rng))
   }
 }
