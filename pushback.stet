@@ -31,3 +31,10 @@ pub fn Pushback.push_front(edit self, bytes: [u8]) {
   @bytes[@first - bytes.size..@first].copy_from(bytes)
   @first -= bytes.size
 }
+
+pub fn Pushback.push_back(edit self, bytes: [u8]) {
+  if bytes.is_empty() { return }
+  @bytes.remove_range(0, @first)
+  @first = 0
+  @bytes.extend(bytes)
+}

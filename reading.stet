@@ -52,13 +52,24 @@ pub fn Stream.unread_byte(edit self, byte: u8) { @unread([byte]) }
 // They needn't be the ones that were read, and never change the file. Seeking or writing in a file
 // forgets them.
 pub fn Stream.unread(edit self, bytes: [u8]) {
-  if @pushback.is_empty() and @window.step_back(bytes) { return }
+  holds_output = not @device.is_seekable() and @unsaved_size() > 0
+  if @pushback.is_empty() and not holds_output and @window.step_back(bytes) { return }
   @pushback.push_front(bytes)
 }
 
 // Fills the start of `into`, which isn't empty. Returns 0 only at the end of the input.
 fn Stream.receive(edit self, edit into: [u8]) -> Size fails Fault {
   if @ready().is_empty() {
+    if not @device.is_seekable() {
+      // The other end may be waiting for our output before it sends any more. But it may also be
+      // waiting for us to read before it takes any more, so a blocked write mustn't block a read.
+      @window.save(edit @device) catch :would_block {
+        return @window.read_past_unsaved(edit @device, edit into)
+      }
+
+      @window.slide()
+    }
+
     if into.size >= @window.capacity() { return @window.read_directly(edit @device, edit into) }
     @make_room()
     _ = @window.load(edit @device)

@@ -22,6 +22,9 @@ Error is Shown {
 
 // A stream can't be copied, since both copies would write its unsaved bytes. Dropping one doesn't
 // flush it, because nobody would hear of a failure.
+//
+// Over a device that can't seek, input and output are unrelated, so the window holds one or the
+// other. While any output is unsaved, the cursor stays at its end.
 pub unique type Stream<D: Device> { pub device: D, window: Window, pushback: Pushback }
 
 pub fn Stream.new(take device: D, capacity: Capacity = 8192) -> Stream<D> {

@@ -2,7 +2,8 @@
 
 part of seekbuf
 
-// The offset of the next byte. It's negative while bytes are pushed back before the start.
+// The offset of the next byte. It's negative while bytes are pushed back before the start. On a
+// device that can't seek, it's the number of bytes that have been read and written.
 pub fn Stream.position(self) -> Int { @window.position() - @pushback.size() }
 
 // Moves to an offset from 0 to 2^56, which may be past the end of the file. This never calls the

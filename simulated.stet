@@ -32,6 +32,47 @@ pub File is Device {
   fn size(edit self) -> Size { @bytes.size }
 }
 
+// One end of a two-way pipe that never blocks. `send`, `receive` and `close` act as the far end.
+pub type Pipe {
+  capacity: Size,
+  incoming: Deque<u8> = Deque(),
+  outgoing: Deque<u8> = Deque(),
+  is_closed: Bool = false,
+}
+
+// The pipe holds up to `capacity` bytes that the far end hasn't received.
+pub fn Pipe.new(capacity: Size = 65_536) -> Pipe { Pipe { capacity } }
+
+pub fn Pipe.send(edit self, bytes: [u8]) {
+  for byte in bytes { @incoming.push_back(byte) }
+}
+
+// Removes and returns what has been written to the pipe.
+pub fn Pipe.receive(edit self) -> List<u8> { replace(edit @outgoing, Deque()).map(byte => byte) }
+
+// From now on writes fail, and the input ends after what has been sent.
+pub fn Pipe.close(edit self) { @is_closed = true }
+
+pub Pipe is Device {
+  fn is_seekable(self) -> Bool { false }
+
+  fn read(edit self, _at: Offset, edit into: [u8]) -> Size {
+    if @incoming.is_empty() and not @is_closed { fail Fault.would_block }
+    for index, edit byte in into { byte = @incoming.pop_front() else return index }
+    into.size
+  }
+
+  fn write(edit self, _at: Offset, bytes: [u8]) -> Size {
+    if @is_closed { fail Fault.closed }
+    if @outgoing.size == @capacity { fail Fault.would_block }
+    count = min(bytes.size, @capacity - @outgoing.size)
+    for byte in bytes[..count] { @outgoing.push_back(byte) }
+    count
+  }
+
+  fn size(edit self) -> Size { fail Fault.not_seekable }
+}
+
 pub type Limit = Int where it >= 1
 
 // What happens to one call: it goes through, moves at most so many bytes, or fails.

@@ -38,3 +38,18 @@ test "a scripted device follows its plan, and records every call" {
   expect device.size() == 4
   expect device.calls == [:write(0, 4), :write(2, 2), :write(2, 2), :read(1, 3), :size]
 }
+
+test "a pipe blocks when it's empty or full, and ends when it's closed" {
+  var pipe = Pipe.new(3)
+  expect read_once(edit pipe, 0, 4) fails :would_block
+  expect pipe.write(0, "abcd") == 3
+  expect pipe.write(0, "d") fails :would_block
+  expect pipe.receive() == "abc"
+  pipe.send("xyz")
+  pipe.close()
+  expect pipe.write(0, "d") fails :closed
+  expect pipe.size() fails :not_seekable
+  expect read_once(edit pipe, 0, 2) == "xy"
+  expect read_once(edit pipe, 0, 2) == "z"
+  expect read_once(edit pipe, 0, 2) == ""
+}

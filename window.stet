@@ -98,6 +98,14 @@ pub fn Window.read_directly<D: Device>(edit self, edit device: D, edit into: [u8
   count
 }
 
+// Reads from a device that can't seek, and leaves the cursor at the end of the unsaved bytes.
+pub fn Window.read_past_unsaved<D: Device>(edit self, edit device: D, edit into: [u8]) -> Size
+    fails Fault {
+  count = read_some(edit device, @position(), edit into)
+  @start += count
+  count
+}
+
 // Writes to the device at the cursor straight from the caller's memory, and moves past the bytes.
 pub fn Window.write_directly<D: Device>(edit self, edit device: D, bytes: [u8]) -> Size
     fails Fault {

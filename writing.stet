@@ -29,8 +29,19 @@ pub fn Stream.discard_unsaved(edit self) {
 
 // Takes at least one of the bytes and returns how many, or fails and takes none.
 fn Stream.send(edit self, bytes: [u8]) -> Size fails Fault {
-  @move_to(Offset.of(@position()) else fail :out_of_range)
+  @turn_to_writing()
   if bytes.size >= @window.capacity() { return @window.write_directly(edit @device, bytes) }
   @make_room()
   @window.put(bytes)
+}
+
+fn Stream.turn_to_writing(edit self) fails Fault {
+  if @device.is_seekable() {
+    @move_to(Offset.of(@position()) else fail :out_of_range)
+  } else if @unsaved_size() == 0 {
+    // Input that was read ahead can't be read again, so it's pushed back to free the window.
+    @pushback.push_back(@window.ahead())
+    @window.advance(@window.ahead().size)
+    @window.slide()
+  }
 }
