@@ -11,20 +11,14 @@ pub fn Stream.read_byte(edit self) -> u8? fails Error {
 // Fills `into`, and returns how many bytes it filled, which is fewer only at the end of the input.
 // If it fails, the first `transferred` bytes of `into` have been read.
 pub fn Stream.read(edit self, edit into: [u8]) -> Size fails Error {
-  var done: Size = 0
-  while done < into.size {
-    count = @receive(edit into[done..]) catch fault { fail Error { fault, transferred: done } }
-    if count == 0 { break }
-    done += count
-  }
-
-  done
+  if into.is_empty() { return 0 }
+  @report(@receive_all(edit into))
 }
 
 // Like `read`, but returns as soon as it has any bytes, and so reads from the device at most once.
 pub fn Stream.read_some(edit self, edit into: [u8]) -> Size fails Error {
   if into.is_empty() { return 0 }
-  @receive(edit into) catch fault { fail Error { fault } }
+  @report(@receive(edit into)) catch fault { fail Error { fault } }
 }
 
 // Returns the next byte without using it up, or none at the end of the input.
@@ -36,7 +30,7 @@ pub fn Stream.peek_byte(edit self) -> u8? fails Error {
 // Like `read`, but the bytes are still there to be read, even if it fails. `into` may be larger
 // than the buffer.
 pub fn Stream.peek(edit self, edit into: [u8]) -> Size fails Error {
-  count = @read(edit into) catch error {
+  count = @receive_all(edit into) catch error {
     @unread(into[..error.transferred])
     fail Error { fault: error.fault }
   }
@@ -57,24 +51,53 @@ pub fn Stream.unread(edit self, bytes: [u8]) {
   @pushback.push_front(bytes)
 }
 
-// Fills the start of `into`, which isn't empty. Returns 0 only at the end of the input.
-fn Stream.receive(edit self, edit into: [u8]) -> Size fails Fault {
-  if @ready().is_empty() {
-    if not @device.is_seekable() {
-      // The other end may be waiting for our output before it sends any more. But it may also be
-      // waiting for us to read before it takes any more, so a blocked write mustn't block a read.
-      @window.save(edit @device) catch :would_block {
-        return @window.read_past_unsaved(edit @device, edit into)
-      }
+// Passes on the count that a read is about to return. A count of 0 uses up the end of the input.
+fn Stream.report(edit self, count: Size) -> Size {
+  if count == 0 { @has_pending_end = false }
+  count
+}
 
-      @window.slide()
-    }
-
-    if into.size >= @window.capacity() { return @window.read_directly(edit @device, edit into) }
-    @make_room()
-    _ = @window.load(edit @device)
+fn Stream.receive_all(edit self, edit into: [u8]) -> Size fails Error {
+  var done: Size = 0
+  while done < into.size {
+    count = @receive(edit into[done..]) catch fault { fail Error { fault, transferred: done } }
+    if count == 0 { break }
+    done += count
   }
 
+  done
+}
+
+// Fills the start of `into`, which isn't empty. Returns 0 only at the end of the input.
+fn Stream.receive(edit self, edit into: [u8]) -> Size fails Fault {
+  if not @ready().is_empty() { return @copy_ready(edit into) }
+  if @device.is_seekable() { return @fetch(edit into) }
+  if @has_pending_end { return 0 }
+  count = @fetch_after_output(edit into)
+  @has_pending_end = count == 0
+  count
+}
+
+// Reads from the device once.
+fn Stream.fetch(edit self, edit into: [u8]) -> Size fails Fault {
+  if into.size >= @window.capacity() { return @window.read_directly(edit @device, edit into) }
+  @make_room()
+  _ = @window.load(edit @device)
+  @copy_ready(edit into)
+}
+
+// The other end of a pipe may be waiting for our output before it sends any more. But it may also
+// be waiting for us to read before it takes any more, so a blocked write mustn't block a read.
+fn Stream.fetch_after_output(edit self, edit into: [u8]) -> Size fails Fault {
+  @window.save(edit @device) catch :would_block {
+    return @window.read_past_unsaved(edit @device, edit into)
+  }
+
+  @window.slide()
+  @fetch(edit into)
+}
+
+fn Stream.copy_ready(edit self, edit into: [u8]) -> Size {
   ready = @ready()
   count = min(ready.size, into.size)
   into[..count].copy_from(ready[..count])

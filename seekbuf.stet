@@ -25,7 +25,15 @@ Error is Shown {
 //
 // Over a device that can't seek, input and output are unrelated, so the window holds one or the
 // other. While any output is unsaved, the cursor stays at its end.
-pub unique type Stream<D: Device> { pub device: D, window: Window, pushback: Pushback }
+pub unique type Stream<D: Device> {
+  pub device: D,
+  window: Window,
+  pushback: Pushback,
+
+  // A terminal reports each end of input only once, and then waits for more. So an end that a peek
+  // or a short read came across is kept, until a read reports it by returning nothing.
+  has_pending_end: Bool = false,
+}
 
 pub fn Stream.new(take device: D, capacity: Capacity = 8192) -> Stream<D> {
   Stream { device, window: Window.new(capacity), pushback: Pushback.new() }

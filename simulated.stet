@@ -73,6 +73,42 @@ pub Pipe is Device {
   fn size(edit self) -> Size { fail Fault.not_seekable }
 }
 
+// A terminal that hands over its input a line at a time. Keys are queued in advance, and each line
+// is echoed when the program first asks for it, as if it had been typed just then.
+pub type Terminal { pub readonly screen: List<u8>, keys: List<u8>, line: List<u8> }
+
+// Ctrl-D sends a line with no line break. On an empty line, it ends the input, but only once.
+pub const end_key: u8 = 4
+
+pub fn Terminal.new() -> Terminal { Terminal { screen: [], keys: [], line: [] } }
+
+pub fn Terminal.type_keys(edit self, keys: [u8]) { @keys.extend(keys) }
+
+pub Terminal is Device {
+  fn is_seekable(self) -> Bool { false }
+
+  fn read(edit self, _at: Offset, edit into: [u8]) -> Size {
+    if @line.is_empty() {
+      last = @keys.find_where(key => key == '\n' or key == end_key) else fail Fault.would_block
+      @line.extend(@keys[..if @keys[last] == end_key { last } else { last + 1 }])
+      @keys.remove_range(0, last + 1)
+      @screen.extend(@line)
+    }
+
+    count = min(into.size, @line.size)
+    into[..count].copy_from(@line[..count])
+    @line.remove_range(0, count)
+    count
+  }
+
+  fn write(edit self, _at: Offset, bytes: [u8]) -> Size {
+    @screen.extend(bytes)
+    bytes.size
+  }
+
+  fn size(edit self) -> Size { fail Fault.not_seekable }
+}
+
 pub type Limit = Int where it >= 1
 
 // What happens to one call: it goes through, moves at most so many bytes, or fails.

@@ -53,3 +53,18 @@ test "a pipe blocks when it's empty or full, and ends when it's closed" {
   expect read_once(edit pipe, 0, 2) == "z"
   expect read_once(edit pipe, 0, 2) == ""
 }
+
+test "a terminal gives and echoes one finished line at a time" {
+  var terminal = Terminal.new()
+  terminal.type_keys("one\ntwo")
+  expect read_once(edit terminal, 0, 3) == "one"
+  expect read_once(edit terminal, 0, 9) == "\n"
+  expect read_once(edit terminal, 0, 9) fails :would_block
+  expect terminal.write(0, "> ") == 2
+  terminal.type_keys([end_key, end_key])
+  expect read_once(edit terminal, 0, 9) == "two"
+  expect read_once(edit terminal, 0, 9) == ""
+  expect read_once(edit terminal, 0, 9) fails :would_block
+  expect terminal.screen == "one\n> two"
+  expect terminal.size() fails :not_seekable
+}
