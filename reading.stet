@@ -21,6 +21,37 @@ pub fn Stream.read_some(edit self, edit into: [u8]) -> Size fails Error {
   @report(@receive(edit into)) catch fault { fail Error { fault } }
 }
 
+// Appends bytes to `into`, up to and including the delimiter, and returns how many. It stops
+// without one at the end of the input, or after `max_bytes`. If it fails, what it had read stays in
+// `into`, so calling it again with the same list finishes the job.
+pub fn Stream.read_until(
+  edit self,
+  delimiter: u8,
+  edit into: List<u8>,
+  max_bytes: Size = 1 << 56,
+) -> Size fails Error {
+  var done: Size = 0
+  while done < max_bytes {
+    ready = @ready().first_items(max_bytes - done)
+    if ready.is_empty() {
+      var one = [u8(0); 1]
+      count = @receive(edit one) catch fault { fail Error { fault, transferred: done } }
+      if count == 0 { return @report(done) }
+      into.push(one[0])
+      done += 1
+    } else {
+      count = min(ready.find_or_end(delimiter) + 1, ready.size)
+      into.extend(ready[..count])
+      @use_up(count)
+      done += count
+    }
+
+    if into.last() == delimiter { break }
+  }
+
+  done
+}
+
 // Returns the next byte without using it up, or none at the end of the input.
 pub fn Stream.peek_byte(edit self) -> u8? fails Error {
   var one = [u8(0); 1]

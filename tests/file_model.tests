@@ -80,6 +80,17 @@ fn Pair.read_some(edit self, size: Size) {
   expect into[..count] == @model.read(max(count, min(size, 1)))
 }
 
+fn Pair.read_line(edit self, max_bytes: Size) {
+  var line = List<u8>(), expected = @model.peek(max_bytes)
+  if expected.find('\n') is some(at) { expected.truncate(at + 1) }
+  count = @stream.read_until('\n', edit line, max_bytes) catch error {
+    expect line == @model.read(error.transferred) and not line.has('\n')
+    return @note_failure()
+  }
+
+  expect line == expected and line == @model.read(count)
+}
+
 fn Pair.peek_byte(edit self) {
   byte = @stream.peek_byte() catch _ { return @note_failure() }
   expect byte == @model.peek(1).first()
@@ -143,7 +154,7 @@ fn Pair.seek_from_end(edit self, distance: Int) {
 // Sizes and distances are small, so that steps overlap, but reach past the capacity.
 fn Pair.take_any_step(edit self, edit rng: Rng, capacity: Size) {
   size = rng.below(if rng.chance(0.3) { 2 * capacity + 2 } else { 4 })
-  match rng.below(18) {
+  match rng.below(19) {
     0 | 1 => @read_byte()
     2 => @read(size)
     3 => @read_some(size)
@@ -157,6 +168,7 @@ fn Pair.take_any_step(edit self, edit rng: Rng, capacity: Size) {
     14 => @peek(size)
     15 => @unread(any_bytes(edit rng, 1))
     16 => @unread(any_bytes(edit rng, size))
+    17 => @read_line(3 * size)
     else => @plan(any_outcomes(edit rng))
   }
 }

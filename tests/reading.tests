@@ -37,6 +37,25 @@ test "a read that fails says how much it got, and the next one carries on" {
   expect read_up_to(edit stream, 9) == "cdefg"
 }
 
+test "read_until stops after the delimiter, at its limit or at the end" {
+  var stream = open_file("one\n\nthree\nend", each(1..16)), text = List<u8>()
+  expect stream.read_until('\n', edit text) == 4
+  expect stream.read_until('\n', edit text) == 1
+  expect stream.read_until('\n', edit text, max_bytes: 0) == 0
+  expect stream.read_until('\n', edit text, max_bytes: 2) == 2
+  expect stream.read_until('\n', edit text) == 4
+  expect stream.read_until('\n', edit text) == 3
+  expect stream.read_until('\n', edit text) == 0
+  expect text == "one\n\nthree\nend"
+}
+
+test "read_until can be called again to finish a line" {
+  var stream = open_file("abcde\nf", 8), line = List<u8>()
+  stream.device.plan_next([:short(3), :fault(:interrupted)])
+  expect stream.read_until('\n', edit line) fails Error { fault: :interrupted, transferred: 3 }
+  expect stream.read_until('\n', edit line) == 3 and line == "abcde\n"
+}
+
 test "a file that grows is read past its old end" {
   var stream = open_file("ab", 4)
   expect read_up_to(edit stream, 3) == "ab" and stream.read_byte() is none

@@ -31,3 +31,10 @@ test "one end of input stops a loop that reads until it gets nothing" {
   expect read_up_to(edit stream, 8) == ""
   expect stream.read_byte() fails Error { fault: :would_block, .. }
 }
+
+test "an unfinished last line is followed by the end of the input" {
+  var stream = open_terminal(concat(["ab", [end_key, end_key], "c\n"]), 8), text = List<u8>()
+  expect stream.read_until('\n', edit text) == 2
+  expect stream.read_until('\n', edit text) == 0
+  expect stream.read_until('\n', edit text) == 2 and text == "abc\n"
+}
