@@ -10,6 +10,9 @@ import ./window { Window }
 
 pub type Capacity = Size where it >= 1
 
+// Whether output waits until the buffer is needed for something else, or only until a line ends.
+pub type Flushing = when_full | each_line
+
 // A call stopped early. It did its job for the first `transferred` bytes, and not for the rest.
 pub data Error { fault: Fault, transferred: Size = 0 }
 
@@ -29,14 +32,19 @@ pub unique type Stream<D: Device> {
   pub device: D,
   window: Window,
   pushback: Pushback,
+  flushing: Flushing,
 
   // A terminal reports each end of input only once, and then waits for more. So an end that a peek
   // or a short read came across is kept, until a read reports it by returning nothing.
   has_pending_end: Bool = false,
 }
 
-pub fn Stream.new(take device: D, capacity: Capacity = 8192) -> Stream<D> {
-  Stream { device, window: Window.new(capacity), pushback: Pushback.new() }
+pub fn Stream.new(
+  take device: D,
+  capacity: Capacity = 8192,
+  flushing: Flushing = :when_full,
+) -> Stream<D> {
+  Stream { device, window: Window.new(capacity), pushback: Pushback.new(), flushing }
 }
 
 // Ends the stream, and returns its device. Flush it first, or discard what's unsaved.

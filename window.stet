@@ -82,6 +82,21 @@ pub fn Window.save<D: Device>(edit self, edit device: D) fails Fault {
   }
 }
 
+// Stores one byte at the cursor and saves the window. If that fails, the byte is taken out again.
+pub fn Window.put_and_save<D: Device>(edit self, edit device: D, byte: u8) fails Fault {
+  require @has_room()
+
+  // As the last of the unsaved bytes, it can't have reached the device in a save that fails.
+  if @cursor < @unsaved_end { @save(edit device) }
+  (replaced, valid_end) = (@bytes[@cursor], @valid_end)
+  _ = @put([byte])
+  @save(edit device) catch fault {
+    (@cursor, @unsaved_end, @valid_end) = (@cursor - 1, @unsaved_end - 1, valid_end)
+    @bytes[@cursor] = replaced
+    fail fault
+  }
+}
+
 // Extends the valid part with one call to the device, and returns by how much.
 pub fn Window.load<D: Device>(edit self, edit device: D) -> Size fails Fault {
   count = read_some(edit device, @start + @valid_end, edit @bytes[@valid_end..])

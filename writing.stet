@@ -8,9 +8,12 @@ pub fn Stream.write_byte(edit self, byte: u8) fails Error { @write([byte]) }
 // If this fails, exactly the first `transferred` bytes were taken, and at least one wasn't. To
 // retry, write the rest.
 pub fn Stream.write(edit self, bytes: [u8]) fails Error {
+  urgent = if @flushing is :each_line and bytes.find_last('\n') is some(at) { at + 1 } else { 0 }
   var done: Size = 0
   while done < bytes.size {
-    done += @send(bytes[done..]) catch fault { fail Error { fault, transferred: done } }
+    done += @send(bytes[done..], urgent - done) catch fault {
+      fail Error { fault, transferred: done }
+    }
   }
 }
 
@@ -27,12 +30,17 @@ pub fn Stream.discard_unsaved(edit self) {
   if @unsaved_size() > 0 { @window.slide() }
 }
 
-// Takes at least one of the bytes and returns how many, or fails and takes none.
-fn Stream.send(edit self, bytes: [u8]) -> Size fails Fault {
+// Takes at least one of the bytes and returns how many, or fails and takes none. If `urgent` is
+// positive, that many bytes have to reach the device, and the last of them is only taken once they
+// have. So a line whose flush fails always leaves its caller something to retry.
+fn Stream.send(edit self, bytes: [u8], urgent: Int) -> Size fails Fault {
   @turn_to_writing()
   if bytes.size >= @window.capacity() { return @window.write_directly(edit @device, bytes) }
   @make_room()
-  @window.put(bytes)
+  if urgent < 1 { return @window.put(bytes) }
+  if urgent > 1 { return @window.put(bytes[..urgent - 1]) }
+  @window.put_and_save(edit @device, bytes[0])
+  1
 }
 
 fn Stream.turn_to_writing(edit self) fails Fault {

@@ -2,7 +2,7 @@
 // transfers too little or fails.
 
 import random { Rng }
-import seekbuf { Stream }
+import seekbuf { Flushing, Stream }
 import seekbuf/simulated { File, Outcome, Scripted }
 import ./helpers { any_bytes, any_outcomes, open_file }
 
@@ -46,7 +46,12 @@ fn PlainFile.write(edit self, bytes: [u8]) {
 }
 
 // A stream and its model. Each method takes one step in both, and compares what they give.
-unique type Pair { stream: Stream<Scripted<File>>, model: PlainFile, faults_left: Int = 0 }
+unique type Pair {
+  stream: Stream<Scripted<File>>,
+  model: PlainFile,
+  flushing: Flushing,
+  faults_left: Int = 0,
+}
 
 fn Pair.plan(edit self, outcomes: [Outcome]) {
   @stream.device.plan_next(outcomes)
@@ -121,7 +126,16 @@ fn Pair.write(edit self, bytes: [u8]) {
     return @note_failure()
   }
 
-  if not bytes.is_empty() { @model.write(bytes) }
+  if not bytes.is_empty() { @note_written(bytes) }
+}
+
+fn Pair.note_written(edit self, bytes: [u8]) {
+  start = @model.position
+  @model.write(bytes)
+  if @flushing is :each_line and bytes.find_last('\n') is some(at) {
+    end = start + at + 1
+    expect @stream.device.inner.bytes.starts_with(@model.bytes[..end])
+  }
 }
 
 fn Pair.flush(edit self) {
@@ -177,7 +191,9 @@ test "any mix of steps gives the bytes and positions of an unbuffered file" (see
   var rng = random.new(seed)
   for capacity in [1, 2, 3, 5, 8, 32] {
     contents = any_bytes(edit rng, rng.below(40))
-    var pair = Pair { stream: open_file(contents, capacity), model: PlainFile { bytes: contents } }
+    flushing = Flushing.all[rng.below(2)]
+    stream = open_file(contents, capacity, flushing)
+    var pair = Pair { stream, model: PlainFile { bytes: contents }, flushing }
     for _ in 0..300 {
       pair.take_any_step(edit rng, capacity)
       expect pair.stream.position() == pair.model.position

@@ -1,9 +1,13 @@
 import random { Rng }
-import seekbuf { Capacity, Device, Stream }
+import seekbuf { Capacity, Device, Flushing, Stream }
 import seekbuf/simulated { File, Outcome, Scripted }
 
-pub fn open_file(contents: [u8], capacity: Capacity) -> Stream<Scripted<File>> {
-  Stream.new(Scripted.new(File.new(contents)), capacity)
+pub fn open_file(
+  contents: [u8],
+  capacity: Capacity,
+  flushing: Flushing = :when_full,
+) -> Stream<Scripted<File>> {
+  Stream.new(Scripted.new(File.new(contents)), capacity, flushing)
 }
 
 // Returns the next `size` bytes, or all that are left.

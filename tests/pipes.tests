@@ -1,12 +1,17 @@
 import random { Rng }
-import seekbuf { Capacity, Error, Stream }
+import seekbuf { Capacity, Error, Flushing, Stream }
 import seekbuf/simulated { Pipe, Scripted }
 import ./helpers { any_bytes, any_outcomes, read_up_to }
 
-fn open_pipe(input: [u8], capacity: Capacity, room: Size = 100) -> Stream<Scripted<Pipe>> {
+fn open_pipe(
+  input: [u8],
+  capacity: Capacity,
+  room: Size = 100,
+  flushing: Flushing = :when_full,
+) -> Stream<Scripted<Pipe>> {
   var pipe = Pipe.new(room)
   pipe.send(input)
-  Stream.new(Scripted.new(pipe), capacity)
+  Stream.new(Scripted.new(pipe), capacity, flushing)
 }
 
 test "a pipe can't seek, even within the buffer" {
@@ -133,7 +138,8 @@ fn Exchange.take_any_step(edit self, edit rng: Rng, capacity: Size) {
 test "whatever fails, each end of a pipe gets every byte once and in order" (seed: u64) {
   var rng = random.new(seed)
   for capacity in [1, 2, 3, 5, 8, 32] {
-    var exchange = Exchange { stream: open_pipe("", capacity, room: 1 + rng.below(40)) }
+    flushing = Flushing.all[rng.below(2)]
+    var exchange = Exchange { stream: open_pipe("", capacity, 1 + rng.below(40), flushing) }
     for _ in 0..300 {
       exchange.take_any_step(edit rng, capacity)
       expect exchange.stream.position() == exchange.position
