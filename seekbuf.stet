@@ -3,7 +3,7 @@
 
 pub module
 
-part device, reading, writing, seeking
+part device, reading, writing, seeking, tying
 
 import ./pushback { Pushback }
 import ./window { Window }

@@ -1,0 +1,34 @@
+// Tying a prompt's output to an input.
+
+part of seekbuf
+
+// An input device with an output stream tied to it. The tie is beneath the input's buffer, so every
+// kind of read honors it, and a read that the buffer can answer flushes nothing.
+pub unique type Tied<D: Device, O: Device> { pub input: D, pub output: Stream<O> }
+
+pub Tied<D, O> is Device {
+  fn is_seekable(self) -> Bool { @input.is_seekable() }
+
+  fn read(edit self, at: Offset, edit into: [u8]) -> Size {
+    @output.flush() catch error { fail error.fault }
+    @input.read(at, edit into)
+  }
+
+  fn write(edit self, at: Offset, bytes: [u8]) -> Size { @input.write(at, bytes) }
+
+  fn size(edit self) -> Size { @input.size() }
+}
+
+// Returns this stream, with all that it has buffered, as one that flushes `output` before each read
+// from its device. If that flush fails, so does the read. Write to it as `device.output`.
+pub fn Stream.tie<D: Device, O: Device>(take self, take output: Stream<O>) -> Stream<Tied<D, O>> {
+  Stream { device: input, window, pushback, flushing, has_pending_end } = take self
+  Stream { device: Tied { input, output }, window, pushback, flushing, has_pending_end }
+}
+
+// Returns the input and the output as separate streams again.
+pub fn untie<I: Device, O: Device>(take tied: Stream<Tied<I, O>>) -> (Stream<I>, Stream<O>) {
+  Stream { device, window, pushback, flushing, has_pending_end } = take tied
+  Tied { input, output } = take device
+  (Stream { device: input, window, pushback, flushing, has_pending_end }, output)
+}
