@@ -3,7 +3,12 @@
 part of seekbuf
 
 // Returns the next byte, or none at the end of the input.
-pub fn Stream.read_byte(edit self) -> u8? fails Error {
+pub inline fn Stream.read_byte(edit self) -> u8? fails Error {
+  @window.try_read_byte() else @read_byte_slowly()
+}
+
+fn Stream.read_byte_slowly(edit self) -> u8? fails Error {
+  hint.no_inline()
   var one = [u8(0); 1]
   if @read_some(edit one) == 0 { none } else { one[0] }
 }
@@ -11,13 +16,13 @@ pub fn Stream.read_byte(edit self) -> u8? fails Error {
 // Fills `into`, and returns how many bytes it filled, which is fewer only at the end of the input.
 // If it fails, the first `transferred` bytes of `into` have been read.
 pub fn Stream.read(edit self, edit into: [u8]) -> Size fails Error {
-  if into.is_empty() { return 0 }
+  if into.is_empty() or @window.try_read(edit into) { return into.size }
   @report(@receive_all(edit into))
 }
 
 // Like `read`, but returns as soon as it has any bytes, and so reads from the device at most once.
 pub fn Stream.read_some(edit self, edit into: [u8]) -> Size fails Error {
-  if into.is_empty() { return 0 }
+  if into.is_empty() or @window.try_read(edit into) { return into.size }
   @report(@receive(edit into)) catch fault { fail Error { fault } }
 }
 
@@ -53,7 +58,12 @@ pub fn Stream.read_until(
 }
 
 // Returns the next byte without using it up, or none at the end of the input.
-pub fn Stream.peek_byte(edit self) -> u8? fails Error {
+pub inline fn Stream.peek_byte(edit self) -> u8? fails Error {
+  @window.try_peek_byte() else @peek_byte_slowly()
+}
+
+fn Stream.peek_byte_slowly(edit self) -> u8? fails Error {
+  hint.no_inline()
   var one = [u8(0); 1]
   if @peek(edit one) == 0 { none } else { one[0] }
 }
@@ -61,6 +71,11 @@ pub fn Stream.peek_byte(edit self) -> u8? fails Error {
 // Like `read`, but the bytes are still there to be read, even if it fails. `into` may be larger
 // than the buffer.
 pub fn Stream.peek(edit self, edit into: [u8]) -> Size fails Error {
+  if @window.try_peek(edit into) { into.size } else { @peek_slowly(edit into) }
+}
+
+fn Stream.peek_slowly(edit self, edit into: [u8]) -> Size fails Error {
+  hint.no_inline()
   count = @receive_all(edit into) catch error {
     @unread(into[..error.transferred])
     fail Error { fault: error.fault }
@@ -71,15 +86,19 @@ pub fn Stream.peek(edit self, edit into: [u8]) -> Size fails Error {
 }
 
 // Makes this the next byte to be read.
-pub fn Stream.unread_byte(edit self, byte: u8) { @unread([byte]) }
+pub inline fn Stream.unread_byte(edit self, byte: u8) {
+  if not @window.try_unread_byte(byte) { @unread([byte]) }
+}
 
 // Makes these the next bytes to be read, in their order, and moves the position back by as many.
 // They needn't be the ones that were read, and never change the file. Seeking or writing in a file
 // forgets them.
 pub fn Stream.unread(edit self, bytes: [u8]) {
   holds_output = not @device.is_seekable() and @unsaved_size() > 0
-  if @pushback.is_empty() and not holds_output and @window.step_back(bytes) { return }
-  @pushback.push_front(bytes)
+  matched = if @pushback.is_empty() and not holds_output { @window.step_back(bytes) } else { 0 }
+  if matched == bytes.size { return }
+  @window.close_fast_paths()  // They know nothing of the pushback.
+  @pushback.push_front(bytes[..bytes.size - matched])
 }
 
 // Passes on the count that a read is about to return. A count of 0 uses up the end of the input.
@@ -89,6 +108,7 @@ fn Stream.report(edit self, count: Size) -> Size {
 }
 
 fn Stream.receive_all(edit self, edit into: [u8]) -> Size fails Error {
+  hint.no_inline()
   var done: Size = 0
   while done < into.size {
     count = @receive(edit into[done..]) catch fault { fail Error { fault, transferred: done } }
@@ -143,5 +163,7 @@ fn Stream.ready(self) -> [u8] {
 
 // Moves past the start of that run.
 fn Stream.use_up(edit self, count: Size) {
-  if @pushback.is_empty() { @window.advance(count) } else { @pushback.advance(count) }
+  if not @pushback.is_empty() { return @pushback.advance(count) }
+  @window.advance(count)
+  @window.open_fast_reads()
 }

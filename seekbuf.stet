@@ -5,6 +5,7 @@ pub module
 
 part device, reading, writing, seeking, tying
 
+import hint
 import ./pushback { Pushback }
 import ./window { Window }
 

@@ -6,6 +6,11 @@
 // Every byte before valid_end is what a reader should see at that offset. The device may not have
 // the unsaved ones yet. There's only one unsaved range, so two writes to different parts of the
 // window are saved by one call, along with the valid bytes between them.
+//
+// Most calls take a fast path, which only has to compare the cursor with read_limit or write_limit.
+// Each limit is 0 while its path is closed. Closing one is always safe, since the general path
+// opens it again. Fast writes may only extend the unsaved range to the right, so whatever empties
+// that range, or moves the cursor other than forward over valid bytes, has to close them.
 
 import ./seekbuf { Capacity, Device, Fault, Offset }
 
@@ -16,7 +21,12 @@ pub type Window {
   valid_end: Size = 0,
   unsaved_start: Size = 0,
   unsaved_end: Size = 0,
-} where unsaved_start <= unsaved_end <= valid_end <= bytes.size
+  read_limit: Size = 0,
+  write_limit: Size = 0,
+}
+  where unsaved_start <= unsaved_end <= valid_end <= bytes.size,
+    read_limit <= valid_end,
+    write_limit <= bytes.size
 
 pub fn Window.new(capacity: Capacity) -> Window { Window { bytes: List.filled(capacity, u8(0)) } }
 
@@ -37,15 +47,19 @@ pub fn Window.ahead(self) -> [u8] {
 }
 
 // The cursor may be outside the window, which stays where it is until a transfer needs it.
-pub fn Window.move_to(edit self, position: Offset) { @cursor = position - @start }
+pub fn Window.move_to(edit self, position: Offset) {
+  (@cursor, @write_limit) = (position - @start, 0)
+}
 
 pub fn Window.advance(edit self, count: Size) { @cursor += count }
 
-// Moves back over these bytes if they're the valid ones just before the cursor.
-pub fn Window.step_back(edit self, bytes: [u8]) -> Bool {
-  is_match = 0 <= @cursor <= @valid_end and @bytes[..@cursor].ends_with(bytes)
-  if is_match { @cursor -= bytes.size }
-  is_match
+// Moves back over as much of the end of `bytes` as matches what's before the cursor, and returns
+// how far it moved.
+pub fn Window.step_back(edit self, bytes: [u8]) -> Size {
+  if not (0 <= @cursor <= @valid_end) { return 0 }
+  count = @bytes[..@cursor].common_suffix(bytes).size
+  (@cursor, @write_limit) = (@cursor - count, 0)
+  count
 }
 
 // Whether more bytes can be added at the cursor without leaving a gap in the valid part.
@@ -53,6 +67,7 @@ pub fn Window.has_room(self) -> Bool { 0 <= @cursor <= @valid_end and @cursor < 
 
 // Empties the window, and moves it so that it starts at the cursor. Unsaved bytes are lost.
 pub fn Window.slide(edit self) {
+  @close_fast_paths()
   (@start, @cursor, @valid_end, @unsaved_start, @unsaved_end) = (@position(), 0, 0, 0, 0)
 }
 
@@ -63,19 +78,16 @@ pub fn Window.put(edit self, bytes: [u8]) -> Size {
   count = min(bytes.size, @bytes.size - @cursor)
   end = @cursor + count
   @bytes[@cursor..end].copy_from(bytes[..count])
-  if @unsaved_start == @unsaved_end {
-    (@unsaved_start, @unsaved_end) = (@cursor, end)
-  } else {
-    (@unsaved_start, @unsaved_end) = (min(@unsaved_start, @cursor), max(@unsaved_end, end))
-  }
-
-  (@cursor, @valid_end) = (end, max(@valid_end, end))
+  if @unsaved_start == @unsaved_end { (@unsaved_start, @unsaved_end) = (@cursor, @cursor) }
+  (@unsaved_start, @write_limit) = (min(@unsaved_start, @cursor), @bytes.size)
+  @extend_unsaved(end)
   count
 }
 
 // Writes the unsaved bytes to the device. The range shrinks after every call, so after a failure it
 // holds exactly what the device hasn't taken.
 pub fn Window.save<D: Device>(edit self, edit device: D) fails Fault {
+  @write_limit = 0
   while @unsaved_start < @unsaved_end {
     at = @start + @unsaved_start
     @unsaved_start += write_some(edit device, at, @bytes[@unsaved_start..@unsaved_end])
@@ -129,6 +141,63 @@ pub fn Window.write_directly<D: Device>(edit self, edit device: D, bytes: [u8]) 
   count = write_some(edit device, @start, bytes)
   @start += count
   count
+}
+
+// The fast paths. Each does its whole job, or changes nothing and returns none or false.
+
+// Lets the fast path read whatever is valid now.
+pub fn Window.open_fast_reads(edit self) { @read_limit = @valid_end }
+
+pub fn Window.close_fast_paths(edit self) { (@read_limit, @write_limit) = (0, 0) }
+
+pub inline fn Window.try_peek_byte(self) -> u8? {
+  if 0 <= @cursor < @read_limit { @bytes[@cursor] } else { none }
+}
+
+pub inline fn Window.try_read_byte(edit self) -> u8? {
+  byte = try @try_peek_byte()
+  @cursor += 1
+  byte
+}
+
+pub inline fn Window.try_unread_byte(edit self, byte: u8) -> Bool {
+  if not (0 < @cursor <= @read_limit and @bytes[@cursor - 1] == byte) { return false }
+  (@cursor, @write_limit) = (@cursor - 1, 0)
+  true
+}
+
+pub inline fn Window.try_write_byte(edit self, byte: u8) -> Bool {
+  if not (0 <= @cursor < @write_limit) { return false }
+  @bytes[@cursor] = byte
+  @extend_unsaved(@cursor + 1)
+  true
+}
+
+pub inline fn Window.try_peek(self, edit into: [u8]) -> Bool {
+  if not (0 <= @cursor <= @read_limit - into.size) { return false }
+  into.copy_from(@bytes[@cursor..@cursor + into.size])
+  true
+}
+
+pub inline fn Window.try_read(edit self, edit into: [u8]) -> Bool {
+  if not @try_peek(edit into) { return false }
+  @cursor += into.size
+  true
+}
+
+pub inline fn Window.try_write(edit self, bytes: [u8]) -> Bool {
+  if bytes.is_empty() or not (0 <= @cursor <= @write_limit - bytes.size) { return false }
+  end = @cursor + bytes.size
+  @bytes[@cursor..end].copy_from(bytes)
+  @extend_unsaved(end)
+  true
+}
+
+// Moves the cursor past bytes that were just stored, at or after the start of the unsaved range.
+inline fn Window.extend_unsaved(edit self, end: Size) {
+  require end <= @bytes.size
+
+  (@cursor, @unsaved_end, @valid_end) = (end, max(@unsaved_end, end), max(@valid_end, end))
 }
 
 // Every transfer goes through these two, which hold the device to its contract.

@@ -3,11 +3,20 @@
 part of seekbuf
 
 // If this fails, the byte wasn't taken.
-pub fn Stream.write_byte(edit self, byte: u8) fails Error { @write([byte]) }
+pub inline fn Stream.write_byte(edit self, byte: u8) fails Error {
+  if (@flushing is :when_full or byte != '\n') and @window.try_write_byte(byte) { return }
+  @write_slowly([byte])
+}
 
 // If this fails, exactly the first `transferred` bytes were taken, and at least one wasn't. To
 // retry, write the rest.
 pub fn Stream.write(edit self, bytes: [u8]) fails Error {
+  if (@flushing is :when_full or not bytes.has('\n')) and @window.try_write(bytes) { return }
+  @write_slowly(bytes)
+}
+
+fn Stream.write_slowly(edit self, bytes: [u8]) fails Error {
+  hint.no_inline()
   urgent = if @flushing is :each_line and bytes.find_last('\n') is some(at) { at + 1 } else { 0 }
   var done: Size = 0
   while done < bytes.size {
