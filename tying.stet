@@ -11,12 +11,18 @@ pub Tied<D, O> is Device {
 
   fn read(edit self, at: Offset, edit into: [u8]) -> Size {
     @output.flush() catch error { fail error.fault }
-    @input.read(at, edit into)
+    @wait_for_input(at, edit into)
   }
 
   fn write(edit self, at: Offset, bytes: [u8]) -> Size { @input.write(at, bytes) }
 
   fn size(edit self) -> Size { @input.size() }
+}
+
+fn Tied.wait_for_input(edit self, at: Offset, edit into: [u8]) -> Size fails Fault {
+  proved require @output.unsaved_size() == 0  // Tied output is flushed before input waits.
+
+  @input.read(at, edit into)
 }
 
 // Returns this stream, with all that it has buffered, as one that flushes `output` before each read

@@ -27,6 +27,10 @@ pub type Window {
   where unsaved_start <= unsaved_end <= valid_end <= bytes.size,
     read_limit <= valid_end,
     write_limit <= bytes.size
+  claim @start + @cursor >= 0
+
+  // A fast write never leaves a gap in the valid bytes, or lands before the unsaved range.
+  claim @write_limit == 0 or @unsaved_start <= @cursor <= @valid_end
 
 pub fn Window.new(capacity: Capacity) -> Window { Window { bytes: List.filled(capacity, u8(0)) } }
 
@@ -41,6 +45,15 @@ pub fn Window.unsaved_extent(self) -> Offset {
   if @unsaved_size() == 0 { 0 } else { @start + @unsaved_end }
 }
 
+// Whether two windows differ at most in their cursors and limits.
+pub spec fn Window.holds_same_as(self, other: Window) -> Bool {
+  @bytes == other.bytes
+    and @start == other.start
+    and @valid_end == other.valid_end
+    and @unsaved_start == other.unsaved_start
+    and @unsaved_end == other.unsaved_end
+}
+
 // The valid bytes from the cursor on.
 pub fn Window.ahead(self) -> [u8] {
   if 0 <= @cursor < @valid_end { @bytes[@cursor..@valid_end] } else { [] }
@@ -51,7 +64,11 @@ pub fn Window.move_to(edit self, position: Offset) {
   (@cursor, @write_limit) = (position - @start, 0)
 }
 
-pub fn Window.advance(edit self, count: Size) { @cursor += count }
+pub fn Window.advance(edit self, count: Size) {
+  require count <= @ahead().size
+
+  @cursor += count
+}
 
 // Moves back over as much of the end of `bytes` as matches what's before the cursor, and returns
 // how far it moved.
@@ -196,6 +213,7 @@ pub inline fn Window.try_write(edit self, bytes: [u8]) -> Bool {
 // Moves the cursor past bytes that were just stored, at or after the start of the unsaved range.
 inline fn Window.extend_unsaved(edit self, end: Size) {
   require end <= @bytes.size
+  proved require @unsaved_start <= end
 
   (@cursor, @unsaved_end, @valid_end) = (end, max(@unsaved_end, end), max(@valid_end, end))
 }
