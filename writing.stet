@@ -16,18 +16,16 @@ pub fn Stream.write(edit self, bytes: [u8]) fails Error {
     error.transferred < bytes.size and @position() == (old self).position() + error.transferred
   }
 
-  if (@flushing is :when_full or not bytes.has('\n')) and @window.try_write(bytes) { return }
+  can_wait = @flushing is :when_full or (bytes.size < @window.capacity() and not bytes.has('\n'))
+  if can_wait and @window.try_write(bytes) { return }
   @write_slowly(bytes)
 }
 
 fn Stream.write_slowly(edit self, bytes: [u8]) fails Error {
   hint.no_inline()
-  urgent = if @flushing is :each_line and bytes.find_last('\n') is some(at) { at + 1 } else { 0 }
   var done: Size = 0
   while done < bytes.size {
-    done += @send(bytes[done..], urgent - done) catch fault {
-      fail Error { fault, transferred: done }
-    }
+    done += @send(bytes[done..]) catch fault { fail Error { fault, transferred: done } }
   }
 }
 
@@ -47,16 +45,18 @@ pub fn Stream.discard_unsaved(edit self) {
   if @unsaved_size() > 0 { @window.slide() }
 }
 
-// Takes at least one of the bytes and returns how many, or fails and takes none. If `urgent` is
-// positive, that many bytes have to reach the device, and the last of them is only taken once they
-// have. So a line whose flush fails always leaves its caller something to retry.
-fn Stream.send(edit self, bytes: [u8], urgent: Int) -> Size fails Fault {
+// Takes at least one of the bytes and returns how many, or fails and takes none.
+fn Stream.send(edit self, bytes: [u8]) -> Size fails Fault {
   @turn_to_writing()
   if bytes.size >= @window.capacity() { return @window.write_directly(edit @device, bytes) }
   @make_room()
-  if urgent < 1 { return @window.put(bytes) }
-  if urgent > 1 { return @window.put(bytes[..urgent - 1]) }
-  @window.put_and_save(edit @device, bytes[0])
+  if @flushing is :when_full { return @window.put(bytes) }
+  line_break = bytes.find_last('\n') else return @window.put(bytes)
+  if line_break > 0 { return @window.put(bytes[..line_break]) }
+
+  // The last line break is only taken once it's on the device, so a line whose flush fails always
+  // leaves its caller something to retry.
+  @window.put_and_save(edit @device, '\n')
   1
 }
 

@@ -156,3 +156,23 @@ test "whatever fails, each end of a pipe gets every byte once and in order" (see
     expect read_up_to(edit exchange.stream, exchange.to_read.size + 1) == exchange.to_read
   }
 }
+
+test "a megabyte gets through a narrow pipe by retrying" {
+  text = List.filled_by(1 << 20, i => u8(11 + i % 241))
+  var stream = Stream.new(Pipe.new(1000), flushing: each(Flushing.all))
+  var received = List<u8>(), done = 0
+  while received.size < text.size {
+    {
+      stream.write(text[done..])
+      done = text.size
+      stream.flush()
+    } catch error {
+      expect error.fault == :would_block
+      done += error.transferred
+    }
+
+    received.append(stream.device.receive())
+  }
+
+  expect received == text and stream.unsaved_size() == 0
+}
