@@ -43,9 +43,7 @@ pub type Pipe {
 // The pipe holds up to `capacity` bytes that the far end hasn't received.
 pub fn Pipe.new(capacity: Size = 65_536) -> Pipe { Pipe { capacity } }
 
-pub fn Pipe.send(edit self, bytes: [u8]) {
-  for byte in bytes { @incoming.push_back(byte) }
-}
+pub fn Pipe.send(edit self, bytes: [u8]) { enqueue(edit @incoming, bytes) }
 
 // Removes and returns what has been written to the pipe.
 pub fn Pipe.receive(edit self) -> List<u8> { replace(edit @outgoing, Deque()).map(byte => byte) }
@@ -58,15 +56,14 @@ pub Pipe is Device {
 
   fn read(edit self, _at: Offset, edit into: [u8]) -> Size {
     if @incoming.is_empty() and not @is_closed { fail Fault.would_block }
-    for index, edit byte in into { byte = @incoming.pop_front() else return index }
-    into.size
+    dequeue(edit @incoming, edit into)
   }
 
   fn write(edit self, _at: Offset, bytes: [u8]) -> Size {
     if @is_closed { fail Fault.closed }
     if @outgoing.size == @capacity { fail Fault.would_block }
     count = min(bytes.size, @capacity - @outgoing.size)
-    for byte in bytes[..count] { @outgoing.push_back(byte) }
+    enqueue(edit @outgoing, bytes[..count])
     count
   }
 
@@ -75,30 +72,36 @@ pub Pipe is Device {
 
 // A terminal that hands over its input a line at a time. Keys are queued in advance, and each line
 // is echoed when the program first asks for it, as if it had been typed just then.
-pub type Terminal { pub readonly screen: List<u8>, keys: List<u8>, line: List<u8> }
+pub type Terminal {
+  pub readonly screen: List<u8> = [],
+  unfinished_line: List<u8> = [],
+  finished_lines: Deque<List<u8>> = Deque(),
+  echoed: Deque<u8> = Deque(),  // What's left of the line that's being read.
+}
 
 // Ctrl-D sends a line with no line break. On an empty line, it ends the input, but only once.
 pub const end_key: u8 = 4
 
-pub fn Terminal.new() -> Terminal { Terminal { screen: [], keys: [], line: [] } }
+pub fn Terminal.new() -> Terminal { Terminal {} }
 
-pub fn Terminal.type_keys(edit self, keys: [u8]) { @keys.extend(keys) }
+pub fn Terminal.type_keys(edit self, keys: [u8]) {
+  for key in keys {
+    if key != end_key { @unfinished_line.push(key) }
+    if key == end_key or key == '\n' { @finished_lines.push_back(@unfinished_line.take()) }
+  }
+}
 
 pub Terminal is Device {
   fn is_seekable(self) -> Bool { false }
 
   fn read(edit self, _at: Offset, edit into: [u8]) -> Size {
-    if @line.is_empty() {
-      last = @keys.find_where(key => key == '\n' or key == end_key) else fail Fault.would_block
-      @line.extend(@keys[..if @keys[last] == end_key { last } else { last + 1 }])
-      @keys.remove_range(0, last + 1)
-      @screen.extend(@line)
+    if @echoed.is_empty() {
+      line = @finished_lines.pop_front() else fail Fault.would_block
+      @screen.extend(line)
+      enqueue(edit @echoed, line)
     }
 
-    count = min(into.size, @line.size)
-    into[..count].copy_from(@line[..count])
-    @line.remove_range(0, count)
-    count
+    dequeue(edit @echoed, edit into)
   }
 
   fn write(edit self, _at: Offset, bytes: [u8]) -> Size {
@@ -107,6 +110,16 @@ pub Terminal is Device {
   }
 
   fn size(edit self) -> Size { fail Fault.not_seekable }
+}
+
+fn enqueue(edit queue: Deque<u8>, bytes: [u8]) {
+  for byte in bytes { queue.push_back(byte) }
+}
+
+// Fills as much of `into` as the queue can, and returns how much.
+fn dequeue(edit queue: Deque<u8>, edit into: [u8]) -> Size {
+  for index, edit byte in into { byte = queue.pop_front() else return index }
+  into.size
 }
 
 pub type Limit = Int where it >= 1
