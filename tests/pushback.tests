@@ -72,3 +72,19 @@ test "a peek that fails loses nothing" {
   expect stream.peek(edit into) fails Error { fault: :io_error, transferred: 0 }
   expect read_up_to(edit stream, 9) == "abcdefg"
 }
+
+test "a write is saved after pushing back to before the unsaved bytes" {
+  var stream = open_file("abcd", 8)
+  expect read_up_to(edit stream, 2) == "ab"
+  stream.write("X")
+  if each(true, false) {
+    stream.unread("bX")
+  } else {
+    stream.unread_byte('X')
+    stream.unread_byte('b')
+  }
+
+  stream.write_byte('Y')
+  stream.flush()
+  expect stream.device.inner.bytes == "aYXd"
+}
