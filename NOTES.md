@@ -4,7 +4,10 @@
 - SPEC.md doesn't say what pushing back does to a file. We follow C's `ungetc`: the file never
   changes, the position moves back, and a seek forgets the bytes.
 - SPEC.md says "one buffer", and gives no limit on pushing back. Bytes that differ from what the
-  buffer holds wait in a side list, so that they can't spoil the buffer and there's no limit.
+  buffer holds wait in a side list, so that they can't spoil the buffer and there's no limit. Input
+  that was read ahead from a pipe or a terminal also moves there when a write needs the buffer.
+- SPEC.md doesn't say whether several inputs may be tied to one output. An input owns its tied
+  output, so it's one at a time, and `untie` frees the output for another.
 
 ## Rules that must always hold
 1. Any mix of reads, writes and seeks gives me the bytes and positions of an unbuffered file.
@@ -14,3 +17,22 @@
 5. A seek within the buffer costs no device call, and a large transfer bypasses the buffer.
 6. When I flush by line, a line is on the device by the time its write returns.
 7. Writing to a pipe or a terminal never loses input that was read ahead.
+
+## Other rules
+- A stream takes it that nobody else changes the part of a file that it has buffered. It does see a
+  file grow.
+- Two writes to one buffer are saved by one call, which rewrites the unchanged bytes between them.
+- A read that has to move the buffer saves it first, so it can fail with a write's fault.
+- A stream never retries a fault by itself, even `:interrupted`, and no fault is remembered.
+- A device that takes none of a write, and reports no fault, makes it fail with `:stalled`.
+- A write to a file goes where the pushed-back bytes began, and forgets them even if it then fails.
+- Pushing back past the start makes the position negative. A write to a file is refused there, with
+  `:out_of_range`.
+- A line break whose flush fails isn't taken, though the text before it may be.
+- A pipe or a terminal refuses every seek. Its position counts the bytes read and written.
+- A stream on a pipe or a terminal sends its own output before it reads. If that would block, it
+  reads anyway, so that the two ends can't wait for each other. Any other fault fails the read.
+- If tied output can't be flushed, for any reason, the read fails with that fault.
+- On a pipe or a terminal, an end of input that a peek or a short read came across is kept until a
+  read returns nothing. The read after that asks the device again.
+- A simulated file holds at most 1 GiB, unless it's given another `max_size`.
