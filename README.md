@@ -62,7 +62,7 @@ four members of the trait in device.stet.
 ## Speed
 bench/main.stet times each kind of call on a simulated file of 256 MB. Build it with
 `stet build bench/main.stet -o tmp/bench`. On one x86-64 machine, `read_byte` took about 0.7 ns and
-`write_byte` 1.5 ns, where glibc's `getc_unlocked` and `putc_unlocked` took 0.7 and 1.0.
+`write_byte` 1.5 to 2 ns, where glibc's `getc_unlocked` and `putc_unlocked` took 0.6 and 0.9.
 
 ## What's proved
 The proofs are for streams over the simulated file, and over a pipe that's tied to a terminal, with

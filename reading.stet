@@ -8,7 +8,6 @@ pub inline fn Stream.read_byte(edit self) -> u8? fails Error {
 }
 
 fn Stream.read_byte_slowly(edit self) -> u8? fails Error {
-  hint.no_inline()
   var one = [u8(0); 1]
   if @read_some(edit one) == 0 { none } else { one[0] }
 }
@@ -66,7 +65,6 @@ pub inline fn Stream.peek_byte(edit self) -> u8? fails Error {
 }
 
 fn Stream.peek_byte_slowly(edit self) -> u8? fails Error {
-  hint.no_inline()
   var one = [u8(0); 1]
   if @peek(edit one) == 0 { none } else { one[0] }
 }
@@ -80,7 +78,6 @@ pub fn Stream.peek(edit self, edit into: [u8]) -> Size fails Error {
 }
 
 fn Stream.peek_slowly(edit self, edit into: [u8]) -> Size fails Error {
-  hint.no_inline()
   count = @receive_all(edit into) catch error {
     @unread(into[..error.transferred])
     fail Error { fault: error.fault }
@@ -116,7 +113,6 @@ fn Stream.report(edit self, count: Size) -> Size {
 }
 
 fn Stream.receive_all(edit self, edit into: [u8]) -> Size fails Error {
-  hint.no_inline()
   var done: Size = 0
   while done < into.size {
     count = @receive(edit into[done..]) catch fault { fail Error { fault, transferred: done } }

@@ -5,7 +5,6 @@ pub module
 
 part device, reading, writing, seeking, tying
 
-import hint
 import ./pushback { Pushback }
 import ./window { Window }
 

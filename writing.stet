@@ -22,7 +22,6 @@ pub fn Stream.write(edit self, bytes: [u8]) fails Error {
 }
 
 fn Stream.write_slowly(edit self, bytes: [u8]) fails Error {
-  hint.no_inline()
   var done: Size = 0
   while done < bytes.size {
     done += @send(bytes[done..]) catch fault { fail Error { fault, transferred: done } }
