@@ -5,7 +5,7 @@ pub module
 
 part device, reading, writing, seeking, tying
 
-import ./pushback { Pushback }
+import ./byte_queue { ByteQueue }
 import ./window { Window }
 
 pub type Capacity = Size where it >= 1
@@ -31,7 +31,10 @@ Error is Shown {
 pub unique type Stream<D: Device> {
   pub device: D,
   window: Window,
-  pushback: Pushback,
+
+  // Bytes that are read before those in the window. They can't go in the window itself, which has
+  // to match the file.
+  pushback: ByteQueue,
   flushing: Flushing,
 
   // A terminal reports each end of input only once, and then waits for more. So an end that a peek
@@ -44,7 +47,7 @@ pub fn Stream.new(
   capacity: Capacity = 8192,
   flushing: Flushing = :when_full,
 ) -> Stream<D> {
-  Stream { device, window: Window.new(capacity), pushback: Pushback.new(), flushing }
+  Stream { device, window: Window.new(capacity), pushback: ByteQueue.new(), flushing }
 }
 
 // Ends the stream, and returns its device. Flush it first, or discard what's unsaved.

@@ -2,6 +2,7 @@
 
 pub module
 
+import ./byte_queue { ByteQueue }
 import ./seekbuf { Device, Fault, Offset }
 
 // A file on a disk that has room for `max_size` bytes.
@@ -22,10 +23,15 @@ pub File is Device {
   fn write(edit self, at: Offset, bytes: [u8]) -> Size {
     if at >= @max_size { fail Fault.no_space }
     count = min(bytes.size, @max_size - at)
-    @bytes.grow_to(at, 0)
+    if at >= @bytes.size {
+      if at > @bytes.size { @bytes.grow_to(at, 0) }
+      @bytes.extend(bytes[..count])
+      return count
+    }
+
     overlap = min(count, @bytes.size - at)
     @bytes[at..at + overlap].copy_from(bytes[..overlap])
-    @bytes.extend(bytes[overlap..count])
+    if overlap < count { @bytes.extend(bytes[overlap..count]) }
     count
   }
 
@@ -35,18 +41,18 @@ pub File is Device {
 // One end of a two-way pipe that never blocks. `send`, `receive` and `close` act as the far end.
 pub type Pipe {
   capacity: Size,
-  incoming: Deque<u8> = Deque(),
-  outgoing: Deque<u8> = Deque(),
+  incoming: ByteQueue = ByteQueue.new(),
+  outgoing: List<u8> = [],
   is_closed: Bool = false,
 }
 
 // The pipe holds up to `capacity` bytes that the far end hasn't received.
 pub fn Pipe.new(capacity: Size = 65_536) -> Pipe { Pipe { capacity } }
 
-pub fn Pipe.send(edit self, bytes: [u8]) { enqueue(edit @incoming, bytes) }
+pub fn Pipe.send(edit self, bytes: [u8]) { @incoming.push_back(bytes) }
 
 // Removes and returns what has been written to the pipe.
-pub fn Pipe.receive(edit self) -> List<u8> { replace(edit @outgoing, Deque()).map(byte => byte) }
+pub fn Pipe.receive(edit self) -> List<u8> { @outgoing.take() }
 
 // From now on writes fail, and the input ends after what has been sent.
 pub fn Pipe.close(edit self) { @is_closed = true }
@@ -56,14 +62,14 @@ pub Pipe is Device {
 
   fn read(edit self, _at: Offset, edit into: [u8]) -> Size {
     if @incoming.is_empty() and not @is_closed { fail Fault.would_block }
-    dequeue(edit @incoming, edit into)
+    @incoming.pop_into(edit into)
   }
 
   fn write(edit self, _at: Offset, bytes: [u8]) -> Size {
     if @is_closed { fail Fault.closed }
     if @outgoing.size == @capacity { fail Fault.would_block }
     count = min(bytes.size, @capacity - @outgoing.size)
-    enqueue(edit @outgoing, bytes[..count])
+    @outgoing.extend(bytes[..count])
     count
   }
 
@@ -74,34 +80,48 @@ pub Pipe is Device {
 // is echoed when the program first asks for it, as if it had been typed just then.
 pub type Terminal {
   pub readonly screen: List<u8> = [],
-  unfinished_line: List<u8> = [],
-  finished_lines: Deque<List<u8>> = Deque(),
-  echoed: Deque<u8> = Deque(),  // What's left of the line that's being read.
+  keys: ByteQueue = ByteQueue.new(),
+  echoed_size: Size = 0,      // The first keys are what's left of the line that's being read.
+  unfinished_size: Size = 0,  // The last keys have nothing to end their line yet.
 }
 
 // Ctrl-D sends a line with no line break. On an empty line, it ends the input, but only once.
 pub const end_key: u8 = 4
 
+const line_ends = ascii_set_where(key => key == '\n' or key == end_key)
+
 pub fn Terminal.new() -> Terminal { Terminal {} }
 
 pub fn Terminal.type_keys(edit self, keys: [u8]) {
-  for key in keys {
-    if key != end_key { @unfinished_line.push(key) }
-    if key == end_key or key == '\n' { @finished_lines.push_back(@unfinished_line.take()) }
+  @keys.push_back(keys)
+  @unfinished_size = match keys.find_last_where(key => line_ends.has(key)) {
+    some(at) => keys.size - at - 1
+    none => @unfinished_size + keys.size
   }
+}
+
+// What a program gets of a line's keys.
+fn text_of(line: [u8]) -> [u8] {
+  if line.last() == end_key { line[..line.size - 1] } else { line }
 }
 
 pub Terminal is Device {
   fn is_seekable(self) -> Bool { false }
 
   fn read(edit self, _at: Offset, edit into: [u8]) -> Size {
-    if @echoed.is_empty() {
-      line = @finished_lines.pop_front() else fail Fault.would_block
-      @screen.extend(line)
-      enqueue(edit @echoed, line)
+    if @echoed_size == 0 {
+      if @keys.size() == @unfinished_size { fail Fault.would_block }
+      @echoed_size = @keys.waiting().find_in_or_end(line_ends) + 1
+      @screen.extend(text_of(@keys.waiting()[..@echoed_size]))
     }
 
-    dequeue(edit @echoed, edit into)
+    text = text_of(@keys.waiting()[..@echoed_size])
+    count = min(text.size, into.size)
+    into[..count].copy_from(text[..count])
+    used = if count == text.size { @echoed_size } else { count }
+    @keys.advance(used)
+    @echoed_size -= used
+    count
   }
 
   fn write(edit self, _at: Offset, bytes: [u8]) -> Size {
@@ -110,16 +130,6 @@ pub Terminal is Device {
   }
 
   fn size(edit self) -> Size { fail Fault.not_seekable }
-}
-
-fn enqueue(edit queue: Deque<u8>, bytes: [u8]) {
-  for byte in bytes { queue.push_back(byte) }
-}
-
-// Fills as much of `into` as the queue can, and returns how much.
-fn dequeue(edit queue: Deque<u8>, edit into: [u8]) -> Size {
-  for index, edit byte in into { byte = queue.pop_front() else return index }
-  into.size
 }
 
 pub type Limit = Int where it >= 1
@@ -138,7 +148,7 @@ pub fn Scripted.new(take inner: D) -> Scripted<D> { Scripted { inner, calls: [],
 
 // Replaces the outcomes of the next calls.
 pub fn Scripted.plan_next(edit self, outcomes: [Outcome]) {
-  @plan = Deque()
+  @plan.clear()
   for outcome in outcomes { @plan.push_back(outcome) }
 }
 

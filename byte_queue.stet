@@ -1,0 +1,54 @@
+// Bytes that wait their turn, in one piece of memory. They can be added at either end.
+
+// The waiting bytes are bytes[first..], so there's usually room to add more in front of them.
+pub type ByteQueue { bytes: List<u8> = [], first: Size = 0 } where first <= bytes.size
+
+pub fn ByteQueue.new() -> ByteQueue { ByteQueue {} }
+
+pub fn ByteQueue.size(self) -> Size { @bytes.size - @first }
+
+pub fn ByteQueue.is_empty(self) -> Bool { @first == @bytes.size }
+
+pub fn ByteQueue.waiting(self) -> [u8] { @bytes[@first..] }
+
+pub fn ByteQueue.advance(edit self, count: Size) {
+  require count <= @size()
+
+  @first += count
+}
+
+// Fills as much of `into` as the queue can, and returns how much.
+pub fn ByteQueue.pop_into(edit self, edit into: [u8]) -> Size {
+  count = min(into.size, @size())
+  into[..count].copy_from(@bytes[@first..@first + count])
+  @first += count
+  count
+}
+
+pub fn ByteQueue.clear(edit self) { @first = @bytes.size }
+
+pub fn ByteQueue.push_front(edit self, bytes: [u8]) {
+  if @first < bytes.size {
+    room = bytes.size + @size()  // Doubling keeps a long run of pushes linear.
+    var grown = List.filled(room, u8(0))
+    grown.extend(@bytes[@first..])
+    (@bytes, @first) = (grown, room)
+  }
+
+  @bytes[@first - bytes.size..@first].copy_from(bytes)
+  @first -= bytes.size
+}
+
+pub fn ByteQueue.push_back(edit self, bytes: [u8]) {
+  if bytes.is_empty() { return }
+  if @is_empty() {
+    @first = 0
+    @bytes.clear()
+  } else if @first >= @size() {
+    // Moving no more bytes than were used up keeps a long backlog linear.
+    first = replace(edit @first, 0)
+    @bytes.remove_range(0, first)
+  }
+
+  @bytes.extend(bytes)
+}
