@@ -15,8 +15,8 @@ fn Stream.read_byte_slowly(edit self) -> u8? fails Error {
 // Fills `into`, and returns how many bytes it filled, which is fewer only at the end of the input.
 // If it fails, the first `transferred` bytes of `into` have been read.
 pub fn Stream.read(edit self, edit into: [u8]) -> Size fails Error {
-  claim if succeeds { @position() == (old self).position() + result }
-  claim if fails Error(error) { @position() == (old self).position() + error.transferred }
+  tested claim if succeeds { @position() == (old self).position() + result }
+  tested claim if fails Error(error) { @position() == (old self).position() + error.transferred }
 
   if into.is_empty() or @window.try_read(edit into) { return into.size }
   @report(@receive_all(edit into))
@@ -72,7 +72,7 @@ fn Stream.peek_byte_slowly(edit self) -> u8? fails Error {
 // Like `read`, but the bytes are still there to be read, even if it fails. `into` may be larger
 // than the buffer.
 pub fn Stream.peek(edit self, edit into: [u8]) -> Size fails Error {
-  claim @position() == (old self).position()
+  tested claim @position() == (old self).position()
 
   if @window.try_peek(edit into) { into.size } else { @peek_slowly(edit into) }
 }
@@ -96,8 +96,8 @@ pub inline fn Stream.unread_byte(edit self, byte: u8) {
 // They needn't be the ones that were read, and never change the file. Seeking or writing in a file
 // forgets them.
 pub fn Stream.unread(edit self, bytes: [u8]) {
-  claim @position() == (old self).position() - bytes.size
-  claim identical(@device, old @device) and @window.holds_same_as(old @window)
+  tested claim @position() == (old self).position() - bytes.size
+  tested claim identical(@device, old @device) and @window.holds_same_as(old @window)
 
   holds_output = not @device.is_seekable() and @unsaved_size() > 0
   matched = if @pushback.is_empty() and not holds_output { @window.step_back(bytes) } else { 0 }

@@ -13,6 +13,8 @@ pub type Capacity = Size where it >= 1
 // Whether output waits until the buffer is needed for something else, or only until a line ends.
 pub type Flushing = when_full | each_line
 
+const no_byte = -1
+
 // A call stopped early. It did its job for the first `transferred` bytes, and not for the rest.
 pub data Error { fault: Fault, transferred: Size = 0 }
 
@@ -35,7 +37,9 @@ pub unique type Stream<D: Device> {
   // Bytes that are read before those in the window. They can't go in the window itself, which has
   // to match the file.
   pushback: ByteQueue,
-  flushing: Flushing,
+
+  // The byte that ends a line, or else one that no byte equals. Either way it's one comparison.
+  flush_byte: Int,
 
   // A terminal reports each end of input only once, and then waits for more. So an end that a peek
   // or a short read came across is kept, until a read reports it by returning nothing.
@@ -47,8 +51,11 @@ pub fn Stream.new(
   capacity: Capacity = 8192,
   flushing: Flushing = :when_full,
 ) -> Stream<D> {
-  Stream { device, window: Window.new(capacity), pushback: ByteQueue.new(), flushing }
+  flush_byte = if flushing is :each_line { Int('\n') } else { no_byte }
+  Stream { device, window: Window.new(capacity), pushback: ByteQueue.new(), flush_byte }
 }
+
+fn Stream.flushes_by_line(self) -> Bool { @flush_byte != no_byte }
 
 // Ends the stream, and returns its device. Flush it first, or discard what's unsaved.
 pub fn Stream.into_device(take self) -> D {

@@ -7,36 +7,52 @@
 // the unsaved ones yet. There's only one unsaved range, so two writes to different parts of the
 // window are saved by one call, along with the valid bytes between them.
 //
-// Most calls take a fast path, which only has to compare the cursor with read_limit or write_limit.
-// Each limit is 0 while its path is closed. Closing one is always safe, since the general path
-// opens it again. Fast writes may only extend the unsaved range to the right, so whatever empties
-// that range, or moves the cursor other than forward over valid bytes, has to close them.
+// Most calls take a fast path, which compares the cursor with one limit and stores as little as it
+// can. Each limit is 0 while its path is closed. Closing one is always safe, since the general path
+// opens it again.
 
 import ./seekbuf { Capacity, Device, Fault, Offset }
 
 pub type Window {
   bytes: List<u8>,
   start: Offset = 0,  // Where bytes[0] belongs on the device.
-  cursor: Int = 0,
-  valid_end: Size = 0,
+  cursor: Size = 0,
   unsaved_start: Size = 0,
   unsaved_end: Size = 0,
+
+  // The valid bytes reach to here or to unsaved_end, whichever is further. So a write that adds to
+  // them has only one end to move.
+  settled_end: Size = 0,
+
+  // While the position is outside the valid bytes, this is its distance from `start`, and the
+  // cursor is 0. A cursor that can't be negative saves every fast path a comparison.
+  detour: Int = 0,
+
   read_limit: Size = 0,
   write_limit: Size = 0,
-}
-  where unsaved_start <= unsaved_end <= valid_end <= bytes.size,
-    read_limit <= valid_end,
-    write_limit <= bytes.size
-  claim @start + @cursor >= 0
 
-  // A fast write never leaves a gap in the valid bytes, or lands before the unsaved range.
-  claim @write_limit == 0 or @unsaved_start <= @cursor <= @valid_end
+  // For `try_write_byte`, which ends the unsaved range at the cursor without looking at it. So
+  // whatever empties that range, or moves the cursor back, has to close this.
+  byte_limit: Size = 0,
+}
+  where unsaved_start <= unsaved_end <= bytes.size,
+    cursor <= bytes.size,
+    read_limit <= settled_end <= bytes.size,
+    write_limit <= bytes.size,
+    byte_limit <= bytes.size,
+    byte_limit == 0 or unsaved_end <= cursor
+  tested claim @start + @cursor + @detour >= 0
+  tested claim @cursor <= max(@settled_end, @unsaved_end)  // A write never leaves a gap.
+  tested claim @detour == 0 or @cursor + @read_limit + @write_limit + @byte_limit == 0
+  tested claim @byte_limit == 0 or @unsaved_start < @unsaved_end
 
 pub fn Window.new(capacity: Capacity) -> Window { Window { bytes: List.filled(capacity, u8(0)) } }
 
 pub fn Window.capacity(self) -> Size { @bytes.size }
 
-pub fn Window.position(self) -> Offset { @start + @cursor }
+pub fn Window.position(self) -> Offset { @start + @cursor + @detour }
+
+fn Window.valid_end(self) -> Size { max(@settled_end, @unsaved_end) }
 
 pub fn Window.unsaved_size(self) -> Size { @unsaved_end - @unsaved_start }
 
@@ -49,19 +65,26 @@ pub fn Window.unsaved_extent(self) -> Offset {
 pub spec fn Window.holds_same_as(self, other: Window) -> Bool {
   @bytes == other.bytes
     and @start == other.start
-    and @valid_end == other.valid_end
+    and @valid_end() == other.valid_end()
     and @unsaved_start == other.unsaved_start
     and @unsaved_end == other.unsaved_end
 }
 
 // The valid bytes from the cursor on.
 pub fn Window.ahead(self) -> [u8] {
-  if 0 <= @cursor < @valid_end { @bytes[@cursor..@valid_end] } else { [] }
+  if @detour == 0 { @bytes[@cursor..@valid_end()] } else { [] }
 }
 
-// The cursor may be outside the window, which stays where it is until a transfer needs it.
+// The position may be outside the window, which stays where it is until a transfer needs it.
 pub fn Window.move_to(edit self, position: Offset) {
-  (@cursor, @write_limit) = (position - @start, 0)
+  index = position - @start
+  @byte_limit = 0
+  if 0 <= index <= @valid_end() {
+    (@cursor, @detour) = (index, 0)
+  } else {
+    @close_fast_paths()
+    (@cursor, @detour) = (0, index)
+  }
 }
 
 pub fn Window.advance(edit self, count: Size) {
@@ -73,19 +96,19 @@ pub fn Window.advance(edit self, count: Size) {
 // Moves back over as much of the end of `bytes` as matches what's before the cursor, and returns
 // how far it moved.
 pub fn Window.step_back(edit self, bytes: [u8]) -> Size {
-  if not (0 <= @cursor <= @valid_end) { return 0 }
   count = @bytes[..@cursor].common_suffix(bytes).size
-  (@cursor, @write_limit) = (@cursor - count, 0)
+  (@cursor, @byte_limit) = (@cursor - count, 0)
   count
 }
 
-// Whether more bytes can be added at the cursor without leaving a gap in the valid part.
-pub fn Window.has_room(self) -> Bool { 0 <= @cursor <= @valid_end and @cursor < @bytes.size }
+// Whether more bytes can be added at the position without leaving a gap in the valid part.
+pub fn Window.has_room(self) -> Bool { @detour == 0 and @cursor < @bytes.size }
 
-// Empties the window, and moves it so that it starts at the cursor. Unsaved bytes are lost.
+// Empties the window, and moves it so that it starts at the position. Unsaved bytes are lost.
 pub fn Window.slide(edit self) {
   @close_fast_paths()
-  (@start, @cursor, @valid_end, @unsaved_start, @unsaved_end) = (@position(), 0, 0, 0, 0)
+  (@start, @cursor, @detour) = (@position(), 0, 0)
+  (@settled_end, @unsaved_start, @unsaved_end) = (0, 0, 0)
 }
 
 // Stores as many of the bytes as fit at the cursor, moves past them, and returns their number.
@@ -93,18 +116,30 @@ pub fn Window.put(edit self, bytes: [u8]) -> Size {
   require @has_room()
 
   count = min(bytes.size, @bytes.size - @cursor)
-  end = @cursor + count
-  @bytes[@cursor..end].copy_from(bytes[..count])
-  if @unsaved_start == @unsaved_end { (@unsaved_start, @unsaved_end) = (@cursor, @cursor) }
-  (@unsaved_start, @write_limit) = (min(@unsaved_start, @cursor), @bytes.size)
-  @extend_unsaved(end)
+  @bytes[@cursor..@cursor + count].copy_from(bytes[..count])
+  @mark_unsaved(@cursor + count)
+  @write_limit = @bytes.size
   count
+}
+
+// Moves the cursor past bytes that were just stored, anywhere in the window.
+inline fn Window.mark_unsaved(edit self, end: Size) {
+  require @cursor <= end <= @bytes.size
+
+  if @unsaved_start == @unsaved_end {
+    (@settled_end, @unsaved_start, @unsaved_end) = (@valid_end(), @cursor, end)
+  } else {
+    (@unsaved_start, @unsaved_end) = (min(@unsaved_start, @cursor), max(@unsaved_end, end))
+  }
+
+  @cursor = end
 }
 
 // Writes the unsaved bytes to the device. The range shrinks after every call, so after a failure it
 // holds exactly what the device hasn't taken.
 pub fn Window.save<D: Device>(edit self, edit device: D) fails Fault {
-  @write_limit = 0
+  @byte_limit = 0
+  if not device.is_seekable() { @write_limit = 0 }  // Its next output should get a whole window.
   while @unsaved_start < @unsaved_end {
     at = @start + @unsaved_start
     @unsaved_start += write_some(edit device, at, @bytes[@unsaved_start..@unsaved_end])
@@ -117,10 +152,10 @@ pub fn Window.put_and_save<D: Device>(edit self, edit device: D, byte: u8) fails
 
   // As the last of the unsaved bytes, it can't have reached the device in a save that fails.
   if @cursor < @unsaved_end { @save(edit device) }
-  (replaced, valid_end) = (@bytes[@cursor], @valid_end)
+  (replaced, valid_end) = (@bytes[@cursor], @valid_end())
   _ = @put([byte])
   @save(edit device) catch fault {
-    (@cursor, @unsaved_end, @valid_end) = (@cursor - 1, @unsaved_end - 1, valid_end)
+    (@cursor, @unsaved_end, @settled_end) = (@cursor - 1, @unsaved_end - 1, valid_end)
     @bytes[@cursor] = replaced
     fail fault
   }
@@ -128,8 +163,9 @@ pub fn Window.put_and_save<D: Device>(edit self, edit device: D, byte: u8) fails
 
 // Extends the valid part with one call to the device, and returns by how much.
 pub fn Window.load<D: Device>(edit self, edit device: D) -> Size fails Fault {
-  count = read_some(edit device, @start + @valid_end, edit @bytes[@valid_end..])
-  @valid_end += count
+  end = @valid_end()
+  count = read_some(edit device, @start + end, edit @bytes[end..])
+  @settled_end = end + count
   count
 }
 
@@ -138,7 +174,7 @@ pub fn Window.read_directly<D: Device>(edit self, edit device: D, edit into: [u8
     fails Fault {
   @save(edit device)  // The read may cover unsaved bytes, or the gap before them.
   count = read_some(edit device, @position(), edit into)
-  @cursor += count
+  @move_to(@position() + count)
   count
 }
 
@@ -163,12 +199,19 @@ pub fn Window.write_directly<D: Device>(edit self, edit device: D, bytes: [u8]) 
 // The fast paths. Each does its whole job, or changes nothing and returns none or false.
 
 // Lets the fast path read whatever is valid now.
-pub fn Window.open_fast_reads(edit self) { @read_limit = @valid_end }
+pub fn Window.open_fast_reads(edit self) {
+  if @detour == 0 { (@settled_end, @read_limit) = (@valid_end(), @valid_end()) }
+}
 
-pub fn Window.close_fast_paths(edit self) { (@read_limit, @write_limit) = (0, 0) }
+// Lets `try_write_byte` carry on from a write that ended the unsaved range.
+pub fn Window.open_fast_bytes(edit self) {
+  if @unsaved_start < @unsaved_end == @cursor { @byte_limit = @write_limit }
+}
+
+pub fn Window.close_fast_paths(edit self) { (@read_limit, @write_limit, @byte_limit) = (0, 0, 0) }
 
 pub inline fn Window.try_peek_byte(self) -> u8? {
-  if 0 <= @cursor < @read_limit { @bytes[@cursor] } else { none }
+  if @cursor < @read_limit { @bytes[@cursor] } else { none }
 }
 
 pub inline fn Window.try_read_byte(edit self) -> u8? {
@@ -179,19 +222,22 @@ pub inline fn Window.try_read_byte(edit self) -> u8? {
 
 pub inline fn Window.try_unread_byte(edit self, byte: u8) -> Bool {
   if not (0 < @cursor <= @read_limit and @bytes[@cursor - 1] == byte) { return false }
-  (@cursor, @write_limit) = (@cursor - 1, 0)
+  (@cursor, @byte_limit) = (@cursor - 1, 0)
   true
 }
 
 pub inline fn Window.try_write_byte(edit self, byte: u8) -> Bool {
-  if not (0 <= @cursor < @write_limit) { return false }
-  @bytes[@cursor] = byte
-  @extend_unsaved(@cursor + 1)
-  true
+  has_room = @cursor < @byte_limit
+  if has_room {
+    @bytes[@cursor] = byte
+    (@cursor, @unsaved_end) = (@cursor + 1, @cursor + 1)
+  }
+
+  has_room
 }
 
 pub inline fn Window.try_peek(self, edit into: [u8]) -> Bool {
-  if not (0 <= @cursor <= @read_limit - into.size) { return false }
+  if @cursor + into.size > @read_limit { return false }
   into.copy_from(@bytes[@cursor..@cursor + into.size])
   true
 }
@@ -202,20 +248,13 @@ pub inline fn Window.try_read(edit self, edit into: [u8]) -> Bool {
   true
 }
 
+// It leaves a write that would fill the window, since one as large as the window goes round it.
 pub inline fn Window.try_write(edit self, bytes: [u8]) -> Bool {
-  if bytes.is_empty() or not (0 <= @cursor <= @write_limit - bytes.size) { return false }
   end = @cursor + bytes.size
+  if bytes.is_empty() or end >= @write_limit { return false }
   @bytes[@cursor..end].copy_from(bytes)
-  @extend_unsaved(end)
+  if @cursor == @unsaved_end { (@cursor, @unsaved_end) = (end, end) } else { @mark_unsaved(end) }
   true
-}
-
-// Moves the cursor past bytes that were just stored, at or after the start of the unsaved range.
-inline fn Window.extend_unsaved(edit self, end: Size) {
-  require end <= @bytes.size
-  proved require @unsaved_start <= end
-
-  (@cursor, @unsaved_end, @valid_end) = (end, max(@unsaved_end, end), max(@valid_end, end))
 }
 
 // Every transfer goes through these two, which hold the device to its contract.

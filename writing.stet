@@ -4,19 +4,23 @@ part of seekbuf
 
 // If this fails, the byte wasn't taken.
 pub inline fn Stream.write_byte(edit self, byte: u8) fails Error {
-  if (@flushing is :when_full or byte != '\n') and @window.try_write_byte(byte) { return }
-  @write_slowly([byte])
+  if not (byte != @flush_byte and @window.try_write_byte(byte)) { @write_byte_slowly(byte) }
+}
+
+fn Stream.write_byte_slowly(edit self, byte: u8) fails Error {
+  if not (byte != @flush_byte and @window.try_write([byte])) { @write_slowly([byte]) }
+  @window.open_fast_bytes()
 }
 
 // If this fails, exactly the first `transferred` bytes were taken, and at least one wasn't. To
 // retry, write the rest.
 pub fn Stream.write(edit self, bytes: [u8]) fails Error {
-  claim if succeeds { @position() == (old self).position() + bytes.size }
-  claim if fails Error(error) {
+  tested claim if succeeds { @position() == (old self).position() + bytes.size }
+  tested claim if fails Error(error) {
     error.transferred < bytes.size and @position() == (old self).position() + error.transferred
   }
 
-  can_wait = @flushing is :when_full or (bytes.size < @window.capacity() and not bytes.has('\n'))
+  can_wait = not @flushes_by_line() or (bytes.size < @window.capacity() and not bytes.has('\n'))
   if can_wait and @window.try_write(bytes) { return }
   @write_slowly(bytes)
 }
@@ -30,8 +34,8 @@ fn Stream.write_slowly(edit self, bytes: [u8]) fails Error {
 
 // Writes all the unsaved bytes to the device. If it fails, the rest are kept for the next try.
 pub fn Stream.flush(edit self) fails Error {
-  claim succeeds == (@unsaved_size() == 0)
-  claim @position() == (old self).position()
+  tested claim succeeds == (@unsaved_size() == 0)
+  tested claim @position() == (old self).position()
 
   @window.save(edit @device) catch fault { fail Error { fault } }
 }
@@ -49,7 +53,7 @@ fn Stream.send(edit self, bytes: [u8]) -> Size fails Fault {
   @turn_to_writing()
   if bytes.size >= @window.capacity() { return @window.write_directly(edit @device, bytes) }
   @make_room()
-  if @flushing is :when_full { return @window.put(bytes) }
+  if not @flushes_by_line() { return @window.put(bytes) }
   line_break = bytes.find_last('\n') else return @window.put(bytes)
   if line_break > 0 { return @window.put(bytes[..line_break]) }
 
