@@ -22,6 +22,8 @@
 - A stream takes it that nobody else changes the part of a file that it has buffered. It does see a
   file grow.
 - Two writes to one buffer are saved by one call, which rewrites the unchanged bytes between them.
+- A read loads a whole buffer, until the reader has jumped far 16 times in a row. Then loads halve,
+  down to 64 bytes or what the read asks for. They double each time that the reader stays near.
 - A read that has to move the buffer saves it first, so it can fail with a write's fault.
 - A stream never retries a fault by itself, even `:interrupted`, and no fault is remembered.
 - A device that takes none of a write, and reports no fault, makes it fail with `:stalled`.

@@ -136,8 +136,9 @@ fn Stream.receive(edit self, edit into: [u8]) -> Size fails Fault {
 // Reads from the device once.
 fn Stream.fetch(edit self, edit into: [u8]) -> Size fails Fault {
   if into.size >= @window.capacity() { return @window.read_directly(edit @device, edit into) }
+  @read_ahead.note(@window.miss(), @window.capacity())
   @make_room()
-  _ = @window.load(edit @device)
+  @window.load(edit @device, max(@read_ahead.size, into.size))
   @copy_ready(edit into)
 }
 

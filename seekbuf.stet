@@ -6,6 +6,7 @@ pub module
 part device, reading, writing, seeking, tying
 
 import ./byte_queue { ByteQueue }
+import ./read_ahead { ReadAhead }
 import ./window { Window }
 
 pub type Capacity = Size where it >= 1
@@ -33,6 +34,7 @@ Error is Shown {
 pub unique type Stream<D: Device> {
   pub device: D,
   window: Window,
+  read_ahead: ReadAhead,
 
   // Bytes that are read before those in the window. They can't go in the window itself, which has
   // to match the file.
@@ -52,7 +54,13 @@ pub fn Stream.new(
   flushing: Flushing = :when_full,
 ) -> Stream<D> {
   flush_byte = if flushing is :each_line { Int('\n') } else { no_byte }
-  Stream { device, window: Window.new(capacity), pushback: ByteQueue.new(), flush_byte }
+  Stream {
+    device,
+    window: Window.new(capacity),
+    read_ahead: ReadAhead.new(capacity),
+    pushback: ByteQueue.new(),
+    flush_byte,
+  }
 }
 
 fn Stream.flushes_by_line(self) -> Bool { @flush_byte != no_byte }

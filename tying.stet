@@ -28,13 +28,20 @@ fn Tied.wait_for_input(edit self, at: Offset, edit into: [u8]) -> Size fails Fau
 // Returns this stream, with all that it has buffered, as one that flushes `output` before each read
 // from its device. If that flush fails, so does the read. Write to it as `device.output`.
 pub fn Stream.tie<D: Device, O: Device>(take self, take output: Stream<O>) -> Stream<Tied<D, O>> {
-  Stream { device: input, window, pushback, flush_byte, has_pending_end } = take self
-  Stream { device: Tied { input, output }, window, pushback, flush_byte, has_pending_end }
+  Stream { device: input, window, read_ahead, pushback, flush_byte, has_pending_end } = take self
+  Stream {
+    device: Tied { input, output },
+    window,
+    read_ahead,
+    pushback,
+    flush_byte,
+    has_pending_end,
+  }
 }
 
 // Returns the input and the output as separate streams again.
 pub fn untie<I: Device, O: Device>(take tied: Stream<Tied<I, O>>) -> (Stream<I>, Stream<O>) {
-  Stream { device, window, pushback, flush_byte, has_pending_end } = take tied
+  Stream { device, window, read_ahead, pushback, flush_byte, has_pending_end } = take tied
   Tied { input, output } = take device
-  (Stream { device: input, window, pushback, flush_byte, has_pending_end }, output)
+  (Stream { device: input, window, read_ahead, pushback, flush_byte, has_pending_end }, output)
 }

@@ -11,6 +11,7 @@
 // can. Each limit is 0 while its path is closed. Closing one is always safe, since the general path
 // opens it again.
 
+import ./read_ahead { Miss }
 import ./seekbuf { Capacity, Device, Fault, Offset }
 
 pub type Window {
@@ -101,6 +102,11 @@ pub fn Window.step_back(edit self, bytes: [u8]) -> Size {
   count
 }
 
+// Where the position is, for a read that found no bytes ahead of it.
+pub fn Window.miss(self) -> Miss {
+  if 0 <= @detour < @bytes.size { :near } else { :far }
+}
+
 // Whether more bytes can be added at the position without leaving a gap in the valid part.
 pub fn Window.has_room(self) -> Bool { @detour == 0 and @cursor < @bytes.size }
 
@@ -161,12 +167,11 @@ pub fn Window.put_and_save<D: Device>(edit self, edit device: D, byte: u8) fails
   }
 }
 
-// Extends the valid part with one call to the device, and returns by how much.
-pub fn Window.load<D: Device>(edit self, edit device: D) -> Size fails Fault {
+// Extends the valid part by at most `size` bytes, with one call to the device.
+pub fn Window.load<D: Device>(edit self, edit device: D, size: Size) fails Fault {
   end = @valid_end()
-  count = read_some(edit device, @start + end, edit @bytes[end..])
-  @settled_end = end + count
-  count
+  limit = min(end + size, @bytes.size)
+  @settled_end = end + read_some(edit device, @start + end, edit @bytes[end..limit])
 }
 
 // Reads from the device at the cursor straight into the caller's memory, and moves past the bytes.

@@ -203,3 +203,28 @@ test "any mix of steps gives the bytes and positions of an unbuffered file" (see
     pair.flush()
   }
 }
+
+fn Pair.seek(edit self, position: Int) { @seek_by(position - @model.position) }
+
+// The stream only changes how it loads after a run of similar moves, which random steps don't make.
+test "so does a reader whose habits change" (seed: u64) {
+  var rng = random.new(seed)
+  capacity = 100 + rng.below(200)
+  contents = any_bytes(edit rng, 2000)
+  flushing = Flushing.all[rng.below(2)]
+  stream = open_file(contents, capacity, flushing)
+  var pair = Pair { stream, model: PlainFile { bytes: contents }, flushing }
+  for _ in 0..40 {
+    pair.seek((max(pair.model.position, 0) + 700 + rng.below(600)) % 2100)
+    pair.read(1 + rng.below(8))
+  }
+
+  for _ in 0..60 {
+    if rng.chance(0.3) { pair.seek(rng.below(2100)) }
+    pair.take_any_step(edit rng, 40)
+    expect pair.stream.position() == pair.model.position
+  }
+
+  pair.plan([])
+  pair.flush()
+}

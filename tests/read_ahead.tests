@@ -1,0 +1,62 @@
+// How much a stream loads, and from where, as its reader's habits change.
+
+import seekbuf { Stream }
+import seekbuf/simulated { Call, File, Scripted }
+import ./helpers { open_file, read_up_to }
+
+const capacity = 1024
+const contents: List<u8> = List.filled_by(16 * capacity, at => u8(at % 251))
+
+fn expect_at(edit stream: Stream<Scripted<File>>, at: Size, size: Size) {
+  stream.seek(at)
+  expect read_up_to(edit stream, size) == contents[at..at + size]
+}
+
+// Each of these offsets is several buffers away from the one before.
+fn scattered(number: Size) -> Size { number * 5 % 13 * capacity + number % 7 }
+
+// Returns a stream that has got used to a reader who jumps about, with no calls recorded.
+fn after_jumping() -> Stream<Scripted<File>> {
+  var stream = open_file(contents, capacity)
+  for number in 0..100 { expect_at(edit stream, scattered(number), 8) }
+  stream.device.calls.clear()
+  stream
+}
+
+test "the first few jumps each load a whole buffer" {
+  var stream = open_file(contents, capacity)
+  for number in 0..16 { expect_at(edit stream, scattered(number), 8) }
+  expect stream.device.calls == List.filled_by(16, n => Call.read(scattered(n), capacity))
+}
+
+test "a reader who keeps jumping loads little, but gets what it asks for in one call" {
+  var stream = after_jumping()
+  expect_at(edit stream, 15_000, 8)
+  expect_at(edit stream, 3000, 500)
+  expect stream.device.calls == [:read(15_000, 64), :read(3000, 500)]
+}
+
+test "a record that was loaded alone is patched with one write" {
+  var stream = after_jumping()
+  expect_at(edit stream, 15_000, 64)
+  stream.seek_by(-64)
+  stream.write([u8(7); 64])
+  stream.flush()
+  expect stream.device.calls == [:read(15_000, 64), :write(15_000, 64)]
+}
+
+test "loads grow back to a whole buffer when the reader stops jumping" {
+  var stream = after_jumping()
+  for at in 0..3 * capacity by 8 { expect_at(edit stream, at, 8) }
+  growing: List<Call> = [:read(0, 64), :read(64, 128), :read(192, 256), :read(448, 512)]
+  expect stream.device.calls == growing + [:read(960, 64), :read(1024, 1024), :read(2048, 1024)]
+}
+
+test "a reader who takes many small pieces after each jump seldom needs a second call" {
+  var stream = open_file(contents, capacity)
+  for number in 0..160 {
+    for piece in 0..10 { expect_at(edit stream, scattered(number) + 30 * piece, 30) }
+  }
+
+  expect stream.device.calls.size <= 170
+}
