@@ -24,6 +24,8 @@
 - Two writes to one buffer are saved by one call, which rewrites the unchanged bytes between them.
 - A read loads a whole buffer, until the reader has jumped far 16 times in a row. Then loads halve,
   down to 64 bytes or what the read asks for. They double each time that the reader stays near.
+- When the reader steps back out of the buffer twice in a row, by at most half its size, the load
+  starts before the position. `read_some` always loads from the position.
 - A read that has to move the buffer saves it first, so it can fail with a write's fault.
 - A stream never retries a fault by itself, even `:interrupted`, and no fault is remembered.
 - A device that takes none of a write, and reports no fault, makes it fail with `:stalled`.

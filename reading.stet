@@ -9,7 +9,7 @@ pub inline fn Stream.read_byte(edit self) -> u8? fails Error {
 
 fn Stream.read_byte_slowly(edit self) -> u8? fails Error {
   var one = [u8(0); 1]
-  if @read_some(edit one) == 0 { none } else { one[0] }
+  if @read(edit one) == 0 { none } else { one[0] }
 }
 
 // Fills `into`, and returns how many bytes it filled, which is fewer only at the end of the input.
@@ -42,7 +42,7 @@ pub fn Stream.read_until(
     ready = @ready().first_items(max_bytes - done)
     if ready.is_empty() {
       var one = [u8(0); 1]
-      count = @receive(edit one) catch fault { fail Error { fault, transferred: done } }
+      count = @look_and_receive(edit one) catch fault { fail Error { fault, transferred: done } }
       if count == 0 { return @report(done) }
       into.push(one[0])
       done += 1
@@ -115,12 +115,27 @@ fn Stream.report(edit self, count: Size) -> Size {
 fn Stream.receive_all(edit self, edit into: [u8]) -> Size fails Error {
   var done: Size = 0
   while done < into.size {
-    count = @receive(edit into[done..]) catch fault { fail Error { fault, transferred: done } }
+    count = @look_and_receive(edit into[done..]) catch fault {
+      fail Error { fault, transferred: done }
+    }
+
     if count == 0 { break }
     done += count
   }
 
   done
+}
+
+// Like `receive`, but if this is the reader's second step back in a row, it first loads what's
+// before the position. Should that stop short, `receive` calls the device again.
+fn Stream.look_and_receive(edit self, edit into: [u8]) -> Size fails Fault {
+  capacity = @window.capacity()
+  is_going_back = @read_ahead.last_miss is :behind and @window.miss() is :behind
+  if is_going_back and into.size < capacity and @pushback.is_empty() {
+    @window.load_behind(edit @device, max(into.size, capacity / 8))  // It may read on a little.
+  }
+
+  @receive(edit into)
 }
 
 // Fills the start of `into`, which isn't empty. Returns 0 only at the end of the input.

@@ -104,7 +104,8 @@ pub fn Window.step_back(edit self, bytes: [u8]) -> Size {
 
 // Where the position is, for a read that found no bytes ahead of it.
 pub fn Window.miss(self) -> Miss {
-  if 0 <= @detour < @bytes.size { :near } else { :far }
+  if 0 <= @detour < @bytes.size { return :near }
+  if -@bytes.size / 2 <= @detour < 0 { :behind } else { :far }
 }
 
 // Whether more bytes can be added at the position without leaving a gap in the valid part.
@@ -172,6 +173,22 @@ pub fn Window.load<D: Device>(edit self, edit device: D, size: Size) fails Fault
   end = @valid_end()
   limit = min(end + size, @bytes.size)
   @settled_end = end + read_some(edit device, @start + end, edit @bytes[end..limit])
+}
+
+// Moves the window so that it has room for `ahead` bytes after the position, and loads all of it.
+pub fn Window.load_behind<D: Device>(edit self, edit device: D, ahead: Size) fails Fault {
+  require ahead <= @bytes.size
+
+  @save(edit device)
+  position = @position()
+  @move_to(max(position + ahead - @bytes.size, 0))
+  @slide()
+  @load(edit device, @bytes.size) catch fault {
+    @move_to(position)
+    fail fault
+  }
+
+  @move_to(position)
 }
 
 // Reads from the device at the cursor straight into the caller's memory, and moves past the bytes.

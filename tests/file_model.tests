@@ -225,6 +225,13 @@ test "so does a reader whose habits change" (seed: u64) {
     expect pair.stream.position() == pair.model.position
   }
 
+  stride = 1 + rng.below(capacity / 2)
+  for step in 0..60 {
+    pair.seek((2100 - step * stride).floor_mod(2100))
+    if rng.chance(0.5) { pair.read(stride) } else { pair.take_any_step(edit rng, 40) }
+    expect pair.stream.position() == pair.model.position
+  }
+
   pair.plan([])
   pair.flush()
 }

@@ -1,6 +1,6 @@
 // How much a stream loads, and from where, as its reader's habits change.
 
-import seekbuf { Stream }
+import seekbuf { Error, Stream }
 import seekbuf/simulated { Call, File, Scripted }
 import ./helpers { open_file, read_up_to }
 
@@ -59,4 +59,48 @@ test "a reader who takes many small pieces after each jump seldom needs a second
   }
 
   expect stream.device.calls.size <= 170
+}
+
+test "reading backward calls the device about once for each buffer" {
+  var stream = open_file(contents, capacity)
+  size = each(1, 24, 64)
+  for number in reverse 0..4 * capacity / size { expect_at(edit stream, number * size, size) }
+  expect stream.device.calls.size == 7 and stream.device.calls.last() == :read(0, capacity)
+}
+
+// Returns a stream whose next step back will be its second, with no calls recorded.
+fn after_stepping_back() -> Stream<Scripted<File>> {
+  var stream = open_file(contents, capacity)
+  for at in [5100, 5050] { expect_at(edit stream, at, 8) }
+  stream.device.calls.clear()
+  stream
+}
+
+test "one step back loads from the position, and the second from before it" {
+  var stream = open_file(contents, capacity)
+  for at in [5100, 5050, 5000, 4200] { expect_at(edit stream, at, 8) }
+  expect stream.device.calls == [:read(5100, 1024), :read(5050, 1024), :read(4104, 1024)]
+}
+
+test "a backward load that stops before the position isn't the end of the file" {
+  var stream = after_stepping_back()
+  stream.device.plan_next([:short(each(1, 895, 896, 897))])
+  expect_at(edit stream, 5000, 8)
+  expect stream.device.calls.size == 2
+}
+
+test "a backward load that fails keeps the position, and the retry loads from there" {
+  var stream = after_stepping_back()
+  stream.device.plan_next([:fault(:io_error)])
+  stream.seek(5000)
+  expect stream.read_byte() fails Error { fault: :io_error, transferred: 0 }
+  expect stream.read_byte() == contents[5000]
+  expect stream.device.calls == [:read(4104, 1024), :read(5000, 1024)]
+}
+
+test "read_some reads from the device once, even on the way back" {
+  var stream = after_stepping_back(), into = [u8(0); 8]
+  stream.device.plan_next([:short(3)])
+  stream.seek(5000)
+  expect stream.read_some(edit into) == 3 and stream.device.calls == [:read(5000, 1024)]
 }
