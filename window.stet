@@ -13,6 +13,7 @@
 
 import ./read_ahead { Miss }
 import ./seekbuf { Capacity, Device, Fault, Offset }
+import ./short
 
 pub type Window {
   bytes: List<u8>,
@@ -274,7 +275,7 @@ pub inline fn Window.try_read(edit self, edit into: [u8]) -> Bool {
 pub inline fn Window.try_write(edit self, bytes: [u8]) -> Bool {
   end = @cursor + bytes.size
   if bytes.is_empty() or end >= @write_limit { return false }
-  @bytes[@cursor..end].copy_from(bytes)
+  short.copy_bytes(edit @bytes[@cursor..end], bytes)
   if @cursor == @unsaved_end { (@cursor, @unsaved_end) = (end, end) } else { @mark_unsaved(end) }
   true
 }
