@@ -21,3 +21,38 @@ pub inline fn copy_bytes(edit into: [u8], bytes: [u8]) {
     into.copy_from(bytes)
   }
 }
+
+const low_bits: u64 = 0x0101_0101_0101_0101
+const high_bits: u64 = 0x8080_8080_8080_8080
+
+// The same, but it also returns whether there's a line break, while it has the bytes at hand.
+pub inline fn copy_text(edit into: [u8], bytes: [u8]) -> Bool {
+  require into.size == bytes.size
+
+  if bytes.size < 8 {
+    if bytes.is_empty() { return false }
+    var has_break = false
+    for step in 0..7 {
+      at = min(step, bytes.size - 1)
+      byte = bytes[at]
+      into[at] = byte
+      has_break = has_break | (byte == '\n')
+    }
+
+    has_break
+  } else if bytes.size <= max_size {
+    var borrows: u64 = 0
+    for step in 0..max_size / 8 {
+      at = min(8 * step, bytes.size - 8)
+      word = bytes.load_le64(at)
+      into.store_le64(at, word)
+      zeroed = word ^ (low_bits * '\n')
+      borrows |= (zeroed -% low_bits) & ~zeroed  // A high bit is set only if some byte is zero.
+    }
+
+    borrows & high_bits != 0
+  } else {
+    into.copy_from(bytes)
+    bytes.last() == '\n' or bytes.has('\n')
+  }
+}

@@ -12,7 +12,7 @@
 // opens it again.
 
 import ./read_ahead { Miss }
-import ./seekbuf { Capacity, Device, Fault, Offset }
+import ./seekbuf { Capacity, Device, Error, Fault, Offset }
 import ./short
 
 pub type Window {
@@ -126,7 +126,7 @@ pub fn Window.put(edit self, bytes: [u8]) -> Size {
   count = min(bytes.size, @bytes.size - @cursor)
   @bytes[@cursor..@cursor + count].copy_from(bytes[..count])
   @mark_unsaved(@cursor + count)
-  @write_limit = @bytes.size
+  @open_fast_writes()
   count
 }
 
@@ -146,11 +146,16 @@ inline fn Window.mark_unsaved(edit self, end: Size) {
 // Writes the unsaved bytes to the device. The range shrinks after every call, so after a failure it
 // holds exactly what the device hasn't taken.
 pub fn Window.save<D: Device>(edit self, edit device: D) fails Fault {
+  if @unsaved_start == @unsaved_end { return }
   @byte_limit = 0
-  if not device.is_seekable() { @write_limit = 0 }  // Its next output should get a whole window.
   while @unsaved_start < @unsaved_end {
     at = @start + @unsaved_start
     @unsaved_start += write_some(edit device, at, @bytes[@unsaved_start..@unsaved_end])
+  }
+
+  if not device.is_seekable() {
+    @slide()  // Its next output gets a whole window.
+    @open_fast_writes()
   }
 }
 
@@ -226,6 +231,10 @@ pub fn Window.open_fast_reads(edit self) {
   if @detour == 0 { (@settled_end, @read_limit) = (@valid_end(), @valid_end()) }
 }
 
+pub fn Window.open_fast_writes(edit self) {
+  if @detour == 0 { @write_limit = @bytes.size }
+}
+
 // Lets `try_write_byte` carry on from a write that ended the unsaved range.
 pub fn Window.open_fast_bytes(edit self) {
   if @unsaved_start < @unsaved_end == @cursor { @byte_limit = @write_limit }
@@ -253,7 +262,7 @@ pub inline fn Window.try_write_byte(edit self, byte: u8) -> Bool {
   has_room = @cursor < @byte_limit
   if has_room {
     @bytes[@cursor] = byte
-    (@cursor, @unsaved_end) = (@cursor + 1, @cursor + 1)
+    @end_output_at(@cursor + 1)
   }
 
   has_room
@@ -276,9 +285,35 @@ pub inline fn Window.try_write(edit self, bytes: [u8]) -> Bool {
   end = @cursor + bytes.size
   if bytes.is_empty() or end >= @write_limit { return false }
   short.copy_bytes(edit @bytes[@cursor..end], bytes)
-  if @cursor == @unsaved_end { (@cursor, @unsaved_end) = (end, end) } else { @mark_unsaved(end) }
+  if @cursor == @unsaved_end { @end_output_at(end) } else { @mark_unsaved(end) }
   true
 }
+
+// Whether so many bytes can go straight after the unsaved ones, without replacing any.
+pub inline fn Window.can_append(self, size: Size) -> Bool {
+  @cursor + size < @write_limit and @cursor == @unsaved_end and @settled_end <= @cursor
+}
+
+// Takes the bytes, and saves up to their last line break. If that fails, only what's before that
+// line break is taken. The bytes replace nothing, so they can be stored before that's known.
+pub inline fn Window.append_by_line<D: Device>(edit self, edit device: D, bytes: [u8]) fails Error {
+  require @can_append(bytes.size)
+
+  has_break = short.copy_text(edit @bytes[@cursor..@cursor + bytes.size], bytes)
+  found = if has_break { bytes.find_last('\n') } else { none }
+  line_break = found else return @end_output_at(@cursor + bytes.size)
+  @end_output_at(@cursor + line_break + 1)
+  @save(edit device) catch fault {
+    @end_output_at(@cursor - 1)
+    fail Error { fault, transferred: line_break }
+  }
+
+  rest = bytes[line_break + 1..]
+  if not device.is_seekable() { short.copy_bytes(edit @bytes[..rest.size], rest) }  // It has slid.
+  @end_output_at(@cursor + rest.size)
+}
+
+inline fn Window.end_output_at(edit self, end: Size) { (@cursor, @unsaved_end) = (end, end) }
 
 // Every transfer goes through these two, which hold the device to its contract.
 

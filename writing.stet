@@ -20,9 +20,15 @@ pub fn Stream.write(edit self, bytes: [u8]) fails Error {
     error.transferred < bytes.size and @position() == (old self).position() + error.transferred
   }
 
-  can_wait = not @flushes_by_line() or (bytes.size < @window.capacity() and not bytes.has('\n'))
-  if can_wait and @window.try_write(bytes) { return }
-  @write_slowly(bytes)
+  if @flushes_by_line() { return @write_by_line(bytes) }
+  if not @window.try_write(bytes) { @write_slowly(bytes) }
+}
+
+inline fn Stream.write_by_line(edit self, bytes: [u8]) fails Error {
+  if not (@device.is_seekable() or @window.can_append(bytes.size)) { @make_way_for_output() }
+  if @window.can_append(bytes.size) { return @window.append_by_line(edit @device, bytes) }
+  can_wait = bytes.size < @window.capacity() and not bytes.has('\n')
+  if not (can_wait and @window.try_write(bytes)) { @write_slowly(bytes) }
 }
 
 fn Stream.write_slowly(edit self, bytes: [u8]) fails Error {
@@ -66,10 +72,17 @@ fn Stream.send(edit self, bytes: [u8]) -> Size fails Fault {
 fn Stream.turn_to_writing(edit self) fails Fault {
   if @device.is_seekable() {
     @move_to(Offset.of(@position()) else fail :out_of_range)
-  } else if @unsaved_size() == 0 {
-    // Input that was read ahead can't be read again, so it's pushed back to free the window.
-    @pushback.push_back(@window.ahead())
-    @window.advance(@window.ahead().size)
-    @window.slide()
+  } else {
+    @make_way_for_output()
   }
+}
+
+// Input that was read ahead from a device that can't seek can't be read again, so it's pushed back
+// to free the window.
+fn Stream.make_way_for_output(edit self) {
+  if @unsaved_size() > 0 { return }
+  @pushback.push_back(@window.ahead())
+  @window.advance(@window.ahead().size)
+  @window.slide()
+  @window.open_fast_writes()
 }

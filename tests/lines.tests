@@ -38,3 +38,20 @@ test "a line break that isn't taken leaves the byte that it would have replaced"
   stream.seek(0)
   expect read_up_to(edit stream, 7) == "aXcd"
 }
+
+test "a line that fits in the buffer goes to a terminal in one call, wherever the last one ended" {
+  var stream = Stream.new(Scripted.new(Terminal.new()), 16, :each_line)
+  for piece in ["0123456789\nab", "cdefghij", "klmn\n"] { stream.write(piece) }
+  expect stream.device.calls == [:write(0, 11), :write(11, 15)]
+  expect stream.device.inner.screen == "0123456789\nabcdefghijklmn\n"
+}
+
+test "text after a line break that isn't taken never reaches the file" {
+  var stream = open_file("", 16, :each_line)
+  stream.write("a")
+  stream.device.plan_next([:fault(:io_error)])
+  expect stream.write("b\ncd") fails Error { fault: :io_error, transferred: 1 }
+  expect stream.size() == 2 and stream.read_byte() is none
+  stream.flush()
+  expect stream.device.inner.bytes == "ab"
+}

@@ -8,3 +8,22 @@ test "a copy of any size moves its bytes, and touches no others" {
   plain[1..size + 1].copy_from(bytes)
   expect fast == plain
 }
+
+test "a line break is noticed at any place, and no other byte is taken for one" {
+  size = each(0..short.max_size + 10)
+  var into = List.filled(size, u8(0))
+  for filler in [u8(0), 1, 9, 11, 'a', 0x8a, 0x8b, 0xff] {
+    var bytes = List.filled(size, filler)
+    expect not short.copy_text(edit into, bytes) and into == bytes
+    for at in 0..size {
+      bytes[at] = '\n'
+      expect short.copy_text(edit into, bytes) and into == bytes
+      bytes[at] = filler
+    }
+  }
+}
+
+test "copying text agrees with a plain copy and a plain search" (bytes: List<u8>) {
+  var into = List.filled(bytes.size, u8(0))
+  expect short.copy_text(edit into, bytes) == bytes.has('\n') and into == bytes
+}
