@@ -37,6 +37,12 @@ pub fn Stream.read_until(
   edit into: List<u8>,
   max_bytes: Size = 1 << 56,
 ) -> Size fails Error {
+  @window.try_read_until(delimiter, edit into, max_bytes)
+    else @read_until_slowly(delimiter, edit into, max_bytes)
+}
+
+fn Stream.read_until_slowly(edit self, delimiter: u8, edit into: List<u8>, max_bytes: Size) -> Size
+    fails Error {
   var done: Size = 0
   while done < max_bytes {
     ready = @ready().first_items(max_bytes - done)

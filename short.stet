@@ -1,8 +1,12 @@
-// Copying a few bytes. `copy_from` picks its moves by the size, and when sizes vary, the processor
-// often guesses wrong. Here most sizes take the same moves, which overlap at the end.
+// Copying and searching a few bytes. The usual ways pick their moves by the size, and when sizes
+// vary, the processor often guesses wrong. Here most sizes take the same moves.
+
+import masks
 
 pub const max_size = 48
+pub const span_size = 128
 
+// The moves overlap at the end, so none of them reaches past it.
 pub inline fn copy_bytes(edit into: [u8], bytes: [u8]) {
   require into.size == bytes.size
 
@@ -55,4 +59,27 @@ pub inline fn copy_text(edit into: [u8], bytes: [u8]) -> Bool {
     into.copy_from(bytes)
     bytes.last() == '\n' or bytes.has('\n')
   }
+}
+
+// Appends the start of `span`, up to and including the delimiter, and returns how many bytes that
+// is. If there's no delimiter, it appends nothing.
+pub inline fn extend_until(edit into: List<u8>, span: [u8], delimiter: u8) -> Size? {
+  require span.size == span_size
+
+  size = into.size
+  nearest = masks.bitmask_x16(k => span[k] == delimiter)
+  if nearest != 0 {
+    count = masks.first_set_bit(nearest) + 1
+    into.extend(span[..16])
+    into.truncate(size + count)
+    return count
+  }
+
+  first = masks.first_set_bit(masks.bitmask_x64(k => span[k] == delimiter))
+  second = masks.first_set_bit(masks.bitmask_x64(k => span[64 + k] == delimiter))
+  count = first + first / 64 * second + 1  // `first` is 64 if its half has no delimiter.
+  if count > span_size { return none }
+  into.extend(span[..max(count, 64)])
+  into.truncate(size + count)
+  count
 }

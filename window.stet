@@ -280,6 +280,19 @@ pub inline fn Window.try_read(edit self, edit into: [u8]) -> Bool {
   true
 }
 
+// Takes the bytes up to and including the delimiter, if it's close, and returns how many.
+pub inline fn Window.try_read_until(
+  edit self,
+  delimiter: u8,
+  edit into: List<u8>,
+  max_bytes: Size,
+) -> Size? {
+  if @cursor + short.span_size > @read_limit or max_bytes < short.span_size { return none }
+  count = try short.extend_until(edit into, @bytes[@cursor..@cursor + short.span_size], delimiter)
+  @cursor += count
+  count
+}
+
 // It leaves a write that would fill the window, since one as large as the window goes round it.
 pub inline fn Window.try_write(edit self, bytes: [u8]) -> Bool {
   end = @cursor + bytes.size

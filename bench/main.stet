@@ -66,14 +66,27 @@ fn write_pieces(edit stream: Stream<File>, text: [u8], size: Size) -> Int {
   text.size.ceil_div(size)
 }
 
-fn read_lines(edit stream: Stream<File>) -> Int {
+fn read_fields(edit stream: Stream<File>, delimiter: u8) -> Int {
   var text = List<u8>(), calls = 0
-  while stream.read_until('\n', edit text) > 0 {
+  while stream.read_until(delimiter, edit text) > 0 {
     text.clear()
     calls += 1
   }
 
   calls
+}
+
+fn use_tiny_streams() -> Int {
+  var text = List<u8>()
+  for _ in 0..1_000_000 {
+    var stream = Stream.new(File.new(line))
+    text.clear()
+    _ = stream.read_until('\n', edit text)
+    stream.write(text)
+    stream.flush()
+  }
+
+  1_000_000
 }
 
 fn seek_and_read(edit stream: Stream<File>) -> Int {
@@ -99,7 +112,11 @@ fn main() {
   time("read a byte, write a byte", text, job: alternate)
   time("seek, read a byte", text, job: seek_and_read)
   time("peek at 4 bytes, read one", text, job: peek_pieces)
-  time("read_until, 65 bytes", text, job: read_lines)
+  time("read_until, 5 bytes", text, job: (edit stream) => read_fields(edit stream, ' '))
+  time("read_until, 65 bytes", text, job: (edit stream) => read_fields(edit stream, '\n'))
+  long_lines = concat(["x".repeat(299), "\n"]).repeat(file_size / 300)
+  time("read_until, 300 bytes", long_lines, job: (edit stream) => read_fields(edit stream, '\n'))
+  time("a new stream, for one line", line, job: (edit _stream) => use_tiny_streams())
   for size in [16, 1 << 20] {
     time("read {size} bytes", text, job: (edit stream) => read_pieces(edit stream, size))
     time("write {size} bytes", text, job: (edit stream) => write_pieces(edit stream, text, size))

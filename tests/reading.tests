@@ -1,3 +1,4 @@
+import random
 import seekbuf { Error }
 import ./helpers { open_file, read_up_to }
 
@@ -65,3 +66,22 @@ test "a file that grows is read past its old end" {
 
 expect "{Error { fault: :no_space }}" == "the device is full"
 expect "{Error { fault: :no_space, transferred: 3 }}" == "the device is full after 3 bytes"
+
+test "read_until gives the lines of a plain split, whatever their lengths and the limit" (
+  seed: u64,
+) {
+  var rng = random.new(seed), text = List<u8>(), line = List<u8>()
+  for _ in 0..40 {
+    text.grow_by(rng.below(160), u8('a' + rng.below(26)))
+    text.push('\n')
+  }
+
+  var stream = open_file(text, 1024), at = 0
+  while at < text.size {
+    max_bytes = if rng.chance(0.5) { 1000 } else { rng.below(200) }
+    size = min(text[at..].find_or_end('\n') + 1, max_bytes)
+    line.clear()
+    expect stream.read_until('\n', edit line, max_bytes) == size and line == text[at..at + size]
+    at += size
+  }
+}

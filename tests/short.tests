@@ -27,3 +27,15 @@ test "copying text agrees with a plain copy and a plain search" (bytes: List<u8>
   var into = List.filled(bytes.size, u8(0))
   expect short.copy_text(edit into, bytes) == bytes.has('\n') and into == bytes
 }
+
+test "extend_until stops after the first delimiter, wherever it is" {
+  at = each(0..short.span_size)
+  var span = List.filled_by(short.span_size, k => u8(k + 11)), into = copy "before".bytes
+  expect short.extend_until(edit into, span, '\n') is none and into == "before"
+  for later in [at, at + 1, at + 64] {
+    if later < span.size { span[later] = '\n' }
+    into.truncate(6)
+    expect short.extend_until(edit into, span, '\n') == at + 1
+    expect into == concat(["before", span[..at + 1]])
+  }
+}
