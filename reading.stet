@@ -14,7 +14,7 @@ fn Stream.read_byte_slowly(edit self) -> u8? fails Error {
 
 // Fills `into`, and returns how many bytes it filled, which is fewer only at the end of the input.
 // If it fails, the first `transferred` bytes of `into` have been read.
-pub fn Stream.read(edit self, edit into: [u8]) -> Size fails Error {
+pub inline fn Stream.read(edit self, edit into: [u8]) -> Size fails Error {
   tested claim if succeeds { @position() == (old self).position() + result }
   tested claim if fails Error(error) { @position() == (old self).position() + error.transferred }
 
@@ -160,6 +160,7 @@ fn Stream.fetch(edit self, edit into: [u8]) -> Size fails Fault {
   @read_ahead.note(@window.miss(), @window.capacity())
   @make_room()
   @window.load(edit @device, max(@read_ahead.size, into.size))
+  if @device.is_seekable() { @window.open_fast_writes() }  // What's read is often patched.
   @copy_ready(edit into)
 }
 

@@ -14,7 +14,8 @@ pub fn Stream.seek(edit self, position: Int) fails Error {
   tested claim identical(@device, old @device) and @window.holds_same_as(old @window)
 
   if not @device.is_seekable() { fail Error { fault: :not_seekable } }
-  @move_to(Size.of(position) else fail Error { fault: :out_of_range })
+  offset = Size.of(position) else fail Error { fault: :out_of_range }
+  if not @window.try_move_to(offset) { @move_to(offset) }
 }
 
 // Moves forward, or back if the distance is negative.

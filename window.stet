@@ -36,6 +36,7 @@ pub type Window {
   // For `try_write_byte`, which ends the unsaved range at the cursor without looking at it. So
   // whatever empties that range, or moves the cursor back, has to close this.
   byte_limit: Size = 0,
+  last_write_size: Size = 0,
 }
   where unsaved_start <= unsaved_end <= bytes.size,
     cursor <= bytes.size,
@@ -242,6 +243,13 @@ pub fn Window.open_fast_bytes(edit self) {
 
 pub fn Window.close_fast_paths(edit self) { (@read_limit, @write_limit, @byte_limit) = (0, 0, 0) }
 
+pub inline fn Window.try_move_to(edit self, position: Offset) -> Bool {
+  index = position - @start
+  if not (0 <= index < @read_limit) { return false }
+  (@cursor, @byte_limit) = (index, 0)
+  true
+}
+
 pub inline fn Window.try_peek_byte(self) -> u8? {
   if @cursor < @read_limit { @bytes[@cursor] } else { none }
 }
@@ -262,7 +270,7 @@ pub inline fn Window.try_write_byte(edit self, byte: u8) -> Bool {
   has_room = @cursor < @byte_limit
   if has_room {
     @bytes[@cursor] = byte
-    @end_output_at(@cursor + 1)
+    (@cursor, @unsaved_end) = (@cursor + 1, @cursor + 1)
   }
 
   has_room
@@ -297,8 +305,15 @@ pub inline fn Window.try_read_until(
 pub inline fn Window.try_write(edit self, bytes: [u8]) -> Bool {
   end = @cursor + bytes.size
   if bytes.is_empty() or end >= @write_limit { return false }
-  short.copy_bytes(edit @bytes[@cursor..end], bytes)
-  if @cursor == @unsaved_end { @end_output_at(end) } else { @mark_unsaved(end) }
+
+  // The processor soon learns the moves for a size that repeats, and there are fewer of them.
+  if replace(edit @last_write_size, bytes.size) == bytes.size {
+    @bytes[@cursor..end].copy_from(bytes)
+  } else {
+    short.copy_bytes(edit @bytes[@cursor..end], bytes)
+  }
+
+  if @cursor == @unsaved_end { (@cursor, @unsaved_end) = (end, end) } else { @mark_unsaved(end) }
   true
 }
 
@@ -314,19 +329,21 @@ pub inline fn Window.append_by_line<D: Device>(edit self, edit device: D, bytes:
 
   has_break = short.copy_text(edit @bytes[@cursor..@cursor + bytes.size], bytes)
   found = if has_break { bytes.find_last('\n') } else { none }
-  line_break = found else return @end_output_at(@cursor + bytes.size)
-  @end_output_at(@cursor + line_break + 1)
+  line_break = found else {
+    (@cursor, @unsaved_end) = (@cursor + bytes.size, @cursor + bytes.size)
+    return
+  }
+
+  (@cursor, @unsaved_end) = (@cursor + line_break + 1, @cursor + line_break + 1)
   @save(edit device) catch fault {
-    @end_output_at(@cursor - 1)
+    (@cursor, @unsaved_end) = (@cursor - 1, @cursor - 1)
     fail Error { fault, transferred: line_break }
   }
 
   rest = bytes[line_break + 1..]
   if not device.is_seekable() { short.copy_bytes(edit @bytes[..rest.size], rest) }  // It has slid.
-  @end_output_at(@cursor + rest.size)
+  (@cursor, @unsaved_end) = (@cursor + rest.size, @cursor + rest.size)
 }
-
-inline fn Window.end_output_at(edit self, end: Size) { (@cursor, @unsaved_end) = (end, end) }
 
 // Every transfer goes through these two, which hold the device to its contract.
 

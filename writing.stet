@@ -24,7 +24,7 @@ pub fn Stream.write(edit self, bytes: [u8]) fails Error {
   if not @window.try_write(bytes) { @write_slowly(bytes) }
 }
 
-inline fn Stream.write_by_line(edit self, bytes: [u8]) fails Error {
+fn Stream.write_by_line(edit self, bytes: [u8]) fails Error {
   if not (@device.is_seekable() or @window.can_append(bytes.size)) { @make_way_for_output() }
   if @window.can_append(bytes.size) { return @window.append_by_line(edit @device, bytes) }
   can_wait = bytes.size < @window.capacity() and not bytes.has('\n')
