@@ -15,8 +15,8 @@ fn Stream.read_byte_slowly(edit self) -> u8? fails Error {
 // Fills `into`, and returns how many bytes it filled, which is fewer only at the end of the input.
 // If it fails, the first `transferred` bytes of `into` have been read.
 pub inline fn Stream.read(edit self, edit into: [u8]) -> Size fails Error {
-  tested claim if succeeds { @position() == (old self).position() + result }
-  tested claim if fails Error(error) { @position() == (old self).position() + error.transferred }
+  claim if succeeds { @position() == (old self).position() + result }
+  claim if fails Error(error) { @position() == (old self).position() + error.transferred }
 
   if into.is_empty() or @window.try_read(edit into) { return into.size }
   @report(@receive_all(edit into))
@@ -78,7 +78,7 @@ fn Stream.peek_byte_slowly(edit self) -> u8? fails Error {
 // Like `read`, but the bytes are still there to be read, even if it fails. `into` may be larger
 // than the buffer.
 pub fn Stream.peek(edit self, edit into: [u8]) -> Size fails Error {
-  tested claim @position() == (old self).position()
+  claim @position() == (old self).position()
 
   if @window.try_peek(edit into) { into.size } else { @peek_slowly(edit into) }
 }
@@ -102,8 +102,8 @@ pub inline fn Stream.unread_byte(edit self, byte: u8) {
 // They needn't be the ones that were read, and never change the file. Seeking or writing in a file
 // forgets them.
 pub fn Stream.unread(edit self, bytes: [u8]) {
-  tested claim @position() == (old self).position() - bytes.size
-  tested claim identical(@device, old @device) and @window.holds_same_as(old @window)
+  claim @position() == (old self).position() - bytes.size
+  claim identical(@device, old @device) and @window.holds_same_as(old @window)
 
   holds_output = not @device.is_seekable() and @unsaved_size() > 0
   matched = if @pushback.is_empty() and not holds_output { @window.step_back(bytes) } else { 0 }
@@ -119,6 +119,9 @@ fn Stream.report(edit self, count: Size) -> Size {
 }
 
 fn Stream.receive_all(edit self, edit into: [u8]) -> Size fails Error {
+  claim if succeeds { @position() == (old self).position() + result }
+  claim if fails Error(error) { @position() == (old self).position() + error.transferred }
+
   var done: Size = 0
   while done < into.size {
     count = @look_and_receive(edit into[done..]) catch fault {
@@ -135,6 +138,9 @@ fn Stream.receive_all(edit self, edit into: [u8]) -> Size fails Error {
 // Like `receive`, but if this is the reader's second step back in a row, it first loads what's
 // before the position. Should that stop short, `receive` calls the device again.
 fn Stream.look_and_receive(edit self, edit into: [u8]) -> Size fails Fault {
+  claim if succeeds { @position() == (old self).position() + result }
+  claim if fails { @position() == (old self).position() }
+
   capacity = @window.capacity()
   is_going_back = @read_ahead.last_miss is :behind and @window.miss() is :behind
   if is_going_back and into.size < capacity and @pushback.is_empty() {

@@ -47,6 +47,8 @@ pub unique type Stream<D: Device> {
   // or a short read came across is kept, until a read reports it by returning nothing.
   has_pending_end: Bool = false,
 }
+  // No fast read or seek can skip bytes that were pushed back.
+  claim @pushback.is_empty() or not @window.has_fast_reads()
 
 pub fn Stream.new(
   take device: D,

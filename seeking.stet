@@ -9,9 +9,9 @@ pub fn Stream.position(self) -> Int { @window.position() - @pushback.size() }
 // Moves to an offset from 0 to 2^56, which may be past the end of the file. This never calls the
 // device: if the offset is outside the buffer, the next read or write does what's needed.
 pub fn Stream.seek(edit self, position: Int) fails Error {
-  tested claim succeeds == (@device.is_seekable() and 0 <= position <= 1 << 56)
-  tested claim if succeeds { @position() == position } else { identical(self, old self) }
-  tested claim identical(@device, old @device) and @window.holds_same_as(old @window)
+  claim succeeds == (@device.is_seekable() and 0 <= position <= 1 << 56)
+  claim if succeeds { @position() == position } else { identical(self, old self) }
+  claim identical(@device, old @device) and @window.holds_same_as(old @window)
 
   if not @device.is_seekable() { fail Error { fault: :not_seekable } }
   offset = Size.of(position) else fail Error { fault: :out_of_range }

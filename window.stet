@@ -44,10 +44,10 @@ pub type Window {
     write_limit <= bytes.size,
     byte_limit <= bytes.size,
     byte_limit == 0 or unsaved_end <= cursor
-  tested claim @start + @cursor + @detour >= 0
-  tested claim @cursor <= max(@settled_end, @unsaved_end)  // A write never leaves a gap.
-  tested claim @detour == 0 or @cursor + @read_limit + @write_limit + @byte_limit == 0
-  tested claim @byte_limit == 0 or @unsaved_start < @unsaved_end
+  claim @start + @cursor + @detour >= 0
+  claim @cursor <= max(@settled_end, @unsaved_end)  // A write never leaves a gap.
+  claim @detour == 0 or @cursor + @read_limit + @write_limit + @byte_limit == 0
+  claim @byte_limit == 0 or @unsaved_start < @unsaved_end
 
 pub fn Window.new(capacity: Capacity) -> Window { Window { bytes: List.filled(capacity, u8(0)) } }
 
@@ -72,6 +72,8 @@ pub spec fn Window.holds_same_as(self, other: Window) -> Bool {
     and @unsaved_start == other.unsaved_start
     and @unsaved_end == other.unsaved_end
 }
+
+pub spec fn Window.has_fast_reads(self) -> Bool { @read_limit > 0 }
 
 // The valid bytes from the cursor on.
 pub fn Window.ahead(self) -> [u8] {
@@ -134,6 +136,7 @@ pub fn Window.put(edit self, bytes: [u8]) -> Size {
 // Moves the cursor past bytes that were just stored, anywhere in the window.
 inline fn Window.mark_unsaved(edit self, end: Size) {
   require @cursor <= end <= @bytes.size
+  proved require @detour == 0
 
   if @unsaved_start == @unsaved_end {
     (@settled_end, @unsaved_start, @unsaved_end) = (@valid_end(), @cursor, end)

@@ -15,8 +15,8 @@ fn Stream.write_byte_slowly(edit self, byte: u8) fails Error {
 // If this fails, exactly the first `transferred` bytes were taken, and at least one wasn't. To
 // retry, write the rest.
 pub fn Stream.write(edit self, bytes: [u8]) fails Error {
-  tested claim if succeeds { @position() == (old self).position() + bytes.size }
-  tested claim if fails Error(error) {
+  claim if succeeds { @position() == (old self).position() + bytes.size }
+  claim if fails Error(error) {
     error.transferred < bytes.size and @position() == (old self).position() + error.transferred
   }
 
@@ -40,8 +40,8 @@ fn Stream.write_slowly(edit self, bytes: [u8]) fails Error {
 
 // Writes all the unsaved bytes to the device. If it fails, the rest are kept for the next try.
 pub fn Stream.flush(edit self) fails Error {
-  tested claim succeeds == (@unsaved_size() == 0)
-  tested claim @position() == (old self).position()
+  claim succeeds == (@unsaved_size() == 0)
+  claim @position() == (old self).position()
 
   @window.save(edit @device) catch fault { fail Error { fault } }
 }
