@@ -60,9 +60,27 @@ calls, and makes the ones that you choose stop short or fail. For a device of yo
 four members of the trait in device.stet.
 
 ## Speed
-bench/main.stet times each kind of call on a simulated file of 256 MB. Build it with
-`stet build bench/main.stet -o tmp/bench`. On one x86-64 machine, `read_byte` took about 0.7 ns and
-`write_byte` 1.5 to 2 ns, where glibc's `getc_unlocked` and `putc_unlocked` took 0.6 and 0.9.
+bench/mix.stet times a mix of everyday work, with the default buffer. Build it with
+`stet build bench/mix.stet -o tmp/mix`. These are best times on one x86-64 machine, where runs vary
+by 20% or more, and they include the simulated devices' own work.
+
+| Job | ms |
+|-|-|
+| Copy 256 MB a byte at a time | 550 |
+| Split it into words, by peeking and pushing back | 1,000 |
+| Read it by lines | 80 |
+| Write it in pieces of 1 to 40 bytes, buffered or flushed by line | 175 or 330 |
+| Copy it in transfers of 1 MB | 85 |
+| Patch a million records, in order or scattered | 20 or 145 |
+| Read a million records backward | 10 |
+| Write a million chunks, and seek back to give each its length | 95 |
+| Exchange a million lines over a pipe | 120 |
+| Answer a million prompts | 50 |
+
+bench/main.stet times each kind of call alone: `read_byte` takes about 0.6 ns, and `write_byte` 1.3.
+
+package.counts guides how the compiler lays out the code, and changes no answer. After editing the
+code, renew it with `stet build bench/mix.stet -o tmp/mix --profile --for-package -- tmp/mix 1`.
 
 ## What's proved
 The proofs are for streams over the simulated file, and over a pipe that's tied to a terminal, with
@@ -79,7 +97,8 @@ a short transfer or a failure possible at any call (proved.stet).
 Which bytes are read and written is tested, and not proved. Random mixes of calls, with short
 transfers and failures, are compared with a plain unbuffered file, and with the two ends of a pipe.
 That covers retrying, peeking, pushing back and flushing by line. Examples test the number of device
-calls, direct transfers and the terminal.
+calls, how loads follow a reader who jumps or works backward, direct transfers and the terminal. The
+short copies and searches in short.stet are compared with plain ones.
 
 Some indexes and sums are checked at run time. A stream panics if its device reports more bytes
 than it was asked to move, and so does `into_device` if there are unsaved bytes.
