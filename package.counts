@@ -71,7 +71,7 @@
 =Tied_read_for_Device#c735c88c 50246c2c 524288 abc380abc380000080000001000001
 =Tied_wait_for_input#9963ed81 226fa55c 524288 abc380000080000001
 @./simulated
-=File_is_seekable_for_Device#a4952443 00000000 16777216 000080
+=File_is_seekable_for_Device#a4952443 00000000 33554432 000080
 =File_read_for_Device#1219a3d6 df02c38c 1048576 cb108000005c1c3480
 =File_write_for_Device#ce074ca1 5a2be8b8 4194304 cb1080000001c040801b747f1b7401725d0100010100007f4f1a7b00010100007b
 =Pipe_is_seekable_for_Device#8f3e61f3 00000000 4194304 000080
@@ -84,7 +84,7 @@
 =Scripted_plan_next#f1a3a33b 30ee5a9c 32768 585b801b7482c64180000080
 =Scripted_read_for_Device#ab806350 5d1cf7d3 524288 abc380642480000080000001000001
 =Scripted_write_for_Device#fc11df08 5d1cf7d3 1048576 abc380642480000080000001000001
-=Terminal_is_seekable_for_Device#72961299 00000000 2097152 000080
+=Terminal_is_seekable_for_Device#72961299 00000000 4194304 000080
 =Terminal_read_for_Device#ad653091 6cee7a43 524288 10dd80abc380000001825180000180000101824080d1718000018076ce80
 =Terminal_type_keys#25be68b1 426b716c 524288 585b801b748054c88057ce80000101000280000180000101000380c5ef8093a201cdcb01000080000001000001
 =Terminal_write_for_Device#12b3e812 00000000 524288 000080
@@ -108,10 +108,10 @@
 =Window_position#258cdbb7 0974dccb 8388608 676280
 =Window_put#64ab2722 6f2d4d00 262144 cd3280585b7fca777d2a3280
 =Window_put_and_save#f3ab60c1 e41158cd 8192 1b7480abc301000101000001d73c8000008070f601dafb010ad8010ad801b78201000001000001000001000001
-=Window_save#08f75e04 e81f8fea 524288 10dd800000010001801b748224d78093a280cdcb800000010000013e8080cb1080f13e80000080000001
-=Window_save#112ee993 bf688350 4194304 10dd800000750001801b748224d78093a280cdcb800000010000013e808043af01cb1080b78280000001
-=Window_save#4d9c4dfb e81f8fea 524288 10dd800000800001011b740124d70193a201cdcb010000010000013e8001cb1001f13e01000001000001
-=Window_save#7ee34163 e81f8fea 1048576 10dd8000007e00017e1b748024d77e93a27ecdcb7e0000010000013e807ecb107ef13e7e00007e000001
+=Window_save#08f75e04 b3b0e656 524288 10dd800000013e80800001800001801b748224d78093a280cdcb800000010000013e8080cb1080f13e80000080000001
+=Window_save#112ee993 240c6e86 4194304 10dd800000753e80800001010001801b748224d78093a280cdcb800000010000013e808043af01cb1080b78280000001
+=Window_save#4d9c4dfb b3b0e656 524288 10dd800000803e80010001010001011b740124d70193a201cdcb010000010000013e8001cb1001f13e01000001000001
+=Window_save#7ee34163 b3b0e656 1048576 10dd8000007e3e807e00017e00017e1b748024d77e93a27ecdcb7e0000010000013e807ecb107ef13e7e00007e000001
 =Window_slide#caf64192 ea28c194 4194304 7c3280b78280000001
 =Window_step_back#23284daf ce25bdd3 4096 76ce80
 =Window_unsaved_size#ef8697b5 b8fe6473 524288 42c980

@@ -152,6 +152,9 @@ inline fn Window.mark_unsaved(edit self, end: Size) {
 pub fn Window.save<D: Device>(edit self, edit device: D) fails Fault {
   if @unsaved_start == @unsaved_end { return }
   @byte_limit = 0
+
+  // If this fails, the saved bytes stay in the window, where pushing back may make input of them.
+  if not device.is_seekable() { @write_limit = 0 }
   while @unsaved_start < @unsaved_end {
     at = @start + @unsaved_start
     @unsaved_start += write_some(edit device, at, @bytes[@unsaved_start..@unsaved_end])

@@ -55,3 +55,12 @@ test "text after a line break that isn't taken never reaches the file" {
   stream.flush()
   expect stream.device.inner.bytes == "ab"
 }
+
+test "a write after a line break that wasn't taken doesn't replace what was pushed back" {
+  var stream = Stream.new(Scripted.new(Terminal.new()), 16, :each_line)
+  stream.device.plan_next([:short(2), :fault(:would_block)])
+  expect stream.write("ab\n") fails Error { fault: :would_block, transferred: 2 }
+  stream.unread_byte('b')
+  stream.write_byte('c')
+  expect stream.read_byte() == 'b'
+}
