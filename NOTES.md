@@ -32,7 +32,9 @@
 - A write to a file goes where the pushed-back bytes began, and forgets them even if it then fails.
 - Pushing back past the start makes the position negative. A write to a file is refused there, with
   `:out_of_range`.
-- A line break whose flush fails isn't taken, though the text before it may be.
+- When flushing by line, a write's last line break is only taken once it's on the device. A write
+  that fails before then may have taken earlier line breaks that are still unsaved. The retry saves
+  them.
 - A pipe or a terminal refuses every seek. Its position counts the bytes read and written.
 - A stream on a pipe or a terminal sends its own output before it reads. If that would block, it
   reads anyway, so that the two ends can't wait for each other. Any other fault fails the read.

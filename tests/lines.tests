@@ -30,6 +30,15 @@ test "a line break that can't be flushed isn't taken, so retrying it sends the l
   expect stream.device.inner.screen == "abc\n" and stream.unsaved_size() == 1
 }
 
+test "a write that fails may take an earlier line break unsaved, and its retry saves both" {
+  var stream = Stream.new(Scripted.new(Terminal.new()), each(3, 16), :each_line)
+  stream.device.plan_next([:fault(:io_error)])
+  expect stream.write("\n\n") fails Error { fault: :io_error, transferred: 1 }
+  expect stream.device.inner.screen == "" and stream.unsaved_size() == 1
+  stream.write("\n")
+  expect stream.device.inner.screen == "\n\n" and stream.unsaved_size() == 0
+}
+
 test "a line break that isn't taken leaves the byte that it would have replaced" {
   var stream = open_file("abcd", 8, :each_line)
   expect stream.read_byte() == 'a'
