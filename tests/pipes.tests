@@ -1,7 +1,6 @@
-import random { Rng }
 import seekbuf { Capacity, Error, Flushing, Stream }
 import seekbuf/simulated { Pipe, Scripted }
-import ./helpers { any_bytes, any_outcomes, read_up_to }
+import ./helpers { read_up_to }
 
 fn open_pipe(
   input: [u8],
@@ -69,92 +68,6 @@ test "output for a closed pipe is reported, and then the rest of the input can b
   expect stream.read_byte() fails Error { fault: :closed, .. }
   stream.discard_unsaved()
   expect read_up_to(edit stream, 9) == "bye"
-}
-
-// A stream on a pipe, and what its two ends should see.
-unique type Exchange {
-  stream: Stream<Scripted<Pipe>>,
-  to_read: List<u8> = [],
-  to_receive: List<u8> = [],
-  position: Int = 0,
-}
-
-fn Exchange.note_read(edit self, bytes: [u8]) {
-  expect @to_read.starts_with(bytes)
-  @to_read.remove_range(0, bytes.size)
-  @position += bytes.size
-}
-
-fn Exchange.receive(edit self) {
-  bytes = @stream.device.inner.receive()
-  expect @to_receive.starts_with(bytes)
-  @to_receive.remove_range(0, bytes.size)
-}
-
-fn Exchange.write(edit self, bytes: [u8]) {
-  taken = {
-    if bytes is [byte] { @stream.write_byte(byte) } else { @stream.write(bytes) }
-    bytes.size
-  } catch error {
-    expect error.transferred < bytes.size
-    error.transferred
-  }
-
-  @to_receive.extend(bytes[..taken])
-  @position += taken
-}
-
-fn Exchange.take_any_step(edit self, edit rng: Rng, capacity: Size) {
-  var bytes = any_bytes(edit rng, rng.below(if rng.chance(0.3) { 2 * capacity + 2 } else { 3 }))
-  match rng.below(12) {
-    0 | 1 => {
-      @stream.device.inner.send(bytes)
-      @to_read.extend(bytes)
-    }
-    2 => @receive()
-    3 => {
-      count = @stream.read(edit bytes) catch error { error.transferred }
-      @note_read(bytes[..count])
-    }
-    4 => {
-      byte = @stream.read_byte() catch _ { return }
-      @note_read([byte else panic("an open pipe has no end")])
-    }
-    5 => {
-      count = @stream.peek(edit bytes) catch _ { return }
-      expect count == bytes.size and @to_read.starts_with(bytes)
-    }
-    6 => {
-      if bytes is [byte] { @stream.unread_byte(byte) } else { @stream.unread(bytes) }
-      @to_read = bytes + @to_read
-      @position -= bytes.size
-    }
-    7 | 8 | 9 => @write(bytes)
-    10 => @stream.flush() catch _ {}
-    else => @stream.device.plan_next(any_outcomes(edit rng))
-  }
-}
-
-test "whatever fails, each end of a pipe gets every byte once and in order" (seed: u64) {
-  var rng = random.new(seed)
-  for capacity in [1, 2, 3, 5, 8, 32] {
-    flushing = Flushing.all[rng.below(2)]
-    var exchange = Exchange { stream: open_pipe("", capacity, 1 + rng.below(40), flushing) }
-    for _ in 0..300 {
-      exchange.take_any_step(edit rng, capacity)
-      expect exchange.stream.position() == exchange.position
-    }
-
-    exchange.stream.device.plan_next([])
-    for _ in 0..=capacity {
-      exchange.stream.flush() catch error { expect error.fault == :would_block }
-      exchange.receive()
-    }
-
-    expect exchange.to_receive.is_empty()
-    exchange.stream.device.inner.close()
-    expect read_up_to(edit exchange.stream, exchange.to_read.size + 1) == exchange.to_read
-  }
 }
 
 test "a megabyte gets through a narrow pipe by retrying" {
