@@ -30,6 +30,8 @@
 - A stream never retries a fault by itself, even `:interrupted`, and no fault is remembered.
 - A device that takes none of a write, and reports no fault, makes it fail with `:stalled`.
 - A write to a file goes where the pushed-back bytes began, and forgets them even if it then fails.
+- `discard_unsaved` keeps what was pushed back. A file's unsaved bytes that were only peeked at are
+  gone, and the next read gets the device's.
 - Pushing back past the start makes the position negative. A write to a file is refused there, with
   `:out_of_range`.
 - When flushing by line, a write's last line break is only taken once it's on the device. A write

@@ -84,13 +84,21 @@ pub fn Stream.peek(edit self, edit into: [u8]) -> Size fails Error {
 }
 
 fn Stream.peek_slowly(edit self, edit into: [u8]) -> Size fails Error {
+  pushed_size = @pushback.size()
   count = @receive_all(edit into) catch error {
-    @unread(into[..error.transferred])
+    @undo_read(into[..error.transferred], pushed_size)
     fail Error { fault: error.fault }
   }
 
-  @unread(into[..count])
+  @undo_read(into[..count], pushed_size)
   count
+}
+
+// Gives back bytes that were just read, of which the first `pushed_size` came from the pushback.
+// The others are a file's own, so the cursor may move back over them even if they're unsaved.
+fn Stream.undo_read(edit self, bytes: [u8], pushed_size: Size) {
+  if not @device.is_seekable() { return @unread(bytes) }
+  @put_back(bytes, max(bytes.size - pushed_size, 0))
 }
 
 // Makes this the next byte to be read.
@@ -105,8 +113,13 @@ pub fn Stream.unread(edit self, bytes: [u8]) {
   claim @position() == (old self).position() - bytes.size
   claim identical(@device, old @device) and @window.holds_same_as(old @window)
 
-  holds_output = not @device.is_seekable() and @unsaved_size() > 0
-  matched = if @pushback.is_empty() and not holds_output { @window.step_back(bytes) } else { 0 }
+  // An unsaved byte can't stand in for one of these. It may be discarded, or be a pipe's output.
+  @put_back(bytes, @window.saved_size_behind())
+}
+
+// Moves the cursor back over at most `max_step` bytes that match, and pushes back the rest.
+fn Stream.put_back(edit self, bytes: [u8], max_step: Size) {
+  matched = if @pushback.is_empty() { @window.step_back(bytes.last_items(max_step)) } else { 0 }
   if matched == bytes.size { return }
   @window.close_fast_paths()  // They know nothing of the pushback.
   @pushback.push_front(bytes[..bytes.size - matched])

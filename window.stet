@@ -98,6 +98,12 @@ pub fn Window.advance(edit self, count: Size) {
   @cursor += count
 }
 
+// How far the cursor can move back without passing an unsaved byte.
+pub fn Window.saved_size_behind(self) -> Size {
+  if @unsaved_size() == 0 or @cursor <= @unsaved_start { return @cursor }
+  max(@cursor - @unsaved_end, 0)
+}
+
 // Moves back over as much of the end of `bytes` as matches what's before the cursor, and returns
 // how far it moved.
 pub fn Window.step_back(edit self, bytes: [u8]) -> Size {
@@ -267,7 +273,7 @@ pub inline fn Window.try_read_byte(edit self) -> u8? {
 }
 
 pub inline fn Window.try_unread_byte(edit self, byte: u8) -> Bool {
-  if not (0 < @cursor <= @read_limit and @bytes[@cursor - 1] == byte) { return false }
+  if not (@unsaved_end < @cursor <= @read_limit and @bytes[@cursor - 1] == byte) { return false }
   (@cursor, @byte_limit) = (@cursor - 1, 0)
   true
 }

@@ -143,6 +143,13 @@ fn Pair.flush(edit self) {
   expect @stream.device.inner.bytes == @model.bytes and @stream.unsaved_size() == 0
 }
 
+// The file is left as the device has it, and what was pushed back stays.
+fn Pair.discard_unsaved(edit self) {
+  @model.bytes = @stream.device.inner.bytes
+  @stream.discard_unsaved()
+  expect @stream.unsaved_size() == 0
+}
+
 fn Pair.seek_by(edit self, distance: Int) {
   target = @model.position + distance
   calls = @stream.device.calls.size
@@ -196,6 +203,24 @@ test "any mix of steps gives the bytes and positions of an unbuffered file" (see
     var pair = Pair { stream, model: PlainFile { bytes: contents }, flushing }
     for _ in 0..300 {
       pair.take_any_step(edit rng, capacity)
+      expect pair.stream.position() == pair.model.position
+    }
+
+    pair.plan([])
+    pair.flush()
+  }
+}
+
+test "so does a mix that sometimes gives up on its unsaved bytes" (seed: u64) {
+  var rng = random.new(seed)
+  for capacity in [2, 5, 32, 200] {
+    contents = any_bytes(edit rng, rng.below(4 * capacity))
+    flushing = Flushing.all[rng.below(2)]
+    stream = open_file(contents, capacity, flushing)
+    var pair = Pair { stream, model: PlainFile { bytes: contents }, flushing }
+    for _ in 0..150 {
+      pair.take_any_step(edit rng, capacity)
+      if rng.chance(0.1) { pair.discard_unsaved() }
       expect pair.stream.position() == pair.model.position
     }
 

@@ -88,3 +88,28 @@ test "a write is saved after pushing back to before the unsaved bytes" {
   stream.flush()
   expect stream.device.inner.bytes == "aYXd"
 }
+
+test "pushed-back bytes outlast unsaved ones that happen to be the same" {
+  var stream = open_file("abcd", 8)
+  expect stream.read_byte() == 'a'
+  stream.write("XY")
+  if each(true, false) {
+    stream.unread("aXY")
+  } else {
+    for byte in "YXa".bytes { stream.unread_byte(byte) }
+  }
+
+  var seen = [u8(0); 4]
+  if each(true, false) { expect stream.peek(edit seen) == 4 }
+  stream.discard_unsaved()
+  expect read_up_to(edit stream, 9) == "aXYd" and stream.device.inner.bytes == "abcd"
+}
+
+test "a peek doesn't keep unsaved bytes from being discarded" {
+  var stream = open_file("abcd", 8), seen = [u8(0); 3]
+  stream.write("XY")
+  stream.seek(0)
+  for _ in 0..each(1, 2) { expect stream.peek(edit seen) == 3 and seen[..] == "XYc" }
+  stream.discard_unsaved()
+  expect read_up_to(edit stream, 9) == "abcd"
+}
