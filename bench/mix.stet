@@ -6,14 +6,7 @@
 // goes to standard error.
 
 import io
-import random { Rng }
-import seekbuf { Flushing, Stream }
-import seekbuf/simulated { File, Pipe, Scripted, Terminal }
-
-const text_size = 256 << 20
-const record_size = 64
-const record_count = 1 << 20
-const million = 1_000_000
+import ./jobs { Inputs }
 
 type Job =
   | copy_bytes
@@ -29,23 +22,6 @@ type Job =
   | exchange_lines
   | answer_prompts
 
-// Lines of 20 to 120 bytes, made of words of 1 to 10 letters.
-fn make_text(edit rng: Rng) -> List<u8> {
-  var prose = List<u8>(), text = List<u8>()
-  while prose.size < million {
-    for _ in 0..=rng.below(10) { prose.push(u8('a' + rng.below(26))) }
-    prose.push(' ')
-  }
-
-  while text.size < text_size - 120 {
-    start = rng.below(million - 120)
-    text.extend(prose[start..start + 19 + rng.below(101)])
-    text.push('\n')
-  }
-
-  text
-}
-
 // Samples the bytes, since summing them all would take longer than some of the jobs.
 fn digest(bytes: [u8]) -> Int {
   var sum = bytes.size
@@ -53,187 +29,34 @@ fn digest(bytes: [u8]) -> Int {
   sum
 }
 
-fn finish(take output: Stream<File>) -> Int {
-  output.flush()
-  digest(output.into_device().bytes)
-}
-
-fn copy_bytes(edit input: Stream<File>) -> Int {
-  var output = Stream.new(File.new())
-  while input.read_byte() is some(byte) { output.write_byte(byte) }
-  finish(output)
-}
-
-// Peeks to skip the blanks, and pushes back the byte that ends each word.
-fn split_words(edit input: Stream<File>) -> Int {
-  var words = 0, sum = 0
-  while input.peek_byte() is some(first) {
-    if first <= ' ' {
-      _ = input.read_byte()
-      continue
-    }
-
-    while input.read_byte() is some(byte) {
-      if byte <= ' ' {
-        input.unread_byte(byte)
-        break
-      }
-
-      sum += byte
-    }
-
-    words += 1
-  }
-
-  words + sum
-}
-
-fn read_lines(edit input: Stream<File>) -> Int {
-  var line = List<u8>(), sum = 0
-  while input.read_until('\n', edit line) > 0 {
-    sum += line.size * line[0]
-    line.clear()
-  }
-
-  sum
-}
-
-fn write_pieces(text: [u8], sizes: [u8], flushing: Flushing) -> Int {
-  var output = Stream.new(File.new(), flushing: flushing), at = 0
-  while at < text.size {
-    for size in sizes {
-      end = min(at + size, text.size)
-      output.write(text[at..end])
-      at = end
-      if at == text.size { break }
-    }
-  }
-
-  finish(output)
-}
-
-fn copy_blocks(edit input: Stream<File>) -> Int {
-  var output = Stream.new(File.new()), block = List.filled(1 << 20, u8(0))
-  loop {
-    count = input.read(edit block)
-    if count == 0 { return finish(output) }
-    output.write(block[..count])
-  }
-}
-
-// Adds one to a counter in the record at the position.
-fn patch(edit records: Stream<File>) {
-  var record = [u8(0); record_size]
-  if records.read(edit record) < record_size { panic("a record is missing") }
-  record.store_le64(8, record.load_le64(8) +% 1)
-  records.seek_by(-record_size)
-  records.write(record)
-}
-
-fn patch_in_order(edit records: Stream<File>) -> Int {
-  for _ in 0..record_count { patch(edit records) }
-  records.flush()
-  digest(records.device.bytes)
-}
-
-fn patch_scattered(edit records: Stream<File>, edit rng: Rng) -> Int {
-  for _ in 0..million {
-    records.seek(rng.below(record_count) * record_size)
-    patch(edit records)
-  }
-
-  records.flush()
-  digest(records.device.bytes)
-}
-
-fn read_backward(edit records: Stream<File>) -> Int {
-  var record = [u8(0); record_size], sum: u64 = 0
-  for number in reverse 0..records.size() / record_size {
-    records.seek(number * record_size)
-    _ = records.read(edit record)
-    sum = sum *% 31 +% record.load_le64(8)
-  }
-
-  Int.wrap(sum)
-}
-
-fn write_chunks(text: [u8], edit rng: Rng) -> Int {
-  var output = Stream.new(File.new())
-  for number in 0..million {
-    start = output.position()
-    output.write(u32(0).le_bytes())
-    output.write(text[number..number + 50 + rng.below(451)])
-    end = output.position()
-    output.seek(start)
-    output.write(u32(end - start - 4).le_bytes())
-    output.seek(end)
-  }
-
-  finish(output)
-}
-
-// The far end sends each request back as its reply.
-fn exchange_lines(text: [u8], edit rng: Rng) -> Int {
-  var pipe = Stream.new(Scripted.new(Pipe.new()), flushing: :each_line)
-  var reply = List<u8>(), at = 0, sum = 0
-  for _ in 0..million {
-    if rng.below(16) == 0 {
-      pipe.device.calls.clear()
-      pipe.device.plan_next([:short(1 + rng.below(19))])
-    }
-
-    request = text[at..at + text[at..].find_or_end('\n') + 1]
-    at += request.size
-    pipe.write(request)
-    pipe.device.inner.send(pipe.device.inner.receive())
-    reply.clear()
-    sum += pipe.read_until('\n', edit reply) * reply[0]
-  }
-
-  sum
-}
-
-fn answer_prompts() -> Int {
-  answers = ["yes\n", "no\n", "Ada Lovelace\n", "\n", "42\n", "notes/today.txt\n", "quit\n"]
-  var input = Stream.new(Terminal.new()).tie(Stream.new(Terminal.new(), flushing: :each_line))
-  for number in 0..million { input.device.input.type_keys(answers[number % answers.size]) }
-  var answer = List<u8>(), sum = 0
-  for _ in 0..million {
-    input.device.output.write("What next? ")
-    answer.clear()
-    sum += input.read_until('\n', edit answer)
-  }
-
-  sum +% digest(input.device.input.screen) +% digest(input.device.output.device.screen)
-}
-
-// What the jobs work on.
-unique type Inputs { text: Stream<File>, records: Stream<File>, piece_sizes: List<u8>, rng: Rng }
-
-fn Inputs.new() -> Inputs {
-  var rng = random.new(1)
-  text = make_text(edit rng)
-  records = Stream.new(File.new(text[..record_count * record_size]))
-  piece_sizes = List.filled_by(million, _ => u8(1 + rng.below(40)))
-  Inputs { text: Stream.new(File { bytes: text }), records, piece_sizes, rng }
-}
-
-fn Inputs.run(edit self, job: Job) -> Int {
-  @text.seek(0)
-  @records.seek(0)
+fn run(job: Job, edit inputs: Inputs) -> Int {
+  edit text = inputs.text
+  edit records = inputs.records
+  text.seek(0)
+  records.seek(0)
   match job {
-    :copy_bytes => copy_bytes(edit @text)
-    :split_words => split_words(edit @text)
-    :read_lines => read_lines(edit @text)
-    :write_pieces => write_pieces(@text.device.bytes, @piece_sizes, :when_full)
-    :write_pieces_by_line => write_pieces(@text.device.bytes, @piece_sizes, :each_line)
-    :copy_blocks => copy_blocks(edit @text)
-    :patch_in_order => patch_in_order(edit @records)
-    :patch_scattered => patch_scattered(edit @records, edit @rng)
-    :read_backward => read_backward(edit @records)
-    :write_chunks => write_chunks(@text.device.bytes, edit @rng)
-    :exchange_lines => exchange_lines(@text.device.bytes, edit @rng)
-    :answer_prompts => answer_prompts()
+    :copy_bytes => digest(jobs.copy_bytes(edit text))
+    :split_words => jobs.split_words(edit text)
+    :read_lines => jobs.read_lines(edit text)
+    :write_pieces => digest(jobs.write_pieces(text.device.bytes, inputs.piece_sizes, :when_full))
+    :write_pieces_by_line =>
+      digest(jobs.write_pieces(text.device.bytes, inputs.piece_sizes, :each_line))
+    :copy_blocks => digest(jobs.copy_blocks(edit text))
+    :patch_in_order => {
+      jobs.patch_in_order(edit records)
+      digest(records.device.bytes)
+    }
+    :patch_scattered => {
+      jobs.patch_scattered(edit records, edit inputs.rng)
+      digest(records.device.bytes)
+    }
+    :read_backward => jobs.read_backward(edit records)
+    :write_chunks => digest(jobs.write_chunks(text.device.bytes, edit inputs.rng))
+    :exchange_lines => jobs.exchange_lines(text.device.bytes, edit inputs.rng)
+    :answer_prompts => {
+      session = jobs.answer_prompts()
+      session.read_size +% digest(session.keyboard.screen) +% digest(session.display.screen)
+    }
   }
 }
 
@@ -250,7 +73,7 @@ fn main() {
     var best = 1h
     for _ in 0..rounds {
       start = Clock.monotonic()
-      answer = inputs.run(job)
+      answer = run(job, edit inputs)
       best = min(best, Clock.monotonic() - start)
       Console.print("{job.name} {answer}")
     }
