@@ -1,0 +1,102 @@
+// Runs each job at its full size, and compares its answer with one that's worked out on plain
+// lists, with no stream. test/full_load.sh runs this.
+
+import random { Rng }
+import ./jobs { Inputs, million, record_count, record_size }
+
+type WrongAnswer { job: Text }
+
+fn check(job: Str, is_right: Bool) {
+  if not is_right { fail WrongAnswer { job } }
+  Console.print("{job} is right")
+}
+
+fn plain_split_words(text: [u8]) -> Int {
+  var sum = 0
+  for word in text.words() { sum += 1 + word.sum(byte => Int(byte)) }
+  sum
+}
+
+// Adds up each line's size times its first byte.
+fn plain_line_sum(text: [u8], max_lines: Size) -> Int {
+  var sum = 0, start = 0, lines = 0
+  for at, byte in text {
+    if byte == '\n' and lines < max_lines {
+      sum += (at + 1 - start) * text[start]
+      (start, lines) = (at + 1, lines + 1)
+    }
+  }
+
+  sum
+}
+
+fn plain_chunks(text: [u8], take rng: Rng) -> List<u8> {
+  var output = List<u8>()
+  for number in 0..million {
+    size = 50 + rng.below(451)
+    output.put_le32(u32(size))
+    output.extend(text[number..number + size])
+  }
+
+  output
+}
+
+fn check_text_jobs(edit inputs: Inputs) {
+  text = copy inputs.text.device.bytes
+  check("copy_bytes", jobs.copy_bytes(edit inputs.text) == text)
+  inputs.text.seek(0)
+  check("split_words", jobs.split_words(edit inputs.text) == plain_split_words(text))
+  inputs.text.seek(0)
+  check("read_lines", jobs.read_lines(edit inputs.text) == plain_line_sum(text, text.size))
+  inputs.text.seek(0)
+  check("copy_blocks", jobs.copy_blocks(edit inputs.text) == text)
+  check("write_pieces", jobs.write_pieces(text, inputs.piece_sizes, :when_full) == text)
+  check("write_pieces_by_line", jobs.write_pieces(text, inputs.piece_sizes, :each_line) == text)
+  chunks = plain_chunks(text, inputs.rng)
+  check("write_chunks", jobs.write_chunks(text, edit inputs.rng) == chunks)
+  check(
+    "exchange_lines",
+    jobs.exchange_lines(text, edit inputs.rng) == plain_line_sum(text, million),
+  )
+}
+
+fn plain_patch(edit records: [u8], number: Int) {
+  at = number * record_size + 8
+  records.store_le64(at, records.load_le64(at) +% 1)
+}
+
+fn check_record_jobs(edit inputs: Inputs) {
+  var plain = copy inputs.records.device.bytes, plain_rng = copy inputs.rng
+  jobs.patch_in_order(edit inputs.records)
+  for number in 0..record_count { plain_patch(edit plain, number) }
+  check("patch_in_order", inputs.records.device.bytes == plain)
+
+  jobs.patch_scattered(edit inputs.records, edit inputs.rng)
+  for _ in 0..million { plain_patch(edit plain, plain_rng.below(record_count)) }
+  check("patch_scattered", inputs.records.device.bytes == plain)
+
+  var sum: u64 = 0
+  for number in reverse 0..record_count {
+    sum = sum *% 31 +% plain.load_le64(number * record_size + 8)
+  }
+
+  check("read_backward", jobs.read_backward(edit inputs.records) == Int.wrap(sum))
+}
+
+fn check_prompts() {
+  var typed = List<u8>()
+  for number in 0..million { typed.extend(jobs.answers[number % jobs.answers.size]) }
+  session = jobs.answer_prompts()
+  has_read_all = session.read_size == typed.size and session.keyboard.screen == typed
+  check(
+    "answer_prompts",
+    has_read_all and session.display.screen == "What next? ".repeat(million).bytes,
+  )
+}
+
+fn main() {
+  var inputs = Inputs.new()
+  check_text_jobs(edit inputs)
+  check_record_jobs(edit inputs)
+  check_prompts()
+}
