@@ -4,7 +4,7 @@
 import random { Rng }
 import ./jobs { Inputs, million, record_count, record_size }
 
-type WrongAnswer { job: Text }
+data WrongAnswer { job: Text }
 
 fn check(job: Str, is_right: Bool) {
   if not is_right { fail WrongAnswer { job } }
@@ -30,8 +30,8 @@ fn plain_line_sum(text: [u8], max_lines: Size) -> Int {
   sum
 }
 
-fn plain_chunks(text: [u8], take rng: Rng) -> List<u8> {
-  var output = List<u8>()
+fn plain_chunks(text: [u8], job_rng: Rng) -> List<u8> {
+  var output = List<u8>(), rng = copy job_rng
   for number in 0..million {
     size = 50 + rng.below(451)
     output.put_le32(u32(size))
