@@ -13,6 +13,7 @@ pub fn ByteQueue.waiting(self) -> [u8] { @bytes[@first..] }
 
 pub fn ByteQueue.advance(edit self, count: Size) {
   require count <= @size()
+  claim @size() == old @size() - count
 
   @first += count
 }
@@ -40,6 +41,8 @@ pub fn ByteQueue.push_front(edit self, bytes: [u8]) {
 }
 
 pub fn ByteQueue.push_back(edit self, bytes: [u8]) {
+  claim @size() == old @size() + bytes.size
+
   if bytes.is_empty() { return }
   if @is_empty() {
     @first = 0

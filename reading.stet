@@ -132,6 +132,8 @@ fn Stream.report(edit self, count: Size) -> Size {
 }
 
 fn Stream.receive_all(edit self, edit into: [u8]) -> Size fails Error {
+  claim if fails Error(error) { error.transferred < into.size }
+  claim if succeeds { result <= into.size }
   claim if succeeds { @position() == (old self).position() + result }
   claim if fails Error(error) { @position() == (old self).position() + error.transferred }
 
@@ -151,6 +153,7 @@ fn Stream.receive_all(edit self, edit into: [u8]) -> Size fails Error {
 // Like `receive`, but if this is the reader's second step back in a row, it first loads what's
 // before the position. Should that stop short, `receive` calls the device again.
 fn Stream.look_and_receive(edit self, edit into: [u8]) -> Size fails Fault {
+  claim if succeeds { result <= into.size }
   claim if succeeds { @position() == (old self).position() + result }
   claim if fails { @position() == (old self).position() }
 
@@ -165,6 +168,9 @@ fn Stream.look_and_receive(edit self, edit into: [u8]) -> Size fails Fault {
 
 // Fills the start of `into`, which isn't empty. Returns 0 only at the end of the input.
 fn Stream.receive(edit self, edit into: [u8]) -> Size fails Fault {
+  claim @position() == (old self).position() + if succeeds { result } else { 0 }
+  claim if succeeds { result <= into.size }
+
   if not @ready().is_empty() { return @copy_ready(edit into) }
   if @device.is_seekable() { return @fetch(edit into) }
   if @has_pending_end { return 0 }
@@ -175,6 +181,8 @@ fn Stream.receive(edit self, edit into: [u8]) -> Size fails Fault {
 
 // Reads from the device once.
 fn Stream.fetch(edit self, edit into: [u8]) -> Size fails Fault {
+  claim if succeeds { result <= into.size }
+
   if into.size >= @window.capacity() { return @window.read_directly(edit @device, edit into) }
   @read_ahead.note(@window.miss(), @window.capacity())
   @make_room()
@@ -186,6 +194,8 @@ fn Stream.fetch(edit self, edit into: [u8]) -> Size fails Fault {
 // The other end of a pipe may be waiting for our output before it sends any more. But it may also
 // be waiting for us to read before it takes any more, so a blocked write mustn't block a read.
 fn Stream.fetch_after_output(edit self, edit into: [u8]) -> Size fails Fault {
+  claim if succeeds { result <= into.size }
+
   @window.save(edit @device) catch :would_block {
     return @window.read_past_unsaved(edit @device, edit into)
   }
@@ -195,6 +205,8 @@ fn Stream.fetch_after_output(edit self, edit into: [u8]) -> Size fails Fault {
 }
 
 fn Stream.copy_ready(edit self, edit into: [u8]) -> Size {
+  claim result <= into.size
+
   ready = @ready()
   count = min(ready.size, into.size)
   into[..count].copy_from(ready[..count])
@@ -209,6 +221,8 @@ fn Stream.ready(self) -> [u8] {
 
 // Moves past the start of that run.
 fn Stream.use_up(edit self, count: Size) {
+  require count <= @ready().size
+
   if not @pushback.is_empty() { return @pushback.advance(count) }
   @window.advance(count)
   @window.open_fast_reads()

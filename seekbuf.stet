@@ -3,11 +3,15 @@
 
 pub module
 
+// Each guard follows from types and short claims, so an importer's build needs no long proof.
+must only panic explicitly
+must terminate
+
 part device, reading, writing, seeking, tying
 
 import ./byte_queue { ByteQueue }
 import ./read_ahead { ReadAhead }
-import ./window { Window }
+import ./window { Position, Window }
 
 pub type Capacity = Size where it >= 1
 
@@ -77,6 +81,8 @@ pub fn Stream.into_device(take self) -> D {
 // Makes sure that bytes can be added at the cursor. Using the room that the window has left keeps
 // what's already in it within reach.
 fn Stream.make_room(edit self) fails Fault {
+  claim if succeeds { @window.has_room() }
+
   if @window.has_room() { return }
   @window.save(edit @device)
   @window.slide()

@@ -37,7 +37,7 @@ fn Stream.seek_from(edit self, base: Int, distance: Int) fails Error {
   @seek(base.checked_add(distance) else fail Error { fault: :out_of_range })
 }
 
-fn Stream.move_to(edit self, position: Offset) {
+fn Stream.move_to(edit self, position: Position) {
   @pushback.clear()
   @window.move_to(position)
 }

@@ -2,6 +2,9 @@
 
 pub module
 
+must only panic explicitly
+must terminate
+
 import ./byte_queue { ByteQueue }
 import ./seekbuf { Device, Fault, Offset }
 
@@ -44,7 +47,7 @@ pub type Pipe {
   incoming: ByteQueue = ByteQueue.new(),
   outgoing: List<u8> = [],
   is_closed: Bool = false,
-}
+} where outgoing.size <= capacity
 
 // The pipe holds up to `capacity` bytes that the far end hasn't received.
 pub fn Pipe.new(capacity: Size = 65_536) -> Pipe { Pipe { capacity } }
@@ -83,7 +86,7 @@ pub type Terminal {
   keys: ByteQueue = ByteQueue.new(),
   echoed_size: Size = 0,      // The first keys are what's left of the line that's being read.
   unfinished_size: Size = 0,  // The last keys have nothing to end their line yet.
-}
+} where echoed_size + unfinished_size <= keys.size()
 
 // Ctrl-D sends a line with no line break. On an empty line, it ends the input, but only once.
 pub const end_key: u8 = 4
@@ -110,8 +113,8 @@ pub Terminal is Device {
 
   fn read(edit self, _at: Offset, edit into: [u8]) -> Size {
     if @echoed_size == 0 {
-      if @keys.size() == @unfinished_size { fail Fault.would_block }
-      @echoed_size = @keys.waiting().find_in_or_end(line_ends) + 1
+      finished = @keys.waiting()[..@keys.size() - @unfinished_size]
+      @echoed_size = (finished.find_in(line_ends) else fail Fault.would_block) + 1
       @screen.extend(text_of(@keys.waiting()[..@echoed_size]))
     }
 
@@ -154,6 +157,8 @@ pub fn Scripted.plan_next(edit self, outcomes: [Outcome]) {
 
 // Records a call, and returns how many of the bytes that it asks for may move.
 fn Scripted.admit(edit self, call: Call, wanted: Size) -> Size fails Fault {
+  claim if succeeds { min(wanted, 1) <= result <= wanted }
+
   @calls.push(call)
   match @plan.pop_front() else :normal {
     :normal => wanted

@@ -15,9 +15,16 @@ import ./read_ahead { Miss }
 import ./seekbuf { Capacity, Device, Error, Fault, Offset }
 import ./short
 
+// No seek goes past 2^56, so it takes an exabyte of transfers to run out of these.
+pub type Position = Int where 0 <= it <= 1 << 60
+
+fn to_position(offset: Int) -> Position {
+  Position.of(offset) else panic("the position is past 2^60")
+}
+
 pub type Window {
   bytes: List<u8>,
-  start: Offset = 0,  // Where bytes[0] belongs on the device.
+  start: Position = 0,  // Where bytes[0] belongs on the device.
   cursor: Size = 0,
   unsaved_start: Size = 0,
   unsaved_end: Size = 0,
@@ -28,7 +35,7 @@ pub type Window {
 
   // While the position is outside the valid bytes, this is its distance from `start`, and the
   // cursor is 0. A cursor that can't be negative saves every fast path a comparison.
-  detour: Int = 0,
+  detour: Int where -(1 << 60) <= it <= 1 << 60 = 0,
 
   read_limit: Size = 0,
   write_limit: Size = 0,
@@ -38,14 +45,15 @@ pub type Window {
   byte_limit: Size = 0,
   last_write_size: Size = 0,
 }
-  where unsaved_start <= unsaved_end <= bytes.size,
+  where bytes.size >= 1,
+    start + detour >= 0,
+    unsaved_start <= unsaved_end <= bytes.size,
     cursor <= bytes.size,
+    cursor <= max(settled_end, unsaved_end),  // A write never leaves a gap.
     read_limit <= settled_end <= bytes.size,
     write_limit <= bytes.size,
     byte_limit <= bytes.size,
     byte_limit == 0 or unsaved_end <= cursor
-  claim @start + @cursor + @detour >= 0
-  claim @cursor <= max(@settled_end, @unsaved_end)  // A write never leaves a gap.
   claim @detour == 0 or @cursor + @read_limit + @write_limit + @byte_limit == 0
   claim @byte_limit == 0 or @unsaved_start < @unsaved_end
 
@@ -81,7 +89,7 @@ pub fn Window.ahead(self) -> [u8] {
 }
 
 // The position may be outside the window, which stays where it is until a transfer needs it.
-pub fn Window.move_to(edit self, position: Offset) {
+pub fn Window.move_to(edit self, position: Position) {
   index = position - @start
   @byte_limit = 0
   if 0 <= index <= @valid_end() {
@@ -107,6 +115,8 @@ pub fn Window.saved_size_behind(self) -> Size {
 // Moves back over as much of the end of `bytes` as matches what's before the cursor, and returns
 // how far it moved.
 pub fn Window.step_back(edit self, bytes: [u8]) -> Size {
+  claim result <= bytes.size
+
   count = @bytes[..@cursor].common_suffix(bytes).size
   (@cursor, @byte_limit) = (@cursor - count, 0)
   count
@@ -123,14 +133,20 @@ pub fn Window.has_room(self) -> Bool { @detour == 0 and @cursor < @bytes.size }
 
 // Empties the window, and moves it so that it starts at the position. Unsaved bytes are lost.
 pub fn Window.slide(edit self) {
+  claim @cursor == 0 and @detour == 0 and @unsaved_end == 0
+
   @close_fast_paths()
-  (@start, @cursor, @detour) = (@position(), 0, 0)
+  (@start, @cursor, @detour) = (to_position(@position()), 0, 0)
   (@settled_end, @unsaved_start, @unsaved_end) = (0, 0, 0)
 }
 
 // Stores as many of the bytes as fit at the cursor, moves past them, and returns their number.
 pub fn Window.put(edit self, bytes: [u8]) -> Size {
   require @has_room()
+  claim @cursor == old @cursor + result
+  claim @unsaved_end == @cursor
+    or (old @unsaved_start < old @unsaved_end and @cursor < old @unsaved_end)
+  claim result == min(bytes.size, @bytes.size - old @cursor)
 
   count = min(bytes.size, @bytes.size - @cursor)
   @bytes[@cursor..@cursor + count].copy_from(bytes[..count])
@@ -156,12 +172,24 @@ inline fn Window.mark_unsaved(edit self, end: Size) {
 // Writes the unsaved bytes to the device. The range shrinks after every call, so after a failure it
 // holds exactly what the device hasn't taken.
 pub fn Window.save<D: Device>(edit self, edit device: D) fails Fault {
+  claim succeeds == (@unsaved_start == @unsaved_end)
+  claim @unsaved_end <= @cursor or old @unsaved_end > old @cursor
+  claim @cursor <= old @cursor and (@detour == 0 or old @detour != 0)
+  claim if fails {
+    @cursor == old @cursor
+      and @unsaved_end == old @unsaved_end
+      and @read_limit == old @read_limit
+      and @byte_limit == 0
+  }
+
   if @unsaved_start == @unsaved_end { return }
   @byte_limit = 0
 
   // If this fails, the saved bytes stay in the window, where pushing back may make input of them.
   if not device.is_seekable() { @write_limit = 0 }
   while @unsaved_start < @unsaved_end {
+    decreases @unsaved_end - @unsaved_start
+
     at = @start + @unsaved_start
     @unsaved_start += write_some(edit device, at, @bytes[@unsaved_start..@unsaved_end])
   }
@@ -197,9 +225,10 @@ pub fn Window.load<D: Device>(edit self, edit device: D, size: Size) fails Fault
 // Moves the window so that it has room for `ahead` bytes after the position, and loads all of it.
 pub fn Window.load_behind<D: Device>(edit self, edit device: D, ahead: Size) fails Fault {
   require ahead <= @bytes.size
+  claim @position() == (old self).position()
 
   @save(edit device)
-  position = @position()
+  position = to_position(@position())
   @move_to(max(position + ahead - @bytes.size, 0))
   @slide()
   @load(edit device, @bytes.size) catch fault {
@@ -213,27 +242,33 @@ pub fn Window.load_behind<D: Device>(edit self, edit device: D, ahead: Size) fai
 // Reads from the device at the cursor straight into the caller's memory, and moves past the bytes.
 pub fn Window.read_directly<D: Device>(edit self, edit device: D, edit into: [u8]) -> Size
     fails Fault {
+  claim if succeeds { result <= into.size }
+
   @save(edit device)  // The read may cover unsaved bytes, or the gap before them.
   count = read_some(edit device, @position(), edit into)
-  @move_to(@position() + count)
+  @move_to(to_position(@position() + count))
   count
 }
 
 // Reads from a device that can't seek, and leaves the cursor at the end of the unsaved bytes.
 pub fn Window.read_past_unsaved<D: Device>(edit self, edit device: D, edit into: [u8]) -> Size
     fails Fault {
+  claim if succeeds { result <= into.size }
+
   count = read_some(edit device, @position(), edit into)
-  @start += count
+  @start = to_position(@start + count)
   count
 }
 
 // Writes to the device at the cursor straight from the caller's memory, and moves past the bytes.
 pub fn Window.write_directly<D: Device>(edit self, edit device: D, bytes: [u8]) -> Size
     fails Fault {
+  claim if succeeds { 0 < result <= bytes.size }
+
   @save(edit device)
   @slide()  // The write may replace what the window holds.
   count = write_some(edit device, @start, bytes)
-  @start += count
+  @start = to_position(@start + count)
   count
 }
 
@@ -253,7 +288,9 @@ pub fn Window.open_fast_bytes(edit self) {
   if @unsaved_start < @unsaved_end == @cursor { @byte_limit = @write_limit }
 }
 
-pub fn Window.close_fast_paths(edit self) { (@read_limit, @write_limit, @byte_limit) = (0, 0, 0) }
+pub inline fn Window.close_fast_paths(edit self) {
+  (@read_limit, @write_limit, @byte_limit) = (0, 0, 0)
+}
 
 pub inline fn Window.try_move_to(edit self, position: Offset) -> Bool {
   index = position - @start
@@ -360,6 +397,8 @@ pub inline fn Window.append_by_line<D: Device>(edit self, edit device: D, bytes:
 // Every transfer goes through these two, which hold the device to its contract.
 
 fn read_some<D: Device>(edit device: D, at: Offset, edit into: [u8]) -> Size fails Fault {
+  claim if succeeds { result <= into.size }
+
   count = device.read(at, edit into)
   if count > into.size {
     panic("the device says that it read more than it was asked for")
@@ -369,6 +408,8 @@ fn read_some<D: Device>(edit device: D, at: Offset, edit into: [u8]) -> Size fai
 }
 
 fn write_some<D: Device>(edit device: D, at: Offset, bytes: [u8]) -> Size fails Fault {
+  claim if succeeds { 0 < result <= bytes.size }
+
   count = device.write(at, bytes)
   if count > bytes.size {
     panic("the device says that it wrote more than it was given")

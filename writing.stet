@@ -32,8 +32,15 @@ fn Stream.write_by_line(edit self, bytes: [u8]) fails Error {
 }
 
 fn Stream.write_slowly(edit self, bytes: [u8]) fails Error {
+  claim if succeeds { @position() == (old self).position() + bytes.size }
+  claim if fails Error(error) {
+    error.transferred < bytes.size and @position() == (old self).position() + error.transferred
+  }
+
   var done: Size = 0
   while done < bytes.size {
+    decreases bytes.size - done
+
     done += @send(bytes[done..]) catch fault { fail Error { fault, transferred: done } }
   }
 }
@@ -56,6 +63,10 @@ pub fn Stream.discard_unsaved(edit self) {
 
 // Takes at least one of the bytes and returns how many, or fails and takes none.
 fn Stream.send(edit self, bytes: [u8]) -> Size fails Fault {
+  require not bytes.is_empty()
+  claim if succeeds { 0 < result <= bytes.size }
+  claim @position() == (old self).position() + if succeeds { result } else { 0 }
+
   @turn_to_writing()
   if bytes.size >= @window.capacity() { return @window.write_directly(edit @device, bytes) }
   @make_room()
@@ -71,7 +82,7 @@ fn Stream.send(edit self, bytes: [u8]) -> Size fails Fault {
 
 fn Stream.turn_to_writing(edit self) fails Fault {
   if @device.is_seekable() {
-    @move_to(Offset.of(@position()) else fail :out_of_range)
+    @move_to(Position.of(@position()) else fail :out_of_range)
   } else {
     @make_way_for_output()
   }
