@@ -13,6 +13,7 @@ pub fn ByteQueue.waiting(self) -> [u8] { @bytes[@first..] }
 
 pub fn ByteQueue.advance(edit self, count: Size) {
   require count <= @size()
+  claim @waiting() == (old self).waiting()[count..]
   claim @size() == old @size() - count
 
   @first += count
@@ -20,6 +21,9 @@ pub fn ByteQueue.advance(edit self, count: Size) {
 
 // Fills as much of `into` as the queue can, and returns how much.
 pub fn ByteQueue.pop_into(edit self, edit into: [u8]) -> Size {
+  claim result == min(into.size, old @size())
+  claim (old self).waiting() == into[..result] + @waiting()
+
   count = min(into.size, @size())
   into[..count].copy_from(@bytes[@first..@first + count])
   @first += count
@@ -29,6 +33,8 @@ pub fn ByteQueue.pop_into(edit self, edit into: [u8]) -> Size {
 pub fn ByteQueue.clear(edit self) { @first = @bytes.size }
 
 pub fn ByteQueue.push_front(edit self, bytes: [u8]) {
+  claim @waiting() == bytes + (old self).waiting()
+
   if @first < bytes.size {
     room = bytes.size + @size()  // Doubling keeps a long run of pushes linear.
     var grown = List.filled(room, u8(0))
@@ -41,6 +47,7 @@ pub fn ByteQueue.push_front(edit self, bytes: [u8]) {
 }
 
 pub fn ByteQueue.push_back(edit self, bytes: [u8]) {
+  claim @waiting() == (old self).waiting() + bytes
   claim @size() == old @size() + bytes.size
 
   if bytes.is_empty() { return }

@@ -9,6 +9,7 @@ pub const span_size = 128
 // The moves overlap at the end, so none of them reaches past it.
 pub inline fn copy_bytes(edit into: [u8], bytes: [u8]) {
   require into.size == bytes.size
+  claim into == bytes
 
   if bytes.size < 8 {
     if bytes.is_empty() { return }
@@ -29,9 +30,31 @@ pub inline fn copy_bytes(edit into: [u8], bytes: [u8]) {
 const low_bits: u64 = 0x0101_0101_0101_0101
 const high_bits: u64 = 0x8080_8080_8080_8080
 
-// The same, but it also returns whether there's a line break, while it has the bytes at hand.
+spec fn has_no_break(word: u64) -> Bool {
+  every k in 0..8 { byte_of(word, k) != '\n' }
+}
+
+proof fn word_has_no_break(bytes: [u8], at: Size) {
+  require at + 8 <= bytes.size
+  claim has_no_break(bytes.load_le64(at)) == every i in at..at + 8 { bytes[i] != '\n' }
+
+  loaded_word_has_bytes(bytes, at)
+}
+
+// Sets a high bit if the word has a line break.
+inline fn note_breaks(borrows: u64, word: u64) -> u64 {
+  claim (result & high_bits == 0) == (borrows & high_bits == 0 and has_no_break(word)) by bits
+
+  zeroed = word ^ (low_bits * '\n')
+  borrows | ((zeroed -% low_bits) & ~zeroed)
+}
+
+// Like `copy_bytes`, but it also returns whether there's a line break, while it has the bytes at
+// hand.
 pub inline fn copy_text(edit into: [u8], bytes: [u8]) -> Bool {
   require into.size == bytes.size
+  claim into == bytes
+  claim result == bytes.has('\n')
 
   if bytes.size < 8 {
     if bytes.is_empty() { return false }
@@ -47,11 +70,16 @@ pub inline fn copy_text(edit into: [u8], bytes: [u8]) -> Bool {
   } else if bytes.size <= max_size {
     var borrows: u64 = 0
     for step in 0..max_size / 8 {
+      spec done = min(8 * step, bytes.size)
+
+      invariant every i in 0..done { into[i] == bytes[i] }
+      invariant (borrows & high_bits == 0) == every i in 0..done { bytes[i] != '\n' }
+
       at = min(8 * step, bytes.size - 8)
       word = bytes.load_le64(at)
       into.store_le64(at, word)
-      zeroed = word ^ (low_bits * '\n')
-      borrows |= (zeroed -% low_bits) & ~zeroed  // A high bit is set only if some byte is zero.
+      proof word_has_no_break(bytes, at)
+      borrows = note_breaks(borrows, word)
     }
 
     borrows & high_bits != 0
@@ -65,6 +93,9 @@ pub inline fn copy_text(edit into: [u8], bytes: [u8]) -> Bool {
 // is. If there's no delimiter, it appends nothing.
 pub inline fn extend_until(edit into: List<u8>, span: [u8], delimiter: u8) -> Size? {
   require span.size == span_size
+  claim (result is none) == not span.has(delimiter)
+  claim if result is some(count) { count == span.find_or_end(delimiter) + 1 }
+  claim into == old into + span[..result else 0]
 
   size = into.size
   nearest = masks.bitmask_x16(k => span[k] == delimiter)
