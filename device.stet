@@ -24,17 +24,34 @@ Fault is Shown {
 // Each transfer names its offset, as with pread and pwrite, so a device has no position of its own
 // to keep in step. One that can't seek ignores the offset. A call that fails transfers nothing.
 pub trait Device: Owned {
+  // What the device holds. One that leaves this out has nothing to prove, and nothing is claimed
+  // about its streams' bytes.
+  spec view(self) -> View { View {} }
+
   // The answer must never change.
   is_seekable(self) -> Bool
+    claim @view().kind is :unknown or result == (@view().kind is :file)
 
   // Fills the start of `into`, which isn't empty, and returns how many bytes it filled. It may stop
   // short, but returns 0 only at the end of the input.
   read(edit self, at: Offset, edit into: [u8]) -> Size fails Fault
+    claim if fails { @view().is_same_as((old self).view()) }
+    claim if succeeds and (old self).view().kind is not :unknown {
+      result <= into.size
+        and @view().at(at + result).has_read((old self).view().at(at), into[..result])
+    }
+    claim if succeeds and result == 0 < into.size { (old self).view().at(at).may_end_after(0) }
 
   // Stores the start of `bytes`, which isn't empty, and returns how many it stored. It may stop
   // short. Writing past the end of a file leaves a gap that reads as zeros.
   write(edit self, at: Offset, bytes: [u8]) -> Size fails Fault
+    claim if fails { @view().is_same_as((old self).view()) }
+    claim if succeeds and (old self).view().kind is not :unknown and bytes.size > 0 {
+      result <= bytes.size and @view().has_written((old self).view(), at, bytes[..result])
+    }
 
   // The size of a file. A stream only asks this of a device that can seek.
   size(edit self) -> Size fails Fault
+    claim @view().is_same_as((old self).view())
+    claim if succeeds and (old self).view().kind is :file { result == @view().contents.size }
 }

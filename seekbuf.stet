@@ -10,6 +10,7 @@ must terminate
 part device, reading, writing, seeking, tying
 
 import ./byte_queue { ByteQueue }
+import ./model { View }
 import ./read_ahead { ReadAhead }
 import ./window { Position, Window }
 

@@ -6,6 +6,7 @@ must only panic explicitly
 must terminate
 
 import ./byte_queue { ByteQueue }
+import ./model { View }
 import ./seekbuf { Device, Fault, Offset }
 
 // A file on a disk that has room for `max_size` bytes.
@@ -14,6 +15,8 @@ pub data File { bytes: List<u8> = [], max_size: Size = 1 << 30 }
 pub fn File.new(contents: [u8] = []) -> File { File { bytes: copy contents } }
 
 pub File is Device {
+  spec fn view(self) -> View { View { kind: :file, contents: @bytes } }
+
   fn is_seekable(self) -> Bool { true }
 
   fn read(edit self, at: Offset, edit into: [u8]) -> Size {
@@ -61,6 +64,14 @@ pub fn Pipe.receive(edit self) -> List<u8> { @outgoing.take() }
 pub fn Pipe.close(edit self) { @is_closed = true }
 
 pub Pipe is Device {
+  spec fn view(self) -> View {
+    View {
+      kind: if @is_closed { :closed_pipe } else { :open_pipe },
+      contents: @outgoing,
+      input: @incoming.waiting(),
+    }
+  }
+
   fn is_seekable(self) -> Bool { false }
 
   fn read(edit self, _at: Offset, edit into: [u8]) -> Size {
@@ -83,10 +94,12 @@ pub Pipe is Device {
 // is echoed when the program first asks for it, as if it had been typed just then.
 pub type Terminal {
   pub readonly screen: List<u8> = [],
+  written: ProofOnly<List<u8>> = proof_only([]),  // The screen, without the echo.
   keys: ByteQueue = ByteQueue.new(),
   echoed_size: Size = 0,      // The first keys are what's left of the line that's being read.
   unfinished_size: Size = 0,  // The last keys have nothing to end their line yet.
 } where echoed_size + unfinished_size <= keys.size()
+  claim every i in 0..@echoed_size - 1 { @keys.waiting()[i] != end_key }
 
 // Ctrl-D sends a line with no line break. On an empty line, it ends the input, but only once.
 pub const end_key: u8 = 4
@@ -103,12 +116,18 @@ pub fn Terminal.type_keys(edit self, keys: [u8]) {
   }
 }
 
+spec fn typed_text(keys: [u8]) -> [u8] { keys.filter(key => key != end_key) }
+
 // What a program gets of a line's keys.
 fn text_of(line: [u8]) -> [u8] {
   if line.last() == end_key { line[..line.size - 1] } else { line }
 }
 
 pub Terminal is Device {
+  spec fn view(self) -> View {
+    View { kind: :terminal, contents: @written, input: typed_text(@keys.waiting()) }
+  }
+
   fn is_seekable(self) -> Bool { false }
 
   fn read(edit self, _at: Offset, edit into: [u8]) -> Size {
@@ -128,7 +147,10 @@ pub Terminal is Device {
   }
 
   fn write(edit self, _at: Offset, bytes: [u8]) -> Size {
+    claim @screen == old @screen + bytes
+
     @screen.extend(bytes)
+    @written = proof_only(@written + bytes)
     bytes.size
   }
 
@@ -168,6 +190,8 @@ fn Scripted.admit(edit self, call: Call, wanted: Size) -> Size fails Fault {
 }
 
 pub Scripted<D> is Device {
+  spec fn view(self) -> View { @inner.view() }
+
   fn is_seekable(self) -> Bool { @inner.is_seekable() }
 
   fn read(edit self, at: Offset, edit into: [u8]) -> Size {

@@ -7,6 +7,8 @@ part of seekbuf
 pub unique type Tied<D: Device, O: Device> { pub input: D, pub output: Stream<O> }
 
 pub Tied<D, O> is Device {
+  spec fn view(self) -> View { @input.view() }
+
   fn is_seekable(self) -> Bool { @input.is_seekable() }
 
   fn read(edit self, at: Offset, edit into: [u8]) -> Size {
