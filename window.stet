@@ -11,6 +11,9 @@
 // can. Each limit is 0 while its path is closed. Closing one is always safe, since the general path
 // opens it again.
 
+part window_view
+
+import ./model { View, bytes_from, overwritten }
 import ./read_ahead { Miss }
 import ./seekbuf { Capacity, Device, Error, Fault, Offset }
 import ./short
@@ -71,17 +74,6 @@ pub fn Window.unsaved_size(self) -> Size { @unsaved_end - @unsaved_start }
 pub fn Window.unsaved_extent(self) -> Offset {
   if @unsaved_size() == 0 { 0 } else { @start + @unsaved_end }
 }
-
-// Whether two windows differ at most in their cursors and limits.
-pub spec fn Window.holds_same_as(self, other: Window) -> Bool {
-  @bytes == other.bytes
-    and @start == other.start
-    and @valid_end() == other.valid_end()
-    and @unsaved_start == other.unsaved_start
-    and @unsaved_end == other.unsaved_end
-}
-
-pub spec fn Window.has_fast_reads(self) -> Bool { @read_limit > 0 }
 
 // The valid bytes from the cursor on.
 pub fn Window.ahead(self) -> [u8] {
@@ -172,6 +164,8 @@ inline fn Window.mark_unsaved(edit self, end: Size) {
 // Writes the unsaved bytes to the device. The range shrinks after every call, so after a failure it
 // holds exactly what the device hasn't taken.
 pub fn Window.save<D: Device>(edit self, edit device: D) fails Fault {
+  spec before = (old self).view((old device).view())
+  claim @view(device.view()).is_same_as(before) and @position() == old @position()
   claim succeeds == (@unsaved_start == @unsaved_end)
   claim @unsaved_end <= @cursor or old @unsaved_end > old @cursor
   claim @cursor <= old @cursor and (@detour == 0 or old @detour != 0)
@@ -217,6 +211,13 @@ pub fn Window.put_and_save<D: Device>(edit self, edit device: D, byte: u8) fails
 
 // Extends the valid part by at most `size` bytes, with one call to the device.
 pub fn Window.load<D: Device>(edit self, edit device: D, size: Size) fails Fault {
+  spec before = (old self).view((old device).view())
+  claim if before.kind is :file or old (@unsaved_size() + @write_limit) == 0 {
+    @view(device.view()).is_same_as(before)
+  }
+
+  claim if succeeds and size > 0 and @has_room() and @ahead().is_empty() { before.may_end_after(0) }
+
   end = @valid_end()
   limit = min(end + size, @bytes.size)
   @settled_end = end + read_some(edit device, @start + end, edit @bytes[end..limit])
@@ -225,6 +226,8 @@ pub fn Window.load<D: Device>(edit self, edit device: D, size: Size) fails Fault
 // Moves the window so that it has room for `ahead` bytes after the position, and loads all of it.
 pub fn Window.load_behind<D: Device>(edit self, edit device: D, ahead: Size) fails Fault {
   require ahead <= @bytes.size
+  spec before = (old self).view((old device).view())
+  claim if before.kind is :file { @view(device.view()) == before }
   claim @position() == (old self).position()
 
   @save(edit device)
@@ -242,6 +245,16 @@ pub fn Window.load_behind<D: Device>(edit self, edit device: D, ahead: Size) fai
 // Reads from the device at the cursor straight into the caller's memory, and moves past the bytes.
 pub fn Window.read_directly<D: Device>(edit self, edit device: D, edit into: [u8]) -> Size
     fails Fault {
+  spec before = (old self).view((old device).view())
+  claim if before.kind is :file {
+    if fails {
+      @view(device.view()).is_same_as(before)
+    } else {
+      @view(device.view()).has_read(before, into[..result])
+        and (result > 0 or into.is_empty() or before.may_end_after(0))
+    }
+  }
+
   claim if succeeds { result <= into.size }
 
   @save(edit device)  // The read may cover unsaved bytes, or the gap before them.
@@ -253,6 +266,16 @@ pub fn Window.read_directly<D: Device>(edit self, edit device: D, edit into: [u8
 // Reads from a device that can't seek, and leaves the cursor at the end of the unsaved bytes.
 pub fn Window.read_past_unsaved<D: Device>(edit self, edit device: D, edit into: [u8]) -> Size
     fails Fault {
+  spec before = (old self).view((old device).view())
+  claim if before.kind is not :file and old @ahead().is_empty() {
+    if fails {
+      @view(device.view()).is_same_as(before)
+    } else {
+      @view(device.view()).has_read(before, into[..result])
+        and (result > 0 or into.is_empty() or before.may_end_after(0))
+    }
+  }
+
   claim if succeeds { result <= into.size }
 
   count = read_some(edit device, @position(), edit into)
@@ -263,6 +286,12 @@ pub fn Window.read_past_unsaved<D: Device>(edit self, edit device: D, edit into:
 // Writes to the device at the cursor straight from the caller's memory, and moves past the bytes.
 pub fn Window.write_directly<D: Device>(edit self, edit device: D, bytes: [u8]) -> Size
     fails Fault {
+  spec before = (old self).view((old device).view())
+  claim if not bytes.is_empty() and (before.kind is :file or old @ahead().is_empty()) {
+    @view(device.view())
+      .has_written(before, old @position(), bytes[..if succeeds { result } else { 0 }])
+  }
+
   claim if succeeds { 0 < result <= bytes.size }
 
   @save(edit device)
