@@ -44,6 +44,8 @@ pub spec fn overwritten(file: [u8], at: Int, bytes: [u8]) -> [u8] {
   padded[..at] + bytes + padded[at + bytes.size..]
 }
 
+pub spec fn View.is_channel(self) -> Bool { @kind is :open_pipe | :closed_pipe | :terminal }
+
 pub spec fn View.is_same_as(self, before: View) -> Bool {
   before.kind is :unknown or self == before
 }
@@ -52,6 +54,15 @@ pub spec fn View.is_same_as(self, before: View) -> Bool {
 pub spec fn View.has_read(self, before: View, bytes: [u8]) -> Bool {
   before.kind is :unknown
     or (@kind == before.kind and @contents == before.contents and before.input == bytes + @input)
+}
+
+// These bytes were put at the start of the input, and nothing else changed.
+pub spec fn View.has_unread(self, before: View, bytes: [u8]) -> Bool {
+  @is_same_as(View { ..before, input: bytes + before.input })
+}
+
+pub spec fn View.starts_with(self, bytes: [u8]) -> Bool {
+  @kind is :unknown or bytes.is_prefix_of(@input)
 }
 
 // Whether a read may find the end of the input after so many bytes. A terminal's input can end

@@ -4,6 +4,20 @@ part of seekbuf
 
 // Returns the next byte, or none at the end of the input.
 pub inline fn Stream.read_byte(edit self) -> u8? fails Error {
+  spec before = (old self).view()
+  claim if fails {
+    @view().is_same_as(before) and @position() == (old self).position()
+  }
+
+  claim if succeeds {
+    match result {
+      some(byte) => @view().has_read(before, [byte]) and @position() == (old self).position() + 1
+      none => @view().is_same_as(before)
+        and before.may_end_after(0)
+        and @position() == (old self).position()
+    }
+  }
+
   @window.try_read_byte() else @read_byte_slowly()
 }
 
@@ -15,6 +29,10 @@ fn Stream.read_byte_slowly(edit self) -> u8? fails Error {
 // Fills `into`, and returns how many bytes it filled, which is fewer only at the end of the input.
 // If it fails, the first `transferred` bytes of `into` have been read.
 pub inline fn Stream.read(edit self, edit into: [u8]) -> Size fails Error {
+  spec before = (old self).view()
+  claim if succeeds { @view().has_read(before, into[..result]) }
+  claim if succeeds { result == into.size or before.may_end_after(result) }
+  claim if fails Error(error) { @view().has_read(before, into[..error.transferred]) }
   claim if succeeds { @position() == (old self).position() + result }
   claim if fails Error(error) { @position() == (old self).position() + error.transferred }
 
@@ -24,6 +42,11 @@ pub inline fn Stream.read(edit self, edit into: [u8]) -> Size fails Error {
 
 // Like `read`, but returns as soon as it has any bytes, and so reads from the device at most once.
 pub fn Stream.read_some(edit self, edit into: [u8]) -> Size fails Error {
+  spec before = (old self).view()
+  claim if succeeds { @view().has_read(before, into[..result]) } else { @view().is_same_as(before) }
+  claim if succeeds and result == 0 < into.size { before.may_end_after(0) }
+  claim @position() == (old self).position() + if succeeds { result } else { 0 }
+
   if into.is_empty() or @window.try_read(edit into) { return into.size }
   @report(@receive(edit into)) catch fault { fail Error { fault } }
 }
@@ -37,12 +60,40 @@ pub fn Stream.read_until(
   edit into: List<u8>,
   max_bytes: Size = 1 << 56,
 ) -> Size fails Error {
+  spec before = (old self).view()
+  spec kept = old into.size
+  claim (old into).is_prefix_of(into) and @view().has_read(before, into[kept..])
+  claim @position() == (old self).position() + into.size - kept
+  claim every i in kept..into.size - 1 { into[i] != delimiter }
+  claim if succeeds { result == into.size - kept <= max_bytes }
+  claim if succeeds {
+    (result > 0 and into.last() == delimiter) or result == max_bytes or before.may_end_after(result)
+  }
+
+  claim if fails Error(error) {
+    error.transferred == into.size - kept and not into[kept..].has(delimiter)
+  }
+
   @window.try_read_until(delimiter, edit into, max_bytes)
     else @read_until_slowly(delimiter, edit into, max_bytes)
 }
 
 fn Stream.read_until_slowly(edit self, delimiter: u8, edit into: List<u8>, max_bytes: Size) -> Size
     fails Error {
+  spec before = (old self).view()
+  spec kept = old into.size
+  claim (old into).is_prefix_of(into) and @view().has_read(before, into[kept..])
+  claim @position() == (old self).position() + into.size - kept
+  claim every i in kept..into.size - 1 { into[i] != delimiter }
+  claim if succeeds { result == into.size - kept <= max_bytes }
+  claim if succeeds {
+    (result > 0 and into.last() == delimiter) or result == max_bytes or before.may_end_after(result)
+  }
+
+  claim if fails Error(error) {
+    error.transferred == into.size - kept and not into[kept..].has(delimiter)
+  }
+
   var done: Size = 0
   while done < max_bytes {
     ready = @ready().first_items(max_bytes - done)
@@ -67,6 +118,12 @@ fn Stream.read_until_slowly(edit self, delimiter: u8, edit into: List<u8>, max_b
 
 // Returns the next byte without using it up, or none at the end of the input.
 pub inline fn Stream.peek_byte(edit self) -> u8? fails Error {
+  spec before = (old self).view()
+  claim @view().is_same_as(before) and @position() == (old self).position()
+  claim if succeeds {
+    if result is some(byte) { before.starts_with([byte]) } else { before.may_end_after(0) }
+  }
+
   @window.try_peek_byte() else @peek_byte_slowly()
 }
 
@@ -78,12 +135,22 @@ fn Stream.peek_byte_slowly(edit self) -> u8? fails Error {
 // Like `read`, but the bytes are still there to be read, even if it fails. `into` may be larger
 // than the buffer.
 pub fn Stream.peek(edit self, edit into: [u8]) -> Size fails Error {
+  spec before = (old self).view()
+  claim @view().is_same_as(before)
+  claim if succeeds { before.starts_with(into[..result]) }
+  claim if succeeds { result == into.size or before.may_end_after(result) }
   claim @position() == (old self).position()
 
   if @window.try_peek(edit into) { into.size } else { @peek_slowly(edit into) }
 }
 
 fn Stream.peek_slowly(edit self, edit into: [u8]) -> Size fails Error {
+  spec before = (old self).view()
+  claim @view().is_same_as(before)
+  claim if succeeds { before.starts_with(into[..result]) }
+  claim if succeeds { result == into.size or before.may_end_after(result) }
+  claim @position() == (old self).position()
+
   pushed_size = @pushback.size()
   count = @receive_all(edit into) catch error {
     @undo_read(into[..error.transferred], pushed_size)
@@ -97,12 +164,18 @@ fn Stream.peek_slowly(edit self, edit into: [u8]) -> Size fails Error {
 // Gives back bytes that were just read, of which the first `pushed_size` came from the pushback.
 // The others are a file's own, so the cursor may move back over them even if they're unsaved.
 fn Stream.undo_read(edit self, bytes: [u8], pushed_size: Size) {
+  claim @view().has_unread((old self).view(), bytes)
+  claim @position() == (old self).position() - bytes.size
+
   if not @device.is_seekable() { return @unread(bytes) }
   @put_back(bytes, max(bytes.size - pushed_size, 0))
 }
 
 // Makes this the next byte to be read.
 pub inline fn Stream.unread_byte(edit self, byte: u8) {
+  claim @view().has_unread((old self).view(), [byte])
+  claim @position() == (old self).position() - 1 and identical(@device, old @device)
+
   if not @window.try_unread_byte(byte) { @unread([byte]) }
 }
 
@@ -110,6 +183,7 @@ pub inline fn Stream.unread_byte(edit self, byte: u8) {
 // They needn't be the ones that were read, and never change the file. Seeking or writing in a file
 // forgets them.
 pub fn Stream.unread(edit self, bytes: [u8]) {
+  claim @view().has_unread((old self).view(), bytes)
   claim @position() == (old self).position() - bytes.size
   claim identical(@device, old @device) and @window.holds_same_as(old @window)
 
@@ -119,6 +193,11 @@ pub fn Stream.unread(edit self, bytes: [u8]) {
 
 // Moves the cursor back over at most `max_step` bytes that match, and pushes back the rest.
 fn Stream.put_back(edit self, bytes: [u8], max_step: Size) {
+  proved require max_step <= @window.saved_size_behind() or not @view().is_channel()
+  claim @view().has_unread((old self).view(), bytes)
+  claim @position() == (old self).position() - bytes.size
+  claim identical(@device, old @device) and @window.holds_same_as(old @window)
+
   matched = if @pushback.is_empty() { @window.step_back(bytes.last_items(max_step)) } else { 0 }
   if matched == bytes.size { return }
   @window.close_fast_paths()  // They know nothing of the pushback.
@@ -132,6 +211,10 @@ fn Stream.report(edit self, count: Size) -> Size {
 }
 
 fn Stream.receive_all(edit self, edit into: [u8]) -> Size fails Error {
+  spec before = (old self).view()
+  claim if succeeds { @view().has_read(before, into[..result]) }
+  claim if succeeds { result == into.size or before.may_end_after(result) }
+  claim if fails Error(error) { @view().has_read(before, into[..error.transferred]) }
   claim if fails Error(error) { error.transferred < into.size }
   claim if succeeds { result <= into.size }
   claim if succeeds { @position() == (old self).position() + result }
@@ -153,6 +236,10 @@ fn Stream.receive_all(edit self, edit into: [u8]) -> Size fails Error {
 // Like `receive`, but if this is the reader's second step back in a row, it first loads what's
 // before the position. Should that stop short, `receive` calls the device again.
 fn Stream.look_and_receive(edit self, edit into: [u8]) -> Size fails Fault {
+  proved require not into.is_empty()
+  spec before = (old self).view()
+  claim if succeeds { @view().has_read(before, into[..result]) } else { @view().is_same_as(before) }
+  claim if succeeds and result == 0 < into.size { before.may_end_after(0) }
   claim if succeeds { result <= into.size }
   claim if succeeds { @position() == (old self).position() + result }
   claim if fails { @position() == (old self).position() }
@@ -168,6 +255,10 @@ fn Stream.look_and_receive(edit self, edit into: [u8]) -> Size fails Fault {
 
 // Fills the start of `into`, which isn't empty. Returns 0 only at the end of the input.
 fn Stream.receive(edit self, edit into: [u8]) -> Size fails Fault {
+  proved require not into.is_empty()
+  spec before = (old self).view()
+  claim if succeeds { @view().has_read(before, into[..result]) } else { @view().is_same_as(before) }
+  claim if succeeds and result == 0 < into.size { before.may_end_after(0) }
   claim @position() == (old self).position() + if succeeds { result } else { 0 }
   claim if succeeds { result <= into.size }
 
@@ -181,19 +272,32 @@ fn Stream.receive(edit self, edit into: [u8]) -> Size fails Fault {
 
 // Reads from the device once.
 fn Stream.fetch(edit self, edit into: [u8]) -> Size fails Fault {
+  proved require @ready().is_empty()
+  proved require @window.is_blank() or not @view().is_channel()
+  spec before = (old self).view()
+  claim if succeeds { @view().has_read(before, into[..result]) } else { @view().is_same_as(before) }
+  claim if succeeds and result == 0 < into.size { before.may_end_after(0) }
+  claim @position() == (old self).position() + if succeeds { result } else { 0 }
   claim if succeeds { result <= into.size }
 
   if into.size >= @window.capacity() { return @window.read_directly(edit @device, edit into) }
   @read_ahead.note(@window.miss(), @window.capacity())
   @make_room()
   @window.load(edit @device, max(@read_ahead.size, into.size))
+  prove @view().is_same_as(before)
   if @device.is_seekable() { @window.open_fast_writes() }  // What's read is often patched.
+  prove @view().is_same_as(before)
   @copy_ready(edit into)
 }
 
 // The other end of a pipe may be waiting for our output before it sends any more. But it may also
 // be waiting for us to read before it takes any more, so a blocked write mustn't block a read.
 fn Stream.fetch_after_output(edit self, edit into: [u8]) -> Size fails Fault {
+  proved require @ready().is_empty() and @view().kind is not :file
+  spec before = (old self).view()
+  claim if succeeds { @view().has_read(before, into[..result]) } else { @view().is_same_as(before) }
+  claim if succeeds and result == 0 < into.size { before.may_end_after(0) }
+  claim @position() == (old self).position() + if succeeds { result } else { 0 }
   claim if succeeds { result <= into.size }
 
   @window.save(edit @device) catch :would_block {
@@ -205,6 +309,12 @@ fn Stream.fetch_after_output(edit self, edit into: [u8]) -> Size fails Fault {
 }
 
 fn Stream.copy_ready(edit self, edit into: [u8]) -> Size {
+  claim result == min(into.size, (old self).ready().size)
+  claim if result > 0 or not (old self).holds_output() {
+    @view().has_read((old self).view(), into[..result])
+  }
+
+  claim @position() == (old self).position() + result
   claim result <= into.size
 
   ready = @ready()
@@ -222,6 +332,11 @@ fn Stream.ready(self) -> [u8] {
 // Moves past the start of that run.
 fn Stream.use_up(edit self, count: Size) {
   require count <= @ready().size
+  claim if count > 0 or not (old self).holds_output() {
+    @view().has_read((old self).view(), (old self).ready()[..count])
+  }
+
+  claim @position() == (old self).position() + count
 
   if not @pushback.is_empty() { return @pushback.advance(count) }
   @window.advance(count)

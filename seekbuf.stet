@@ -7,10 +7,10 @@ pub module
 must only panic explicitly
 must terminate
 
-part device, reading, writing, seeking, tying
+part device, stream_view, reading, writing, seeking, tying
 
 import ./byte_queue { ByteQueue }
-import ./model { View }
+import ./model { View, bytes_from }
 import ./read_ahead { ReadAhead }
 import ./window { Position, Window }
 
@@ -60,6 +60,9 @@ pub fn Stream.new(
   capacity: Capacity = 8192,
   flushing: Flushing = :when_full,
 ) -> Stream<D> {
+  claim result.view().is_same_as(device.view().at(0))
+  claim result.position() == 0 and result.unsaved_size() == 0
+
   flush_byte = if flushing is :each_line { Int('\n') } else { no_byte }
   Stream {
     device,
@@ -82,6 +85,10 @@ pub fn Stream.into_device(take self) -> D {
 // Makes sure that bytes can be added at the cursor. Using the room that the window has left keeps
 // what's already in it within reach.
 fn Stream.make_room(edit self) fails Fault {
+  proved require @pushback.is_empty() or @view().kind is not :file
+  claim if old @window.has_room() { succeeds and identical(self, old self) }
+
+  claim @view().is_same_as((old self).view()) and @position() == (old self).position()
   claim if succeeds { @window.has_room() }
 
   if @window.has_room() { return }

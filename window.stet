@@ -212,9 +212,7 @@ pub fn Window.put_and_save<D: Device>(edit self, edit device: D, byte: u8) fails
 // Extends the valid part by at most `size` bytes, with one call to the device.
 pub fn Window.load<D: Device>(edit self, edit device: D, size: Size) fails Fault {
   spec before = (old self).view((old device).view())
-  claim if before.kind is :file or old (@unsaved_size() + @write_limit) == 0 {
-    @view(device.view()).is_same_as(before)
-  }
+  claim if before.kind is :file or (old self).is_blank() { @view(device.view()).is_same_as(before) }
 
   claim if succeeds and size > 0 and @has_room() and @ahead().is_empty() { before.may_end_after(0) }
 
@@ -246,7 +244,7 @@ pub fn Window.load_behind<D: Device>(edit self, edit device: D, ahead: Size) fai
 pub fn Window.read_directly<D: Device>(edit self, edit device: D, edit into: [u8]) -> Size
     fails Fault {
   spec before = (old self).view((old device).view())
-  claim if before.kind is :file {
+  claim if before.kind is :file or (old self).is_blank() {
     if fails {
       @view(device.view()).is_same_as(before)
     } else {

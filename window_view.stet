@@ -37,7 +37,7 @@ spec fn Window.mirrors(self, file: [u8]) -> Bool {
 // On a pipe or a terminal, fast writes are only open while the window is empty or has unsaved
 // output. Then it has no input for them to replace, and no fast read can take output for input.
 spec fn Window.keeps_directions_apart(self) -> Bool {
-  if @detour != 0 { return false }
+  if @detour < 0 { return false }
   if @unsaved_size() == 0 { return @write_limit == 0 or @valid_end() == 0 }
   @cursor == @unsaved_end == @valid_end() and @read_limit == 0
 }
@@ -52,3 +52,10 @@ pub spec fn Window.holds_same_as(self, other: Window) -> Bool {
 }
 
 pub spec fn Window.has_fast_reads(self) -> Bool { @read_limit > 0 }
+
+pub spec fn Window.has_fast_writes(self) -> Bool { @write_limit > 0 or @byte_limit > 0 }
+
+// As it is after a slide.
+pub spec fn Window.is_blank(self) -> Bool {
+  @valid_end() == 0 and @detour == 0 and not @has_fast_writes()
+}

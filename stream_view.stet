@@ -1,0 +1,24 @@
+// What a stream holds, as its user sees it. Only claims use this.
+
+part of seekbuf
+
+// The contents include what's unsaved, and the input includes what's pushed back or read ahead.
+// A new stream has its device's kind, and each call claims to keep that. So none of the states
+// that make it unknown can arise, unless someone else changes the device.
+pub spec fn Stream.view(self) -> View {
+  device = @device.view()
+  buffered = @window.view(device)
+  if device.kind is :file {
+    // A fast write would go at the cursor, and not where the pushed-back bytes begin.
+    if @window.has_fast_writes() and not @pushback.is_empty() { return View {} }
+  } else if @has_pending_end and not device.may_end_after(0) {
+    return View {}
+  }
+
+  View { ..buffered, input: @pushback.waiting() + buffered.input }
+}
+
+// Whether the window is given over to a pipe's or a terminal's output.
+spec fn Stream.holds_output(self) -> Bool {
+  @view().is_channel() and (@unsaved_size() > 0 or @window.has_fast_writes())
+}
