@@ -44,6 +44,14 @@ pub spec fn overwritten(file: [u8], at: Int, bytes: [u8]) -> [u8] {
   padded[..at] + bytes + padded[at + bytes.size..]
 }
 
+// Writing the rest where a write stopped is the same as writing it all.
+pub proof fn writes_join(file: [u8], at: Int, first: [u8], rest: [u8]) {
+  claim if at >= 0 {
+    overwritten(overwritten(file, at, first), at + first.size, rest)
+      == overwritten(file, at, first + rest)
+  }
+}
+
 pub spec fn View.is_channel(self) -> Bool { @kind is :open_pipe | :closed_pipe | :terminal }
 
 pub spec fn View.is_same_as(self, before: View) -> Bool {

@@ -22,3 +22,14 @@ pub spec fn Stream.view(self) -> View {
 spec fn Stream.holds_output(self) -> Bool {
   @view().is_channel() and (@unsaved_size() > 0 or @window.has_fast_writes())
 }
+
+// These bytes were taken, once. On a file, reading carries on after them. A write that takes
+// nothing may leave what was pushed back, or forget it.
+pub spec fn Stream.has_written(self, before: Stream<D>, bytes: [u8]) -> Bool {
+  now = @view()
+  was = before.view()
+  reads_on = now.input == bytes_from(now.contents, @position())
+    or (bytes.size == 0 and now.input == was.input)
+  now.has_written(was, before.position(), bytes)
+    and (was.kind is not :file or (reads_on and (bytes.size == 0 or before.position() >= 0)))
+}

@@ -135,6 +135,13 @@ pub fn Window.slide(edit self) {
 // Stores as many of the bytes as fit at the cursor, moves past them, and returns their number.
 pub fn Window.put(edit self, bytes: [u8]) -> Size {
   require @has_room()
+  claim @position() == old @position() + result
+  claim every device: View {
+    if device.kind is :file or (old self).is_clear_for_output() {
+      @view(device).has_written((old self).view(device), old @position(), bytes[..result])
+    }
+  }
+
   claim @cursor == old @cursor + result
   claim @unsaved_end == @cursor
     or (old @unsaved_start < old @unsaved_end and @cursor < old @unsaved_end)
@@ -166,6 +173,16 @@ inline fn Window.mark_unsaved(edit self, end: Size) {
 pub fn Window.save<D: Device>(edit self, edit device: D) fails Fault {
   spec before = (old self).view((old device).view())
   claim @view(device.view()).is_same_as(before) and @position() == old @position()
+  claim if fails or before.kind is :file {
+    @differs_by_saving(old self)
+      and device.view().has_written(
+        (old device).view(),
+        old (@start + @unsaved_start),
+        @bytes[old @unsaved_start..@unsaved_start],
+      )
+  }
+
+  claim if fails and before.is_channel() { @write_limit == 0 }
   claim succeeds == (@unsaved_start == @unsaved_end)
   claim @unsaved_end <= @cursor or old @unsaved_end > old @cursor
   claim @cursor <= old @cursor and (@detour == 0 or old @detour != 0)
@@ -197,6 +214,15 @@ pub fn Window.save<D: Device>(edit self, edit device: D) fails Fault {
 // Stores one byte at the cursor and saves the window. If that fails, the byte is taken out again.
 pub fn Window.put_and_save<D: Device>(edit self, edit device: D, byte: u8) fails Fault {
   require @has_room()
+  spec before = (old self).view((old device).view())
+  claim @position() == old @position() + if succeeds { 1 } else { 0 }
+  claim if before.kind is :file or (old self).is_clear_for_output() {
+    if succeeds {
+      @view(device.view()).has_written(before, old @position(), [byte])
+    } else {
+      @view(device.view()).is_same_as(before)
+    }
+  }
 
   // As the last of the unsaved bytes, it can't have reached the device in a save that fails.
   if @cursor < @unsaved_end { @save(edit device) }
@@ -343,6 +369,12 @@ pub inline fn Window.try_unread_byte(edit self, byte: u8) -> Bool {
 }
 
 pub inline fn Window.try_write_byte(edit self, byte: u8) -> Bool {
+  claim if result {
+    @has_stored(old self, [byte]) and (old self).has_fast_writes()
+  } else {
+    identical(self, old self)
+  }
+
   has_room = @cursor < @byte_limit
   if has_room {
     @bytes[@cursor] = byte
@@ -379,6 +411,12 @@ pub inline fn Window.try_read_until(
 
 // It leaves a write that would fill the window, since one as large as the window goes round it.
 pub inline fn Window.try_write(edit self, bytes: [u8]) -> Bool {
+  claim if result {
+    @has_stored(old self, bytes) and (old self).has_fast_writes()
+  } else {
+    identical(self, old self)
+  }
+
   end = @cursor + bytes.size
   if bytes.is_empty() or end >= @write_limit { return false }
 
@@ -402,6 +440,17 @@ pub inline fn Window.can_append(self, size: Size) -> Bool {
 // line break is taken. The bytes replace nothing, so they can be stored before that's known.
 pub inline fn Window.append_by_line<D: Device>(edit self, edit device: D, bytes: [u8]) fails Error {
   require @can_append(bytes.size)
+  spec before = (old self).view((old device).view())
+  claim if succeeds { @position() == old @position() + bytes.size }
+  claim if succeeds {
+    @view(device.view()).has_written(before, old @position(), bytes)
+  }
+
+  claim if fails Error(error) {
+    error.transferred < bytes.size
+      and @position() == old @position() + error.transferred
+      and @view(device.view()).has_written(before, old @position(), bytes[..error.transferred])
+  }
 
   has_break = short.copy_text(edit @bytes[@cursor..@cursor + bytes.size], bytes)
   found = if has_break { bytes.find_last('\n') } else { none }

@@ -59,3 +59,22 @@ pub spec fn Window.has_fast_writes(self) -> Bool { @write_limit > 0 or @byte_lim
 pub spec fn Window.is_blank(self) -> Bool {
   @valid_end() == 0 and @detour == 0 and not @has_fast_writes()
 }
+
+// Whatever the device holds, these bytes were written at the position.
+spec fn Window.has_stored(self, before: Window, bytes: [u8]) -> Bool {
+  @position() == before.position() + bytes.size and every device: View {
+    @view(device).has_written(before.view(device), before.position(), bytes)
+  }
+}
+
+// Whether output can go at the cursor, on a pipe or a terminal.
+pub spec fn Window.is_clear_for_output(self) -> Bool {
+  @unsaved_size() > 0 or (@valid_end() == 0 and @detour == 0)
+}
+
+spec fn Window.differs_by_saving(self, before: Window) -> Bool {
+  @bytes == before.bytes
+    and (@start, @cursor, @detour) == (before.start, before.cursor, before.detour)
+    and (@unsaved_end, @settled_end) == (before.unsaved_end, before.settled_end)
+    and @unsaved_start >= before.unsaved_start
+}

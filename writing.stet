@@ -4,10 +4,16 @@ part of seekbuf
 
 // If this fails, the byte wasn't taken.
 pub inline fn Stream.write_byte(edit self, byte: u8) fails Error {
+  claim if succeeds { @has_written(old self, [byte]) } else { @has_written(old self, []) }
+  claim @position() == (old self).position() + if succeeds { 1 } else { 0 }
+
   if not (byte != @flush_byte and @window.try_write_byte(byte)) { @write_byte_slowly(byte) }
 }
 
 fn Stream.write_byte_slowly(edit self, byte: u8) fails Error {
+  claim if succeeds { @has_written(old self, [byte]) } else { @has_written(old self, []) }
+  claim @position() == (old self).position() + if succeeds { 1 } else { 0 }
+
   if not (byte != @flush_byte and @window.try_write([byte])) { @write_slowly([byte]) }
   @window.open_fast_bytes()
 }
@@ -20,11 +26,22 @@ pub fn Stream.write(edit self, bytes: [u8]) fails Error {
     error.transferred < bytes.size and @position() == (old self).position() + error.transferred
   }
 
+  claim if succeeds { @has_written(old self, bytes) }
+  claim if fails Error(error) { @has_written(old self, bytes[..error.transferred]) }
+
   if @flushes_by_line() { return @write_by_line(bytes) }
   if not @window.try_write(bytes) { @write_slowly(bytes) }
 }
 
 fn Stream.write_by_line(edit self, bytes: [u8]) fails Error {
+  claim if succeeds { @position() == (old self).position() + bytes.size }
+  claim if fails Error(error) {
+    error.transferred < bytes.size and @position() == (old self).position() + error.transferred
+  }
+
+  claim if succeeds { @has_written(old self, bytes) }
+  claim if fails Error(error) { @has_written(old self, bytes[..error.transferred]) }
+
   if not (@device.is_seekable() or @window.can_append(bytes.size)) { @make_way_for_output() }
   if @window.can_append(bytes.size) { return @window.append_by_line(edit @device, bytes) }
   can_wait = bytes.size < @window.capacity() and not bytes.has('\n')
@@ -37,16 +54,31 @@ fn Stream.write_slowly(edit self, bytes: [u8]) fails Error {
     error.transferred < bytes.size and @position() == (old self).position() + error.transferred
   }
 
+  claim if succeeds { @has_written(old self, bytes) }
+  claim if fails Error(error) { @has_written(old self, bytes[..error.transferred]) }
+
   var done: Size = 0
   while done < bytes.size {
     decreases bytes.size - done
+    invariant done <= bytes.size and @position() == (old self).position() + done
+    invariant @has_written(old self, bytes[..done])
 
-    done += @send(bytes[done..]) catch fault { fail Error { fault, transferred: done } }
+    count = @send(bytes[done..]) catch fault { fail Error { fault, transferred: done } }
+    proof writes_join(
+      (old self).view().contents,
+      (old self).position(),
+      bytes[..done],
+      bytes[done..][..count],
+    )
+    prove bytes[..done] + bytes[done..][..count] == bytes[..done + count]
+    done += count
   }
 }
 
 // Writes all the unsaved bytes to the device. If it fails, the rest are kept for the next try.
 pub fn Stream.flush(edit self) fails Error {
+  claim @view().is_same_as((old self).view())
+  claim if succeeds and @view().kind is not :unknown { @device.view().contents == @view().contents }
   claim succeeds == (@unsaved_size() == 0)
   claim @position() == (old self).position()
 
@@ -65,6 +97,7 @@ pub fn Stream.discard_unsaved(edit self) {
 fn Stream.send(edit self, bytes: [u8]) -> Size fails Fault {
   require not bytes.is_empty()
   claim if succeeds { 0 < result <= bytes.size }
+  claim if succeeds { @has_written(old self, bytes[..result]) } else { @has_written(old self, []) }
   claim @position() == (old self).position() + if succeeds { result } else { 0 }
 
   @turn_to_writing()
@@ -81,6 +114,11 @@ fn Stream.send(edit self, bytes: [u8]) -> Size fails Fault {
 }
 
 fn Stream.turn_to_writing(edit self) fails Fault {
+  spec before = (old self).view()
+  claim @has_written(old self, []) and @position() == (old self).position()
+  claim if succeeds and before.kind is :file { @pushback.is_empty() }
+  claim if before.is_channel() { succeeds and @window.is_clear_for_output() }
+
   if @device.is_seekable() {
     @move_to(Position.of(@position()) else fail :out_of_range)
   } else {
@@ -91,6 +129,9 @@ fn Stream.turn_to_writing(edit self) fails Fault {
 // Input that was read ahead from a device that can't seek can't be read again, so it's pushed back
 // to free the window.
 fn Stream.make_way_for_output(edit self) {
+  claim if (old self).view().is_channel() { @view() == (old self).view() }
+  claim @position() == (old self).position() and @window.is_clear_for_output()
+
   if @unsaved_size() > 0 { return }
   @pushback.push_back(@window.ahead())
   @window.advance(@window.ahead().size)
