@@ -78,6 +78,7 @@ fn Stream.flushes_by_line(self) -> Bool { @flush_byte != no_byte }
 // Ends the stream, and returns its device. Flush it first, or discard what's unsaved.
 pub fn Stream.into_device(take self) -> D {
   require @unsaved_size() == 0
+  claim @view().kind is :unknown or result.view().contents == @view().contents
 
   take @device
 }

@@ -10,7 +10,7 @@ pub fn Stream.position(self) -> Int { @window.position() - @pushback.size() }
 // device: if the offset is outside the buffer, the next read or write does what's needed.
 pub fn Stream.seek(edit self, position: Int) fails Error {
   claim succeeds == (@device.is_seekable() and 0 <= position <= 1 << 56)
-  claim if succeeds { @position() == position } else { identical(self, old self) }
+  claim if succeeds { @has_moved(old self, position) } else { identical(self, old self) }
   claim identical(@device, old @device) and @window.holds_same_as(old @window)
 
   if not @device.is_seekable() { fail Error { fault: :not_seekable } }
@@ -19,15 +19,34 @@ pub fn Stream.seek(edit self, position: Int) fails Error {
 }
 
 // Moves forward, or back if the distance is negative.
-pub fn Stream.seek_by(edit self, distance: Int) fails Error { @seek_from(@position(), distance) }
+pub fn Stream.seek_by(edit self, distance: Int) fails Error {
+  spec target = (old self).position() + distance
+  claim succeeds == (@device.is_seekable() and 0 <= target <= 1 << 56)
+  claim if succeeds { @has_moved(old self, target) } else { identical(self, old self) }
+  claim identical(@device, old @device) and @window.holds_same_as(old @window)
+
+  @seek_from(@position(), distance)
+}
 
 // Moves to the end of the file plus a distance. This asks the device for its size.
 pub fn Stream.seek_from_end(edit self, distance: Int = 0) fails Error {
+  spec before = (old self).view()
+  claim if succeeds and before.kind is :file {
+    @has_moved(old self, before.contents.size + distance)
+  }
+
+  claim if fails {
+    @view().is_same_as(before) and @position() == (old self).position()
+  }
+
   @seek_from(@size(), distance)
 }
 
 // The size that the file will have once it's flushed.
 pub fn Stream.size(edit self) -> Offset fails Error {
+  claim @view().is_same_as((old self).view()) and @position() == (old self).position()
+  claim if succeeds and (old self).view().kind is :file { result == @view().contents.size }
+
   if not @device.is_seekable() { fail Error { fault: :not_seekable } }
   saved_size = @device.size() catch fault { fail Error { fault } }
   max(saved_size, @window.unsaved_extent())

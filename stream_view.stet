@@ -33,3 +33,13 @@ pub spec fn Stream.has_written(self, before: Stream<D>, bytes: [u8]) -> Bool {
   now.has_written(was, before.position(), bytes)
     and (was.kind is not :file or (reads_on and (bytes.size == 0 or before.position() >= 0)))
 }
+
+// The file is unchanged, and the next bytes are its own at that position.
+pub spec fn Stream.has_moved(self, before: Stream<D>, position: Int) -> Bool {
+  @position() == position and @view().is_same_as(before.view().at(position))
+}
+
+// The device has all of the contents.
+pub spec fn Stream.is_saved(self) -> Bool {
+  @view().kind is :unknown or @device.view().contents == @view().contents
+}

@@ -12,6 +12,10 @@ pub Tied<D, O> is Device {
   fn is_seekable(self) -> Bool { @input.is_seekable() }
 
   fn read(edit self, at: Offset, edit into: [u8]) -> Size {
+    // No output is lost, and the input is left alone unless all of the output is on its device.
+    claim @output.view().is_same_as((old self).output.view())
+    claim @output.is_saved() or (fails and identical(@input, old @input))
+
     @output.flush() catch error { fail error.fault }
     @wait_for_input(at, edit into)
   }
@@ -30,6 +34,9 @@ fn Tied.wait_for_input(edit self, at: Offset, edit into: [u8]) -> Size fails Fau
 // Returns this stream, with all that it has buffered, as one that flushes `output` before each read
 // from its device. If that flush fails, so does the read. Write to it as `device.output`.
 pub fn Stream.tie<D: Device, O: Device>(take self, take output: Stream<O>) -> Stream<Tied<D, O>> {
+  claim result.view() == @view() and result.position() == @position()
+  claim identical(result.device.output, output)
+
   Stream { device: input, window, read_ahead, pushback, flush_byte, has_pending_end } = take self
   Stream {
     device: Tied { input, output },
@@ -43,6 +50,9 @@ pub fn Stream.tie<D: Device, O: Device>(take self, take output: Stream<O>) -> St
 
 // Returns the input and the output as separate streams again.
 pub fn untie<I: Device, O: Device>(take tied: Stream<Tied<I, O>>) -> (Stream<I>, Stream<O>) {
+  claim result.0.view() == tied.view() and result.0.position() == tied.position()
+  claim identical(result.1, tied.device.output)
+
   Stream { device, window, read_ahead, pushback, flush_byte, has_pending_end } = take tied
   Tied { input, output } = take device
   (Stream { device: input, window, read_ahead, pushback, flush_byte, has_pending_end }, output)

@@ -78,7 +78,7 @@ fn Stream.write_slowly(edit self, bytes: [u8]) fails Error {
 // Writes all the unsaved bytes to the device. If it fails, the rest are kept for the next try.
 pub fn Stream.flush(edit self) fails Error {
   claim @view().is_same_as((old self).view())
-  claim if succeeds and @view().kind is not :unknown { @device.view().contents == @view().contents }
+  claim if succeeds { @is_saved() }
   claim succeeds == (@unsaved_size() == 0)
   claim @position() == (old self).position()
 
@@ -90,6 +90,12 @@ pub fn Stream.unsaved_size(self) -> Size { @window.unsaved_size() }
 
 // Gives up on the unsaved bytes, as when the device will never take them. The position stays.
 pub fn Stream.discard_unsaved(edit self) {
+  spec before = (old self).view()
+  claim @unsaved_size() == 0 and @is_saved()
+  claim identical(@device, old @device) and @position() == (old self).position()
+  claim before.kind is :unknown or @view().kind == before.kind
+  claim if before.is_channel() { @view().input == before.input }
+
   if @unsaved_size() > 0 { @window.slide() }
 }
 
