@@ -54,12 +54,17 @@ pub unique type Stream<D: Device> {
 }
   // No fast read or seek can skip bytes that were pushed back.
   claim @pushback.is_empty() or not @window.has_fast_reads()
+  claim every method {
+    @flush_byte == old @flush_byte and @window.capacity() == old @window.capacity()
+  }
 
 pub fn Stream.new(
   take device: D,
   capacity: Capacity = 8192,
   flushing: Flushing = :when_full,
 ) -> Stream<D> {
+  claim result.capacity() == capacity
+  claim result.saves_each_line() == (flushing is :each_line and device.view().kind is not :unknown)
   claim result.view().is_same_as(device.view().at(0))
   claim result.position() == 0 and result.unsaved_size() == 0
 

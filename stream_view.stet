@@ -43,3 +43,25 @@ pub spec fn Stream.has_moved(self, before: Stream<D>, position: Int) -> Bool {
 pub spec fn Stream.is_saved(self) -> Bool {
   @view().kind is :unknown or @device.view().contents == @view().contents
 }
+
+pub spec fn Stream.capacity(self) -> Int { @window.capacity() }
+
+pub spec fn Stream.saves_each_line(self) -> Bool {
+  @flush_byte == '\n' and @view().kind is not :unknown
+}
+
+spec fn Stream.writes_at_cursor(self) -> Bool {
+  @view().is_channel() or (@view().kind is :file and @pushback.is_empty())
+}
+
+pub spec fn Stream.has_settings_of<D: Device, E: Device>(self, other: Stream<E>) -> Bool {
+  @capacity() == other.capacity() and @flush_byte == other.flush_byte
+}
+
+// At most the last `count` bytes that were written are unsaved.
+pub spec fn Stream.has_saved_all_but(self, count: Int) -> Bool { @window.has_saved_all_but(count) }
+
+// After a write of these bytes, nothing is unsaved up to any of their line breaks.
+pub spec fn Stream.has_saved_lines(self, bytes: [u8]) -> Bool {
+  every i in 0..bytes.size { bytes[i] != '\n' or @has_saved_all_but(bytes.size - i - 1) }
+}

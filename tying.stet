@@ -34,6 +34,7 @@ fn Tied.wait_for_input(edit self, at: Offset, edit into: [u8]) -> Size fails Fau
 // Returns this stream, with all that it has buffered, as one that flushes `output` before each read
 // from its device. If that flush fails, so does the read. Write to it as `device.output`.
 pub fn Stream.tie<D: Device, O: Device>(take self, take output: Stream<O>) -> Stream<Tied<D, O>> {
+  claim result.has_settings_of(self)
   claim result.view() == @view() and result.position() == @position()
   claim identical(result.device.output, output)
 
@@ -50,6 +51,7 @@ pub fn Stream.tie<D: Device, O: Device>(take self, take output: Stream<O>) -> St
 
 // Returns the input and the output as separate streams again.
 pub fn untie<I: Device, O: Device>(take tied: Stream<Tied<I, O>>) -> (Stream<I>, Stream<O>) {
+  claim result.0.has_settings_of(tied)
   claim result.0.view() == tied.view() and result.0.position() == tied.position()
   claim identical(result.1, tied.device.output)
 

@@ -442,6 +442,10 @@ pub inline fn Window.append_by_line<D: Device>(edit self, edit device: D, bytes:
   require @can_append(bytes.size)
   spec before = (old self).view((old device).view())
   claim if succeeds { @position() == old @position() + bytes.size }
+  claim if succeeds and bytes.find_last('\n') is some(at) {
+    @has_saved_all_but(bytes.size - at - 1)
+  }
+
   claim if succeeds {
     @view(device.view()).has_written(before, old @position(), bytes)
   }

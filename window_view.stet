@@ -78,3 +78,7 @@ spec fn Window.differs_by_saving(self, before: Window) -> Bool {
     and (@unsaved_end, @settled_end) == (before.unsaved_end, before.settled_end)
     and @unsaved_start >= before.unsaved_start
 }
+
+pub spec fn Window.has_saved_all_but(self, count: Int) -> Bool {
+  @unsaved_size() == 0 or (@unsaved_size() <= count and @cursor == @unsaved_end)
+}

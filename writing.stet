@@ -6,6 +6,7 @@ part of seekbuf
 pub inline fn Stream.write_byte(edit self, byte: u8) fails Error {
   claim if succeeds { @has_written(old self, [byte]) } else { @has_written(old self, []) }
   claim @position() == (old self).position() + if succeeds { 1 } else { 0 }
+  claim if succeeds and (old self).saves_each_line() and byte == '\n' { @unsaved_size() == 0 }
 
   if not (byte != @flush_byte and @window.try_write_byte(byte)) { @write_byte_slowly(byte) }
 }
@@ -13,6 +14,7 @@ pub inline fn Stream.write_byte(edit self, byte: u8) fails Error {
 fn Stream.write_byte_slowly(edit self, byte: u8) fails Error {
   claim if succeeds { @has_written(old self, [byte]) } else { @has_written(old self, []) }
   claim @position() == (old self).position() + if succeeds { 1 } else { 0 }
+  claim if succeeds and (old self).saves_each_line() and byte == '\n' { @unsaved_size() == 0 }
 
   if not (byte != @flush_byte and @window.try_write([byte])) { @write_slowly([byte]) }
   @window.open_fast_bytes()
@@ -27,6 +29,7 @@ pub fn Stream.write(edit self, bytes: [u8]) fails Error {
   }
 
   claim if succeeds { @has_written(old self, bytes) }
+  claim if succeeds and (old self).saves_each_line() { @has_saved_lines(bytes) }
   claim if fails Error(error) { @has_written(old self, bytes[..error.transferred]) }
 
   if @flushes_by_line() { return @write_by_line(bytes) }
@@ -40,6 +43,7 @@ fn Stream.write_by_line(edit self, bytes: [u8]) fails Error {
   }
 
   claim if succeeds { @has_written(old self, bytes) }
+  claim if succeeds and (old self).saves_each_line() { @has_saved_lines(bytes) }
   claim if fails Error(error) { @has_written(old self, bytes[..error.transferred]) }
 
   if not (@device.is_seekable() or @window.can_append(bytes.size)) { @make_way_for_output() }
@@ -55,13 +59,17 @@ fn Stream.write_slowly(edit self, bytes: [u8]) fails Error {
   }
 
   claim if succeeds { @has_written(old self, bytes) }
+  claim if succeeds and (old self).saves_each_line() { @has_saved_lines(bytes) }
   claim if fails Error(error) { @has_written(old self, bytes[..error.transferred]) }
 
   var done: Size = 0
   while done < bytes.size {
     decreases bytes.size - done
     invariant done <= bytes.size and @position() == (old self).position() + done
-    invariant @has_written(old self, bytes[..done])
+    invariant @has_written(old self, bytes[..done]) and @has_settings_of(old self)
+    invariant if (old self).saves_each_line() and bytes.find_last('\n') is some(at) and at < done {
+      @writes_at_cursor() and @has_saved_all_but(done - at - 1)
+    }
 
     count = @send(bytes[done..]) catch fault { fail Error { fault, transferred: done } }
     proof writes_join(
@@ -103,6 +111,18 @@ pub fn Stream.discard_unsaved(edit self) {
 fn Stream.send(edit self, bytes: [u8]) -> Size fails Fault {
   require not bytes.is_empty()
   claim if succeeds { 0 < result <= bytes.size }
+  claim if succeeds
+      and (old self).saves_each_line()
+      and bytes.find_last('\n') is some(at)
+      and at < result {
+    @unsaved_size() == 0
+  }
+
+  claim if succeeds and (old self).view().kind is not :unknown { @writes_at_cursor() }
+  claim if succeeds and old (@writes_at_cursor() and @has_saved_all_but(@unsaved_size())) {
+    @has_saved_all_but(old @unsaved_size() + result)
+  }
+
   claim if succeeds { @has_written(old self, bytes[..result]) } else { @has_written(old self, []) }
   claim @position() == (old self).position() + if succeeds { result } else { 0 }
 
