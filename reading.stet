@@ -18,6 +18,8 @@ pub inline fn Stream.read_byte(edit self) -> u8? fails Error {
     }
   }
 
+  claim if 0 < (old self).buffered_size() { succeeds and identical(@device, old @device) }
+
   @window.try_read_byte() else @read_byte_slowly()
 }
 
@@ -29,12 +31,17 @@ fn Stream.read_byte_slowly(edit self) -> u8? fails Error {
 // Fills `into`, and returns how many bytes it filled, which is fewer only at the end of the input.
 // If it fails, the first `transferred` bytes of `into` have been read.
 pub inline fn Stream.read(edit self, edit into: [u8]) -> Size fails Error {
+  spec buffered = (old self).buffered_size()
   spec before = (old self).view()
   claim if succeeds { @view().has_read(before, into[..result]) }
   claim if succeeds { result == into.size or before.may_end_after(result) }
   claim if fails Error(error) { @view().has_read(before, into[..error.transferred]) }
   claim if succeeds { @position() == (old self).position() + result }
   claim if fails Error(error) { @position() == (old self).position() + error.transferred }
+  claim if into.size <= (old self).buffered_size() { succeeds and identical(@device, old @device) }
+  claim if succeeds and result > buffered and into.size - buffered >= @capacity() {
+    @has_gone_directly(old self, into.size - buffered)
+  }
 
   if into.is_empty() or @window.try_read(edit into) { return into.size }
   @report(@receive_all(edit into))
@@ -46,6 +53,11 @@ pub fn Stream.read_some(edit self, edit into: [u8]) -> Size fails Error {
   claim if succeeds { @view().has_read(before, into[..result]) } else { @view().is_same_as(before) }
   claim if succeeds and result == 0 < into.size { before.may_end_after(0) }
   claim @position() == (old self).position() + if succeeds { result } else { 0 }
+  claim if into.size <= (old self).buffered_size() { succeeds and identical(@device, old @device) }
+  claim if into.size >= @capacity() { @has_buffer_of(old self) }
+  claim if succeeds and (old self).buffered_size() == 0 < result and into.size >= @capacity() {
+    @has_gone_directly(old self, into.size)
+  }
 
   if into.is_empty() or @window.try_read(edit into) { return into.size }
   @report(@receive(edit into)) catch fault { fail Error { fault } }
@@ -124,6 +136,8 @@ pub inline fn Stream.peek_byte(edit self) -> u8? fails Error {
     if result is some(byte) { before.starts_with([byte]) } else { before.may_end_after(0) }
   }
 
+  claim if 0 < (old self).buffered_size() { succeeds and identical(@device, old @device) }
+
   @window.try_peek_byte() else @peek_byte_slowly()
 }
 
@@ -140,6 +154,7 @@ pub fn Stream.peek(edit self, edit into: [u8]) -> Size fails Error {
   claim if succeeds { before.starts_with(into[..result]) }
   claim if succeeds { result == into.size or before.may_end_after(result) }
   claim @position() == (old self).position()
+  claim if into.size <= (old self).buffered_size() { succeeds and identical(@device, old @device) }
 
   if @window.try_peek(edit into) { into.size } else { @peek_slowly(edit into) }
 }
@@ -150,6 +165,7 @@ fn Stream.peek_slowly(edit self, edit into: [u8]) -> Size fails Error {
   claim if succeeds { before.starts_with(into[..result]) }
   claim if succeeds { result == into.size or before.may_end_after(result) }
   claim @position() == (old self).position()
+  claim if into.size <= (old self).buffered_size() { succeeds and identical(@device, old @device) }
 
   pushed_size = @pushback.size()
   count = @receive_all(edit into) catch error {
@@ -211,6 +227,7 @@ fn Stream.report(edit self, count: Size) -> Size {
 }
 
 fn Stream.receive_all(edit self, edit into: [u8]) -> Size fails Error {
+  spec buffered = (old self).buffered_size()
   spec before = (old self).view()
   claim if succeeds { @view().has_read(before, into[..result]) }
   claim if succeeds { result == into.size or before.may_end_after(result) }
@@ -219,9 +236,21 @@ fn Stream.receive_all(edit self, edit into: [u8]) -> Size fails Error {
   claim if succeeds { result <= into.size }
   claim if succeeds { @position() == (old self).position() + result }
   claim if fails Error(error) { @position() == (old self).position() + error.transferred }
+  claim if into.size <= (old self).buffered_size() { succeeds and identical(@device, old @device) }
+  claim if succeeds and result > buffered and into.size - buffered >= @capacity() {
+    @has_gone_directly(old self, into.size - buffered)
+  }
 
   var done: Size = 0
   while done < into.size {
+    invariant if done <= buffered {
+      @buffered_size() == buffered - done
+        and identical(@device, old @device)
+        and @window.direct_sizes == old @window.direct_sizes
+    } else if into.size - buffered >= @capacity() {
+      @has_gone_directly(old self, into.size - buffered)
+    }
+
     count = @look_and_receive(edit into[done..]) catch fault {
       fail Error { fault, transferred: done }
     }
@@ -243,6 +272,20 @@ fn Stream.look_and_receive(edit self, edit into: [u8]) -> Size fails Fault {
   claim if succeeds { result <= into.size }
   claim if succeeds { @position() == (old self).position() + result }
   claim if fails { @position() == (old self).position() }
+  claim if (old self).buffered_size() > 0 {
+    succeeds
+      and result > 0
+      and identical(@device, old @device)
+      and @buffered_size() == (old self).buffered_size() - result
+      and @window.direct_sizes == old @window.direct_sizes
+  }
+
+  claim if into.size >= @capacity() { @has_buffer_of(old self) }
+  claim if succeeds and (old self).buffered_size() == 0 < result and into.size >= @capacity() {
+    @has_gone_directly(old self, into.size)
+  }
+
+  claim (old @window.direct_sizes).is_prefix_of(@window.direct_sizes)
 
   capacity = @window.capacity()
   is_going_back = @read_ahead.last_miss is :behind and @window.miss() is :behind
@@ -261,6 +304,20 @@ fn Stream.receive(edit self, edit into: [u8]) -> Size fails Fault {
   claim if succeeds and result == 0 < into.size { before.may_end_after(0) }
   claim @position() == (old self).position() + if succeeds { result } else { 0 }
   claim if succeeds { result <= into.size }
+  claim if (old self).buffered_size() > 0 {
+    succeeds
+      and result > 0
+      and identical(@device, old @device)
+      and @buffered_size() == (old self).buffered_size() - result
+      and @window.direct_sizes == old @window.direct_sizes
+  }
+
+  claim if into.size >= @capacity() { @has_buffer_of(old self) }
+  claim if succeeds and (old self).buffered_size() == 0 < result and into.size >= @capacity() {
+    @has_gone_directly(old self, into.size)
+  }
+
+  claim (old @window.direct_sizes).is_prefix_of(@window.direct_sizes)
 
   if not @ready().is_empty() { return @copy_ready(edit into) }
   if @device.is_seekable() { return @fetch(edit into) }
@@ -279,6 +336,9 @@ fn Stream.fetch(edit self, edit into: [u8]) -> Size fails Fault {
   claim if succeeds and result == 0 < into.size { before.may_end_after(0) }
   claim @position() == (old self).position() + if succeeds { result } else { 0 }
   claim if succeeds { result <= into.size }
+  claim if into.size >= @capacity() { @has_buffer_of(old self) }
+  claim if succeeds and into.size >= @capacity() { @has_gone_directly(old self, into.size) }
+  claim (old @window.direct_sizes).is_prefix_of(@window.direct_sizes)
 
   if into.size >= @window.capacity() { return @window.read_directly(edit @device, edit into) }
   @read_ahead.note(@window.miss(), @window.capacity())
@@ -299,6 +359,9 @@ fn Stream.fetch_after_output(edit self, edit into: [u8]) -> Size fails Fault {
   claim if succeeds and result == 0 < into.size { before.may_end_after(0) }
   claim @position() == (old self).position() + if succeeds { result } else { 0 }
   claim if succeeds { result <= into.size }
+  claim if into.size >= @capacity() { @has_buffer_of(old self) }
+  claim if succeeds and into.size >= @capacity() { @has_gone_directly(old self, into.size) }
+  claim (old @window.direct_sizes).is_prefix_of(@window.direct_sizes)
 
   @window.save(edit @device) catch :would_block {
     return @window.read_past_unsaved(edit @device, edit into)
@@ -316,6 +379,7 @@ fn Stream.copy_ready(edit self, edit into: [u8]) -> Size {
 
   claim @position() == (old self).position() + result
   claim result <= into.size
+  claim @buffered_size() == (old self).buffered_size() - result
 
   ready = @ready()
   count = min(ready.size, into.size)

@@ -65,3 +65,19 @@ pub spec fn Stream.has_saved_all_but(self, count: Int) -> Bool { @window.has_sav
 pub spec fn Stream.has_saved_lines(self, bytes: [u8]) -> Bool {
   every i in 0..bytes.size { bytes[i] != '\n' or @has_saved_all_but(bytes.size - i - 1) }
 }
+
+// Whether the buffer has this part of a file.
+pub spec fn Stream.buffers(self, at: Int, size: Int) -> Bool { @window.holds(at, size) }
+
+// How many of the next bytes were pushed back or are in the buffer.
+pub spec fn Stream.buffered_size(self) -> Int { @pushback.size() + @window.ahead().size }
+
+// No byte has passed through the buffer.
+pub spec fn Stream.has_buffer_of(self, before: Stream<D>) -> Bool {
+  @window.has_bytes_of(before.window)
+}
+
+// The first direct transfer since `before` handed the device so much of the caller's memory.
+pub spec fn Stream.has_gone_directly(self, before: Stream<D>, size: Int) -> Bool {
+  @window.direct_sizes.get(before.window.direct_sizes.size) == size
+}

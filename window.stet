@@ -47,6 +47,9 @@ pub type Window {
   // whatever empties that range, or moves the cursor back, has to close this.
   byte_limit: Size = 0,
   last_write_size: Size = 0,
+
+  // The size of each piece of a caller's memory that the device has been handed.
+  pub readonly direct_sizes: ProofOnly<List<Int>> = proof_only([]),
 }
   where bytes.size >= 1,
     start + detour >= 0,
@@ -280,8 +283,10 @@ pub fn Window.read_directly<D: Device>(edit self, edit device: D, edit into: [u8
   }
 
   claim if succeeds { result <= into.size }
+  claim @bytes == old @bytes
 
   @save(edit device)  // The read may cover unsaved bytes, or the gap before them.
+  @direct_sizes = proof_only(@direct_sizes + [into.size])
   count = read_some(edit device, @position(), edit into)
   @move_to(to_position(@position() + count))
   count
@@ -301,7 +306,9 @@ pub fn Window.read_past_unsaved<D: Device>(edit self, edit device: D, edit into:
   }
 
   claim if succeeds { result <= into.size }
+  claim @bytes == old @bytes
 
+  @direct_sizes = proof_only(@direct_sizes + [into.size])
   count = read_some(edit device, @position(), edit into)
   @start = to_position(@start + count)
   count
@@ -317,9 +324,11 @@ pub fn Window.write_directly<D: Device>(edit self, edit device: D, bytes: [u8]) 
   }
 
   claim if succeeds { 0 < result <= bytes.size }
+  claim @bytes == old @bytes
 
   @save(edit device)
   @slide()  // The write may replace what the window holds.
+  @direct_sizes = proof_only(@direct_sizes + [bytes.size])
   count = write_some(edit device, @start, bytes)
   @start = to_position(@start + count)
   count

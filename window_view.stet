@@ -82,3 +82,9 @@ spec fn Window.differs_by_saving(self, before: Window) -> Bool {
 pub spec fn Window.has_saved_all_but(self, count: Int) -> Bool {
   @unsaved_size() == 0 or (@unsaved_size() <= count and @cursor == @unsaved_end)
 }
+
+pub spec fn Window.holds(self, at: Int, size: Int) -> Bool {
+  @start <= at and at + size <= @start + @valid_end()
+}
+
+pub spec fn Window.has_bytes_of(self, other: Window) -> Bool { @bytes == other.bytes }

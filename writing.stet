@@ -31,6 +31,7 @@ pub fn Stream.write(edit self, bytes: [u8]) fails Error {
   claim if succeeds { @has_written(old self, bytes) }
   claim if succeeds and (old self).saves_each_line() { @has_saved_lines(bytes) }
   claim if fails Error(error) { @has_written(old self, bytes[..error.transferred]) }
+  claim if succeeds and bytes.size >= @capacity() { @has_gone_directly(old self, bytes.size) }
 
   if @flushes_by_line() { return @write_by_line(bytes) }
   if not @window.try_write(bytes) { @write_slowly(bytes) }
@@ -45,6 +46,7 @@ fn Stream.write_by_line(edit self, bytes: [u8]) fails Error {
   claim if succeeds { @has_written(old self, bytes) }
   claim if succeeds and (old self).saves_each_line() { @has_saved_lines(bytes) }
   claim if fails Error(error) { @has_written(old self, bytes[..error.transferred]) }
+  claim if succeeds and bytes.size >= @capacity() { @has_gone_directly(old self, bytes.size) }
 
   if not (@device.is_seekable() or @window.can_append(bytes.size)) { @make_way_for_output() }
   if @window.can_append(bytes.size) { return @window.append_by_line(edit @device, bytes) }
@@ -61,10 +63,17 @@ fn Stream.write_slowly(edit self, bytes: [u8]) fails Error {
   claim if succeeds { @has_written(old self, bytes) }
   claim if succeeds and (old self).saves_each_line() { @has_saved_lines(bytes) }
   claim if fails Error(error) { @has_written(old self, bytes[..error.transferred]) }
+  claim if succeeds and bytes.size >= @capacity() { @has_gone_directly(old self, bytes.size) }
 
   var done: Size = 0
   while done < bytes.size {
     decreases bytes.size - done
+    invariant if done == 0 {
+      @window.direct_sizes == old @window.direct_sizes
+    } else if bytes.size >= @capacity() {
+      @has_gone_directly(old self, bytes.size)
+    }
+
     invariant done <= bytes.size and @position() == (old self).position() + done
     invariant @has_written(old self, bytes[..done]) and @has_settings_of(old self)
     invariant if (old self).saves_each_line() and bytes.find_last('\n') is some(at) and at < done {
@@ -125,6 +134,9 @@ fn Stream.send(edit self, bytes: [u8]) -> Size fails Fault {
 
   claim if succeeds { @has_written(old self, bytes[..result]) } else { @has_written(old self, []) }
   claim @position() == (old self).position() + if succeeds { result } else { 0 }
+  claim if bytes.size >= @capacity() { @has_buffer_of(old self) }
+  claim if succeeds and bytes.size >= @capacity() { @has_gone_directly(old self, bytes.size) }
+  claim (old @window.direct_sizes).is_prefix_of(@window.direct_sizes)
 
   @turn_to_writing()
   if bytes.size >= @window.capacity() { return @window.write_directly(edit @device, bytes) }
