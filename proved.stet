@@ -1,26 +1,184 @@
-// A generic function is proved for the types that it's called with, so this file calls the claimed
-// ones on each simulated device. A Scripted device may stop short or fail at any call.
+// Claims that take several calls to state, or that are about a particular device. Each call's own
+// claims are beside its code, and hold for any device that gives a view.
 
-import ./seekbuf { Device, Error, Stream, Tied }
-import ./simulated { File, Pipe, Scripted, Terminal }
+import ./model { overwritten, writes_join }
+import ./seekbuf { Capacity, Device, Error, Flushing, Stream, Tied }
+import ./simulated { File, Outcome, Pipe, Scripted, Terminal }
+import ./window
 
-fn exercise<D: Device>(edit stream: Stream<D>, position: Int, edit bytes: [u8]) fails Error {
-  _ = stream.peek(edit bytes)
-  _ = stream.read(edit bytes)
-  stream.unread(bytes)
+// However often a write fails, retrying from where it stopped puts each byte on the device once.
+pub fn retry_until_saved<D: Device>(edit stream: Stream<D>, bytes: [u8], max_tries: Size) -> Bool {
+  spec before = (old stream).view()
+  spec at = (old stream).position()
+  claim if result and before.is_channel() {
+    stream.device.view().contents == before.contents + bytes
+  }
+
+  claim if result and before.kind is :file {
+    stream.device.view().contents == overwritten(before.contents, at, bytes)
+  }
+
+  var done: Size = 0
+  for _ in 0..max_tries {
+    invariant done <= bytes.size and stream.position() == at + done
+    invariant stream.has_written(old stream, bytes[..done])
+
+    rest = bytes[done..]
+    taken = {
+      stream.write(rest)
+      rest.size
+    } catch error {
+      error.transferred
+    }
+
+    proof writes_join(before.contents, at, bytes[..done], rest[..taken])
+    prove bytes[..done] + rest[..taken] == bytes[..done + taken]
+    done += taken
+    if done == bytes.size {
+      stream.flush() catch _ { continue }
+      return true
+    }
+  }
+
+  false
+}
+
+// This and the next two name no view, so a mistake in one couldn't hide these harms.
+// What's written to a file reads back, before any flush.
+pub fn write_and_read_back(
+  contents: [u8],
+  capacity: Capacity,
+  flushing: Flushing,
+  plan: [Outcome],
+  at: Int,
+  bytes: [u8],
+) -> List<u8> fails Error {
+  claim if succeeds { result == bytes }
+
+  var stream = Stream.new(Scripted.new(File.new(contents)), capacity, flushing)
+  stream.device.plan_next(plan)
+  stream.seek(at)
   stream.write(bytes)
+  stream.seek(at)
+  var into = List.filled(bytes.size, u8(0))
+  into.truncate(stream.read(edit into))
+  into
+}
+
+// Reading, peeking and pushing back don't damage a file.
+pub fn look_and_flush(contents: [u8], capacity: Capacity, edit into: [u8], pushed: [u8]) -> File
+    fails Error {
+  claim if succeeds { result.bytes == contents }
+
+  var stream = Stream.new(File.new(contents), capacity)
+  _ = stream.read(edit into)
+  stream.unread(pushed)
+  _ = stream.peek(edit into)
   stream.flush()
-  stream.seek(position)
+  stream.into_device()
 }
 
-pub fn on_file(edit stream: Stream<Scripted<File>>, position: Int, edit bytes: [u8]) fails Error {
-  exercise(edit stream, position, edit bytes)
+// A write to a pipe, even one that fails, doesn't lose the input that was read ahead.
+pub fn read_after_writing(
+  input: [u8],
+  capacity: Capacity,
+  flushing: Flushing,
+  plan: [Outcome],
+  output: [u8],
+) -> u8? fails Error {
+  claim if succeeds { result == input.get(1) }
+
+  var pipe = Pipe.new()
+  pipe.send(input)
+  var stream = Stream.new(Scripted.new(pipe), capacity, flushing)
+  stream.device.plan_next(plan)
+  _ = stream.read_byte()
+  stream.write(output) catch _ {}
+  stream.read_byte()
 }
 
-pub fn on_pipe_tied_to_terminal(
-  edit stream: Stream<Tied<Scripted<Pipe>, Scripted<Terminal>>>,
-  position: Int,
-  edit bytes: [u8],
-) fails Error {
-  exercise(edit stream, position, edit bytes)
+// Pushed-back bytes are the next to be read, even if the unsaved ones are discarded first.
+pub fn push_back_and_discard<D: Device>(edit stream: Stream<D>, bytes: [u8], byte: u8) {
+  claim if (old stream).view().kind is not :unknown { stream.view().starts_with([byte] + bytes) }
+
+  stream.unread(bytes)
+  stream.unread_byte(byte)
+  stream.discard_unsaved()
+}
+
+// When a write that flushes by line returns, the device has everything up to each line break.
+pub fn write_lines<D: Device>(edit stream: Stream<D>, bytes: [u8]) fails Error {
+  spec before = (old stream).view()
+  spec start = if before.kind is :file { (old stream).position() } else { before.contents.size }
+  claim if succeeds and (old stream).saves_each_line() and bytes.find_last('\n') is some(at) {
+    stream.view().contents[..start + at + 1].is_prefix_of(stream.device.view().contents)
+  }
+
+  stream.write(bytes)
+}
+
+// Seeking to a part of a file that's in the buffer, and reading it, leaves the device alone.
+pub fn seek_and_read<D: Device>(edit stream: Stream<D>, at: Size, edit into: [u8]) -> Size
+    fails Error {
+  claim if (old stream).view().kind is :file and (old stream).buffers(at, into.size) {
+    succeeds and identical(stream.device, old stream.device)
+  }
+
+  stream.seek(at)
+  stream.read(edit into)
+}
+
+// The far end of an open pipe can send more at any time, and the stream's claims still apply.
+pub fn send_more(edit stream: Stream<Pipe>, bytes: [u8]) {
+  spec before = (old stream).view()
+  claim if before.kind is :open_pipe {
+    stream.view().kind is :open_pipe and stream.view().input == before.input + bytes
+  }
+
+  stream.device.send(bytes)
+}
+
+// A stream that refused every call would meet the claims above. But from a position that's in
+// range, it only fails if a transfer to or from its device does.
+
+spec fn has_device_failed() -> Bool { window.read_some failed _ or window.write_some failed _ }
+
+pub type Call =
+  | read_byte
+  | read
+  | read_some
+  | read_until
+  | peek_byte
+  | peek
+  | write_byte
+  | write
+  | flush
+
+fn make_call<D: Device>(edit stream: Stream<D>, call: Call, edit bytes: List<u8>, byte: u8)
+    fails Error {
+  match call {
+    :read_byte => _ = stream.read_byte()
+    :read => _ = stream.read(edit bytes)
+    :read_some => _ = stream.read_some(edit bytes)
+    :read_until => _ = stream.read_until(byte, edit bytes)
+    :peek_byte => _ = stream.peek_byte()
+    :peek => _ = stream.peek(edit bytes)
+    :write_byte => stream.write_byte(byte)
+    :write => stream.write(bytes)
+    :flush => stream.flush()
+  }
+}
+
+pub fn on_file(edit stream: Stream<Scripted<File>>, call: Call, edit bytes: List<u8>, byte: u8)
+    fails Error {
+  claim if fails and 0 <= (old stream).position() <= 1 << 59 { has_device_failed() }
+
+  make_call(edit stream, call, edit bytes, byte)
+}
+
+pub fn on_pipe(edit stream: Stream<Scripted<Pipe>>, call: Call, edit bytes: List<u8>, byte: u8)
+    fails Error {
+  claim if fails and 0 <= (old stream).position() <= 1 << 59 { has_device_failed() }
+
+  make_call(edit stream, call, edit bytes, byte)
 }

@@ -156,6 +156,7 @@ fn Stream.turn_to_writing(edit self) fails Fault {
   claim @has_written(old self, []) and @position() == (old self).position()
   claim if succeeds and before.kind is :file { @pushback.is_empty() }
   claim if before.is_channel() { succeeds and @window.is_clear_for_output() }
+  claim succeeds or not (0 <= @position() <= 1 << 60)
 
   if @device.is_seekable() {
     @move_to(Position.of(@position()) else fail :out_of_range)
