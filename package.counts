@@ -1,3 +1,18 @@
+@./bench/jobs
+=Inputs_new#134393c9 60e8ec9d 1 f278801b74a80203a82a3280
+=answer_prompts#138730ee 1428e848 1 9718801b74a8011ea80001801b74a8abc3a8abc3a8eddca80000010000010cba80
+=copy_blocks#35be8d0c 63464ec9 1 43af8010dd90345090000190bb3401000290bb3401000190000290000101abc390585b9000010110dd9010dd90abc380000080000001642490000190000001000001
+=copy_bytes#34c0a400 63b278ab 1 43af801b74b80001b800019e10ddb8bb34b800019e10ddb80001b8abc39e00019e0001b800010110ddb810ddb85f7bb81b74b8bb34b80001b80002b8abc39e00019e0001b800010110ddb80001b8000001abc380000080000001000001
+=exchange_lines#4b7c7fca 10a76562 1 ba8a801b74a8abc3a85faaa0abc3a80001a8000101a5a2a8fd09a885a9a8000001000001000080
+=make_text#5535156c 704ffd55 1 0001801b74a2585ba2cb10a7f7c3a7bb34a70001a21b74ac9499ac000080
+=patch#1ba96173 53a30ed3 1048576 10dd8034508000017ebb347e000280bb347e00017e00028000017eabc37e585b7e00010110dd801b7480000001678380abc380000080000001000001000001
+=patch_in_order#afaecb70 763cca3b 1 0001801b74a8abc3a8bb34a8000001abc380000080000001
+=patch_scattered#e76512c4 a91bda8f 1 0001801b74a860d7a8abc3a8bb34a8000001000001abc380000080000001
+=read_backward#d3333e3f 0aa494ac 1 abc3803a2f801b74a8948ea810dda83450a800019abb34a80002a8bb34a800019a0002a80001a8abc39a585b9a00010110dda88b0ba80000010000013f5280000001
+=read_lines#d398cf3a 6dca79a6 1 000180abc3ac1b74ac14d3ac000080000001
+=split_words#7494781f f1cb2d6f 1 0001801b74b50001b500019910ddb50001b5abc3990001990001b500010110ddb510ddb5cb10b51b74b30001b300010110ddb3bb34b300010110ddb30001b3abc3010001010001b300010110ddb30001b30000011b74b80001b800019d10ddb8bb34b800019d10ddb80001b8abc39d00019d0001b800010110ddb810ddb8cb10b81b74b3cb10b3f578b3f080b30001010002b3585b010001b3594eb781ebb30001b5000001b2a980000001
+=write_chunks#fc4e8e55 0d1a81f2 1 43af801b74a8c548a828fea88251a8f095a8abc3a8bb34a8000001000001000001000001000001abc380000080000001
+=write_pieces#b7821147 9321682a 2 43af801b74880001881b74af453eaf10ddafbb34af000001000188abc380000080000001
 @./byte_queue
 =ByteQueue_advance#3629dd97 ddb0f0f7 524288 f9e580
 =ByteQueue_clear#e2f54a92 00000000 2097152 000080
@@ -9,7 +24,20 @@
 @./read_ahead
 =ReadAhead_note#af859af1 ef646a29 2097152 10dd8034507dbb347d56a87500017da8ff7f000080
 @./seekbuf
-=Offset_where#107182f2 afdcce09 262144 b78280
+=Device_is_seekable#41befc0c 4f99c18e 4194304 2a3280
+=Device_is_seekable#54d8ee4d 4f99c18e 1048576 2a3280
+=Device_is_seekable#5b85fe04 4f99c18e 4194304 2a3280
+=Device_is_seekable#69da7775 4f99c18e 33554432 2a3280
+=Device_is_seekable#75b41472 4f99c18e 4194304 2a3280
+=Device_read#47157cf6 226fa55c 524288 abc380000080000001
+=Device_read#584364da 226fa55c 1048576 abc380000080000001
+=Device_read#5b1a9fd0 226fa55c 524288 abc380000080000001
+=Device_read#7a7689ba 226fa55c 524288 abc380000080000001
+=Device_read#a1d2a088 226fa55c 524288 abc380000080000001
+=Device_write#230177c5 226fa55c 4194304 abc380000080000001
+=Device_write#2d2fba93 226fa55c 1048576 abc380000080000001
+=Device_write#7b3c80e9 226fa55c 1048576 abc380000080000001
+=Device_write#d2a321a1 226fa55c 524288 abc380000080000001
 =Stream_copy_ready#1e625c85 e87f54cb 1048576 404d80
 =Stream_copy_ready#2f10530b e87f54cb 524288 404d80
 =Stream_copy_ready#ecbad553 e87f54cb 524288 404d80
@@ -32,8 +60,9 @@
 =Stream_move_to#70c57e7b 62aef67a 2097152 30fd80
 =Stream_peek#e2edd898 09024bea 4096 345080000180bb3401000280000001abc380000080000001
 =Stream_peek_byte_slowly#bb3787bd 1a627800 4096 abc38010dd80000067000080000001
-=Stream_peek_slowly#8750720f 09c2f02b 4096 abc3800baa800baa01
+=Stream_peek_slowly#8750720f d05036c1 4096 8251802a32802a3201
 =Stream_position#de37c4db 57ed0606 4194304 4f2e80
+=Stream_put_back#bf6a7fa2 82f6d352 4096 3e8080497b8010dd800000800df801
 =Stream_read_byte_slowly#d864595b ab7cc54d 32768 10dd80345080000180bb3401000280bb3401000180000280000101abc380585b8000010110dd8010dd80000060000080000001
 =Stream_read_until#06c6ce2a d3753a2d 2097152 3450801b7480000174bb34801b748810dd8838b901e040885f7b801f6001000101585b010001010001801b748c10dd8c38b97ee0408c3ae5801b748c46ba8c38b980e0408c602a8000010119f280000180585b0100018010dd80bb348000010110dd80000180abc374000174000080000001
 =Stream_read_until#b99ade37 d3753a2d 524288 3450801b7401000180bb34011b740110dd0138b901e040015f7b011f6001000101585b010001010001011b740110dd0138b901e040013ae5011b740146ba0138b901e04001602a0100010119f201000101585b0100010110dd01bb340100010110dd80000101abc380000180000080000001
@@ -47,26 +76,26 @@
 =Stream_receive#1c1a6317 5c9d3f23 524288 abc3803e8080abc301000001000001000280000001abc380fcdf800000012a3201
 =Stream_receive#e6721dfb 5c9d3f23 1048576 abc3803e8080abc380000080000001000201000001abc301fcdf010000012a3272
 =Stream_receive#ed55f621 5c9d3f23 524288 abc3803e8080abc301000001000001000280000001abc380fcdf800000012a3201
-=Stream_receive_all#14522e2d 3b7ccad1 1048576 0001801b7482abc38010dd8093a280cdcb80000001000001000080
+=Stream_receive_all#14522e2d e445f8cc 1048576 0001801b7482abc38010dd80bb3480000001000080
 =Stream_report#328953bf e4ae339d 1048576 10dd8000015b000080
 =Stream_seek#293cd630 6f0c5ced 4194304 3e80803e808000018000010110dd8070f6801b748000017e00017e000280585b7e000080000001000001
 =Stream_seek_by#d10ff449 c59aae2e 1048576 825180000080000001
 =Stream_seek_from#30e2a473 afe8cf22 1048576 dee280bb348000010110dd80abc380000080000001000001
-=Stream_send#8b65780b 3b9eae45 262144 abc380d15a80abc36b00006b000001abc3803e8080abc37c1b747930fd7882517700007700000130fd7b30fd7f000001000001
+=Stream_send#8b65780b 0b557b3b 262144 abc380d15a80abc36b00006b000001abc3803e8080abc37c1b74792a3278abc3770000770000012a327b2a327f000001000001
 =Stream_turn_to_writing#e08b3a01 6637b412 262144 3e808075c28000018000010110dd80585b80000001585b01000080
-=Stream_unread#28e69f2a a2566ab7 4096 3e80809fea013e8080000280585b8010dd80000080ac4401
+=Stream_undo_read#a15615fb 59c04675 4096 3e80808b74802a3201
 =Stream_unsaved_size#d6a9fe6a 4f99c18e 524288 2a3280
-=Stream_use_up#544c2793 28b89990 1048576 3e808004ab80f50d01
-=Stream_use_up#b9780823 28b89990 1048576 3e808004ab80f50d01
-=Stream_use_up#eff19ca5 28b89990 1048576 3e808004ab80f50d01
+=Stream_use_up#544c2793 29637a49 1048576 3e808030fd802a3201
+=Stream_use_up#b9780823 29637a49 1048576 3e808030fd802a3201
+=Stream_use_up#eff19ca5 29637a49 1048576 3e808030fd802a3201
 =Stream_write#836e3e5d 4641a68c 524288 3e8080abc38000008000000146ba01cb100100010110dd010001011b740110dd010001011b74011f2d01cb10011b740168a40100010100010100010100010110dd0100010110dd01585b01ca7701000101000101000201abc301000101000001000001
 =Stream_write#879df7e4 4641a68c 16777216 3e8080abc37d00007d00000146ba7ecb107e00017010dd7e00017a1b747e10dd790001011b747f1f2d7fcb107d1b748268a48200017600017d00017e00017e10dd7e00017e10dd76585b01ca777600017600017e00027eabc37000017000007e000001
 =Stream_write#b7ea46ea 4641a68c 524288 3e8080abc38000008000000146ba01cb100100010110dd010001011b740110dd010001011b74011f2d01cb10011b740168a40100010100010100010100010110dd0100010110dd01585b01ca7701000101000101000201abc301000101000001000001
-=Stream_write_by_line#2dd328bd 10a2b06d 8388608 3e808034500110dd01cdcb01000101000101000280585b0134508010dd80cdcb8000016f00028034508010dd7b0001011b7481b7fb8100017bcb107f1b748542eb85c20a7f1b7401f578015c2501000101000280585b7c00017f10dd80caa27c2acb7c1b740110dd010001011b74011f2d01cb10011b740168a40100010100010100010100010193a27ccdcb7c00000170f601dafb01cdcb01000001000001bb347f10dd8000008000000112166f30a46f00026f46ba6ecb106e00016e10dd010001011b740110dd010001011b74011f2d01cb10011b740168a40100010100010100010100010110dd0100010110dd01585b01ca770100010100010100016e00026fabc36f00016f00006f000001
-=Stream_write_by_line#5782f7a3 10a2b06d 524288 3e808034508010dd80cdcb80000158000180000280585b5834508010dd80cdcb8000010100028034508010dd010001011b7401b7fb01000101cb10801b748642eb85c20a801b7401f578015c2501000101000280585b0100018010dd80caa2012acb011b740110dd010001011b74011f2d01cb10011b740168a40100010100010100010100010193a201cdcb0100000170f601dafb01cdcb01000001000001bb348010dd8000008000000112160130a40100020146ba01cb100100010110dd010001011b740110dd010001011b74011f2d01cb10011b740168a40100010100010100010100010110dd0100010110dd01585b01ca7701000101000101000101000201abc301000101000001000001
-=Stream_write_by_line#ef066999 10a2b06d 524288 3e808034508010dd01cdcb01000180000180000280585b8034508010dd80cdcb8000010100028034508010dd010001011b7401b7fb01000101cb10801b748242eb82c20a7c1b747ff5787f5c250100017f000280585b8000010110dd80caa2802acb801b748010dd800001801b74011f2d01cb10011b740168a40100010100010100010100018093a280cdcb8000000170f601dafb01cdcb01000001000001bb340110dd8000008000000112160130a40100020146ba01cb100100010110dd010001011b740110dd010001011b74011f2d01cb10011b740168a40100010100010100010100010110dd0100010110dd01585b01ca7701000101000101000101000201abc301000101000001000001
+=Stream_write_by_line#2dd328bd 654f9229 8388608 3e808034500110dd01cdcb01000101000101000280585b0134508010dd80cdcb8000016f00028034508010dd7b0001011b7481b7fb8100017bcb107f1b748542eb85c20a7f1b7401f578015c2501000101000280585b7c00017f10dd80caa27c2acb7c1b740110dd010001011b74011f2d01cb10011b740168a401000101000101000101000101bb347cf08001bb347f10dd8000008000000112166f30a46f00026f46ba6ecb106e00016e10dd010001011b740110dd010001011b74011f2d01cb10011b740168a40100010100010100010100010110dd0100010110dd01585b01ca770100010100010100016e00026fabc36f00016f00006f000001
+=Stream_write_by_line#5782f7a3 654f9229 524288 3e808034508010dd80cdcb80000158000180000280585b5834508010dd80cdcb8000010100028034508010dd010001011b7401b7fb01000101cb10801b748642eb85c20a801b7401f578015c2501000101000280585b0100018010dd80caa2012acb011b740110dd010001011b74011f2d01cb10011b740168a401000101000101000101000101bb3401f08001bb348010dd8000008000000112160130a40100020146ba01cb100100010110dd010001011b740110dd010001011b74011f2d01cb10011b740168a40100010100010100010100010110dd0100010110dd01585b01ca7701000101000101000101000201abc301000101000001000001
+=Stream_write_by_line#ef066999 654f9229 524288 3e808034508010dd01cdcb01000180000180000280585b8034508010dd80cdcb8000010100028034508010dd010001011b7401b7fb01000101cb10801b748242eb82c20a7c1b747ff5787f5c250100017f000280585b8000010110dd80caa2802acb801b748010dd800001801b74011f2d01cb10011b740168a401000101000101000101000180bb3480f08001bb340110dd8000008000000112160130a40100020146ba01cb100100010110dd010001011b740110dd010001011b74011f2d01cb10011b740168a40100010100010100010100010110dd0100010110dd01585b01ca7701000101000101000101000201abc301000101000001000001
 =Stream_write_byte_slowly#34b498c4 67746cd1 32768 5f7b8046ba80cb108000018010dd010001011b740110dd010001011b74011f2d01cb10011b740168a40100010100010100010100010110dd0100010110dd01585b01ca7701000101000101000180000280abc3800001802a3280000001
-=Stream_write_slowly#f3316756 47fa24fb 131072 0001801b7483abc38193a281cdcb81000001000001000080
+=Stream_write_slowly#f3316756 a60e59a8 131072 0001801b7483abc381bb3481000001000080
 =Tied_is_seekable_for_Device#dd3c771b 4f99c18e 1048576 2a3280
 =Tied_read_for_Device#c735c88c 50246c2c 524288 abc380abc380000080000001000001
 =Tied_wait_for_input#9963ed81 226fa55c 524288 abc380000080000001
@@ -78,47 +107,47 @@
 =Pipe_read_for_Device#425b888e 6a656323 524288 3e80800002010000012a3280
 =Pipe_receive#000a9e10 00000000 524288 000080
 =Pipe_send#fc42150d 4f99c18e 524288 2a3280
-=Pipe_write_for_Device#306cebbc d0c39272 1048576 00028000000110dd80000001829380
+=Pipe_write_for_Device#306cebbc 6a5825d1 1048576 00028000000110dd800000017c1680
 =Scripted_admit#bf6e970b 9d881ddf 1048576 abc380000176000180000480000080a21976000001000001
 =Scripted_is_seekable_for_Device#0306cbd9 4f99c18e 4194304 2a3280
 =Scripted_plan_next#f1a3a33b 30ee5a9c 32768 585b801b7482c64180000080
-=Scripted_read_for_Device#ab806350 5d1cf7d3 524288 abc380642480000080000001000001
-=Scripted_write_for_Device#fc11df08 5d1cf7d3 1048576 abc380642480000080000001000001
+=Scripted_read_for_Device#ab806350 50246c2c 524288 abc380abc380000080000001000001
+=Scripted_write_for_Device#fc11df08 50246c2c 1048576 abc380abc380000080000001000001
 =Terminal_is_seekable_for_Device#72961299 00000000 4194304 000080
-=Terminal_read_for_Device#ad653091 6cee7a43 524288 10dd80abc380000001825180000180000101824080d1718000018076ce80
-=Terminal_type_keys#25be68b1 426b716c 524288 585b801b748054c88057ce80000101000280000180000101000380c5ef8093a201cdcb01000080000001000001
-=Terminal_write_for_Device#12b3e812 00000000 524288 000080
+=Terminal_read_for_Device#ad653091 669c702f 524288 10dd8095a2809cdf80000001cf498000018076ce80
+=Terminal_type_keys#25be68b1 f6eabe2e 524288 585b801b748054c88057ce80000101000280000180000101000380c5ef80bb3401000080000001
+=Terminal_write_for_Device#12b3e812 4f99c18e 524288 2a3280
 =text_of#28772b9b c95458fb 1048576 1b7480f5788042c901000080
 @./window
+=Position_where#f52d5bb2 ab021bcf 4194304 cb1080cdcb80000080
 =Window_advance#272730a5 ddb0f0f7 4194304 f9e580
-=Window_advance_term#272730a5 1ed5e9aa 4194304 74b780
-=Window_ahead#30b6dbea 0a11d454 16777216 10dd80657b80000078
+=Window_ahead#30b6dbea 52a0584b 8388608 10dd802a3280000079
 =Window_capacity#058cefeb 00000000 8388608 000080
-=Window_close_fast_paths#9e8b1f38 00000000 4194304 000080
-=Window_has_room#29be11ec a7919878 2097152 10dd80c7c67f00007c
-=Window_load#31b2f8d4 47ca9bb2 524288 12498093a2800ad880b78280000001000001000001
-=Window_load#68ff38e9 47ca9bb2 1048576 12498093a2800ad880b78280000001000001000001
-=Window_load#863de60d 47ca9bb2 524288 12498093a2800ad880b78280000001000001000001
-=Window_load_behind#ab723c87 d7c1a2a9 8192 abc380cc7e802a32802a3201000001
+=Window_has_room#29be11ec a7919878 2097152 10dd80c7c67f00007d
+=Window_load#31b2f8d4 2802c3c7 524288 ac1a80f9e580000001
+=Window_load#68ff38e9 2802c3c7 1048576 ac1a80f9e580000001
+=Window_load#863de60d 2802c3c7 524288 ac1a80f9e580000001
+=Window_load_behind#ab723c87 7b9b8329 8192 abc380df62802a32802a3201000001
 =Window_miss#89837e9a 8ae65cab 2097152 cb10801b747f00007fc7557d1b747b00006f00007d
-=Window_move_to#a8b3083f 73446490 2097152 70f680d15a7f00017f585b7d10dd80cdcb01000080
+=Window_move_to#a8b3083f 16f0fc41 2097152 70f680d15a7f00017f00017d000080
 =Window_open_fast_bytes#a4cfce7b 066c20e4 32768 1b748010dd80000180000080
 =Window_open_fast_reads#b9d34bd6 ead70aba 4194304 10dd8043af80000080
 =Window_open_fast_writes#90a149db e4ae339d 4194304 10dd80000180000080
-=Window_position#258cdbb7 0974dccb 8388608 676280
+=Window_position#258cdbb7 ffb82307 8388608 188680
 =Window_put#64ab2722 6f2d4d00 262144 cd3280585b7fca777d2a3280
-=Window_put_and_save#f3ab60c1 e41158cd 8192 1b7480abc301000101000001d73c8000008070f601dafb010ad8010ad801b78201000001000001000001000001
-=Window_save#08f75e04 b3b0e656 524288 10dd800000013e80800001800001801b748224d78093a280cdcb800000010000013e8080cb1080f13e80000080000001
-=Window_save#112ee993 240c6e86 4194304 10dd800000753e80800001010001801b748224d78093a280cdcb800000010000013e808043af01cb1080b78280000001
-=Window_save#4d9c4dfb b3b0e656 524288 10dd800000803e80010001010001011b740124d70193a201cdcb010000010000013e8001cb1001f13e01000001000001
-=Window_save#7ee34163 b3b0e656 1048576 10dd8000007e3e807e00017e00017e1b748024d77e93a27ecdcb7e0000010000013e807ecb107ef13e7e00007e000001
-=Window_slide#caf64192 ea28c194 4194304 7c3280b78280000001
+=Window_put_and_save#f3ab60c1 05fb9572 8192 1b7480abc301000101000001fd0980000080e64e01
+=Window_save#08f75e04 2cfd0cbb 524288 10dd800000013e80800001800001801b748212e380bb34800000013e808043af80000080
+=Window_save#112ee993 2cfd0cbb 4194304 10dd800000753e80800001010001801b748212e380bb34800000013e808043af01000080
+=Window_save#4d9c4dfb 2cfd0cbb 524288 10dd800000803e80010001010001011b740112e301bb34010000013e800143af01000001
+=Window_save#7ee34163 2cfd0cbb 1048576 10dd8000007e3e807e00017e00017e1b748012e37ebb347e0000013e807e43af7e00007e
+=Window_slide#caf64192 62aef67a 4194304 30fd80
 =Window_step_back#23284daf ce25bdd3 4096 76ce80
 =Window_unsaved_size#ef8697b5 b8fe6473 524288 42c980
 =Window_valid_end#0eb282b2 10158797 16777216 f2e780
 =read_some#47217e00 4ce36efe 524288 abc3801b7480000001000080000001
 =read_some#49b108a9 4ce36efe 524288 abc3801b7480000001000080000001
 =read_some#4e14393b 4ce36efe 1048576 abc3801b7480000001000080000001
+=to_position#f85616c1 3da6531d 4194304 3e808000018000010110dd80000080000001
 =write_some#03d595ae b1f51d1a 524288 abc3801b748000000110dd80000001000080000001
 =write_some#2cf96af4 b1f51d1a 4194304 abc3801b748000000110dd80000001000080000001
 =write_some#bc2635cb b1f51d1a 1048576 abc3801b748000000110dd80000001000080000001
