@@ -57,7 +57,7 @@ call it again.
 ## Devices
 The module `simulated` has `File`, `Pipe` and `Terminal`. `Scripted` wraps any device, records its
 calls, and makes the ones that you choose stop short or fail. For a device of your own, write the
-four members of the trait in device.stet.
+four functions of the trait in device.stet. Its `view` is optional, and only for proofs.
 
 ## Speed
 bench/mix.stet times a mix of everyday work, with the default buffer. Build it with
@@ -83,22 +83,48 @@ package.counts guides how the compiler lays out the code, and changes no answer.
 code, renew it with `stet build bench/mix.stet -o tmp/mix --profile --for-package -- tmp/mix 1`.
 
 ## What's proved
-The proofs are for streams over the simulated file, and over a pipe that's tied to a terminal, with
-a short transfer or a failure possible at any call (proved.stet).
-- A tied input's device is only read while its output's `unsaved_size()` is 0, and `flush` succeeds
-  exactly when it leaves that at 0.
-- `seek` succeeds exactly when the device can seek and the offset is from 0 to 2^56. It lands on
-  that offset, or changes nothing. Neither it nor `unread` changes the device or the buffer's bytes.
-- `read` and `write` move the position by the count that they report, even if they fail, and a
-  write that fails leaves at least one byte to retry. `unread` moves it back by as many bytes as
-  it's given, and `peek` and `flush` don't move it.
+model.stet says what reading and writing mean with no buffer, and each call's claims use its terms.
+They're proved for any capacity, with a short transfer or a failure possible at any device call.
+proved.stet has the claims that take several calls.
+- **Reads** of every kind give the next bytes, once and in order, and move the position by as many,
+  even if they fail. They see unsaved writes, and don't change what a file will hold. On a file or
+  a pipe, none reports an end before the input's real one.
+- **Writes** take exactly the bytes that they report, at a file's position or at the end of the
+  output. So retrying until a write and a flush succeed puts each byte on the device once. `flush`
+  succeeds exactly when it leaves nothing unsaved.
+- **Peeks** show the next bytes and leave them there. **Pushed-back bytes** are the next to be read,
+  even if `discard_unsaved` follows the push, and never change the file.
+- **`seek` and `seek_by`** succeed exactly when the device can seek and the offset is from 0 to
+  2^56. They land there or change nothing, and leave the device alone. So does a `read` or a `peek`
+  of bytes that are in the buffer. `size` and `seek_from_end` count the unsaved bytes.
+- **A write to a pipe or a terminal** keeps all of the input, including what was read ahead.
+- **When flushing by line,** a write that returns has saved everything up to its last line break.
+- **A large write** that succeeds first offers the device all of your bytes directly. A `read` that
+  needs a buffer's worth or more from the device asks for all of that directly. If the device stops
+  short, a remainder that's smaller than the buffer goes through the buffer.
+- **A tied input's** device is only read once all of the tied output is on its own device.
+- **No index or sum can panic,** and every loop ends if the device's calls do.
+
+Where the proofs stop:
+- What they say of bytes and lines holds for a device that gives a `view`, and proves the claims in
+  device.stet. `File`, `Pipe` and `Terminal` do, and `Scripted` and `Tied` pass their input's on.
+  Your own device needn't, and then only what's said of positions, device calls and panics applies.
+- They assume that nobody changes the device behind the stream's back. Sending more to an open
+  `Pipe` is proved harmless. Typing, receiving or closing between calls is only tested.
+- On a scripted file or pipe, from a position of 0 to 2^59, a read, peek, write or flush only fails
+  if a transfer failed or stalled. On other devices that's only tested, as is which fault it gives.
 
 ## What's only tested
-Which bytes are read and written is tested, and not proved. Random mixes of calls, with short
-transfers and failures, are compared with a plain unbuffered file, and with the two ends of a pipe.
-That covers retrying, peeking, pushing back and flushing by line. Examples test the number of device
-calls, how loads follow a reader who jumps or works backward, direct transfers and the terminal. The
-short copies and searches in short.stet are compared with plain ones.
+- Where a terminal's ends of input fall, that each is reported once, and its echo.
+- How many device calls a job takes, apart from the above, and how loads follow a reader who jumps
+  or works backward.
+- That a stream on a pipe or a terminal sends its own output before it reads.
 
-Some indexes and sums are checked at run time. A stream panics if its device reports more bytes
-than it was asked to move, and so does `into_device` if there are unsaved bytes.
+Random mixes of calls, with short transfers and failures, are also compared with a plain file, with
+the two ends of a pipe and of a terminal, and with the screen of a tie. test/full_load.sh runs the
+benchmark's jobs at full size, in about 1.2 GB. It compares each byte of the files and screens that
+they write, and sums of what they read, with answers from plain lists.
+
+## What's checked at run time
+A stream panics if its device reports more bytes than it was asked to move, and `into_device` does
+if there are unsaved bytes. A stream may also panic once transfers take its position past 2^60.
