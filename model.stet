@@ -64,6 +64,11 @@ pub spec fn View.has_read(self, before: View, bytes: [u8]) -> Bool {
     or (@kind == before.kind and @contents == before.contents and before.input == bytes + @input)
 }
 
+// The same, and there were none only at an end of the input.
+pub spec fn View.has_read_some(self, before: View, bytes: [u8]) -> Bool {
+  @has_read(before, bytes) and (bytes.size > 0 or before.may_end_after(0))
+}
+
 // These bytes were put at the start of the input, and nothing else changed.
 pub spec fn View.has_unread(self, before: View, bytes: [u8]) -> Bool {
   @is_same_as(View { ..before, input: bytes + before.input })

@@ -209,8 +209,10 @@ pub fn Stream.unread(edit self, bytes: [u8]) {
 
 // Moves the cursor back over at most `max_step` bytes that match, and pushes back the rest.
 fn Stream.put_back(edit self, bytes: [u8], max_step: Size) {
-  proved require max_step <= @window.saved_size_behind() or not @view().is_channel()
-  claim @view().has_unread((old self).view(), bytes)
+  claim if old (max_step <= @window.saved_size_behind() or @view().kind is :file) {
+    @view().has_unread((old self).view(), bytes)
+  }
+
   claim @position() == (old self).position() - bytes.size
   claim identical(@device, old @device) and @window.holds_same_as(old @window)
 
@@ -265,10 +267,10 @@ fn Stream.receive_all(edit self, edit into: [u8]) -> Size fails Error {
 // Like `receive`, but if this is the reader's second step back in a row, it first loads what's
 // before the position. Should that stop short, `receive` calls the device again.
 fn Stream.look_and_receive(edit self, edit into: [u8]) -> Size fails Fault {
-  proved require not into.is_empty()
+  require not into.is_empty()
   spec before = (old self).view()
-  claim if succeeds { @view().has_read(before, into[..result]) } else { @view().is_same_as(before) }
-  claim if succeeds and result == 0 < into.size { before.may_end_after(0) }
+  claim if succeeds { @view().has_read_some(before, into[..result]) }
+  claim if fails { @view().is_same_as(before) }
   claim if succeeds { result <= into.size }
   claim if succeeds { @position() == (old self).position() + result }
   claim if fails { @position() == (old self).position() }
@@ -298,10 +300,10 @@ fn Stream.look_and_receive(edit self, edit into: [u8]) -> Size fails Fault {
 
 // Fills the start of `into`, which isn't empty. Returns 0 only at the end of the input.
 fn Stream.receive(edit self, edit into: [u8]) -> Size fails Fault {
-  proved require not into.is_empty()
+  require not into.is_empty()
   spec before = (old self).view()
-  claim if succeeds { @view().has_read(before, into[..result]) } else { @view().is_same_as(before) }
-  claim if succeeds and result == 0 < into.size { before.may_end_after(0) }
+  claim if succeeds { @view().has_read_some(before, into[..result]) }
+  claim if fails { @view().is_same_as(before) }
   claim @position() == (old self).position() + if succeeds { result } else { 0 }
   claim if succeeds { result <= into.size }
   claim if (old self).buffered_size() > 0 {
@@ -329,11 +331,17 @@ fn Stream.receive(edit self, edit into: [u8]) -> Size fails Fault {
 
 // Reads from the device once.
 fn Stream.fetch(edit self, edit into: [u8]) -> Size fails Fault {
-  proved require @ready().is_empty()
-  proved require @window.is_blank() or not @view().is_channel()
   spec before = (old self).view()
-  claim if succeeds { @view().has_read(before, into[..result]) } else { @view().is_same_as(before) }
-  claim if succeeds and result == 0 < into.size { before.may_end_after(0) }
+  spec is_due =
+    (old self).buffered_size() == 0 < into.size and (before.kind is :file or old @window.is_blank())
+  claim if is_due {
+    if succeeds {
+      @view().has_read_some(before, into[..result])
+    } else {
+      @view().is_same_as(before)
+    }
+  }
+
   claim @position() == (old self).position() + if succeeds { result } else { 0 }
   claim if succeeds { result <= into.size }
   claim if into.size >= @capacity() { @has_buffer_of(old self) }
@@ -344,19 +352,24 @@ fn Stream.fetch(edit self, edit into: [u8]) -> Size fails Fault {
   @read_ahead.note(@window.miss(), @window.capacity())
   @make_room()
   @window.load(edit @device, max(@read_ahead.size, into.size))
-  prove @view().is_same_as(before)
+  prove if is_due { @view().is_same_as(before) }
   if @device.is_seekable() { @window.open_fast_writes() }  // What's read is often patched.
-  prove @view().is_same_as(before)
+  prove if is_due { @view().is_same_as(before) }
   @copy_ready(edit into)
 }
 
 // The other end of a pipe may be waiting for our output before it sends any more. But it may also
 // be waiting for us to read before it takes any more, so a blocked write mustn't block a read.
 fn Stream.fetch_after_output(edit self, edit into: [u8]) -> Size fails Fault {
-  proved require @ready().is_empty() and @view().kind is not :file
   spec before = (old self).view()
-  claim if succeeds { @view().has_read(before, into[..result]) } else { @view().is_same_as(before) }
-  claim if succeeds and result == 0 < into.size { before.may_end_after(0) }
+  claim if (old self).buffered_size() == 0 < into.size and before.is_channel() {
+    if succeeds {
+      @view().has_read_some(before, into[..result])
+    } else {
+      @view().is_same_as(before)
+    }
+  }
+
   claim @position() == (old self).position() + if succeeds { result } else { 0 }
   claim if succeeds { result <= into.size }
   claim if into.size >= @capacity() { @has_buffer_of(old self) }

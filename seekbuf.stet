@@ -3,7 +3,8 @@
 
 pub module
 
-// Each guard follows from types and short claims, so an importer's build needs no long proof.
+// Each guard follows from types and short claims, so an importer's build needs no long proof. A
+// `proved require` about a view would bring one in, so helpers put such conditions in their claims.
 must only panic explicitly
 must terminate
 
@@ -91,7 +92,6 @@ pub fn Stream.into_device(take self) -> D {
 // Makes sure that bytes can be added at the cursor. Using the room that the window has left keeps
 // what's already in it within reach.
 fn Stream.make_room(edit self) fails Fault {
-  proved require @pushback.is_empty() or @view().kind is not :file
   claim if old @window.has_room() { succeeds and identical(self, old self) }
 
   claim @view().is_same_as((old self).view()) and @position() == (old self).position()
