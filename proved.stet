@@ -138,11 +138,6 @@ pub fn send_more(edit stream: Stream<Pipe>, bytes: [u8]) {
   stream.device.send(bytes)
 }
 
-// A stream that refused every call would meet the claims above. But from a position that's in
-// range, it only fails if a transfer to or from its device does.
-
-spec fn has_device_failed() -> Bool { window.read_some failed _ or window.write_some failed _ }
-
 pub type Call =
   | read_byte
   | read
@@ -168,6 +163,36 @@ fn make_call<D: Device>(edit stream: Stream<D>, call: Call, edit bytes: List<u8>
     :flush => stream.flush()
   }
 }
+
+// Nothing is claimed about the bytes of a stream whose kind is unknown, but no run of calls leads
+// there. Being generic, this also has each of those calls proved for any device, and not just for
+// the ones that this file names.
+pub fn make_calls<D: Device>(
+  take device: D,
+  capacity: Capacity,
+  flushing: Flushing,
+  calls: [Call],
+  edit bytes: List<u8>,
+  byte: u8,
+) -> D {
+  spec kind = (old device).view().kind
+  claim kind is :unknown or result.view().kind == kind
+
+  var stream = Stream.new(device, capacity, flushing)
+  for call in calls {
+    invariant kind is :unknown or stream.view().kind == kind
+
+    make_call(edit stream, call, edit bytes, byte) catch _ {}
+  }
+
+  stream.discard_unsaved()
+  stream.into_device()
+}
+
+// A stream that refused every call would meet the claims above. But from a position that's in
+// range, it only fails if a transfer to or from its device does.
+
+spec fn has_device_failed() -> Bool { window.read_some failed _ or window.write_some failed _ }
 
 pub fn on_file(edit stream: Stream<Scripted<File>>, call: Call, edit bytes: List<u8>, byte: u8)
     fails Error {
