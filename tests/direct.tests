@@ -1,7 +1,9 @@
 // Transfers that are at least as large as the buffer go round it.
 
-import seekbuf { Error }
-import ./helpers { open_file, read_up_to }
+import random
+import seekbuf { Error, Flushing, Stream }
+import seekbuf/simulated { Pipe, Scripted }
+import ./helpers { any_bytes, open_file, read_up_to }
 
 const alphabet = "abcdefghijklmnopqrstuvwxyz"
 
@@ -59,4 +61,40 @@ test "a capacity of 1 leaves nothing unsaved and reads nothing ahead" {
   stream.write_byte('X')
   expect stream.read_byte() == 'b'
   expect stream.device.calls == [:write(0, 1), :read(1, 1)]
+}
+
+// The proofs go by the window's own record of its direct transfers. These ask the device.
+
+test "a file is handed all of a large transfer, whatever the buffer holds" (seed: u64) {
+  var rng = random.new(seed)
+  capacity = each(1, 2, 5, 300, 8192)
+  size = capacity + rng.below(2 * capacity)
+  var stream = open_file(any_bytes(edit rng, 8 * capacity), capacity, each(Flushing.all))
+  _ = stream.read_byte()
+  stream.write(any_bytes(edit rng, rng.below(capacity)))
+
+  written_at = stream.position()
+  stream.write(any_bytes(edit rng, size))
+  expect stream.device.calls.last() == :write(written_at, size)
+
+  stream.write(any_bytes(edit rng, rng.below(capacity)))
+  read_at = stream.position()
+  expect read_up_to(edit stream, size).size == size
+  expect stream.device.calls.last() == :read(read_at, size)
+}
+
+test "so is a pipe, even by a read that goes past blocked output" (seed: u64) {
+  var rng = random.new(seed), pipe = Pipe.new()
+  capacity = each(2, 5, 300, 8192)
+  size = capacity + rng.below(2 * capacity)
+  input = any_bytes(edit rng, size)
+  pipe.send(input)
+  var stream = Stream.new(Scripted.new(pipe), capacity, each(Flushing.all))
+  stream.write(any_bytes(edit rng, size))
+  expect stream.device.calls == [:write(0, size)]
+
+  stream.write("x")
+  stream.device.plan_next([each(:normal, :fault(:would_block))])
+  expect read_up_to(edit stream, size) == input
+  expect stream.device.calls.last() == :read(size + 1, size)
 }
