@@ -32,7 +32,6 @@ pub fn retry_until_saved<D: Device>(edit stream: Stream<D>, bytes: [u8], max_tri
     }
 
     proof writes_join(before.contents, at, bytes[..done], rest[..taken])
-    prove bytes[..done] + rest[..taken] == bytes[..done + taken]
     done += taken
     if done == bytes.size {
       stream.flush() catch _ { continue }

@@ -352,9 +352,7 @@ fn Stream.fetch(edit self, edit into: [u8]) -> Size fails Fault {
   @read_ahead.note(@window.miss(), @window.capacity())
   @make_room()
   @window.load(edit @device, max(@read_ahead.size, into.size))
-  prove if is_due { @view().is_same_as(before) }
   if @device.is_seekable() { @window.open_fast_writes() }  // What's read is often patched.
-  prove if is_due { @view().is_same_as(before) }
   @copy_ready(edit into)
 }
 

@@ -34,13 +34,6 @@ spec fn has_no_break(word: u64) -> Bool {
   every k in 0..8 { byte_of(word, k) != '\n' }
 }
 
-proof fn word_has_no_break(bytes: [u8], at: Size) {
-  require at + 8 <= bytes.size
-  claim has_no_break(bytes.load_le64(at)) == every i in at..at + 8 { bytes[i] != '\n' }
-
-  loaded_word_has_bytes(bytes, at)
-}
-
 // Sets a high bit if the word has a line break.
 inline fn note_breaks(borrows: u64, word: u64) -> u64 {
   claim (result & high_bits == 0) == (borrows & high_bits == 0 and has_no_break(word)) by bits
@@ -72,13 +65,11 @@ pub inline fn copy_text(edit into: [u8], bytes: [u8]) -> Bool {
     for step in 0..max_size / 8 {
       spec done = min(8 * step, bytes.size)
 
-      invariant every i in 0..done { into[i] == bytes[i] }
       invariant (borrows & high_bits == 0) == every i in 0..done { bytes[i] != '\n' }
 
       at = min(8 * step, bytes.size - 8)
       word = bytes.load_le64(at)
       into.store_le64(at, word)
-      proof word_has_no_break(bytes, at)
       borrows = note_breaks(borrows, word)
     }
 

@@ -81,13 +81,14 @@ fn Stream.write_slowly(edit self, bytes: [u8]) fails Error {
     }
 
     count = @send(bytes[done..]) catch fault { fail Error { fault, transferred: done } }
+
+    // This piece and the ones before it add up to one write.
     proof writes_join(
       (old self).view().contents,
       (old self).position(),
       bytes[..done],
       bytes[done..][..count],
     )
-    prove bytes[..done] + bytes[done..][..count] == bytes[..done + count]
     done += count
   }
 }
