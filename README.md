@@ -48,7 +48,8 @@ tour, which includes retrying a failed write.
 | `input.tie(output)`, `untie(input)` | Flush `input.device.output` before each read from the input's device. |
 | `into_device()` | Ends a stream that has nothing unsaved. |
 
-A transfer that's at least as large as the buffer goes directly to or from your memory.
+A transfer that's at least as large as the buffer goes directly to or from your memory. If the
+device stops short, a remainder that's smaller than the buffer goes through the buffer.
 
 A call fails with `Error { fault, transferred }`. It did its job for the first `transferred` bytes,
 so to retry `write(bytes)`, write `bytes[error.transferred..]`. To retry `write_byte` or `flush`,
@@ -95,13 +96,13 @@ proved.stet has the claims that take several calls.
 - **Peeks** show the next bytes and leave them there. **Pushed-back bytes** are the next to be read,
   even if `discard_unsaved` follows the push, and never change the file.
 - **`seek` and `seek_by`** succeed exactly when the device can seek and the offset is from 0 to
-  2^56. They land there or change nothing, and leave the device alone. So does a `read` or a `peek`
-  of bytes that are in the buffer. `size` and `seek_from_end` count the unsaved bytes.
+  2^56. They land there or change nothing. `size` and `seek_from_end` count the unsaved bytes.
+- **The device is left alone** by `seek` and `seek_by`, and by a `read` or a `peek` of bytes that
+  are in the buffer.
 - **A write to a pipe or a terminal** keeps all of the input, including what was read ahead.
 - **When flushing by line,** a write that returns has saved everything up to its last line break.
-- **A large write** that succeeds first offers the device all of your bytes directly. A `read` that
-  needs a buffer's worth or more from the device asks for all of that directly. If the device stops
-  short, a remainder that's smaller than the buffer goes through the buffer.
+- **A large write** that succeeds has started with a direct transfer of all of your bytes. So has a
+  `read` that needed a buffer's worth or more from the device, and got some of it.
 - **A tied input's** device is only read once all of the tied output is on its own device.
 - **No index or sum can panic,** and every loop ends if the device's calls do.
 
@@ -112,7 +113,10 @@ Where the proofs stop:
 - They assume that nobody changes the device behind the stream's back. Sending more to an open
   `Pipe` is proved harmless. Typing, receiving or closing between calls is only tested.
 - On a scripted file or pipe, from a position of 0 to 2^59, a read, peek, write or flush only fails
-  if a transfer failed or stalled. On other devices that's only tested, as is which fault it gives.
+  if a transfer failed or stalled. On other devices that's only tested, as is which fault it gives,
+  and when `size` and `seek_from_end` fail.
+- The claims on large transfers go by a record that the buffer keeps for the proofs. That the
+  device's call is as large as the record says is only tested.
 
 ## What's only tested
 - Where a terminal's ends of input fall, that each is reported once, and its echo.
