@@ -61,6 +61,14 @@ test "input can be read while the output is blocked" {
   expect stream.device.inner.receive() == "5"
 }
 
+test "input is still read a buffer at a time while the output is blocked" {
+  var stream = open_pipe("one\ntwo\n", 8, room: 0), lines = List<u8>()
+  stream.write("x")
+  for _ in 0..2 { expect stream.read_until('\n', edit lines) == 4 }
+  expect lines == "one\ntwo\n" and stream.unsaved_size() == 1
+  expect stream.device.calls == [:write(0, 1), :read(1, 8)]
+}
+
 test "output for a closed pipe is reported, and then the rest of the input can be read" {
   var stream = open_pipe("bye", 8)
   stream.write("hello")
