@@ -5,7 +5,7 @@
   changes, the position moves back, and a seek forgets the bytes.
 - SPEC.md says "one buffer", and gives no limit on pushing back. Bytes that differ from what the
   buffer holds wait in a side list, so that they can't spoil the buffer and there's no limit. Input
-  that was read ahead from a pipe or a terminal also moves there when a write needs the buffer.
+  that was read ahead from a pipe or a terminal also waits there while output needs the buffer.
 - SPEC.md doesn't say whether several inputs may be tied to one output. An input owns its tied
   output, so it's one at a time, and `untie` frees the output for another.
 
@@ -40,6 +40,8 @@
 - A pipe or a terminal refuses every seek. Its position counts the bytes read and written.
 - A stream on a pipe or a terminal sends its own output before it reads. If that would block, it
   reads anyway, so that the two ends can't wait for each other. Any other fault fails the read.
+- While output is blocked, a small read loads a buffer's worth, but at most 8,192 bytes. The output
+  is tried again when those are used up.
 - If tied output can't be flushed, for any reason, the read fails with that fault.
 - On a pipe or a terminal, an end of input that a peek or a short read came across is kept until a
   read returns nothing. The read after that asks the device again.

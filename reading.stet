@@ -2,6 +2,10 @@
 
 part of seekbuf
 
+// A load that can't use the window has to clear new memory first. This keeps that quick, however
+// large the buffer is and however little input has arrived.
+const max_side_load = 8192
+
 // Returns the next byte, or none at the end of the input.
 pub inline fn Stream.read_byte(edit self) -> u8? fails Error {
   spec before = (old self).view()
@@ -374,12 +378,20 @@ fn Stream.fetch_after_output(edit self, edit into: [u8]) -> Size fails Fault {
   claim if succeeds and into.size >= @capacity() { @has_gone_directly(old self, into.size) }
   claim (old @window.direct_sizes).is_prefix_of(@window.direct_sizes)
 
-  @window.save(edit @device) catch :would_block {
-    return @window.read_past_unsaved(edit @device, edit into)
-  }
-
+  @window.save(edit @device) catch :would_block { return @fetch_past_output(edit into) }
   @window.slide()
   @fetch(edit into)
+}
+
+// Output has the window, so what's read ahead waits with the bytes that were pushed back.
+fn Stream.fetch_past_output(edit self, edit into: [u8]) -> Size fails Fault {
+  load_size = min(@window.capacity(), max_side_load)
+  if into.size >= load_size { return @window.read_past_unsaved(edit @device, edit into) }
+  loaded = @window.load_past_unsaved(edit @device, load_size)
+  count = min(into.size, loaded.size)
+  into[..count].copy_from(loaded[..count])
+  @unread(loaded[count..])
+  count
 }
 
 fn Stream.copy_ready(edit self, edit into: [u8]) -> Size {

@@ -314,6 +314,15 @@ pub fn Window.read_past_unsaved<D: Device>(edit self, edit device: D, edit into:
   count
 }
 
+// Like `read_past_unsaved`, but returns up to `size` bytes in memory of their own.
+pub fn Window.load_past_unsaved<D: Device>(edit self, edit device: D, size: Capacity) -> List<u8>
+    fails Fault {
+  var loaded = List.filled(size, u8(0))
+  loaded.truncate(read_some(edit device, @position(), edit loaded))
+  @start = to_position(@start + loaded.size)
+  loaded
+}
+
 // Writes to the device at the cursor straight from the caller's memory, and moves past the bytes.
 pub fn Window.write_directly<D: Device>(edit self, edit device: D, bytes: [u8]) -> Size
     fails Fault {

@@ -69,6 +69,14 @@ test "input is still read a buffer at a time while the output is blocked" {
   expect stream.device.calls == [:write(0, 1), :read(1, 8)]
 }
 
+test "a larger buffer loads 8,192 bytes past blocked output, or what the read asks for" {
+  var stream = open_pipe(List.filled(30_000, u8('a')), 100_000, room: 0)
+  stream.write("x")
+  for size in [1, 8191, 20_000] { expect read_up_to(edit stream, size).size == size }
+  expect stream.device.calls.filter(call => call is :read(_, _))
+    == [:read(1, 8192), :read(8193, 20_000)]
+}
+
 test "output for a closed pipe is reported, and then the rest of the input can be read" {
   var stream = open_pipe("bye", 8)
   stream.write("hello")
