@@ -8,6 +8,14 @@
   that was read ahead from a pipe or a terminal also waits there while output needs the buffer.
 - SPEC.md doesn't say whether several inputs may be tied to one output. An input owns its tied
   output, so it's one at a time, and `untie` frees the output for another.
+- Should `into_device` refuse, or hand back, input that was read ahead from a pipe or a terminal?
+  It drops it without a word, so a caller who reads a header and passes the pipe on loses the start
+  of the body. Refusing would also stop a caller who has no use for the rest.
+- Should tied output that would block let the read go ahead? It fails the read, as SPEC.md has it
+  flushed first. So a program that's tied to a filter's two pipes can get stuck when both are full,
+  and has to `untie` to read. A stream's own blocked output doesn't stop its reads.
+- Should dropping a stream with unsaved bytes be an error? They're lost without a word. Marking
+  `Stream` as `must finish` would catch that, but every caller would have to end it on every path.
 
 ## Rules that must always hold
 1. Any mix of reads, writes and seeks gives me the bytes and positions of an unbuffered file.

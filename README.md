@@ -46,14 +46,15 @@ tour, which includes retrying a failed write.
 | `position()`, `seek(offset)`, `seek_by(distance)` | These never call the device. |
 | `size()`, `seek_from_end(distance)` | These ask the device for its size. |
 | `input.tie(output)`, `untie(input)` | Flush `input.device.output` before each read from the input's device. |
-| `into_device()` | Ends a stream that has nothing unsaved. |
+| `into_device()` | Ends a stream that has nothing unsaved. **A pipe's or a terminal's input that was read ahead is lost.** |
 
 A transfer that's at least as large as the buffer goes directly to or from your memory. If the
 device stops short, a remainder that's smaller than the buffer goes through the buffer.
 
 A call fails with `Error { fault, transferred }`. It did its job for the first `transferred` bytes,
 so to retry `write(bytes)`, write `bytes[error.transferred..]`. To retry `write_byte` or `flush`,
-call it again.
+call it again. To retry `read_until`, pass the same list, and take `transferred` off `max_bytes`.
+The retry counts only its own bytes, so it may return 0 with an unfinished last line in the list.
 
 ## Devices
 The module `simulated` has `File`, `Pipe` and `Terminal`. `Scripted` wraps any device, records its
@@ -120,8 +121,8 @@ Where the proofs stop:
 
 ## What's only tested
 - Where a terminal's ends of input fall, that each is reported once, and its echo.
-- How many device calls a job takes, apart from the above, and how loads follow a reader who jumps
-  or works backward.
+- That small reads and writes are buffered at all, and cost a device call or two for each buffer.
+- How loads follow a reader who jumps or works backward.
 - That a stream on a pipe or a terminal sends its own output before it reads.
 
 Random mixes of calls, with short transfers and failures, are also compared with a plain file, with

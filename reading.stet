@@ -69,7 +69,8 @@ pub fn Stream.read_some(edit self, edit into: [u8]) -> Size fails Error {
 
 // Appends bytes to `into`, up to and including the delimiter, and returns how many. It stops
 // without one at the end of the input, or after `max_bytes`. If it fails, what it had read stays in
-// `into`, so calling it again with the same list finishes the job.
+// `into`, so calling it again with the same list finishes the job. The count and `max_bytes` are
+// for one call, so such a retry may return 0 with a last line in the list.
 pub fn Stream.read_until(
   edit self,
   delimiter: u8,

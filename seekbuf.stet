@@ -81,7 +81,8 @@ pub fn Stream.new(
 
 fn Stream.flushes_by_line(self) -> Bool { @flush_byte != no_byte }
 
-// Ends the stream, and returns its device. Flush it first, or discard what's unsaved.
+// Ends the stream, and returns its device. Flush it first, or discard what's unsaved. Input that
+// was read ahead or pushed back is dropped, and a pipe or a terminal won't give it again.
 pub fn Stream.into_device(take self) -> D {
   require @unsaved_size() == 0
   claim @view().kind is :unknown or result.view().contents == @view().contents

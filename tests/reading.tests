@@ -57,6 +57,15 @@ test "read_until can be called again to finish a line" {
   expect stream.read_until('\n', edit line) == 3 and line == "abcde\n"
 }
 
+test "a retry of read_until has its own limit, and counts only its own bytes" {
+  var stream = open_file("abcdefg", 8), line = List<u8>()
+  stream.device.plan_next([:short(3), :fault(:interrupted), :normal, :fault(:interrupted)])
+  expect stream.read_until('\n', edit line, max_bytes: 4) fails Error { transferred: 3, .. }
+  expect stream.read_until('\n', edit line, max_bytes: 2) == 2
+  expect stream.read_until('\n', edit line) fails Error { transferred: 2, .. }
+  expect stream.read_until('\n', edit line) == 0 and line == "abcdefg"
+}
+
 test "a file that grows is read past its old end" {
   var stream = open_file("ab", 4)
   expect read_up_to(edit stream, 3) == "ab" and stream.read_byte() is none

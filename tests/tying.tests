@@ -42,6 +42,17 @@ test "the input isn't asked until all of the prompt is out" {
   expect dialog.device.output.device.inner.screen == "Name? "
 }
 
+test "tied output that would block holds the input up, until it's taken" {
+  var input = Pipe.new()
+  input.send("reply")
+  var stream = Stream.new(input).tie(Stream.new(Pipe.new(4)))
+  stream.device.output.write("request")
+  expect stream.read_byte() fails Error { fault: :would_block, transferred: 0 }
+  expect stream.device.output.device.receive() == "requ"
+  expect stream.read_byte() == 'r'
+  expect stream.device.output.device.receive() == "est"
+}
+
 test "a read that the buffer can answer flushes nothing" {
   var dialog = open_dialog("ab")
   expect dialog.read_byte() == 'a'
