@@ -1,21 +1,9 @@
 # Notes
 
 ## Open questions
-- SPEC.md doesn't say what pushing back does to a file. We follow C's `ungetc`: the file never
-  changes, the position moves back, and a seek forgets the bytes.
-- SPEC.md says "one buffer", and gives no limit on pushing back. Bytes that differ from what the
-  buffer holds wait in a side list, so that they can't spoil the buffer and there's no limit. Input
-  that was read ahead from a pipe or a terminal also waits there while output needs the buffer.
-- SPEC.md doesn't say whether several inputs may be tied to one output. An input owns its tied
-  output, so it's one at a time, and `untie` frees the output for another.
 - Should `into_device` refuse, or hand back, input that was read ahead from a pipe or a terminal?
   It drops it without a word, so a caller who reads a header and passes the pipe on loses the start
   of the body. Refusing would also stop a caller who has no use for the rest.
-- Should tied output that would block let the read go ahead? It fails the read, as SPEC.md has it
-  flushed first. So a program that's tied to a filter's two pipes can get stuck when both are full,
-  and has to `untie` to read. A stream's own blocked output doesn't stop its reads.
-- Should dropping a stream with unsaved bytes be an error? They're lost without a word. Marking
-  `Stream` as `must finish` would catch that, but every caller would have to end it on every path.
 
 ## Rules that must always hold
 1. Any mix of reads, writes and seeks gives me the bytes and positions of an unbuffered file.
@@ -37,6 +25,12 @@
 - A read that has to move the buffer saves it first, so it can fail with a write's fault.
 - A stream never retries a fault by itself, even `:interrupted`, and no fault is remembered.
 - A device that takes none of a write, and reports no fault, makes it fail with `:stalled`.
+- Dropping a stream loses its unsaved bytes, and isn't an error.
+- The count and the limit of `read_until` are for one call, so a retry starts both afresh.
+- Pushing back follows C's `ungetc`: the file never changes, the position moves back, and a seek
+  forgets the bytes. There's no limit on how many.
+- Pushed-back bytes may wait in a side list, beside the one buffer. So does input that was read
+  ahead from a pipe or a terminal, while output needs the buffer.
 - A write to a file goes where the pushed-back bytes began, and forgets them even if it then fails.
 - `discard_unsaved` keeps what was pushed back. A file's unsaved bytes that were only peeked at are
   gone, and the next read gets the device's.
@@ -50,7 +44,8 @@
   reads anyway, so that the two ends can't wait for each other. Any other fault fails the read.
 - While output is blocked, a small read loads a buffer's worth, but at most 8,192 bytes. The output
   is tried again when those are used up.
-- If tied output can't be flushed, for any reason, the read fails with that fault.
+- An output is tied to one input at a time, and `untie` frees it for another.
+- If tied output can't be flushed, even because it would block, the read fails with that fault.
 - On a pipe or a terminal, an end of input that a peek or a short read came across is kept until a
   read returns nothing. The read after that asks the device again.
 - A simulated file holds at most 1 GiB, unless it's given another `max_size`.

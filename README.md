@@ -56,6 +56,10 @@ so to retry `write(bytes)`, write `bytes[error.transferred..]`. To retry `write_
 call it again. To retry `read_until`, pass the same list, and take `transferred` off `max_bytes`.
 The retry counts only its own bytes, so it may return 0 with an unfinished last line in the list.
 
+**If you drive a filter through two pipes, don't tie them.** Tied output that would block fails the
+read, even when input is waiting. So once both pipes are full, you and the filter would each wait
+for the other. Keep the two streams apart, and read whenever a write or a flush would block.
+
 ## Devices
 The module `simulated` has `File`, `Pipe` and `Terminal`. `Scripted` wraps any device, records its
 calls, and makes the ones that you choose stop short or fail. For a device of your own, write the
