@@ -1,6 +1,6 @@
 import random { Rng }
-import seekbuf { Capacity, Device, Flushing, Stream }
-import seekbuf/simulated { File, Outcome, Scripted }
+import seekbuf { Capacity, Device, Error, Flushing, Stream }
+import seekbuf/simulated { File, Outcome, Scripted, end_key }
 
 pub fn open_file(
   contents: [u8],
@@ -15,6 +15,23 @@ pub fn read_up_to<D: Device>(edit stream: Stream<D>, size: Size) -> List<u8> {
   var into = List.filled(size, u8(0))
   into.truncate(stream.read(edit into))
   into
+}
+
+// Returns the next `size` bytes, or as many as are ready. An `end_key` is an end of the input.
+pub fn read_with_ends<D: Device>(edit stream: Stream<D>, size: Size) -> List<u8> {
+  var input = List<u8>()
+  while input.size < size {
+    byte = stream.read_byte() catch Error { fault: :would_block, .. } { break }
+    input.push(byte else end_key)
+  }
+
+  input
+}
+
+// Ends the stream, and returns the same of what the next reader gets.
+pub fn read_after_ending<D: Device>(take stream: Stream<D>, size: Size) -> List<u8> {
+  var next = Stream.new(stream.into_device())
+  read_with_ends(edit next, size)
 }
 
 // There are few different bytes, so that line breaks and repeats are common.

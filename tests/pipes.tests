@@ -86,13 +86,6 @@ test "output for a closed pipe is reported, and then the rest of the input can b
   expect read_up_to(edit stream, 9) == "bye"
 }
 
-test "ending a stream drops the input that it has read ahead" {
-  var stream = open_pipe("head\nbody", 7)
-  expect read_up_to(edit stream, 5) == "head\n"
-  var next = Stream.new(stream.into_device())
-  expect next.read_byte() == 'd'
-}
-
 test "a megabyte gets through a narrow pipe by retrying" {
   text = List.filled_by(1 << 20, i => u8(11 + i % 241))
   var stream = Stream.new(Pipe.new(1000), flushing: each(Flushing.all))
