@@ -86,6 +86,7 @@ fn Stream.flushes_by_line(self) -> Bool { @flush_byte != no_byte }
 pub fn Stream.into_device(take self) -> D {
   require @unsaved_size() == 0
   claim @view().kind is :unknown or result.view().contents == @view().contents
+  claim if @view().is_channel() { result.view() == @view() }
 
   take @device
 }

@@ -4,7 +4,7 @@
 import random { Rng }
 import seekbuf { Capacity, Device, Error, Fault, Flushing, Offset, Stream }
 import seekbuf/simulated { Pipe, Scripted, Terminal, end_key }
-import ./helpers { any_bytes, any_outcomes, read_up_to }
+import ./helpers { any_bytes, any_outcomes, read_after_ending, read_up_to }
 
 // A device whose input the test supplies.
 trait Channel: Device {
@@ -277,5 +277,30 @@ test "so does a terminal, and each end of its input is reported once" (seed: u64
     }
 
     expect exchange.stream.read_byte() fails Error { fault: :would_block, .. }
+  }
+}
+
+// Ends a stream after a few steps, and checks that the next reader gets all that was left to read.
+fn end_midway<D: Channel>(take device: D, capacity: Capacity, edit rng: Rng, extra_byte: u8) {
+  var exchange = Exchange.new(device, capacity, edit rng)
+  for _ in 0..rng.below(40) {
+    while rng.chance(0.2) { exchange.supply([extra_byte]) }
+    exchange.take_any_step(edit rng)
+  }
+
+  exchange.discard_unsaved()
+  exchange.stream.device.scripted.plan_next([])
+  exchange.supply("\n")  // A terminal keeps an unfinished line to itself.
+  size = exchange.to_read.size + 1
+  expect read_after_ending(take exchange.stream, size) == exchange.to_read
+}
+
+test "whenever a stream is ended, the next reader gets what it would have read" (seed: u64) {
+  var rng = random.new(seed)
+  for capacity in capacities {
+    for _ in 0..4 {
+      end_midway(Pipe.new(rng.below(2 * capacity)), capacity, edit rng, extra_byte: 'a')
+      end_midway(Terminal.new(), capacity, edit rng, extra_byte: end_key)
+    }
   }
 }
