@@ -1,9 +1,7 @@
 # Notes
 
 ## Open questions
-- Should `into_device` refuse, or hand back, input that was read ahead from a pipe or a terminal?
-  It drops it without a word, so a caller who reads a header and passes the pipe on loses the start
-  of the body. Refusing would also stop a caller who has no use for the rest.
+None.
 
 ## Rules that must always hold
 1. Any mix of reads, writes and seeks gives me the bytes and positions of an unbuffered file.
@@ -13,6 +11,8 @@
 5. A seek within the buffer costs no device call, and a large transfer bypasses the buffer.
 6. When I flush by line, a line is on the device by the time its write returns.
 7. Writing to a pipe or a terminal never loses input that was read ahead.
+8. When I end a stream on a pipe or a terminal, the bytes that I get back, then any end that it
+   held, and then what the device gives, are exactly what I'd have read had I gone on.
 
 ## Other rules
 - A stream takes it that nobody else changes the part of a file that it has buffered. It does see a
@@ -48,4 +48,6 @@
 - If tied output can't be flushed, even because it would block, the read fails with that fault.
 - On a pipe or a terminal, an end of input that a peek or a short read came across is kept until a
   read returns nothing. The read after that asks the device again.
+- Ending a stream on a file gives back no bytes and no end, and forgets what was pushed back.
+- Ending a tied input follows the rule of the input's own device, and leaves its output as it is.
 - A simulated file holds at most 1 GiB, unless it's given another `max_size`.

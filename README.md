@@ -46,7 +46,7 @@ tour, which includes retrying a failed write.
 | `position()`, `seek(offset)`, `seek_by(distance)` | These never call the device. |
 | `size()`, `seek_from_end(distance)` | These ask the device for its size. |
 | `input.tie(output)`, `untie(input)` | Flush `input.device.output` before each read from the input's device. |
-| `into_device()` | Ends a stream that has nothing unsaved. **A pipe's or a terminal's input that was read ahead is lost.** |
+| `into_parts()` | Ends a stream that has nothing unsaved, and returns `Parts { device, input, has_end }`. |
 
 A transfer that's at least as large as the buffer goes directly to or from your memory. If the
 device stops short, a remainder that's smaller than the buffer goes through the buffer.
@@ -135,5 +135,5 @@ benchmark's jobs at full size, in about 1.2 GB. It compares each byte of the fil
 they write, and sums of what they read, with answers from plain lists.
 
 ## What's checked at run time
-A stream panics if its device reports more bytes than it was asked to move, and `into_device` does
+A stream panics if its device reports more bytes than it was asked to move, and `into_parts` does
 if there are unsaved bytes. A stream may also panic once transfers take its position past 2^60.

@@ -2,7 +2,7 @@
 // claims are beside its code, and hold for any device that gives a view.
 
 import ./model { overwritten, writes_join }
-import ./seekbuf { Capacity, Device, Error, Flushing, Stream, Tied }
+import ./seekbuf { Capacity, Device, Error, Flushing, Parts, Stream, Tied }
 import ./simulated { File, Outcome, Pipe, Scripted, Terminal }
 import ./window
 
@@ -42,7 +42,7 @@ pub fn retry_until_saved<D: Device>(edit stream: Stream<D>, bytes: [u8], max_tri
   false
 }
 
-// This and the next two name no view, so a mistake in one couldn't hide these harms.
+// This and the next three name no view, so a mistake in one couldn't hide these harms.
 // What's written to a file reads back, before any flush.
 pub fn write_and_read_back(
   contents: [u8],
@@ -74,7 +74,7 @@ pub fn look_and_flush(contents: [u8], capacity: Capacity, edit into: [u8], pushe
   stream.unread(pushed)
   _ = stream.peek(edit into)
   stream.flush()
-  stream.into_device()
+  stream.into_parts().device
 }
 
 // A write to a pipe, even one that fails, doesn't lose the input that was read ahead.
@@ -94,6 +94,31 @@ pub fn read_after_writing(
   _ = stream.read_byte()
   stream.write(output) catch _ {}
   stream.read_byte()
+}
+
+// Whoever takes a pipe over from a stream gets the byte after the one that the stream read.
+pub fn read_after_handing_on(input: [u8], capacity: Capacity, plan: [Outcome]) -> u8? fails Error {
+  claim if succeeds { result == input.get(1) }
+
+  var pipe = Pipe.new()
+  pipe.send(input)
+  var stream = Stream.new(Scripted.new(pipe), capacity)
+  stream.device.plan_next(plan)
+  _ = stream.read_byte()
+  stream.discard_unsaved()
+  var next = hand_on(stream, capacity)
+  next.read_byte()
+}
+
+// This is how README.md hands a pipe on. The new stream has all of the old one's input.
+pub fn hand_on<D: Device>(take stream: Stream<D>, capacity: Capacity) -> Stream<D> {
+  require stream.unsaved_size() == 0
+  claim if stream.view().is_channel() { result.view() == stream.view() }
+
+  Parts { device, input, .. } = stream.into_parts()
+  var next = Stream.new(device, capacity)
+  next.unread(input)
+  next
 }
 
 // Pushed-back bytes are the next to be read, even if the unsaved ones are discarded first.
@@ -185,7 +210,7 @@ pub fn make_calls<D: Device>(
   }
 
   stream.discard_unsaved()
-  stream.into_device()
+  stream.into_parts().device
 }
 
 // A stream that refused every call would meet the claims above. But from a position that's in

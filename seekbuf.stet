@@ -81,14 +81,25 @@ pub fn Stream.new(
 
 fn Stream.flushes_by_line(self) -> Bool { @flush_byte != no_byte }
 
-// Ends the stream, and returns its device. Flush it first, or discard what's unsaved. Input that
-// was read ahead or pushed back is dropped, and a pipe or a terminal won't give it again.
-pub fn Stream.into_device(take self) -> D {
-  require @unsaved_size() == 0
-  claim @view().kind is :unknown or result.view().contents == @view().contents
-  claim if @view().is_channel() { result.view() == @view() }
+// What's left when a stream is ended. Had a stream on a pipe or a terminal gone on, it would have
+// read `input`, then an end of the input if `has_end`, and then what the device gives.
+pub data Parts<D: Device> { device: D, input: List<u8>, has_end: Bool }
 
-  take @device
+// Ends the stream, without calling the device. Flush it first, or discard what's unsaved. A file
+// still has its bytes, so it gives back no input and no end, and what was pushed back is forgotten.
+pub fn Stream.into_parts(take self) -> Parts<D> {
+  require @unsaved_size() == 0
+  claim @view().kind is :unknown or result.device.view().contents == @view().contents
+  claim if @view().is_channel() { @view().has_unread(result.device.view(), result.input) }
+  claim if @device.is_seekable() { result.input.is_empty() and not result.has_end }
+  claim identical(result.device, @device)
+
+  if @device.is_seekable() {
+    return Parts { device: take @device, input: [], has_end: false }
+  }
+
+  input = @pushback.waiting() + @window.ahead()
+  Parts { device: take @device, input, has_end: @has_pending_end }
 }
 
 // Makes sure that bytes can be added at the cursor. Using the room that the window has left keeps

@@ -2,7 +2,7 @@
 // check.stet checks their answers.
 
 import random { Rng }
-import seekbuf { Flushing, Stream, untie }
+import seekbuf { Flushing, Parts, Stream, untie }
 import seekbuf/simulated { File, Pipe, Scripted, Terminal }
 
 const text_size = 256 << 20
@@ -45,7 +45,7 @@ fn make_text(edit rng: Rng) -> List<u8> {
 
 fn finish(take output: Stream<File>) -> List<u8> {
   output.flush()
-  file = output.into_device()
+  Parts { device: file, .. } = output.into_parts()
   take file.bytes
 }
 
@@ -199,5 +199,9 @@ pub fn answer_prompts() -> Session {
   }
 
   (keyboard, display) = untie(input)
-  Session { read_size: sum, keyboard: keyboard.into_device(), display: display.into_device() }
+  Session {
+    read_size: sum,
+    keyboard: keyboard.into_parts().device,
+    display: display.into_parts().device,
+  }
 }

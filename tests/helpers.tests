@@ -1,5 +1,5 @@
 import random { Rng }
-import seekbuf { Capacity, Device, Error, Flushing, Stream }
+import seekbuf { Capacity, Device, Error, Flushing, Parts, Stream }
 import seekbuf/simulated { File, Outcome, Scripted, end_key }
 
 pub fn open_file(
@@ -30,8 +30,10 @@ pub fn read_with_ends<D: Device>(edit stream: Stream<D>, size: Size) -> List<u8>
 
 // Ends the stream, and returns the same of what the next reader gets.
 pub fn read_after_ending<D: Device>(take stream: Stream<D>, size: Size) -> List<u8> {
-  var next = Stream.new(stream.into_device())
-  read_with_ends(edit next, size)
+  Parts { device, input, has_end } = stream.into_parts()
+  held = if has_end { input + [end_key] } else { input }
+  var next = Stream.new(device)
+  held + read_with_ends(edit next, size - held.size)
 }
 
 // There are few different bytes, so that line breaks and repeats are common.

@@ -8,7 +8,7 @@ test "writing by the byte calls the device once for each buffer" {
   expect stream.position() == 10 and stream.unsaved_size() == 2
   stream.flush()
   stream.flush()
-  device = stream.into_device()
+  device = stream.into_parts().device
   expect device.inner.bytes == "abcdefghij"
   expect device.calls == [:write(0, 4), :write(4, 4), :write(8, 2)]
 }
@@ -60,7 +60,7 @@ test "a stream can give up on bytes that a full disk won't take" {
   expect stream.flush() fails Error { fault: :no_space, .. }
   stream.discard_unsaved()
   expect stream.position() == 4
-  expect stream.into_device().bytes == "ab"
+  expect stream.into_parts().device.bytes == "ab"
 }
 
 type Stuck {}
