@@ -48,6 +48,5 @@ None.
 - If tied output can't be flushed, even because it would block, the read fails with that fault.
 - On a pipe or a terminal, an end of input that a peek or a short read came across is kept until a
   read returns nothing. The read after that asks the device again.
-- Ending a stream on a file gives back no bytes and no end, and forgets what was pushed back.
-- Ending a tied input follows the rule of the input's own device, and leaves its output as it is.
+- Ending a stream calls no device. On a file, it forgets what was pushed back, as a seek does.
 - A simulated file holds at most 1 GiB, unless it's given another `max_size`.

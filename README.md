@@ -60,6 +60,38 @@ The retry counts only its own bytes, so it may return 0 with an unfinished last 
 read, even when input is waiting. So once both pipes are full, you and the filter would each wait
 for the other. Keep the two streams apart, and read whenever a write or a flush would block.
 
+## Handing a pipe on
+A stream reads ahead, and a pipe or a terminal won't give those bytes again. So `into_parts` gives
+them back as `input`, after any that you pushed back. Push them back on the next stream:
+
+```stet
+import local/seekbuf { Parts, Stream }
+import local/seekbuf/simulated { Pipe }
+
+fn main() {
+  var pipe = Pipe.new(), header = List<u8>(), body = List<u8>()
+  pipe.send("header\nbody")
+  pipe.close()
+  var first = Stream.new(pipe)
+  _ = first.read_until('\n', edit header)
+
+  Parts { device, input, .. } = first.into_parts()
+  var second = Stream.new(device)
+  second.unread(input)
+  _ = second.read_until('\n', edit body)
+  Console.print(body.utf8_lossy())  // body
+}
+```
+
+As after any push, the new stream's position starts below 0, by the size of `input`.
+
+`has_end` says that an end of the input comes after those bytes: the stream came across it, and no
+read has yet reported it by returning nothing. A closed pipe gives its end again, so the example
+ignores it. **A terminal doesn't,** so treat `input` as the last bytes before that end.
+
+A file still has its bytes, so it gives back none, and no end. A tied input follows the rule of its
+own device, and `device.output` stays as it was, with any unsaved bytes.
+
 ## Devices
 The module `simulated` has `File`, `Pipe` and `Terminal`. `Scripted` wraps any device, records its
 calls, and makes the ones that you choose stop short or fail. For a device of your own, write the
@@ -105,6 +137,9 @@ proved.stet has the claims that take several calls.
 - **The device is left alone** by `seek` and `seek_by`, and by a `read` or a `peek` of bytes that
   are in the buffer.
 - **A write to a pipe or a terminal** keeps all of the input, including what was read ahead.
+- **Ending a stream** leaves the device as it is. On a pipe or a terminal, the bytes that you get
+  back and then the device's are exactly those that were left to read, and a new stream that has
+  them pushed back has the same input. A file gives back no bytes and no end.
 - **When flushing by line,** a write that returns has saved everything up to its last line break.
 - **A large write** that succeeds has started with a direct transfer of all of your bytes. So has a
   `read` that needed a buffer's worth or more from the device, and got some of it.
@@ -125,6 +160,7 @@ Where the proofs stop:
 
 ## What's only tested
 - Where a terminal's ends of input fall, that each is reported once, and its echo.
+- Whether an ended stream on a pipe or a terminal says that it held an end.
 - That small reads and writes are buffered at all, and cost a device call or two for each buffer.
 - How loads follow a reader who jumps or works backward.
 - That a stream on a pipe or a terminal sends its own output before it reads.

@@ -1,6 +1,6 @@
 import random { Rng }
 import seekbuf { Capacity, Device, Error, Flushing, Parts, Stream }
-import seekbuf/simulated { File, Outcome, Scripted, end_key }
+import seekbuf/simulated { File, Outcome, Pipe, Scripted, Terminal, end_key }
 
 pub fn open_file(
   contents: [u8],
@@ -8,6 +8,23 @@ pub fn open_file(
   flushing: Flushing = :when_full,
 ) -> Stream<Scripted<File>> {
   Stream.new(Scripted.new(File.new(contents)), capacity, flushing)
+}
+
+pub fn open_pipe(
+  input: [u8],
+  capacity: Capacity,
+  room: Size = 100,
+  flushing: Flushing = :when_full,
+) -> Stream<Scripted<Pipe>> {
+  var pipe = Pipe.new(room)
+  pipe.send(input)
+  Stream.new(Scripted.new(pipe), capacity, flushing)
+}
+
+pub fn open_terminal(keys: [u8], capacity: Capacity) -> Stream<Terminal> {
+  var terminal = Terminal.new()
+  terminal.type_keys(keys)
+  Stream.new(terminal, capacity)
 }
 
 // Returns the next `size` bytes, or all that are left.

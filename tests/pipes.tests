@@ -1,17 +1,6 @@
-import seekbuf { Capacity, Error, Flushing, Stream }
-import seekbuf/simulated { Pipe, Scripted }
-import ./helpers { read_up_to }
-
-fn open_pipe(
-  input: [u8],
-  capacity: Capacity,
-  room: Size = 100,
-  flushing: Flushing = :when_full,
-) -> Stream<Scripted<Pipe>> {
-  var pipe = Pipe.new(room)
-  pipe.send(input)
-  Stream.new(Scripted.new(pipe), capacity, flushing)
-}
+import seekbuf { Error, Flushing, Stream }
+import seekbuf/simulated { Pipe }
+import ./helpers { open_pipe, read_up_to }
 
 test "a pipe can't seek, even within the buffer" {
   var stream = open_pipe("abc", 8)

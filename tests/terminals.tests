@@ -1,12 +1,6 @@
-import seekbuf { Capacity, Error, Stream }
-import seekbuf/simulated { Terminal, end_key }
-import ./helpers { read_up_to }
-
-fn open_terminal(keys: [u8], capacity: Capacity) -> Stream<Terminal> {
-  var terminal = Terminal.new()
-  terminal.type_keys(keys)
-  Stream.new(terminal, capacity)
-}
+import seekbuf { Error }
+import seekbuf/simulated { end_key }
+import ./helpers { open_terminal, read_up_to }
 
 test "a stream's own prompt is on the screen before the answer" {
   var stream = open_terminal("Ann\n", each(1..10))
