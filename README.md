@@ -17,14 +17,14 @@ fn main() {
   file.seek(0)
   file.write_byte('H')
   file.flush()
-  Console.print(file.device.bytes.utf8_lossy())  // Hello there
+  Console.print(file.device().bytes.utf8_lossy())  // Hello there
 
   // Tie a screen to a keyboard, so that a prompt is shown before the input waits.
   var input = Stream.new(Terminal.new()).tie(Stream.new(Terminal.new(), flushing: :each_line))
-  input.device.input.type_keys("y\n")
-  input.device.output.write("Save? ")
+  input.device().input.type_keys("y\n")
+  input.device().output.write("Save? ")
   if input.read_byte() == 'y' {
-    Console.print(input.device.output.device.screen.utf8_lossy())  // Save?
+    Console.print(input.device().output.device().screen.utf8_lossy())  // Save?
   }
 }
 ```
@@ -45,7 +45,8 @@ tour, which includes retrying a failed write.
 | `unsaved_size()`, `discard_unsaved()` | Count the unsaved bytes, or give up on them. |
 | `position()`, `seek(offset)`, `seek_by(distance)` | These never call the device. |
 | `size()`, `seek_from_end(distance)` | These ask the device for its size. |
-| `input.tie(output)`, `untie(input)` | Flush `input.device.output` before each read from the input's device. |
+| `input.tie(output)`, `untie(input)` | Flush `input.device().output` before each read from the input's device. |
+| `device()` | Lends the device, to look at or to change. |
 | `into_parts()` | Ends a stream that has nothing unsaved, and returns `Parts { device, input, has_end }`. |
 
 A transfer that's at least as large as the buffer goes directly to or from your memory. If the

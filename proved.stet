@@ -11,11 +11,11 @@ pub fn retry_until_saved<D: Device>(edit stream: Stream<D>, bytes: [u8], max_tri
   spec before = (old stream).view()
   spec at = (old stream).position()
   claim if result and before.is_channel() {
-    stream.device.view().contents == before.contents + bytes
+    stream.device().view().contents == before.contents + bytes
   }
 
   claim if result and before.kind is :file {
-    stream.device.view().contents == overwritten(before.contents, at, bytes)
+    stream.device().view().contents == overwritten(before.contents, at, bytes)
   }
 
   var done: Size = 0
@@ -55,7 +55,7 @@ pub fn write_and_read_back(
   claim if succeeds { result == bytes }
 
   var stream = Stream.new(Scripted.new(File.new(contents)), capacity, flushing)
-  stream.device.plan_next(plan)
+  stream.device().plan_next(plan)
   stream.seek(at)
   stream.write(bytes)
   stream.seek(at)
@@ -90,7 +90,7 @@ pub fn read_after_writing(
   var pipe = Pipe.new()
   pipe.send(input)
   var stream = Stream.new(Scripted.new(pipe), capacity, flushing)
-  stream.device.plan_next(plan)
+  stream.device().plan_next(plan)
   _ = stream.read_byte()
   stream.write(output) catch _ {}
   stream.read_byte()
@@ -103,7 +103,7 @@ pub fn read_after_handing_on(input: [u8], capacity: Capacity, plan: [Outcome]) -
   var pipe = Pipe.new()
   pipe.send(input)
   var stream = Stream.new(Scripted.new(pipe), capacity)
-  stream.device.plan_next(plan)
+  stream.device().plan_next(plan)
   _ = stream.read_byte()
   stream.discard_unsaved()
   var next = hand_on(stream, capacity)
@@ -135,7 +135,7 @@ pub fn write_lines<D: Device>(edit stream: Stream<D>, bytes: [u8]) fails Error {
   spec before = (old stream).view()
   spec start = if before.kind is :file { (old stream).position() } else { before.contents.size }
   claim if succeeds and (old stream).saves_each_line() and bytes.find_last('\n') is some(at) {
-    stream.view().contents[..start + at + 1].is_prefix_of(stream.device.view().contents)
+    stream.view().contents[..start + at + 1].is_prefix_of(stream.device().view().contents)
   }
 
   stream.write(bytes)
@@ -145,7 +145,7 @@ pub fn write_lines<D: Device>(edit stream: Stream<D>, bytes: [u8]) fails Error {
 pub fn seek_and_read<D: Device>(edit stream: Stream<D>, at: Size, edit into: [u8]) -> Size
     fails Error {
   claim if (old stream).view().kind is :file and (old stream).buffers(at, into.size) {
-    succeeds and identical(stream.device, old stream.device)
+    succeeds and identical(stream.device(), old stream.device())
   }
 
   stream.seek(at)
@@ -159,7 +159,7 @@ pub fn send_more(edit stream: Stream<Pipe>, bytes: [u8]) {
     stream.view().kind is :open_pipe and stream.view().input == before.input + bytes
   }
 
-  stream.device.send(bytes)
+  stream.device().send(bytes)
 }
 
 pub type Call =

@@ -38,7 +38,7 @@ Error is Shown {
 // Over a device that can't seek, input and output are unrelated, so the window holds one or the
 // other. While any output is unsaved, the cursor stays at its end.
 pub unique type Stream<D: Device> {
-  pub device: D,
+  device: D,  // If this were public, a caller could take it and lose the input that's held here.
   window: Window,
   read_ahead: ReadAhead,
 
@@ -55,7 +55,7 @@ pub unique type Stream<D: Device> {
 }
   // No fast read or seek can skip bytes that were pushed back.
   claim @pushback.is_empty() or not @window.has_fast_reads()
-  claim every method {
+  claim every method except [device] {
     @flush_byte == old @flush_byte and @window.capacity() == old @window.capacity()
   }
 
@@ -78,6 +78,10 @@ pub fn Stream.new(
     flush_byte,
   }
 }
+
+// Lends the device. Reading from it directly would skip the input that the stream holds, so to pass
+// it on, use `into_parts`.
+pub inline fn Stream.device(self) -> edit D { @device }
 
 fn Stream.flushes_by_line(self) -> Bool { @flush_byte != no_byte }
 

@@ -32,7 +32,7 @@ fn Tied.wait_for_input(edit self, at: Offset, edit into: [u8]) -> Size fails Fau
 }
 
 // Returns this stream, with all that it has buffered, as one that flushes `output` before each read
-// from its device. If that flush fails, so does the read. Write to it as `device.output`.
+// from its device. If that flush fails, so does the read. Write to it as `device().output`.
 pub fn Stream.tie<D: Device, O: Device>(take self, take output: Stream<O>) -> Stream<Tied<D, O>> {
   claim result.has_settings_of(self)
   claim result.view() == @view() and result.position() == @position()

@@ -42,7 +42,7 @@ fn plain_chunks(text: [u8], job_rng: Rng) -> List<u8> {
 }
 
 fn check_text_jobs(edit inputs: Inputs) {
-  text = copy inputs.text.device.bytes
+  text = copy inputs.text.device().bytes
   check("copy_bytes", jobs.copy_bytes(edit inputs.text) == text)
   inputs.text.seek(0)
   check("split_words", jobs.split_words(edit inputs.text) == plain_split_words(text))
@@ -66,14 +66,14 @@ fn plain_patch(edit records: [u8], number: Int) {
 }
 
 fn check_record_jobs(edit inputs: Inputs) {
-  var plain = copy inputs.records.device.bytes, plain_rng = copy inputs.rng
+  var plain = copy inputs.records.device().bytes, plain_rng = copy inputs.rng
   jobs.patch_in_order(edit inputs.records)
   for number in 0..record_count { plain_patch(edit plain, number) }
-  check("patch_in_order", inputs.records.device.bytes == plain)
+  check("patch_in_order", inputs.records.device().bytes == plain)
 
   jobs.patch_scattered(edit inputs.records, edit inputs.rng)
   for _ in 0..million { plain_patch(edit plain, plain_rng.below(record_count)) }
-  check("patch_scattered", inputs.records.device.bytes == plain)
+  check("patch_scattered", inputs.records.device().bytes == plain)
 
   var sum: u64 = 0
   for number in reverse 0..record_count {

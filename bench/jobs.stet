@@ -167,14 +167,15 @@ pub fn exchange_lines(text: [u8], edit rng: Rng) -> Int {
   var reply = List<u8>(), at = 0, sum = 0
   for _ in 0..million {
     if rng.below(16) == 0 {
-      pipe.device.calls.clear()
-      pipe.device.plan_next([:short(1 + rng.below(19))])
+      pipe.device().calls.clear()
+      pipe.device().plan_next([:short(1 + rng.below(19))])
     }
 
     request = text[at..at + text[at..].find_or_end('\n') + 1]
     at += request.size
     pipe.write(request)
-    pipe.device.inner.send(pipe.device.inner.receive())
+    edit far_end = pipe.device().inner
+    far_end.send(far_end.receive())
     reply.clear()
     sum += pipe.read_until('\n', edit reply) * reply[0]
   }
@@ -190,10 +191,13 @@ pub data Session { read_size: Int, keyboard: Terminal, display: Terminal }
 
 pub fn answer_prompts() -> Session {
   var input = Stream.new(Terminal.new()).tie(Stream.new(Terminal.new(), flushing: :each_line))
-  for number in 0..million { input.device.input.type_keys(answers[number % answers.size]) }
+  for number in 0..million {
+    input.device().input.type_keys(answers[number % answers.size])
+  }
+
   var answer = List<u8>(), sum = 0
   for _ in 0..million {
-    input.device.output.write("What next? ")
+    input.device().output.write("What next? ")
     answer.clear()
     sum += input.read_until('\n', edit answer)
   }

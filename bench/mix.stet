@@ -38,21 +38,21 @@ fn run(job: Job, edit inputs: Inputs) -> Int {
     :copy_bytes => digest(jobs.copy_bytes(edit text))
     :split_words => jobs.split_words(edit text)
     :read_lines => jobs.read_lines(edit text)
-    :write_pieces => digest(jobs.write_pieces(text.device.bytes, inputs.piece_sizes, :when_full))
+    :write_pieces => digest(jobs.write_pieces(text.device().bytes, inputs.piece_sizes, :when_full))
     :write_pieces_by_line =>
-      digest(jobs.write_pieces(text.device.bytes, inputs.piece_sizes, :each_line))
+      digest(jobs.write_pieces(text.device().bytes, inputs.piece_sizes, :each_line))
     :copy_blocks => digest(jobs.copy_blocks(edit text))
     :patch_in_order => {
       jobs.patch_in_order(edit records)
-      digest(records.device.bytes)
+      digest(records.device().bytes)
     }
     :patch_scattered => {
       jobs.patch_scattered(edit records, edit inputs.rng)
-      digest(records.device.bytes)
+      digest(records.device().bytes)
     }
     :read_backward => jobs.read_backward(edit records)
-    :write_chunks => digest(jobs.write_chunks(text.device.bytes, edit inputs.rng))
-    :exchange_lines => jobs.exchange_lines(text.device.bytes, edit inputs.rng)
+    :write_chunks => digest(jobs.write_chunks(text.device().bytes, edit inputs.rng))
+    :exchange_lines => jobs.exchange_lines(text.device().bytes, edit inputs.rng)
     :answer_prompts => {
       session = jobs.answer_prompts()
       session.read_size +% digest(session.keyboard.screen) +% digest(session.display.screen)

@@ -6,13 +6,13 @@ import seekbuf/simulated { File, Scripted, Terminal }
 // The prompt has no line break, so it's the tie that puts it on the screen.
 fn ask_for_name() {
   var input = Stream.new(Terminal.new()).tie(Stream.new(Terminal.new(), flushing: :each_line))
-  input.device.input.type_keys("Ada\n")
+  input.device().input.type_keys("Ada\n")
 
-  input.device.output.write("Name? ")
+  input.device().output.write("Name? ")
   var name = List<u8>()
   _ = input.read_until('\n', edit name)
-  input.device.output.write(concat(["Hello, ", name]))
-  Console.print("screen: {input.device.output.device.screen.utf8_lossy().trim()}")
+  input.device().output.write(concat(["Hello, ", name]))
+  Console.print("screen: {input.device().output.device().screen.utf8_lossy().trim()}")
 }
 
 // Reads digits, and pushes back the byte that ends them.
@@ -40,14 +40,14 @@ fn count_a_visit() {
   file.seek(start)
   file.write((visits + 1).zero_pad(4))
   file.flush()
-  Console.print("file:   {file.device.inner.bytes.utf8_lossy()}")
-  Console.print("calls:  {file.device.calls}")
+  Console.print("file:   {file.device().inner.bytes.utf8_lossy()}")
+  Console.print("calls:  {file.device().calls}")
 }
 
 // A failure says how many bytes were taken, so the retry starts just after them.
 fn write_despite_interruptions() {
   var file = Stream.new(Scripted.new(File.new()), capacity: 8)
-  file.device.plan_next([:short(5), :fault(:interrupted), :short(3), :fault(:interrupted)])
+  file.device().plan_next([:short(5), :fault(:interrupted), :short(3), :fault(:interrupted)])
 
   var rest = "every byte exactly once".bytes
   loop {
@@ -62,7 +62,7 @@ fn write_despite_interruptions() {
   }
 
   file.flush()
-  Console.print("file:   {file.device.inner.bytes.utf8_lossy()}")
+  Console.print("file:   {file.device().inner.bytes.utf8_lossy()}")
 }
 
 fn main() {

@@ -72,7 +72,7 @@ fn Exchange.new(take device: D, capacity: Capacity, edit rng: Rng) -> Exchange<D
 }
 
 fn Exchange.supply(edit self, bytes: [u8]) {
-  @stream.device.scripted.inner.supply(bytes)
+  @stream.device().scripted.inner.supply(bytes)
   for byte in bytes {
     if byte != end_key or @is_line_empty { @to_read.push(byte) }
     @is_line_empty = byte == end_key or byte == '\n'
@@ -81,7 +81,7 @@ fn Exchange.supply(edit self, bytes: [u8]) {
 
 // A stream may only fail because its device did.
 fn Exchange.note_failure(edit self, error: Error) {
-  expect @stream.device.fault.take() == error.fault
+  expect @stream.device().fault.take() == error.fault
 }
 
 // These are the next bytes, and there are only fewer than were wanted at an end of the input.
@@ -114,9 +114,9 @@ fn Exchange.read(edit self, size: Size) {
 
 fn Exchange.read_some(edit self, size: Size) {
   var into = List.filled(size, u8(0))
-  @stream.device.scripted.calls.clear()
+  @stream.device().scripted.calls.clear()
   count = @stream.read_some(edit into) catch error { return @note_failure(error) }
-  expect @stream.device.scripted.calls.count(call => call is :read(_, _)) <= 1
+  expect @stream.device().scripted.calls.count(call => call is :read(_, _)) <= 1
   @note_read(into[..count], max(count, min(size, 1)))
 }
 
@@ -169,7 +169,7 @@ fn Exchange.write(edit self, bytes: [u8]) {
 
 fn Exchange.flush(edit self) {
   @stream.flush() catch error { return @note_failure(error) }
-  expect @stream.device.written == @unsaved
+  expect @stream.device().written == @unsaved
 }
 
 fn Exchange.discard_unsaved(edit self) {
@@ -180,7 +180,7 @@ fn Exchange.discard_unsaved(edit self) {
 
 // The device gets the output in order, and the stream holds the rest.
 fn Exchange.note_saved(edit self) {
-  saved = @stream.device.written.take()
+  saved = @stream.device().written.take()
   expect @unsaved.starts_with(saved)
   @unsaved.remove_range(0, saved.size)
   expect @stream.unsaved_size() == @unsaved.size
@@ -189,7 +189,7 @@ fn Exchange.note_saved(edit self) {
 // Fails a line's save at its last byte, and pushes back the byte before that, which the buffer
 // still holds. Single steps seldom line up like this.
 fn Exchange.push_back_saved_output(edit self) {
-  @stream.device.scripted.plan_next([:short(@unsaved.size + 1), :fault(:io_error)])
+  @stream.device().scripted.plan_next([:short(@unsaved.size + 1), :fault(:io_error)])
   @write("a\n")
   @unread("a")
 }
@@ -198,7 +198,7 @@ fn Exchange.take_any_step(edit self, edit rng: Rng) {
   size = rng.below(if rng.chance(0.3) { 2 * @capacity + 2 } else { 3 })
   match rng.below(34) {
     0..=5 => @supply(any_bytes(edit rng, size))
-    6 | 7 => @stream.device.scripted.inner.drain()
+    6 | 7 => @stream.device().scripted.inner.drain()
     8 | 9 => @read(size)
     10 | 11 => @read_byte()
     12 | 13 => @read_some(size)
@@ -210,7 +210,7 @@ fn Exchange.take_any_step(edit self, edit rng: Rng) {
     28 | 29 => @flush()
     30 => @discard_unsaved()
     31 => @push_back_saved_output()
-    else => @stream.device.scripted.plan_next(any_outcomes(edit rng))
+    else => @stream.device().scripted.plan_next(any_outcomes(edit rng))
   }
 
   @note_saved()
@@ -219,10 +219,10 @@ fn Exchange.take_any_step(edit self, edit rng: Rng) {
 
 // With no more faults planned, all of the output gets through.
 fn Exchange.finish_output(edit self) {
-  @stream.device.scripted.plan_next([])
+  @stream.device().scripted.plan_next([])
   for _ in 0..=@capacity {
     @stream.flush() catch error { expect error.fault == :would_block }
-    @stream.device.scripted.inner.drain()
+    @stream.device().scripted.inner.drain()
   }
 
   @note_saved()
@@ -238,7 +238,7 @@ test "whatever fails, each end of a pipe gets every byte once and in order" (see
     var exchange = Exchange.new(Pipe.new(1 + rng.below(max(40, 2 * capacity))), capacity, edit rng)
     for _ in 0..300 { exchange.take_any_step(edit rng) }
     exchange.finish_output()
-    exchange.stream.device.scripted.inner.close()
+    exchange.stream.device().scripted.inner.close()
     expect read_up_to(edit exchange.stream, exchange.to_read.size + 1) == exchange.to_read
   }
 }
@@ -289,7 +289,7 @@ fn end_midway<D: Channel>(take device: D, capacity: Capacity, edit rng: Rng, ext
   }
 
   exchange.discard_unsaved()
-  exchange.stream.device.scripted.plan_next([])
+  exchange.stream.device().scripted.plan_next([])
   exchange.supply("\n")  // A terminal keeps an unfinished line to itself.
   size = exchange.to_read.size + 1
   expect read_after_ending(take exchange.stream, size) == exchange.to_read

@@ -27,13 +27,13 @@ fn used_stream<D: Device>(
         3 | 4 => stream.write(bytes)
         5 => stream.flush()
         6 => stream.seek(bytes.size)
-        else => stream.device.plan_next(any_outcomes(edit rng))
+        else => stream.device().plan_next(any_outcomes(edit rng))
       }
     } catch _ {}
   }
 
-  stream.device.plan_next([])
-  stream.device.calls.clear()
+  stream.device().plan_next([])
+  stream.device().calls.clear()
   stream
 }
 
@@ -53,8 +53,8 @@ fn expect_cheap_reads<D: Device>(take device: D, capacity: Capacity, edit rng: R
   }
 
   // The run may start and end within a buffer, and each load may first try to send output.
-  expect stream.device.calls.count(call => call is :read(_, _)) <= buffers_in_run + 2
-  expect stream.device.calls.count(call => call is :write(_, _)) <= buffers_in_run + 2
+  expect stream.device().calls.count(call => call is :read(_, _)) <= buffers_in_run + 2
+  expect stream.device().calls.count(call => call is :write(_, _)) <= buffers_in_run + 2
 }
 
 fn expect_cheap_writes<D: Device>(take device: D, capacity: Capacity, edit rng: Rng) {
@@ -64,7 +64,7 @@ fn expect_cheap_writes<D: Device>(take device: D, capacity: Capacity, edit rng: 
     if rng.chance(0.5) { stream.write_byte('x') } else { stream.write("xyz"[..rng.below(4)]) }
   }
 
-  expect stream.device.calls.size <= buffers_in_run + 2
+  expect stream.device().calls.size <= buffers_in_run + 2
 }
 
 // More than the steps and the run can use up. It's one line, so a terminal can give any part of it.

@@ -41,7 +41,7 @@ test "what was pushed back comes before what was set aside for output" {
   Parts { device, input, has_end } = stream.into_parts()
   expect input == "XYbcd" and not has_end
   var next = Stream.new(device)
-  expect read_up_to(edit next, 4) == "efgh" and next.device.inner.receive() == "1"
+  expect read_up_to(edit next, 4) == "efgh" and next.device().inner.receive() == "1"
 }
 
 test "input that was loaded past blocked output is given back, with no device call" {
@@ -49,14 +49,14 @@ test "input that was loaded past blocked output is given back, with no device ca
   stream.write("x")
   expect stream.read_until('\n', edit line) == 4
   stream.discard_unsaved()
-  stream.device.calls.clear()
+  stream.device().calls.clear()
   Parts { device, input, has_end } = stream.into_parts()
   expect input == "two\n" and not has_end and device.calls.is_empty()
 }
 
 test "a peek past the end of a pipe leaves its bytes and the end" {
   var stream = open_pipe("abcdef", 4), into = [u8(0); 10]
-  stream.device.inner.close()
+  stream.device().inner.close()
   expect stream.peek(edit into) == 6
   Parts { input, has_end, .. } = stream.into_parts()
   expect input == "abcdef" and has_end
@@ -84,10 +84,10 @@ test "a file gives back nothing, even if it was read to its end" {
 test "a tied terminal gives back its input, and its output stays as it is" {
   var stream = open_terminal("ab\n", 8).tie(Stream.new(Terminal.new()))
   expect stream.read_byte() == 'a'
-  stream.device.output.write("ok")
+  stream.device().output.write("ok")
   Parts { device, input, has_end } = stream.into_parts()
   expect input == "b\n" and not has_end
-  expect device.output.unsaved_size() == 2 and device.output.device.screen.is_empty()
+  expect device.output.unsaved_size() == 2 and device.output.device().screen.is_empty()
 }
 
 test "a tied file gives back nothing, though its output can't seek" {

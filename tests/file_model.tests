@@ -54,7 +54,7 @@ unique type Pair {
 }
 
 fn Pair.plan(edit self, outcomes: [Outcome]) {
-  @stream.device.plan_next(outcomes)
+  @stream.device().plan_next(outcomes)
   @faults_left = outcomes.count(outcome => outcome is :fault(_))
 }
 
@@ -134,31 +134,31 @@ fn Pair.note_written(edit self, bytes: [u8]) {
   @model.write(bytes)
   if @flushing is :each_line and bytes.find_last('\n') is some(at) {
     end = start + at + 1
-    expect @stream.device.inner.bytes.starts_with(@model.bytes[..end])
+    expect @stream.device().inner.bytes.starts_with(@model.bytes[..end])
   }
 }
 
 fn Pair.flush(edit self) {
   @stream.flush() catch _ { return @note_failure() }
-  expect @stream.device.inner.bytes == @model.bytes and @stream.unsaved_size() == 0
+  expect @stream.device().inner.bytes == @model.bytes and @stream.unsaved_size() == 0
 }
 
 // The file is left as the device has it, and what was pushed back stays.
 fn Pair.discard_unsaved(edit self) {
-  @model.bytes = @stream.device.inner.bytes
+  @model.bytes = @stream.device().inner.bytes
   @stream.discard_unsaved()
   expect @stream.unsaved_size() == 0
 }
 
 fn Pair.seek_by(edit self, distance: Int) {
   target = @model.position + distance
-  calls = @stream.device.calls.size
+  calls = @stream.device().calls.size
   @stream.seek_by(distance) catch error {
     expect target < 0 and error.fault == :out_of_range
     return
   }
 
-  expect @stream.device.calls.size == calls
+  expect @stream.device().calls.size == calls
   @model.seek(target)
 }
 

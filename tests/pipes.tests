@@ -8,7 +8,7 @@ test "a pipe can't seek, even within the buffer" {
   expect stream.seek(0) fails Error { fault: :not_seekable, .. }
   expect stream.seek_by(0) fails Error { fault: :not_seekable, .. }
   expect stream.seek_from_end() fails Error { fault: :not_seekable, .. }
-  expect stream.read_byte() == 'b' and stream.device.calls.size == 1
+  expect stream.read_byte() == 'b' and stream.device().calls.size == 1
 }
 
 test "a write keeps what was read ahead or pushed back, and is still buffered" {
@@ -17,9 +17,9 @@ test "a write keeps what was read ahead or pushed back, and is still buffered" {
   stream.unread_byte('X')
   for byte in "123".bytes { stream.write_byte(byte) }
   expect read_up_to(edit stream, 4) == "Xbcd"
-  expect stream.device.calls.size == 1
+  expect stream.device().calls.size == 1
   expect stream.read_byte() == 'e'
-  expect stream.device.inner.receive() == "123"
+  expect stream.device().inner.receive() == "123"
 }
 
 test "a pushed byte isn't confused with the same byte of output" {
@@ -28,14 +28,14 @@ test "a pushed byte isn't confused with the same byte of output" {
   stream.unread_byte('a')
   stream.write("b")
   stream.flush()
-  expect stream.device.inner.receive() == "ab" and stream.read_byte() == 'a'
+  expect stream.device().inner.receive() == "ab" and stream.read_byte() == 'a'
 }
 
 test "a request is sent before its reply is awaited" {
   var stream = open_pipe("", 8)
   stream.write("ping")
   expect stream.read_byte() fails Error { fault: :would_block, .. }
-  expect stream.device.inner.receive() == "ping"
+  expect stream.device().inner.receive() == "ping"
 }
 
 test "input can be read while the output is blocked" {
@@ -43,11 +43,11 @@ test "input can be read while the output is blocked" {
   stream.write("1234")
   expect read_up_to(edit stream, 3) == "abc"
   stream.write("5")
-  expect stream.device.inner.receive() == "12"
+  expect stream.device().inner.receive() == "12"
   expect stream.flush() fails Error { fault: :would_block, .. }
-  expect stream.device.inner.receive() == "34"
+  expect stream.device().inner.receive() == "34"
   stream.flush()
-  expect stream.device.inner.receive() == "5"
+  expect stream.device().inner.receive() == "5"
 }
 
 test "input is still read a buffer at a time while the output is blocked" {
@@ -55,21 +55,21 @@ test "input is still read a buffer at a time while the output is blocked" {
   stream.write("x")
   for _ in 0..2 { expect stream.read_until('\n', edit lines) == 4 }
   expect lines == "one\ntwo\n" and stream.unsaved_size() == 1
-  expect stream.device.calls == [:write(0, 1), :read(1, 8)]
+  expect stream.device().calls == [:write(0, 1), :read(1, 8)]
 }
 
 test "a larger buffer loads 8,192 bytes past blocked output, or what the read asks for" {
   var stream = open_pipe(List.filled(30_000, u8('a')), 100_000, room: 0)
   stream.write("x")
   for size in [1, 8191, 20_000] { expect read_up_to(edit stream, size).size == size }
-  expect stream.device.calls.filter(call => call is :read(_, _))
+  expect stream.device().calls.filter(call => call is :read(_, _))
     == [:read(1, 8192), :read(8193, 20_000)]
 }
 
 test "output for a closed pipe is reported, and then the rest of the input can be read" {
   var stream = open_pipe("bye", 8)
   stream.write("hello")
-  stream.device.inner.close()
+  stream.device().inner.close()
   expect stream.read_byte() fails Error { fault: :closed, .. }
   stream.discard_unsaved()
   expect read_up_to(edit stream, 9) == "bye"
@@ -89,7 +89,7 @@ test "a megabyte gets through a narrow pipe by retrying" {
       done += error.transferred
     }
 
-    received.append(stream.device.receive())
+    received.append(stream.device().receive())
   }
 
   expect received == text and stream.unsaved_size() == 0

@@ -20,7 +20,7 @@ test "pushed bytes never reach the file, even between two writes" {
   expect read_up_to(edit stream, 2) == "XY"
   stream.write("2")
   stream.flush()
-  expect stream.device.inner.bytes == "1bc2"
+  expect stream.device().inner.bytes == "1bc2"
 }
 
 test "a seek forgets pushed bytes, unless it fails" {
@@ -40,7 +40,7 @@ test "a write goes where the pushed bytes began, and forgets them" {
   stream.write("1")
   expect read_up_to(edit stream, 9) == "cd"
   stream.flush()
-  expect stream.device.inner.bytes == "a1cd"
+  expect stream.device().inner.bytes == "a1cd"
 }
 
 test "bytes that are pushed before the start can be read, but not written over" {
@@ -68,7 +68,7 @@ test "a peek may be larger than the buffer or the file, and moves nothing" {
 
 test "a peek that fails loses nothing" {
   var stream = open_file("abcdefg", 4), into = [u8(0); 6]
-  stream.device.plan_next([:short(3), :fault(:io_error)])
+  stream.device().plan_next([:short(3), :fault(:io_error)])
   expect stream.peek(edit into) fails Error { fault: :io_error, transferred: 0 }
   expect read_up_to(edit stream, 9) == "abcdefg"
 }
@@ -86,7 +86,7 @@ test "a write is saved after pushing back to before the unsaved bytes" {
 
   stream.write_byte('Y')
   stream.flush()
-  expect stream.device.inner.bytes == "aYXd"
+  expect stream.device().inner.bytes == "aYXd"
 }
 
 test "pushed-back bytes outlast unsaved ones that happen to be the same" {
@@ -102,7 +102,7 @@ test "pushed-back bytes outlast unsaved ones that happen to be the same" {
   var seen = [u8(0); 4]
   if each(true, false) { expect stream.peek(edit seen) == 4 }
   stream.discard_unsaved()
-  expect read_up_to(edit stream, 9) == "aXYd" and stream.device.inner.bytes == "abcd"
+  expect read_up_to(edit stream, 9) == "aXYd" and stream.device().inner.bytes == "abcd"
 }
 
 test "a peek doesn't keep unsaved bytes from being discarded" {

@@ -19,21 +19,21 @@ fn scattered(number: Size) -> Size { number * 5 % 13 * capacity + number % 7 }
 fn after_jumping() -> Stream<Scripted<File>> {
   var stream = open_file(contents, capacity)
   for number in 0..100 { expect_at(edit stream, scattered(number), 8) }
-  stream.device.calls.clear()
+  stream.device().calls.clear()
   stream
 }
 
 test "the first few jumps each load a whole buffer" {
   var stream = open_file(contents, capacity)
   for number in 0..16 { expect_at(edit stream, scattered(number), 8) }
-  expect stream.device.calls == List.filled_by(16, n => Call.read(scattered(n), capacity))
+  expect stream.device().calls == List.filled_by(16, n => Call.read(scattered(n), capacity))
 }
 
 test "a reader who keeps jumping loads little, but gets what it asks for in one call" {
   var stream = after_jumping()
   expect_at(edit stream, 15_000, 8)
   expect_at(edit stream, 3000, 500)
-  expect stream.device.calls == [:read(15_000, 64), :read(3000, 500)]
+  expect stream.device().calls == [:read(15_000, 64), :read(3000, 500)]
 }
 
 test "a record that was loaded alone is patched with one write" {
@@ -42,14 +42,14 @@ test "a record that was loaded alone is patched with one write" {
   stream.seek_by(-64)
   stream.write([u8(7); 64])
   stream.flush()
-  expect stream.device.calls == [:read(15_000, 64), :write(15_000, 64)]
+  expect stream.device().calls == [:read(15_000, 64), :write(15_000, 64)]
 }
 
 test "loads grow back to a whole buffer when the reader stops jumping" {
   var stream = after_jumping()
   for at in 0..3 * capacity by 8 { expect_at(edit stream, at, 8) }
   growing: List<Call> = [:read(0, 64), :read(64, 128), :read(192, 256), :read(448, 512)]
-  expect stream.device.calls == growing + [:read(960, 64), :read(1024, 1024), :read(2048, 1024)]
+  expect stream.device().calls == growing + [:read(960, 64), :read(1024, 1024), :read(2048, 1024)]
 }
 
 test "a reader who takes many small pieces after each jump seldom needs a second call" {
@@ -58,49 +58,49 @@ test "a reader who takes many small pieces after each jump seldom needs a second
     for piece in 0..10 { expect_at(edit stream, scattered(number) + 30 * piece, 30) }
   }
 
-  expect stream.device.calls.size <= 170
+  expect stream.device().calls.size <= 170
 }
 
 test "reading backward calls the device about once for each buffer" {
   var stream = open_file(contents, capacity)
   size = each(1, 24, 64)
   for number in reverse 0..4 * capacity / size { expect_at(edit stream, number * size, size) }
-  expect stream.device.calls.size == 7 and stream.device.calls.last() == :read(0, capacity)
+  expect stream.device().calls.size == 7 and stream.device().calls.last() == :read(0, capacity)
 }
 
 // Returns a stream whose next step back will be its second, with no calls recorded.
 fn after_stepping_back() -> Stream<Scripted<File>> {
   var stream = open_file(contents, capacity)
   for at in [5100, 5050] { expect_at(edit stream, at, 8) }
-  stream.device.calls.clear()
+  stream.device().calls.clear()
   stream
 }
 
 test "one step back loads from the position, and the second from before it" {
   var stream = open_file(contents, capacity)
   for at in [5100, 5050, 5000, 4200] { expect_at(edit stream, at, 8) }
-  expect stream.device.calls == [:read(5100, 1024), :read(5050, 1024), :read(4104, 1024)]
+  expect stream.device().calls == [:read(5100, 1024), :read(5050, 1024), :read(4104, 1024)]
 }
 
 test "a backward load that stops before the position isn't the end of the file" {
   var stream = after_stepping_back()
-  stream.device.plan_next([:short(each(1, 895, 896, 897))])
+  stream.device().plan_next([:short(each(1, 895, 896, 897))])
   expect_at(edit stream, 5000, 8)
-  expect stream.device.calls.size == 2
+  expect stream.device().calls.size == 2
 }
 
 test "a backward load that fails keeps the position, and the retry loads from there" {
   var stream = after_stepping_back()
-  stream.device.plan_next([:fault(:io_error)])
+  stream.device().plan_next([:fault(:io_error)])
   stream.seek(5000)
   expect stream.read_byte() fails Error { fault: :io_error, transferred: 0 }
   expect stream.read_byte() == contents[5000]
-  expect stream.device.calls == [:read(4104, 1024), :read(5000, 1024)]
+  expect stream.device().calls == [:read(4104, 1024), :read(5000, 1024)]
 }
 
 test "read_some reads from the device once, even on the way back" {
   var stream = after_stepping_back(), into = [u8(0); 8]
-  stream.device.plan_next([:short(3)])
+  stream.device().plan_next([:short(3)])
   stream.seek(5000)
-  expect stream.read_some(edit into) == 3 and stream.device.calls == [:read(5000, 1024)]
+  expect stream.read_some(edit into) == 3 and stream.device().calls == [:read(5000, 1024)]
 }

@@ -11,17 +11,17 @@ test "seeking, reading and writing within the buffer cost no device call" {
   stream.write("Y")
   stream.seek(0)
   expect read_up_to(edit stream, 7) == "abYdefX"
-  expect stream.device.calls == [:read(0, 8)]
+  expect stream.device().calls == [:read(0, 8)]
 }
 
 test "the buffer survives a seek away and back, and reaching the end of the file" {
   var stream = open_file("abc", 8)
   expect read_up_to(edit stream, 4) == "abc"
-  stream.device.calls.clear()
+  stream.device().calls.clear()
   stream.seek(1000)
   stream.seek(1)
   expect read_up_to(edit stream, 2) == "bc"
-  expect stream.device.calls.is_empty()
+  expect stream.device().calls.is_empty()
 }
 
 test "a write past the end leaves a gap of zeros, but a seek alone doesn't" {
@@ -40,7 +40,7 @@ test "a seek from the end counts the unsaved bytes" {
   stream.write("def")
   stream.seek_from_end(-2)
   expect stream.position() == 4 and stream.read_byte() == 'e'
-  expect stream.device.calls == [:size, :size]
+  expect stream.device().calls == [:size, :size]
 }
 
 test "a seek that's out of range changes nothing" {

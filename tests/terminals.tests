@@ -6,7 +6,7 @@ test "a stream's own prompt is on the screen before the answer" {
   var stream = open_terminal("Ann\n", each(1..10))
   stream.write("Name? ")
   expect read_up_to(edit stream, 4) == "Ann\n"
-  expect stream.device.screen == "Name? Ann\n"
+  expect stream.device().screen == "Name? Ann\n"
 }
 
 test "a peek doesn't use up an end of input" {

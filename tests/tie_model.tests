@@ -15,7 +15,7 @@ unique type Dialog<D: Device> {
 }
 
 fn Dialog.prompt(edit self, bytes: [u8]) {
-  edit output = @stream.device.output
+  edit output = @stream.device().output
   taken = {
     if bytes is [byte] { output.write_byte(byte) } else { output.write(bytes) }
     bytes.size
@@ -57,12 +57,12 @@ fn Dialog.read_somehow(edit self, edit rng: Rng, size: Size) -> List<u8> {
 
 // A read that asked the input first would be caught here, whenever its flush then failed.
 fn Dialog.ask(edit self, edit rng: Rng, size: Size) {
-  @stream.device.input.calls.clear()
+  @stream.device().input.calls.clear()
   bytes = @read_somehow(edit rng, size)
   expect @to_read.starts_with(bytes)
   @to_read.remove_range(0, bytes.size)
-  if not @stream.device.input.calls.is_empty() {
-    expect @stream.device.output.device.inner.screen == @prompts
+  if not @stream.device().input.calls.is_empty() {
+    expect @stream.device().output.device().inner.screen == @prompts
   }
 }
 
@@ -76,12 +76,12 @@ fn Dialog.take_any_step(edit self, edit rng: Rng) {
       @stream.unread(bytes)
       @to_read = bytes + @to_read
     }
-    8 => @stream.device.input.plan_next(any_outcomes(edit rng))
-    else => @stream.device.output.device.plan_next(any_outcomes(edit rng))
+    8 => @stream.device().input.plan_next(any_outcomes(edit rng))
+    else => @stream.device().output.device().plan_next(any_outcomes(edit rng))
   }
 
-  shown_size = @prompts.size - @stream.device.output.unsaved_size()
-  expect @stream.device.output.device.inner.screen == @prompts[..shown_size]
+  shown_size = @prompts.size - @stream.device().output.unsaved_size()
+  expect @stream.device().output.device().inner.screen == @prompts[..shown_size]
 }
 
 fn converse<D: Device>(take device: D, take to_read: List<u8>, edit rng: Rng) {
@@ -93,11 +93,11 @@ fn converse<D: Device>(take device: D, take to_read: List<u8>, edit rng: Rng) {
   for _ in 0..200 { dialog.take_any_step(edit rng) }
 
   var (reader, writer) = untie(take dialog.stream)
-  reader.device.plan_next([])
-  writer.device.plan_next([])
+  reader.device().plan_next([])
+  writer.device().plan_next([])
   writer.flush()
   expect reader.read_byte() == dialog.to_read.first()
-  expect writer.device.inner.screen == dialog.prompts
+  expect writer.device().inner.screen == dialog.prompts
 }
 
 test "whatever fails, every prompt is shown once, and before the input is asked" (seed: u64) {

@@ -27,38 +27,38 @@ fn ask(edit dialog: Dialog, way: Way) {
 
 test "every way of reading shows the prompt before it waits" {
   var dialog = open_dialog("")
-  dialog.device.output.write("Name? ")
+  dialog.device().output.write("Name? ")
   expect ask(edit dialog, each(Way.all)) fails Error { fault: :would_block, .. }
-  expect dialog.device.output.device.inner.screen == "Name? "
+  expect dialog.device().output.device().inner.screen == "Name? "
 }
 
 test "the input isn't asked until all of the prompt is out" {
   var dialog = open_dialog("Ann\n")
-  dialog.device.output.write("Name? ")
-  dialog.device.output.device.plan_next([:short(2), :fault(:io_error)])
+  dialog.device().output.write("Name? ")
+  dialog.device().output.device().plan_next([:short(2), :fault(:io_error)])
   expect ask(edit dialog, each(Way.all)) fails Error { fault: :io_error, transferred: 0 }
-  expect dialog.device.input.calls.is_empty()
+  expect dialog.device().input.calls.is_empty()
   expect read_up_to(edit dialog, 4) == "Ann\n"
-  expect dialog.device.output.device.inner.screen == "Name? "
+  expect dialog.device().output.device().inner.screen == "Name? "
 }
 
 test "tied output that would block holds the input up, until it's taken" {
   var input = Pipe.new()
   input.send("reply")
   var stream = Stream.new(input).tie(Stream.new(Pipe.new(4)))
-  stream.device.output.write("request")
+  stream.device().output.write("request")
   expect stream.read_byte() fails Error { fault: :would_block, transferred: 0 }
-  expect stream.device.output.device.receive() == "requ"
+  expect stream.device().output.device().receive() == "requ"
   expect stream.read_byte() == 'r'
-  expect stream.device.output.device.receive() == "est"
+  expect stream.device().output.device().receive() == "est"
 }
 
 test "a read that the buffer can answer flushes nothing" {
   var dialog = open_dialog("ab")
   expect dialog.read_byte() == 'a'
-  dialog.device.output.write("Name? ")
+  dialog.device().output.write("Name? ")
   expect dialog.read_byte() == 'b'
-  expect dialog.device.output.device.calls.is_empty()
+  expect dialog.device().output.device().calls.is_empty()
 }
 
 test "tying and untying keep what both streams have buffered" {
@@ -72,14 +72,14 @@ test "tying and untying keep what both streams have buffered" {
   tied.flush()
   var (reader, writer) = untie(tied)
   expect writer.unsaved_size() == 3
-  expect read_up_to(edit reader, 9) == "Xcd" and reader.device.inner.bytes == "aBcd"
+  expect read_up_to(edit reader, 9) == "Xcd" and reader.device().inner.bytes == "aBcd"
 }
 
 test "an input can have two outputs tied to it" {
   var stream = open_file("a", 8).tie(Stream.new(File.new())).tie(Stream.new(File.new()))
-  stream.device.output.write("second")
-  stream.device.input.output.write("first")
+  stream.device().output.write("second")
+  stream.device().input.output.write("first")
   expect stream.read_byte() == 'a'
-  expect stream.device.output.device.bytes == "second"
-  expect stream.device.input.output.device.bytes == "first"
+  expect stream.device().output.device().bytes == "second"
+  expect stream.device().input.output.device().bytes == "first"
 }

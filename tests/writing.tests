@@ -19,8 +19,8 @@ test "reads and writes share the buffer, and only the changed part is saved" {
   stream.write("XY")
   expect read_up_to(edit stream, 2) == "ef"
   stream.flush()
-  expect stream.device.inner.bytes == "abXYefgh"
-  expect stream.device.calls == [:read(0, 8), :write(2, 2)]
+  expect stream.device().inner.bytes == "abXYefgh"
+  expect stream.device().calls == [:read(0, 8), :write(2, 2)]
 }
 
 test "a read after a write sees the rest of the file" {
@@ -28,30 +28,30 @@ test "a read after a write sees the rest of the file" {
   stream.write("XYZ")
   expect read_up_to(edit stream, 9) == "defgh"
   stream.flush()
-  expect stream.device.inner.bytes == "XYZdefgh"
+  expect stream.device().inner.bytes == "XYZdefgh"
 }
 
 test "a flush carries on after short writes, and resumes after a failure" {
   var stream = open_file("", 8)
   stream.write("abcdef")
-  stream.device.plan_next([:short(1), :short(2), :fault(:no_space)])
+  stream.device().plan_next([:short(1), :short(2), :fault(:no_space)])
   expect stream.flush() fails Error { fault: :no_space, .. }
   expect stream.unsaved_size() == 3
   stream.flush()
-  expect stream.device.inner.bytes == "abcdef"
-  expect stream.device.calls == [:write(0, 6), :write(1, 5), :write(3, 3), :write(3, 3)]
+  expect stream.device().inner.bytes == "abcdef"
+  expect stream.device().calls == [:write(0, 6), :write(1, 5), :write(3, 3), :write(3, 3)]
 }
 
 test "a write that fails says how much it took" {
   var stream = open_file("", 4)
   stream.write("ab")
-  stream.device.plan_next([:short(1), :fault(:interrupted), :fault(:interrupted)])
+  stream.device().plan_next([:short(1), :fault(:interrupted), :fault(:interrupted)])
   expect stream.write("cde") fails Error { fault: :interrupted, transferred: 2 }
   expect stream.write_byte('e') fails Error { fault: :interrupted, transferred: 0 }
   expect stream.position() == 4
   stream.write_byte('e')
   stream.flush()
-  expect stream.device.inner.bytes == "abcde"
+  expect stream.device().inner.bytes == "abcde"
 }
 
 test "a stream can give up on bytes that a full disk won't take" {
