@@ -1,7 +1,10 @@
 # Notes
 
 ## Open questions
-None.
+- Is it enough that `device()` only lends the device? It can't be moved out, but a caller can still
+  read from it, swap another in, or copy one that isn't `unique`. The stream then keeps its input.
+  Ruling that out would mean not lending it, and that's how a tied output or a pipe's far end is
+  reached.
 
 ## Rules that must always hold
 1. Any mix of reads, writes and seeks gives me the bytes and positions of an unbuffered file.
@@ -13,6 +16,7 @@ None.
 7. Writing to a pipe or a terminal never loses input that was read ahead.
 8. When I end a stream on a pipe or a terminal, the bytes that I get back, then any end that it
    held, and then what the device gives, are exactly what I'd have read had I gone on.
+9. I can't take the device from a stream without also getting those bytes and that end.
 
 ## Other rules
 - A stream takes it that nobody else changes the part of a file that it has buffered. It does see a

@@ -98,6 +98,11 @@ The module `simulated` has `File`, `Pipe` and `Terminal`. `Scripted` wraps any d
 calls, and makes the ones that you choose stop short or fail. For a device of your own, write the
 four functions of the trait in device.stet. Its `view` is optional, and only for proofs.
 
+`device()` only lends the device, so `into_parts` is the one way to take it. Declare a pipe or a
+terminal of your own as a `unique type`, as `Pipe` and `Terminal` are, or a caller could pass a copy
+on by mistake. Reading from a lent device, or swapping another in, goes behind the stream's back:
+the stream keeps the input that it holds.
+
 ## Speed
 bench/mix.stet times a mix of everyday work, with the default buffer. Build it with
 `stet build bench/mix.stet -o tmp/mix`. These are best times on one x86-64 machine, where runs vary
@@ -162,6 +167,7 @@ Where the proofs stop:
 ## What's only tested
 - Where a terminal's ends of input fall, that each is reported once, and its echo.
 - Whether an ended stream on a pipe or a terminal says that it held an end.
+- That a program can't move or copy a `Pipe` or a `Terminal` out of a stream (test/misuse.sh).
 - That small reads and writes are buffered at all, and cost a device call or two for each buffer.
 - How loads follow a reader who jumps or works backward.
 - That a stream on a pipe or a terminal sends its own output before it reads.

@@ -45,7 +45,8 @@ pub File is Device {
 }
 
 // One end of a two-way pipe that never blocks. `send`, `receive` and `close` act as the far end.
-pub type Pipe {
+// It can't be copied, since a copy of a stream's pipe would lack the input that the stream holds.
+pub unique type Pipe {
   capacity: Size,
   incoming: ByteQueue = ByteQueue.new(),
   outgoing: List<u8> = [],
@@ -91,8 +92,9 @@ pub Pipe is Device {
 }
 
 // A terminal that hands over its input a line at a time. Keys are queued in advance, and each line
-// is echoed when the program first asks for it, as if it had been typed just then.
-pub type Terminal {
+// is echoed when the program first asks for it, as if it had been typed just then. Like a pipe, it
+// can't be copied.
+pub unique type Terminal {
   pub readonly screen: List<u8> = [],
   written: ProofOnly<List<u8>> = proof_only([]),  // The screen, without the echo.
   keys: ByteQueue = ByteQueue.new(),

@@ -34,4 +34,6 @@ for device in Pipe Terminal; do
   refused $device 'take stream.device' private-field
   refused $device 'stream.device' private-field
   refused $device 'Stream { device, .. } = take stream; device' private-field
+  refused $device 'take stream.device()' move-from-part
+  refused $device 'stream.device()' take-needed
 done
