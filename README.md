@@ -173,9 +173,11 @@ Where the proofs stop:
 - That a stream on a pipe or a terminal sends its own output before it reads.
 
 Random mixes of calls, with short transfers and failures, are also compared with a plain file, with
-the two ends of a pipe and of a terminal, and with the screen of a tie. test/full_load.sh runs the
-benchmark's jobs at full size, in about 1.2 GB. It compares each byte of the files and screens that
-they write, and sums of what they read, with answers from plain lists.
+the two ends of a pipe and of a terminal, and with the screen of a tie. On a pipe or a terminal, some
+end the stream midway, and check what the next reader gets. test/full_load.sh runs the benchmark's
+jobs at full size, in about 1.2 GB. It compares each byte of the files and screens that they write,
+and sums of what they read, with answers from plain lists. It also hands on a pipe with 64 MB of
+held input.
 
 ## What's checked at run time
 A stream panics if its device reports more bytes than it was asked to move, and `into_parts` does

@@ -2,6 +2,8 @@
 // lists, with no stream. test/full_load.sh runs this.
 
 import random { Rng }
+import seekbuf { Parts, Stream }
+import seekbuf/simulated { Pipe }
 import ./jobs { Inputs, million, record_count, record_size }
 
 data WrongAnswer { job: Text }
@@ -94,9 +96,25 @@ fn check_prompts() {
   )
 }
 
+// Ends a stream that has peeked at all of a pipe, and reads it all from the next one.
+fn check_handing_on(bytes: [u8]) {
+  var pipe = Pipe.new(), seen = List.filled(bytes.size + 1, u8(0))
+  pipe.send(bytes)
+  pipe.close()
+  var first = Stream.new(pipe)
+  _ = first.peek(edit seen)
+  Parts { device, input, has_end } = first.into_parts()
+  var second = Stream.new(device)
+  second.unread(input)
+  seen.fill(0)
+  count = second.read(edit seen)
+  check("handing_on", has_end and seen[..count] == bytes)
+}
+
 fn main() {
   var inputs = Inputs.new()
   check_text_jobs(edit inputs)
   check_record_jobs(edit inputs)
   check_prompts()
+  check_handing_on(inputs.records.device().bytes)
 }
