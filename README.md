@@ -145,7 +145,7 @@ proved.stet has the claims that take several calls.
 - **A write to a pipe or a terminal** keeps all of the input, including what was read ahead.
 - **Ending a stream** leaves the device as it is. On a pipe or a terminal, the bytes that you get
   back and then the device's are exactly those that were left to read, and a new stream that has
-  them pushed back has the same input. A file gives back no bytes and no end.
+  them pushed back has the same bytes to read. A file gives back no bytes and no end.
 - **When flushing by line,** a write that returns has saved everything up to its last line break.
 - **A large write** that succeeds has started with a direct transfer of all of your bytes. So has a
   `read` that needed a buffer's worth or more from the device, and got some of it.
