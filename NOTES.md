@@ -1,27 +1,39 @@
 # Notes
 
 ## Open questions
-- Is it enough that `device()` only lends the device? It can't be moved out, but a caller can still
-  read from it, swap another in, or copy one that isn't `unique`. The stream then keeps its input.
-  Ruling that out would mean not lending it, and that's how a tied output or a pipe's far end is
-  reached.
+- When an appending stream flushes by line, a write shares a call with the waiting bytes "if all
+  fit". Does "all" include the text after its last line break? It does for now, as a write that
+  doesn't fit has those before it saved first. Leaving it out would keep a few more lines whole.
+- Is it all right that appended bytes wait in a side list of up to a buffer's size? A write has to
+  keep what was peeked at, which may fill the one buffer.
 
 ## Rules that must always hold
-1. Any mix of reads, writes and seeks gives me the bytes and positions of an unbuffered file.
+1. Any mix of reads, writes and seeks gives me the bytes and positions of an unbuffered file. If I
+   append, my writes go at its end as they're saved, and the position is only for reading.
 2. If a write fails and I retry from where it says it stopped, no byte is lost or repeated.
 3. My prompt is on the device before the input that it's tied to waits.
 4. Bytes that I peek at or push back are the next ones that I read, and never change the file.
+   Setting the size forgets them, as a seek does.
 5. A seek within the buffer costs no device call, and a large transfer bypasses the buffer.
 6. When I flush by line, a line is on the device by the time its write returns.
 7. Writing to a pipe or a terminal never loses input that was read ahead.
 8. When I end a stream on a pipe or a terminal, the bytes that I get back, then any end that it
    held, and then what the device gives, are exactly what I'd have read had I gone on.
 9. I can't take the device from a stream without also getting those bytes and that end.
+10. Appending never overwrites a byte. Each byte that it takes, unless I discard it, reaches the
+    file once and in order, whatever others add meanwhile.
+11. After I set a file's size, no byte that was past the cut is ever read or saved again.
+12. A stream that neither appends nor sets a size pays nothing for them, in device calls or time.
+13. A device that has only `is_seekable`, `read`, `write` and `size` works. If it's a file, a call
+    that needs it to append or to set its size fails with `:unsupported`.
 
 ## Other rules
+- Lending the device is enough. A caller can still read from it, swap another in, or copy one that
+  isn't `unique`, and the stream then keeps its input.
 - A stream takes it that nobody else changes the part of a file that it has buffered. It does see a
   file grow.
 - Two writes to one buffer are saved by one call, which rewrites the unchanged bytes between them.
+  Those count as unsaved, even once a cut has taken the second write.
 - A read loads a whole buffer, until the reader has jumped far 16 times in a row. Then loads halve,
   down to 64 bytes or what the read asks for. They double each time that the reader stays near.
 - When the reader steps back out of the buffer twice in a row, by at most half its size, the load
@@ -36,14 +48,19 @@
 - Pushed-back bytes may wait in a side list, beside the one buffer. So does input that was read
   ahead from a pipe or a terminal, while output needs the buffer.
 - A write to a file goes where the pushed-back bytes began, and forgets them even if it then fails.
+  An appending write keeps them.
 - `discard_unsaved` keeps what was pushed back. A file's unsaved bytes that were only peeked at are
   gone, and the next read gets the device's.
 - Pushing back past the start makes the position negative. A write to a file is refused there, with
-  `:out_of_range`.
+  `:out_of_range`, unless it appends. So is setting the size.
 - When flushing by line, a write's last line break is only taken once it's on the device. A write
   that fails before then may have taken earlier line breaks that are still unsaved. The retry saves
   them.
-- A pipe or a terminal refuses every seek. Its position counts the bytes read and written.
+- If an appending write can't save its lines, it takes only the bytes that reached the file, so that
+  a later flush can't send part of it alone.
+- An appending write fits if it and the waiting bytes are at most the buffer's size.
+- A pipe or a terminal refuses every seek, and every size that's set, with `:not_seekable`. Its
+  position counts the bytes read and written.
 - A stream on a pipe or a terminal sends its own output before it reads. If that would block, it
   reads anyway, so that the two ends can't wait for each other. Any other fault fails the read.
 - While output is blocked, a small read loads a buffer's worth, but at most 8,192 bytes. The output
@@ -53,4 +70,5 @@
 - On a pipe or a terminal, an end of input that a peek or a short read came across is kept until a
   read returns nothing. The read after that asks the device again.
 - Ending a stream calls no device. On a file, it forgets what was pushed back, as a seek does.
-- A simulated file holds at most 1 GiB, unless it's given another `max_size`.
+- A simulated file holds at most 1 GiB, unless it's given another `max_size`. One that starts
+  out larger can still be cut to any smaller size.
