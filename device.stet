@@ -15,6 +15,7 @@ pub table Fault | message: Str {
   stalled       | "the device took no bytes"
   not_seekable  | "the device can't seek"
   out_of_range  | "the position is out of range"
+  unsupported   | "the device can't do that"
 }
 
 Fault is Shown {
@@ -54,4 +55,17 @@ pub trait Device: Owned {
   size(edit self) -> Size fails Fault
     claim @view().is_same_as((old self).view())
     claim if succeeds and (old self).view().kind is :file { result == @view().contents.size }
+
+  // Only a file is asked to do the rest, and it may leave them out. A type that leaves one out
+  // can't have a method of the same name, so these avoid the names that it's likely to use.
+
+  // Cuts the file, or adds zeros to it. If it fails, the file is unchanged.
+  set_file_size(edit self, size: Size) fails Fault {
+    claim if fails { @view().is_same_as((old self).view()) }
+    claim if succeeds and (old self).view().kind is :file {
+      @view().kind is :file and @view().contents == resized((old self).view().contents, size)
+    }
+
+    fail :unsupported
+  }
 }

@@ -52,6 +52,18 @@ pub proof fn writes_join(file: [u8], at: Int, first: [u8], rest: [u8]) {
   }
 }
 
+// What a file has after its size is set. Growing adds zeros.
+pub spec fn resized(file: [u8], size: Size) -> [u8] {
+  opaque
+
+  claim result.size == size
+  claim every i in 0..size {
+    result[i] == if i < file.size { file[i] } else { 0 }
+  }
+
+  if size <= file.size { file[..size] } else { file + repeated_byte(0, size - file.size) }
+}
+
 pub spec fn View.is_channel(self) -> Bool { @kind is :open_pipe | :closed_pipe | :terminal }
 
 pub spec fn View.is_same_as(self, before: View) -> Bool {

@@ -11,7 +11,7 @@ must terminate
 part device, stream_view, reading, writing, seeking, tying
 
 import ./byte_queue { ByteQueue }
-import ./model { View, writes_join, bytes_from }
+import ./model { View, writes_join, bytes_from, resized }
 import ./read_ahead { ReadAhead }
 import ./window { Position, Window }
 

@@ -1,4 +1,4 @@
-// Moving about in a stream. A seek that fails changes nothing.
+// Moving about in a stream, and the size of its file. A seek that fails changes nothing.
 
 part of seekbuf
 
@@ -50,6 +50,25 @@ pub fn Stream.size(edit self) -> Offset fails Error {
   if not @device.is_seekable() { fail Error { fault: :not_seekable } }
   saved_size = @device.size() catch fault { fail Error { fault } }
   max(saved_size, @window.unsaved_extent())
+}
+
+// Cuts the file or adds zeros to it, at once. The size is from 0 to 2^56, and unsaved bytes before
+// it stay unsaved. The position stays too, but what was pushed back is forgotten, as by a seek.
+pub fn Stream.set_size(edit self, size: Int) fails Error {
+  spec before = (old self).view()
+  claim @position() == (old self).position()
+  claim if succeeds and before.kind is :file {
+    @view() == View { kind: :file, contents: resized(before.contents, size) }.at(@position())
+  }
+
+  claim if fails { @view().is_same_as(before) }
+
+  if not @device.is_seekable() { fail Error { fault: :not_seekable } }
+  new_size = Size.of(size) else fail Error { fault: :out_of_range }
+  position = Position.of(@position()) else fail Error { fault: :out_of_range }
+  @device.set_file_size(new_size) catch fault { fail Error { fault } }
+  @pushback.clear()
+  @window.cut(new_size, position)
 }
 
 fn Stream.seek_from(edit self, base: Int, distance: Int) fails Error {

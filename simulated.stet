@@ -42,6 +42,12 @@ pub File is Device {
   }
 
   fn size(edit self) -> Size { @bytes.size }
+
+  fn set_file_size(edit self, size: Size) {
+    if size <= @bytes.size { return @bytes.truncate(size) }
+    if size > @max_size { fail Fault.no_space }
+    @bytes.grow_to(size, 0)
+  }
 }
 
 // One end of a two-way pipe that never blocks. `send`, `receive` and `close` act as the far end.
@@ -165,7 +171,7 @@ pub type Limit = Int where it >= 1
 pub type Outcome = normal | short(Limit) | fault(Fault)
 
 // A transfer is recorded with its offset and the number of bytes that were asked for.
-pub type Call = read(Offset, Size) | write(Offset, Size) | size
+pub type Call = read(Offset, Size) | write(Offset, Size) | size | set_size(Size)
 
 // Passes calls on to another device, and records them. Each call uses up one planned outcome, and
 // goes through when there are none left.
@@ -209,5 +215,10 @@ pub Scripted<D> is Device {
   fn size(edit self) -> Size {
     _ = @admit(:size, 0)
     @inner.size()
+  }
+
+  fn set_file_size(edit self, size: Size) {
+    _ = @admit(:set_size(size), 0)
+    @inner.set_file_size(size)
   }
 }

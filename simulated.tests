@@ -28,6 +28,17 @@ test "a full disk takes what fits, and then fails" {
   expect file.bytes == "\0ab"
 }
 
+test "a file is cut, or grows by zeros as far as its disk has room" {
+  var file = File { bytes: copy "abcdef".bytes, max_size: 4 }
+  file.set_file_size(5)
+  expect file.bytes == "abcde"
+  file.set_file_size(2)
+  expect file.set_file_size(each(5, 1 << 56)) fails :no_space
+  expect file.bytes == "ab"
+  file.set_file_size(4)
+  expect file.bytes == "ab\0\0"
+}
+
 test "a scripted device follows its plan, and records every call" {
   var device = Scripted.new(File.new())
   device.plan_next([:short(2), :fault(:interrupted), :normal, :short(1)])

@@ -23,6 +23,8 @@ pub Tied<D, O> is Device {
   fn write(edit self, at: Offset, bytes: [u8]) -> Size { @input.write(at, bytes) }
 
   fn size(edit self) -> Size { @input.size() }
+
+  fn set_file_size(edit self, size: Size) { @input.set_file_size(size) }
 }
 
 fn Tied.wait_for_input(edit self, at: Offset, edit into: [u8]) -> Size fails Fault {

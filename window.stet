@@ -135,6 +135,15 @@ pub fn Window.slide(edit self) {
   (@settled_end, @unsaved_start, @unsaved_end) = (0, 0, 0)
 }
 
+// Forgets the bytes that are past a file's new size, even unsaved ones, and moves to the position.
+pub fn Window.cut(edit self, size: Size, position: Position) {
+  kept = max(size - @start, 0)
+  @close_fast_paths()
+  (@cursor, @settled_end) = (0, min(@settled_end, kept))
+  (@unsaved_start, @unsaved_end) = (min(@unsaved_start, kept), min(@unsaved_end, kept))
+  @move_to(position)
+}
+
 // Stores as many of the bytes as fit at the cursor, moves past them, and returns their number.
 pub fn Window.put(edit self, bytes: [u8]) -> Size {
   require @has_room()

@@ -45,6 +45,12 @@ fn PlainFile.write(edit self, bytes: [u8]) {
   }
 }
 
+fn PlainFile.set_size(edit self, size: Size) {
+  @pushed.clear()
+  while @bytes.size > size { _ = @bytes.pop() }
+  while @bytes.size < size { @bytes.push(0) }
+}
+
 // A stream and its model. Each method takes one step in both, and compares what they give.
 unique type Pair {
   stream: Stream<Scripted<File>>,
@@ -221,6 +227,40 @@ test "so does a mix that sometimes gives up on its unsaved bytes" (seed: u64) {
     for _ in 0..150 {
       pair.take_any_step(edit rng, capacity)
       if rng.chance(0.1) { pair.discard_unsaved() }
+      expect pair.stream.position() == pair.model.position
+    }
+
+    pair.plan([])
+    pair.flush()
+  }
+}
+
+fn Pair.set_size(edit self, size: Size) {
+  calls = @stream.device().calls.size
+  @stream.set_size(size) catch error {
+    if error.fault == :out_of_range { expect @model.position < 0 } else { @note_failure() }
+    return
+  }
+
+  expect @model.position >= 0 and @stream.device().calls[calls..] == [:set_size(size)]
+  expect @stream.device().inner.bytes.size == size
+  @model.set_size(size)
+}
+
+// Most cuts are near the position, where the buffered and unsaved bytes are.
+test "so does a mix that sometimes sets the size" (seed: u64) {
+  var rng = random.new(seed)
+  for capacity in [1, 3, 8, 32, 200] {
+    contents = any_bytes(edit rng, rng.below(4 * capacity))
+    flushing = Flushing.all[rng.below(2)]
+    stream = open_file(contents, capacity, flushing)
+    var pair = Pair { stream, model: PlainFile { bytes: contents }, flushing }
+    for _ in 0..150 {
+      pair.take_any_step(edit rng, capacity)
+      reach = if rng.chance(0.3) { 2 * capacity } else { 4 }
+      size = max(pair.model.position - reach + rng.below(2 * reach), 0)
+      if rng.chance(0.15) { pair.set_size(size) }
+      if rng.chance(0.02) { pair.discard_unsaved() }
       expect pair.stream.position() == pair.model.position
     }
 
