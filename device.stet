@@ -59,6 +59,19 @@ pub trait Device: Owned {
   // Only a file is asked to do the rest, and it may leave them out. A type that leaves one out
   // can't have a method of the same name, so these avoid the names that it's likely to use.
 
+  // Like `write`, but it finds the end of the file and stores the bytes there in one step, so that
+  // no other writer can get in between.
+  write_at_end(edit self, bytes: [u8]) -> Size fails Fault {
+    claim if fails { @view().is_same_as((old self).view()) }
+    claim if succeeds and (old self).view().kind is :file and bytes.size > 0 {
+      result <= bytes.size
+        and @view().kind is :file
+        and @view().contents == (old self).view().contents + bytes[..result]
+    }
+
+    fail :unsupported
+  }
+
   // Cuts the file, or adds zeros to it. If it fails, the file is unchanged.
   set_file_size(edit self, size: Size) fails Fault {
     claim if fails { @view().is_same_as((old self).view()) }

@@ -43,6 +43,8 @@ pub File is Device {
 
   fn size(edit self) -> Size { @bytes.size }
 
+  fn write_at_end(edit self, bytes: [u8]) -> Size { @write(@bytes.size, bytes) }
+
   fn set_file_size(edit self, size: Size) {
     if size <= @bytes.size { return @bytes.truncate(size) }
     if size > @max_size { fail Fault.no_space }
@@ -170,8 +172,8 @@ pub type Limit = Int where it >= 1
 // What happens to one call: it goes through, moves at most so many bytes, or fails.
 pub type Outcome = normal | short(Limit) | fault(Fault)
 
-// A transfer is recorded with its offset and the number of bytes that were asked for.
-pub type Call = read(Offset, Size) | write(Offset, Size) | size | set_size(Size)
+// A transfer is recorded with any offset, and the number of bytes that were asked for.
+pub type Call = read(Offset, Size) | write(Offset, Size) | size | set_size(Size) | append(Size)
 
 // Passes calls on to another device, and records them. Each call uses up one planned outcome, and
 // goes through when there are none left.
@@ -215,6 +217,11 @@ pub Scripted<D> is Device {
   fn size(edit self) -> Size {
     _ = @admit(:size, 0)
     @inner.size()
+  }
+
+  fn write_at_end(edit self, bytes: [u8]) -> Size {
+    count = @admit(:append(bytes.size), bytes.size)
+    @inner.write_at_end(bytes[..count])
   }
 
   fn set_file_size(edit self, size: Size) {

@@ -28,6 +28,14 @@ test "a full disk takes what fits, and then fails" {
   expect file.bytes == "\0ab"
 }
 
+test "an append goes at the end, and takes what fits" {
+  var file = File { bytes: copy "ab".bytes, max_size: 5 }
+  expect file.write_at_end("c") == 1
+  expect file.write_at_end("def") == 2
+  expect file.write_at_end("f") fails :no_space
+  expect file.bytes == "abcde"
+}
+
 test "a file is cut, or grows by zeros as far as its disk has room" {
   var file = File { bytes: copy "abcdef".bytes, max_size: 4 }
   file.set_file_size(5)
@@ -48,6 +56,17 @@ test "a scripted device follows its plan, and records every call" {
   expect read_once(edit device, 1, 3) == "b"
   expect device.size() == 4
   expect device.calls == [:write(0, 4), :write(2, 2), :write(2, 2), :read(1, 3), :size]
+}
+
+test "a scripted device records appends and sizes, and can fail them or stop an append short" {
+  var device = Scripted.new(File.new("a"))
+  device.plan_next([:short(2), :fault(:interrupted), :fault(:io_error), :short(1)])
+  expect device.write_at_end("bcd") == 2
+  expect device.write_at_end("d") fails :interrupted
+  expect device.set_file_size(0) fails :io_error
+  device.set_file_size(2)
+  expect device.inner.bytes == "ab"
+  expect device.calls == [:append(3), :append(1), :set_size(0), :set_size(2)]
 }
 
 test "a pipe blocks when it's empty or full, and ends when it's closed" {

@@ -24,6 +24,8 @@ pub Tied<D, O> is Device {
 
   fn size(edit self) -> Size { @input.size() }
 
+  fn write_at_end(edit self, bytes: [u8]) -> Size { @input.write_at_end(bytes) }
+
   fn set_file_size(edit self, size: Size) { @input.set_file_size(size) }
 }
 
