@@ -297,6 +297,7 @@ fn Stream.look_and_receive(edit self, edit into: [u8]) -> Size fails Fault {
   capacity = @window.capacity()
   is_going_back = @read_ahead.last_miss is :behind and @window.miss() is :behind
   if is_going_back and into.size < capacity and @pushback.is_empty() {
+    @save_backlog()
     @window.load_behind(edit @device, max(into.size, capacity / 8))  // It may read on a little.
   }
 
@@ -327,7 +328,11 @@ fn Stream.receive(edit self, edit into: [u8]) -> Size fails Fault {
   claim (old @window.direct_sizes).is_prefix_of(@window.direct_sizes)
 
   if not @ready().is_empty() { return @copy_ready(edit into) }
-  if @device.is_seekable() { return @fetch(edit into) }
+  if @device.is_seekable() {
+    @save_backlog()
+    return @fetch(edit into)
+  }
+
   if @has_pending_end { return 0 }
   count = @fetch_after_output(edit into)
   @has_pending_end = count == 0
@@ -357,7 +362,9 @@ fn Stream.fetch(edit self, edit into: [u8]) -> Size fails Fault {
   @read_ahead.note(@window.miss(), @window.capacity())
   @make_room()
   @window.load(edit @device, max(@read_ahead.size, into.size))
-  if @device.is_seekable() { @window.open_fast_writes() }  // What's read is often patched.
+
+  // What's read is often patched.
+  if @device.is_seekable() and not @is_appending { @window.open_fast_writes() }
   @copy_ready(edit into)
 }
 

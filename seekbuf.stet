@@ -8,17 +8,20 @@ pub module
 must only panic explicitly
 must terminate
 
-part device, stream_view, reading, writing, seeking, tying
+part device, stream_view, reading, writing, appending, seeking, tying
 
 import ./byte_queue { ByteQueue }
 import ./model { View, writes_join, bytes_from, resized }
 import ./read_ahead { ReadAhead }
-import ./window { Position, Window }
+import ./window { Position, Window, append_some }
 
 pub type Capacity = Size where it >= 1
 
 // Whether output waits until the buffer is needed for something else, or only until a line ends.
 pub type Flushing = when_full | each_line
+
+// Whether writes to a file go at the position, or at the file's end as it is when they're saved.
+pub type Mode = overwrite | append
 
 const no_byte = -1
 
@@ -46,6 +49,11 @@ pub unique type Stream<D: Device> {
   // to match the file.
   pushback: ByteQueue,
 
+  // On a file that's appended to, unsaved bytes have no offset yet. So they wait in the backlog,
+  // and the window is only for reading.
+  is_appending: Bool,
+  backlog: ByteQueue,
+
   // The byte that ends a line, or else one that no byte equals. Either way it's one comparison.
   flush_byte: Int,
 
@@ -63,6 +71,7 @@ pub fn Stream.new(
   take device: D,
   capacity: Capacity = 8192,
   flushing: Flushing = :when_full,
+  mode: Mode = :overwrite,
 ) -> Stream<D> {
   claim result.capacity() == capacity
   claim result.saves_each_line() == (flushing is :each_line and device.view().kind is not :unknown)
@@ -70,11 +79,14 @@ pub fn Stream.new(
   claim result.position() == 0 and result.unsaved_size() == 0
 
   flush_byte = if flushing is :each_line { Int('\n') } else { no_byte }
+  is_appending = mode is :append and device.is_seekable()
   Stream {
     device,
     window: Window.new(capacity),
     read_ahead: ReadAhead.new(capacity),
     pushback: ByteQueue.new(),
+    is_appending,
+    backlog: ByteQueue.new(),
     flush_byte,
   }
 }

@@ -49,11 +49,12 @@ pub fn Stream.size(edit self) -> Offset fails Error {
 
   if not @device.is_seekable() { fail Error { fault: :not_seekable } }
   saved_size = @device.size() catch fault { fail Error { fault } }
-  max(saved_size, @window.unsaved_extent())
+  max(saved_size + @backlog.size(), @window.unsaved_extent())
 }
 
 // Cuts the file or adds zeros to it, at once. The size is from 0 to 2^56, and unsaved bytes before
 // it stay unsaved. The position stays too, but what was pushed back is forgotten, as by a seek.
+// An appending stream saves first, since its bytes have no offset yet.
 pub fn Stream.set_size(edit self, size: Int) fails Error {
   spec before = (old self).view()
   claim @position() == (old self).position()
@@ -66,6 +67,7 @@ pub fn Stream.set_size(edit self, size: Int) fails Error {
   if not @device.is_seekable() { fail Error { fault: :not_seekable } }
   new_size = Size.of(size) else fail Error { fault: :out_of_range }
   position = Position.of(@position()) else fail Error { fault: :out_of_range }
+  if @is_appending { @flush() }
   @device.set_file_size(new_size) catch fault { fail Error { fault } }
   @pushback.clear()
   @window.cut(new_size, position)

@@ -42,12 +42,24 @@ pub fn Stream.tie<D: Device, O: Device>(take self, take output: Stream<O>) -> St
   claim result.view() == @view() and result.position() == @position()
   claim identical(result.device.output, output)
 
-  Stream { device: input, window, read_ahead, pushback, flush_byte, has_pending_end } = take self
+  Stream {
+    device: input,
+    window,
+    read_ahead,
+    pushback,
+    is_appending,
+    backlog,
+    flush_byte,
+    has_pending_end,
+  } = take self
+
   Stream {
     device: Tied { input, output },
     window,
     read_ahead,
     pushback,
+    is_appending,
+    backlog,
     flush_byte,
     has_pending_end,
   }
@@ -59,7 +71,29 @@ pub fn untie<I: Device, O: Device>(take tied: Stream<Tied<I, O>>) -> (Stream<I>,
   claim result.0.view() == tied.view() and result.0.position() == tied.position()
   claim identical(result.1, tied.device.output)
 
-  Stream { device, window, read_ahead, pushback, flush_byte, has_pending_end } = take tied
+  Stream {
+    device,
+    window,
+    read_ahead,
+    pushback,
+    is_appending,
+    backlog,
+    flush_byte,
+    has_pending_end,
+  } = take tied
+
   Tied { input, output } = take device
-  (Stream { device: input, window, read_ahead, pushback, flush_byte, has_pending_end }, output)
+  (
+    Stream {
+      device: input,
+      window,
+      read_ahead,
+      pushback,
+      is_appending,
+      backlog,
+      flush_byte,
+      has_pending_end,
+    },
+    output,
+  )
 }

@@ -352,6 +352,13 @@ pub fn Window.write_directly<D: Device>(edit self, edit device: D, bytes: [u8]) 
   count
 }
 
+// Appends to a file straight from the caller's memory. What the window holds stays true.
+pub fn Window.append_directly<D: Device>(edit self, edit device: D, bytes: [u8]) -> Size
+    fails Fault {
+  @direct_sizes = proof_only(@direct_sizes + [bytes.size])
+  append_some(edit device, bytes)
+}
+
 // The fast paths. Each does its whole job, or changes nothing and returns none or false.
 
 // Lets the fast path read whatever is valid now.
@@ -501,7 +508,7 @@ pub inline fn Window.append_by_line<D: Device>(edit self, edit device: D, bytes:
   (@cursor, @unsaved_end) = (@cursor + rest.size, @cursor + rest.size)
 }
 
-// Every transfer goes through these two, which hold the device to its contract.
+// Every transfer goes through these three, which hold the device to its contract.
 
 fn read_some<D: Device>(edit device: D, at: Offset, edit into: [u8]) -> Size fails Fault {
   claim if succeeds { result <= into.size }
@@ -517,8 +524,17 @@ fn read_some<D: Device>(edit device: D, at: Offset, edit into: [u8]) -> Size fai
 fn write_some<D: Device>(edit device: D, at: Offset, bytes: [u8]) -> Size fails Fault {
   claim if succeeds { 0 < result <= bytes.size }
 
-  count = device.write(at, bytes)
-  if count > bytes.size {
+  checked_count(device.write(at, bytes), bytes.size)
+}
+
+pub fn append_some<D: Device>(edit device: D, bytes: [u8]) -> Size fails Fault {
+  claim if succeeds { 0 < result <= bytes.size }
+
+  checked_count(device.write_at_end(bytes), bytes.size)
+}
+
+inline fn checked_count(count: Size, given: Size) -> Size fails Fault {
+  if count > given {
     panic("the device says that it wrote more than it was given")
   }
 

@@ -65,6 +65,7 @@ fn Stream.write_slowly(edit self, bytes: [u8]) fails Error {
   claim if fails Error(error) { @has_written(old self, bytes[..error.transferred]) }
   claim if succeeds and bytes.size >= @capacity() { @has_gone_directly(old self, bytes.size) }
 
+  if @is_appending { return @append(bytes) }
   var done: Size = 0
   while done < bytes.size {
     decreases bytes.size - done
@@ -100,11 +101,18 @@ pub fn Stream.flush(edit self) fails Error {
   claim succeeds == (@unsaved_size() == 0)
   claim @position() == (old self).position()
 
-  @window.save(edit @device) catch fault { fail Error { fault } }
+  {
+    @save_backlog()
+    @window.save(edit @device)
+  } catch fault {
+    fail Error { fault }
+  }
 }
 
 // How many bytes a flush would write.
-pub fn Stream.unsaved_size(self) -> Size { @window.unsaved_size() }
+pub fn Stream.unsaved_size(self) -> Size {
+  if @is_appending { @backlog.size() } else { @window.unsaved_size() }
+}
 
 // Gives up on the unsaved bytes, as when the device will never take them. The position stays.
 pub fn Stream.discard_unsaved(edit self) {
@@ -114,7 +122,8 @@ pub fn Stream.discard_unsaved(edit self) {
   claim before.kind is :unknown or @view().kind == before.kind
   claim if before.is_channel() { @view().input == before.input }
 
-  if @unsaved_size() > 0 { @window.slide() }
+  @backlog.clear()
+  if @window.unsaved_size() > 0 { @window.slide() }
 }
 
 // Takes at least one of the bytes and returns how many, or fails and takes none.
@@ -172,7 +181,7 @@ fn Stream.make_way_for_output(edit self) {
   claim if (old self).view().is_channel() { @view() == (old self).view() }
   claim @position() == (old self).position() and @window.is_clear_for_output()
 
-  if @unsaved_size() > 0 { return }
+  if @window.unsaved_size() > 0 { return }
   @pushback.push_back(@window.ahead())
   @window.advance(@window.ahead().size)
   @window.slide()

@@ -27,3 +27,17 @@ test "a file that can't set its size says so, and its stream carries on" {
   stream.flush()
   expect stream.device().file.bytes == "Xbc"
 }
+
+fn BasicFile.append(edit self, bytes: [u8]) { @file.bytes.extend(bytes) }
+
+test "a file that can't append fails each call that needs it to, and is never written instead" {
+  var log = Stream.new(BasicFile { file: File.new("a") }, 4, mode: :append)
+  log.device().append("b")
+  expect log.write("large") fails Error { fault: :unsupported, transferred: 0 }
+  log.write("X")
+  expect log.flush() fails Error { fault: :unsupported, .. }
+  expect log.read_byte() fails Error { fault: :unsupported, .. }
+  expect log.unsaved_size() == 1
+  log.discard_unsaved()
+  expect read_up_to(edit log, 9) == "ab"
+}

@@ -10,6 +10,14 @@ pub fn open_file(
   Stream.new(Scripted.new(File.new(contents)), capacity, flushing)
 }
 
+pub fn open_log(
+  contents: [u8],
+  capacity: Capacity = 8192,
+  flushing: Flushing = :when_full,
+) -> Stream<Scripted<File>> {
+  Stream.new(Scripted.new(File.new(contents)), capacity, flushing, :append)
+}
+
 pub fn open_pipe(
   input: [u8],
   capacity: Capacity,

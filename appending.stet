@@ -1,0 +1,27 @@
+// Appending to a file that others may be adding to. Their bytes can come between any two device
+// calls, so each write is kept to one call, unless the device stops short.
+
+part of seekbuf
+
+// If this fails, exactly the first `transferred` bytes were taken, and at least one wasn't.
+fn Stream.append(edit self, bytes: [u8]) fails Error {
+  capacity = @window.capacity()
+  if bytes.size >= capacity or @backlog.size() + bytes.size > capacity { @flush() }
+  var done: Size = 0
+  while bytes.size - done >= capacity {
+    done += @window.append_directly(edit @device, bytes[done..]) catch fault {
+      fail Error { fault, transferred: done }
+    }
+  }
+
+  @backlog.push_back(bytes[done..])
+}
+
+// The backlog shrinks after every call, so after a failure it holds what the device hasn't taken.
+fn Stream.save_backlog(edit self) fails Fault {
+  while not @backlog.is_empty() {
+    decreases @backlog.size()
+
+    @backlog.advance(append_some(edit @device, @backlog.waiting()))
+  }
+}
