@@ -14,7 +14,26 @@ fn Stream.append(edit self, bytes: [u8]) fails Error {
     }
   }
 
+  if @flushes_by_line() and bytes[done..].find_last('\n') is some(at) {
+    @append_and_save(bytes[done..=done + at]) catch error {
+      fail Error { fault: error.fault, transferred: done + error.transferred }
+    }
+
+    done += at + 1
+  }
+
   @backlog.push_back(bytes[done..])
+}
+
+// Saves these bytes along with the backlog. If that fails, only those that reached the device are
+// taken. Any that were left to wait could be saved apart from the rest of their line.
+fn Stream.append_and_save(edit self, bytes: [u8]) fails Error {
+  @backlog.push_back(bytes)
+  @save_backlog() catch fault {
+    left = min(@backlog.size(), bytes.size)
+    @backlog.drop_last(left)
+    fail Error { fault, transferred: bytes.size - left }
+  }
 }
 
 // The backlog shrinks after every call, so after a failure it holds what the device hasn't taken.

@@ -30,6 +30,13 @@ pub fn ByteQueue.pop_into(edit self, edit into: [u8]) -> Size {
   count
 }
 
+pub fn ByteQueue.drop_last(edit self, count: Size) {
+  require count <= @size()
+  claim @waiting() == (old self).waiting()[..old @size() - count]
+
+  @bytes.truncate(@bytes.size - count)
+}
+
 pub fn ByteQueue.clear(edit self) { @first = @bytes.size }
 
 pub fn ByteQueue.push_front(edit self, bytes: [u8]) {

@@ -102,6 +102,49 @@ test "a write that fails says how much it took" {
   expect log.device().inner.bytes == "abcde" and log.unsaved_size() == 2
 }
 
+test "lines are saved in one call with the waiting bytes, and the rest waits" {
+  var log = open_log("", flushing: :each_line)
+  log.write("ab")
+  log.write("c\nd")
+  expect log.device().calls == [:append(4)] and log.device().inner.bytes == "abc\n"
+  expect log.unsaved_size() == 1
+  log.write("\ne\n")
+  log.write_byte('\n')
+  expect log.device().calls == [:append(4), :append(4), :append(1)] and log.unsaved_size() == 0
+}
+
+test "lines that don't fit with the waiting bytes are saved after them" {
+  var log = open_log("", 8, :each_line)
+  log.write("abcde")
+  log.write("f\ngh")
+  expect log.device().calls == [:append(5), :append(2)] and log.unsaved_size() == 2
+}
+
+test "a large write goes whole, wherever its line breaks are" {
+  var log = open_log("", 4, :each_line)
+  log.write("ab\ncd")
+  expect log.device().calls == [:append(5)]
+}
+
+test "a line that can't be saved isn't taken, so a flush can't split it" {
+  var log = open_log("", 16, :each_line)
+  log.write("ab")
+  log.device().plan_next([:short(1), :fault(:interrupted)])
+  expect log.write("cd\ne") fails Error { fault: :interrupted, transferred: 0 }
+  log.flush()
+  log.device().inner.bytes.extend("X")
+  log.write("cd\ne")
+  expect log.device().inner.bytes == "abXcd\n" and log.unsaved_size() == 1
+}
+
+test "a line that stops short is retried from where it stopped" {
+  var log = open_log("", each(4, 16), :each_line)
+  log.device().plan_next([:short(2), :short(1), :fault(:interrupted)])
+  expect log.write("abcd\n") fails Error { fault: :interrupted, transferred: 3 }
+  log.write("d\n")
+  expect log.device().inner.bytes == "abcd\n" and log.unsaved_size() == 0
+}
+
 test "a log is cut back after the disk fills" {
   var log = open_log("ok\n")
   log.device().inner.max_size = 6
