@@ -297,7 +297,7 @@ fn Stream.look_and_receive(edit self, edit into: [u8]) -> Size fails Fault {
   capacity = @window.capacity()
   is_going_back = @read_ahead.last_miss is :behind and @window.miss() is :behind
   if is_going_back and into.size < capacity and @pushback.is_empty() {
-    @save_backlog()
+    if @is_appending { @save_backlog() }
     @window.load_behind(edit @device, max(into.size, capacity / 8))  // It may read on a little.
   }
 
@@ -329,7 +329,7 @@ fn Stream.receive(edit self, edit into: [u8]) -> Size fails Fault {
 
   if not @ready().is_empty() { return @copy_ready(edit into) }
   if @device.is_seekable() {
-    @save_backlog()
+    if @is_appending { @save_backlog() }
     return @fetch(edit into)
   }
 

@@ -102,8 +102,7 @@ pub fn Stream.flush(edit self) fails Error {
   claim @position() == (old self).position()
 
   {
-    @save_backlog()
-    @window.save(edit @device)
+    if @is_appending { @save_backlog() } else { @window.save(edit @device) }
   } catch fault {
     fail Error { fault }
   }
