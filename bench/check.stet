@@ -3,7 +3,7 @@
 
 import random { Rng }
 import seekbuf { Parts, Stream }
-import seekbuf/simulated { Pipe }
+import seekbuf/simulated { File, Pipe }
 import ./jobs { Inputs, million, record_count, record_size }
 
 data WrongAnswer { job: Text }
@@ -54,6 +54,8 @@ fn check_text_jobs(edit inputs: Inputs) {
   check("copy_blocks", jobs.copy_blocks(edit inputs.text) == text)
   check("write_pieces", jobs.write_pieces(text, inputs.piece_sizes, :when_full) == text)
   check("write_pieces_by_line", jobs.write_pieces(text, inputs.piece_sizes, :each_line) == text)
+  check("append_pieces", jobs.append_pieces(text, inputs.piece_sizes, :when_full) == text)
+  check("append_pieces_by_line", jobs.append_pieces(text, inputs.piece_sizes, :each_line) == text)
   chunks = plain_chunks(text, inputs.rng)
   check("write_chunks", jobs.write_chunks(text, edit inputs.rng) == chunks)
   check(
@@ -111,10 +113,24 @@ fn check_handing_on(bytes: [u8]) {
   check("handing_on", has_end and seen[..count] == bytes)
 }
 
+// Appends in one write, peeks at all of it, cuts it in half and grows it again.
+fn check_cutting(bytes: [u8]) {
+  var log = Stream.new(File.new(), mode: :append), seen = List.filled(bytes.size, u8(0))
+  half = bytes.size / 2
+  log.write(bytes)
+  _ = log.peek(edit seen)
+  log.set_size(half)
+  log.set_size(bytes.size)
+  seen.fill(1)
+  _ = log.read(edit seen)
+  check("cutting", seen[..half] == bytes[..half] and seen[half..].all(byte => byte == 0))
+}
+
 fn main() {
   var inputs = Inputs.new()
   check_text_jobs(edit inputs)
   check_record_jobs(edit inputs)
   check_prompts()
   check_handing_on(inputs.records.device().bytes)
+  check_cutting(inputs.records.device().bytes)
 }

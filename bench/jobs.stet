@@ -90,7 +90,15 @@ pub fn read_lines(edit input: Stream<File>) -> Int {
 }
 
 pub fn write_pieces(text: [u8], sizes: [u8], flushing: Flushing) -> List<u8> {
-  var output = Stream.new(File.new(), flushing: flushing), at = 0
+  write_in_pieces(Stream.new(File.new(), flushing: flushing), text, sizes)
+}
+
+pub fn append_pieces(text: [u8], sizes: [u8], flushing: Flushing) -> List<u8> {
+  write_in_pieces(Stream.new(File.new(), flushing: flushing, mode: :append), text, sizes)
+}
+
+fn write_in_pieces(take stream: Stream<File>, text: [u8], sizes: [u8]) -> List<u8> {
+  var output = take stream, at = 0
   while at < text.size {
     for size in sizes {
       end = min(at + size, text.size)

@@ -21,6 +21,8 @@ type Job =
   | write_chunks
   | exchange_lines
   | answer_prompts
+  | append_pieces
+  | append_pieces_by_line
 
 // Samples the bytes, since summing them all would take longer than some of the jobs.
 fn digest(bytes: [u8]) -> Int {
@@ -57,6 +59,10 @@ fn run(job: Job, edit inputs: Inputs) -> Int {
       session = jobs.answer_prompts()
       session.read_size +% digest(session.keyboard.screen) +% digest(session.display.screen)
     }
+    :append_pieces =>
+      digest(jobs.append_pieces(text.device().bytes, inputs.piece_sizes, :when_full))
+    :append_pieces_by_line =>
+      digest(jobs.append_pieces(text.device().bytes, inputs.piece_sizes, :each_line))
   }
 }
 
