@@ -5,10 +5,27 @@ part of seekbuf
 
 // If this fails, exactly the first `transferred` bytes were taken, and at least one wasn't.
 fn Stream.append(edit self, bytes: [u8]) fails Error {
+  proved require @is_appending
+  claim @position() == (old self).position()
+  claim if succeeds { @has_appended(old self, bytes) }
+  claim if succeeds and (old self).saves_each_line() { @has_saved_lines(bytes) }
+  claim if fails Error(error) {
+    error.transferred < bytes.size and @has_appended(old self, bytes[..error.transferred])
+  }
+
+  claim if succeeds and bytes.size >= @capacity() { @has_gone_directly(old self, bytes.size) }
+
   capacity = @window.capacity()
   if bytes.size >= capacity or @backlog.size() + bytes.size > capacity { @flush() }
   var done: Size = 0
   while bytes.size - done >= capacity {
+    invariant done <= bytes.size and @has_appended(old self, bytes[..done])
+    invariant if done == 0 {
+      @window.direct_sizes == old @window.direct_sizes
+    } else {
+      @has_gone_directly(old self, bytes.size) and @backlog.is_empty()
+    }
+
     done += @window.append_directly(edit @device, bytes[done..]) catch fault {
       fail Error { fault, transferred: done }
     }
@@ -28,6 +45,12 @@ fn Stream.append(edit self, bytes: [u8]) fails Error {
 // Saves these bytes along with the backlog. If that fails, only those that reached the device are
 // taken. Any that were left to wait could be saved apart from the rest of their line.
 fn Stream.append_and_save(edit self, bytes: [u8]) fails Error {
+  proved require @is_appending and 0 < bytes.size <= @window.capacity() - @backlog.size()
+  claim if succeeds { @has_appended(old self, bytes) and @backlog.is_empty() }
+  claim if fails Error(error) {
+    error.transferred < bytes.size and @has_appended(old self, bytes[..error.transferred])
+  }
+
   @backlog.push_back(bytes)
   @save_backlog() catch fault {
     left = min(@backlog.size(), bytes.size)
@@ -38,6 +61,10 @@ fn Stream.append_and_save(edit self, bytes: [u8]) fails Error {
 
 // The backlog shrinks after every call, so after a failure it holds what the device hasn't taken.
 fn Stream.save_backlog(edit self) fails Fault {
+  proved require @is_appending
+  claim @view().is_same_as((old self).view())
+  claim succeeds == @backlog.is_empty() and @backlog.size() <= old @backlog.size()
+
   while not @backlog.is_empty() {
     decreases @backlog.size()
 

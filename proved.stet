@@ -2,7 +2,7 @@
 // claims are beside its code, and hold for any device that gives a view.
 
 import ./model { overwritten, writes_join }
-import ./seekbuf { Capacity, Device, Error, Flushing, Parts, Stream, Tied }
+import ./seekbuf { Capacity, Device, Error, Flushing, Mode, Parts, Stream, Tied }
 import ./simulated { File, Outcome, Pipe, Scripted, Terminal }
 import ./window
 
@@ -10,17 +10,19 @@ import ./window
 pub fn retry_until_saved<D: Device>(edit stream: Stream<D>, bytes: [u8], max_tries: Size) -> Bool {
   spec before = (old stream).view()
   spec at = (old stream).position()
-  claim if result and before.is_channel() {
+  spec appends = (old stream).appends()
+  claim if result and (before.is_channel() or (before.kind is :file and appends)) {
     stream.device().view().contents == before.contents + bytes
   }
 
-  claim if result and before.kind is :file {
+  claim if result and before.kind is :file and not appends {
     stream.device().view().contents == overwritten(before.contents, at, bytes)
   }
 
   var done: Size = 0
   for _ in 0..max_tries {
-    invariant done <= bytes.size and stream.position() == at + done
+    invariant done <= bytes.size and stream.position() == (old stream).position_after(done)
+    invariant stream.appends() == appends
     invariant stream.has_written(old stream, bytes[..done])
 
     rest = bytes[done..]
@@ -133,7 +135,8 @@ pub fn push_back_and_discard<D: Device>(edit stream: Stream<D>, bytes: [u8], byt
 // When a write that flushes by line returns, the device has everything up to each line break.
 pub fn write_lines<D: Device>(edit stream: Stream<D>, bytes: [u8]) fails Error {
   spec before = (old stream).view()
-  spec start = if before.kind is :file { (old stream).position() } else { before.contents.size }
+  spec is_in_place = before.kind is :file and not (old stream).appends()
+  spec start = if is_in_place { (old stream).position() } else { before.contents.size }
   claim if succeeds and (old stream).saves_each_line() and bytes.find_last('\n') is some(at) {
     stream.view().contents[..start + at + 1].is_prefix_of(stream.device().view().contents)
   }
@@ -195,6 +198,7 @@ pub fn make_calls<D: Device>(
   take device: D,
   capacity: Capacity,
   flushing: Flushing,
+  mode: Mode,
   calls: [Call],
   edit bytes: List<u8>,
   byte: u8,
@@ -202,7 +206,7 @@ pub fn make_calls<D: Device>(
   spec kind = (old device).view().kind
   claim kind is :unknown or result.view().kind == kind
 
-  var stream = Stream.new(device, capacity, flushing)
+  var stream = Stream.new(device, capacity, flushing, mode)
   for call in calls {
     invariant kind is :unknown or stream.view().kind == kind
 
@@ -216,7 +220,9 @@ pub fn make_calls<D: Device>(
 // A stream that refused every call would meet the claims above. But from a position that's in
 // range, it only fails if a transfer to or from its device does.
 
-spec fn has_device_failed() -> Bool { window.read_some failed _ or window.write_some failed _ }
+spec fn has_device_failed() -> Bool {
+  window.read_some failed _ or window.write_some failed _ or window.append_some failed _
+}
 
 pub fn on_file(edit stream: Stream<Scripted<File>>, call: Call, edit bytes: List<u8>, byte: u8)
     fails Error {

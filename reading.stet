@@ -342,8 +342,9 @@ fn Stream.receive(edit self, edit into: [u8]) -> Size fails Fault {
 // Reads from the device once.
 fn Stream.fetch(edit self, edit into: [u8]) -> Size fails Fault {
   spec before = (old self).view()
-  spec is_due =
-    (old self).buffered_size() == 0 < into.size and (before.kind is :file or old @window.is_blank())
+  spec is_due = (old self).buffered_size() == 0 < into.size
+    and old @backlog.is_empty()
+    and (before.kind is :file or old @window.is_blank())
   claim if is_due {
     if succeeds {
       @view().has_read_some(before, into[..result])

@@ -63,8 +63,12 @@ pub unique type Stream<D: Device> {
 }
   // No fast read or seek can skip bytes that were pushed back.
   claim @pushback.is_empty() or not @window.has_fast_reads()
+  claim if @is_appending { @window.is_only_for_reading() } else { @backlog.is_empty() }
+  claim @backlog.size() <= @window.capacity()
   claim every method except [device] {
-    @flush_byte == old @flush_byte and @window.capacity() == old @window.capacity()
+    @flush_byte == old @flush_byte
+      and @window.capacity() == old @window.capacity()
+      and @is_appending == old @is_appending
   }
 
 pub fn Stream.new(
@@ -75,6 +79,7 @@ pub fn Stream.new(
 ) -> Stream<D> {
   claim result.capacity() == capacity
   claim result.saves_each_line() == (flushing is :each_line and device.view().kind is not :unknown)
+  claim result.appends() == (mode is :append and device.is_seekable())
   claim result.view().is_same_as(device.view().at(0))
   claim result.position() == 0 and result.unsaved_size() == 0
 

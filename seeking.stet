@@ -64,6 +64,16 @@ pub fn Stream.set_size(edit self, size: Int) fails Error {
 
   claim if fails { @view().is_same_as(before) }
 
+  // Only an appending stream saves anything, and it saves everything.
+  claim if succeeds and (old self).appends() { @unsaved_size() == 0 }
+  claim if succeeds and before.kind is :file and not (old self).appends() {
+    @device.view().contents == resized((old @device).view().contents, size)
+  }
+
+  claim if not (old @device.is_seekable() and 0 <= size <= 1 << 56 and (old self).position() >= 0) {
+    fails and identical(self, old self)
+  }
+
   if not @device.is_seekable() { fail Error { fault: :not_seekable } }
   new_size = Size.of(size) else fail Error { fault: :out_of_range }
   position = Position.of(@position()) else fail Error { fault: :out_of_range }

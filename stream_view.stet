@@ -11,7 +11,12 @@ pub spec fn Stream.view(self) -> View {
   if device.kind is :file {
     // A fast write would go at the cursor, and not where the pushed-back bytes begin.
     if @window.has_fast_writes() and not @pushback.is_empty() { return View {} }
-  } else if @has_pending_end and not device.may_end_after(0) {
+    if buffered.kind is :file and not @backlog.is_empty() {
+      contents = device.contents + @backlog.waiting()
+      input = @pushback.waiting() + bytes_from(contents, @window.position())
+      return View { kind: :file, contents, input }
+    }
+  } else if @is_appending or (@has_pending_end and not device.may_end_after(0)) {
     return View {}
   }
 
@@ -23,9 +28,32 @@ spec fn Stream.holds_output(self) -> Bool {
   @view().is_channel() and (@unsaved_size() > 0 or @window.has_fast_writes())
 }
 
-// These bytes were taken, once. On a file, reading carries on after them. A write that takes
-// nothing may leave what was pushed back, or forget it.
+// Whether it's on a file, and was opened for appending.
+pub spec fn Stream.appends(self) -> Bool { @is_appending }
+
+// Where a write that takes so many bytes leaves the position.
+pub spec fn Stream.position_after(self, count: Int) -> Int {
+  if @is_appending { @position() } else { @position() + count }
+}
+
+// These bytes were taken, once.
 pub spec fn Stream.has_written(self, before: Stream<D>, bytes: [u8]) -> Bool {
+  if before.is_appending { @has_appended(before, bytes) } else { @has_put(before, bytes) }
+}
+
+// They come after all of the file's bytes, and what was pushed back is still there.
+spec fn Stream.has_appended(self, before: Stream<D>, bytes: [u8]) -> Bool {
+  now = @view()
+  was = before.view()
+  was.kind is :unknown
+    or (now.kind is :file
+      and now.contents == was.contents + bytes
+      and @pushback.waiting() == before.pushback.waiting())
+}
+
+// On a file, they're at the position, and reading carries on after them. A write that takes nothing
+// may leave what was pushed back, or forget it.
+spec fn Stream.has_put(self, before: Stream<D>, bytes: [u8]) -> Bool {
   now = @view()
   was = before.view()
   reads_on = now.input == bytes_from(now.contents, @position())
@@ -55,11 +83,15 @@ spec fn Stream.writes_at_cursor(self) -> Bool {
 }
 
 pub spec fn Stream.has_settings_of<D: Device, E: Device>(self, other: Stream<E>) -> Bool {
-  @capacity() == other.capacity() and @flush_byte == other.flush_byte
+  @capacity() == other.capacity()
+    and @flush_byte == other.flush_byte
+    and @is_appending == other.is_appending
 }
 
 // At most the last `count` bytes that were written are unsaved.
-pub spec fn Stream.has_saved_all_but(self, count: Int) -> Bool { @window.has_saved_all_but(count) }
+pub spec fn Stream.has_saved_all_but(self, count: Int) -> Bool {
+  if @is_appending { @backlog.size() <= count } else { @window.has_saved_all_but(count) }
+}
 
 // After a write of these bytes, nothing is unsaved up to any of their line breaks.
 pub spec fn Stream.has_saved_lines(self, bytes: [u8]) -> Bool {

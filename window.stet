@@ -355,6 +355,15 @@ pub fn Window.write_directly<D: Device>(edit self, edit device: D, bytes: [u8]) 
 // Appends to a file straight from the caller's memory. What the window holds stays true.
 pub fn Window.append_directly<D: Device>(edit self, edit device: D, bytes: [u8]) -> Size
     fails Fault {
+  spec before = (old self).view((old device).view())
+  claim if before.kind is :file and not bytes.is_empty() {
+    @view(device.view()).kind is :file
+      and device.view().contents
+        == (old device).view().contents + bytes[..if succeeds { result } else { 0 }]
+  }
+
+  claim if succeeds { 0 < result <= bytes.size }
+
   @direct_sizes = proof_only(@direct_sizes + [bytes.size])
   append_some(edit device, bytes)
 }

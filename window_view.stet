@@ -55,6 +55,10 @@ pub spec fn Window.has_fast_reads(self) -> Bool { @read_limit > 0 }
 
 pub spec fn Window.has_fast_writes(self) -> Bool { @write_limit > 0 or @byte_limit > 0 }
 
+pub spec fn Window.is_only_for_reading(self) -> Bool {
+  @unsaved_size() == 0 and not @has_fast_writes()
+}
+
 // As it is after a slide.
 pub spec fn Window.is_blank(self) -> Bool {
   @valid_end() == 0 and @detour == 0 and not @has_fast_writes()

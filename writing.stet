@@ -5,7 +5,7 @@ part of seekbuf
 // If this fails, the byte wasn't taken.
 pub inline fn Stream.write_byte(edit self, byte: u8) fails Error {
   claim if succeeds { @has_written(old self, [byte]) } else { @has_written(old self, []) }
-  claim @position() == (old self).position() + if succeeds { 1 } else { 0 }
+  claim @position() == (old self).position_after(if succeeds { 1 } else { 0 })
   claim if succeeds and (old self).saves_each_line() and byte == '\n' { @unsaved_size() == 0 }
 
   if not (byte != @flush_byte and @window.try_write_byte(byte)) { @write_byte_slowly(byte) }
@@ -13,7 +13,7 @@ pub inline fn Stream.write_byte(edit self, byte: u8) fails Error {
 
 fn Stream.write_byte_slowly(edit self, byte: u8) fails Error {
   claim if succeeds { @has_written(old self, [byte]) } else { @has_written(old self, []) }
-  claim @position() == (old self).position() + if succeeds { 1 } else { 0 }
+  claim @position() == (old self).position_after(if succeeds { 1 } else { 0 })
   claim if succeeds and (old self).saves_each_line() and byte == '\n' { @unsaved_size() == 0 }
 
   if not (byte != @flush_byte and @window.try_write([byte])) { @write_slowly([byte]) }
@@ -23,9 +23,9 @@ fn Stream.write_byte_slowly(edit self, byte: u8) fails Error {
 // If this fails, exactly the first `transferred` bytes were taken, and at least one wasn't. To
 // retry, write the rest.
 pub fn Stream.write(edit self, bytes: [u8]) fails Error {
-  claim if succeeds { @position() == (old self).position() + bytes.size }
+  claim if succeeds { @position() == (old self).position_after(bytes.size) }
   claim if fails Error(error) {
-    error.transferred < bytes.size and @position() == (old self).position() + error.transferred
+    error.transferred < bytes.size and @position() == (old self).position_after(error.transferred)
   }
 
   claim if succeeds { @has_written(old self, bytes) }
@@ -38,9 +38,9 @@ pub fn Stream.write(edit self, bytes: [u8]) fails Error {
 }
 
 fn Stream.write_by_line(edit self, bytes: [u8]) fails Error {
-  claim if succeeds { @position() == (old self).position() + bytes.size }
+  claim if succeeds { @position() == (old self).position_after(bytes.size) }
   claim if fails Error(error) {
-    error.transferred < bytes.size and @position() == (old self).position() + error.transferred
+    error.transferred < bytes.size and @position() == (old self).position_after(error.transferred)
   }
 
   claim if succeeds { @has_written(old self, bytes) }
@@ -48,13 +48,21 @@ fn Stream.write_by_line(edit self, bytes: [u8]) fails Error {
   claim if fails Error(error) { @has_written(old self, bytes[..error.transferred]) }
   claim if succeeds and bytes.size >= @capacity() { @has_gone_directly(old self, bytes.size) }
 
-  if not (@device.is_seekable() or @window.can_append(bytes.size)) { @make_way_for_output() }
+  if not (@device.is_seekable() or @window.can_append(bytes.size) or @is_appending) {
+    @make_way_for_output()
+  }
+
   if @window.can_append(bytes.size) { return @window.append_by_line(edit @device, bytes) }
   can_wait = bytes.size < @window.capacity() and not bytes.has('\n')
   if not (can_wait and @window.try_write(bytes)) { @write_slowly(bytes) }
 }
 
 fn Stream.write_slowly(edit self, bytes: [u8]) fails Error {
+  if @is_appending { @append(bytes) } else { @send_all(bytes) }
+}
+
+fn Stream.send_all(edit self, bytes: [u8]) fails Error {
+  proved require not @is_appending
   claim if succeeds { @position() == (old self).position() + bytes.size }
   claim if fails Error(error) {
     error.transferred < bytes.size and @position() == (old self).position() + error.transferred
@@ -65,7 +73,6 @@ fn Stream.write_slowly(edit self, bytes: [u8]) fails Error {
   claim if fails Error(error) { @has_written(old self, bytes[..error.transferred]) }
   claim if succeeds and bytes.size >= @capacity() { @has_gone_directly(old self, bytes.size) }
 
-  if @is_appending { return @append(bytes) }
   var done: Size = 0
   while done < bytes.size {
     decreases bytes.size - done
@@ -128,6 +135,7 @@ pub fn Stream.discard_unsaved(edit self) {
 // Takes at least one of the bytes and returns how many, or fails and takes none.
 fn Stream.send(edit self, bytes: [u8]) -> Size fails Fault {
   require not bytes.is_empty()
+  proved require not @is_appending
   claim if succeeds { 0 < result <= bytes.size }
   claim if succeeds
       and (old self).saves_each_line()
@@ -161,6 +169,7 @@ fn Stream.send(edit self, bytes: [u8]) -> Size fails Fault {
 }
 
 fn Stream.turn_to_writing(edit self) fails Fault {
+  proved require not @is_appending
   spec before = (old self).view()
   claim @has_written(old self, []) and @position() == (old self).position()
   claim if succeeds and before.kind is :file { @pushback.is_empty() }
@@ -177,6 +186,7 @@ fn Stream.turn_to_writing(edit self) fails Fault {
 // Input that was read ahead from a device that can't seek can't be read again, so it's pushed back
 // to free the window.
 fn Stream.make_way_for_output(edit self) {
+  proved require not @is_appending
   claim if (old self).view().is_channel() { @view() == (old self).view() }
   claim @position() == (old self).position() and @window.is_clear_for_output()
 
