@@ -47,9 +47,8 @@ fn Stream.append(edit self, bytes: [u8]) fails Error {
 fn Stream.append_and_save(edit self, bytes: [u8]) fails Error {
   proved require @is_appending and 0 < bytes.size <= @window.capacity() - @backlog.size()
   claim if succeeds { @has_appended(old self, bytes) and @backlog.is_empty() }
-  claim if fails Error(error) {
-    error.transferred < bytes.size and @has_appended(old self, bytes[..error.transferred])
-  }
+  claim if fails Error(error) { error.transferred < bytes.size }
+  claim if fails Error(error) { @has_appended(old self, bytes[..error.transferred]) }
 
   @backlog.push_back(bytes)
   @save_backlog() catch fault {

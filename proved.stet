@@ -165,6 +165,74 @@ pub fn send_more(edit stream: Stream<Pipe>, bytes: [u8]) {
   stream.device().send(bytes)
 }
 
+// Another writer can add to a file at any time. Its bytes come before an appending stream's unsaved
+// ones, which are unchanged, and the stream's claims still apply.
+pub fn add_meanwhile(edit stream: Stream<File>, bytes: [u8]) {
+  spec before = (old stream).view()
+  spec saved = old stream.device().bytes
+  claim if (old stream).appends() and before.kind is :file {
+    stream.view().kind is :file
+      and stream.view().contents == saved + bytes + before.contents[saved.size..]
+  }
+
+  stream.device().bytes.extend(bytes)
+}
+
+// This and the next name no view either.
+// Whatever another writer adds before a flush, the file keeps every byte, once and in order. This
+// also returns how many of the stream's bytes were saved before the other's.
+pub fn append_beside_another(
+  contents: [u8],
+  capacity: Capacity,
+  flushing: Flushing,
+  plan: [Outcome],
+  mine: [u8],
+  theirs: [u8],
+) -> (File, Int) fails Error {
+  claim if succeeds {
+    result.0.bytes == contents + mine[..result.1] + theirs + mine[result.1..]
+  }
+
+  var stream = Stream.new(Scripted.new(File.new(contents)), capacity, flushing, :append)
+  stream.device().plan_next(plan)
+  stream.write(mine)
+  saved_size = mine.size - stream.unsaved_size()
+  stream.device().inner.bytes.extend(theirs)
+  stream.flush()
+  (stream.into_parts().device.inner, saved_size)
+}
+
+// Nothing that was read ahead, pushed back or unsaved comes back when a cut file grows again.
+pub fn read_past_cut(
+  contents: [u8],
+  capacity: Capacity,
+  mode: Mode,
+  bytes: [u8],
+  cut: Size,
+  size: Size,
+) -> u8? fails Error {
+  claim if succeeds and cut < size { result == 0 }
+
+  var stream = Stream.new(File.new(contents), capacity, mode: mode)
+  _ = stream.read_byte()
+  stream.write(bytes)
+  stream.seek(cut + bytes.size)
+  stream.unread(bytes)
+  stream.set_size(cut)
+  stream.set_size(size)
+  stream.read_byte()
+}
+
+// Nor does a flush put it back in the file, whatever the stream held.
+pub fn flush_after_cut<D: Device>(edit stream: Stream<D>, cut: Size) fails Error {
+  claim if succeeds and (old stream).view().kind is :file {
+    stream.device().view().contents.size == cut
+  }
+
+  stream.set_size(cut)
+  stream.flush()
+}
+
 pub type Call =
   | read_byte
   | read
@@ -236,4 +304,13 @@ pub fn on_pipe(edit stream: Stream<Scripted<Pipe>>, call: Call, edit bytes: List
   claim if fails and 0 <= (old stream).position() <= 1 << 59 { has_device_failed() }
 
   make_call(edit stream, call, edit bytes, byte)
+}
+
+// A stream with nothing to append can set any size that its file has room for.
+pub fn set_size_with_room(edit stream: Stream<File>, size: Size) fails Error {
+  spec must_save = (old stream).appends() and (old stream).unsaved_size() > 0
+  spec has_room = size <= old stream.device().max_size
+  claim if has_room and not must_save and 0 <= (old stream).position() <= 1 << 59 { succeeds }
+
+  stream.set_size(size)
 }

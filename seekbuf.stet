@@ -71,6 +71,14 @@ pub unique type Stream<D: Device> {
       and @is_appending == old @is_appending
   }
 
+  // Appending never overwrites a byte.
+  claim every method except [device, set_size] {
+    if old (@is_appending and @device.view().kind is :file) {
+      @device.view().kind is :file
+        and (old @device).view().contents.is_prefix_of(@device.view().contents)
+    }
+  }
+
 pub fn Stream.new(
   take device: D,
   capacity: Capacity = 8192,
