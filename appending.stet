@@ -32,30 +32,19 @@ fn Stream.append(edit self, bytes: [u8]) fails Error {
   }
 
   if @flushes_by_line() and bytes[done..].find_last('\n') is some(at) {
-    @append_and_save(bytes[done..=done + at]) catch error {
-      fail Error { fault: error.fault, transferred: done + error.transferred }
+    end = done + at + 1
+    @backlog.push_back(bytes[done..end])
+    @save_backlog() catch fault {
+      // What didn't reach the device isn't taken, or a flush could save it without its line break.
+      left = min(@backlog.size(), end - done)
+      @backlog.drop_last(left)
+      fail Error { fault, transferred: end - left }
     }
 
-    done += at + 1
+    done = end
   }
 
   @backlog.push_back(bytes[done..])
-}
-
-// Saves these bytes along with the backlog. If that fails, only those that reached the device are
-// taken. Any that were left to wait could be saved apart from the rest of their line.
-fn Stream.append_and_save(edit self, bytes: [u8]) fails Error {
-  proved require @is_appending and 0 < bytes.size <= @window.capacity() - @backlog.size()
-  claim if succeeds { @has_appended(old self, bytes) and @backlog.is_empty() }
-  claim if fails Error(error) { error.transferred < bytes.size }
-  claim if fails Error(error) { @has_appended(old self, bytes[..error.transferred]) }
-
-  @backlog.push_back(bytes)
-  @save_backlog() catch fault {
-    left = min(@backlog.size(), bytes.size)
-    @backlog.drop_last(left)
-    fail Error { fault, transferred: bytes.size - left }
-  }
 }
 
 // The backlog shrinks after every call, so after a failure it holds what the device hasn't taken.
