@@ -12,15 +12,15 @@
 =read_lines#d398cf3a 6dca79a6 1 000180abc3ac1b74ac14d3ac000080000001
 =split_words#7494781f f1cb2d6f 1 0001801b74b50001b500019910ddb50001b5abc3990001990001b500010110ddb510ddb5cb10b51b74b30001b300010110ddb3bb34b300010110ddb30001b3abc3010001010001b300010110ddb30001b30000011b74b80001b800019d10ddb8bb34b800019d10ddb80001b8abc39d00019d0001b800010110ddb810ddb8cb10b81b74b3cb10b3f578b3f080b30001010002b3585b010001b3594eb781ebb30001b5000001b2a980000001
 =write_chunks#fc4e8e55 0d1a81f2 1 43af801b74a8c548a828fea88251a8f095a8abc3a8bb34a8000001000001000001000001000001abc380000080000001
-=write_pieces#b7821147 9321682a 2 43af801b74880001881b74af453eaf10ddafbb34af000001000188abc380000080000001
+=write_in_pieces#1913d4b6 53497569 4 0001801b74880001881b74af453eaf10ddafbb34af000001000188abc380000080000001
 @./byte_queue
-=ByteQueue_advance#3629dd97 ddb0f0f7 524288 f9e580
+=ByteQueue_advance#3629dd97 ddb0f0f7 4194304 f9e580
 =ByteQueue_clear#e2f54a92 00000000 2097152 000080
-=ByteQueue_is_empty#a6ebf956 8af4d7c1 16777216 fcdf80
+=ByteQueue_is_empty#a6ebf956 8af4d7c1 33554432 fcdf80
 =ByteQueue_pop_into#46e406c4 c5a7a4f1 524288 f11180
-=ByteQueue_push_back#e76544ca 4ae4b2e8 2097152 10dd8000007d3e807f00017dd15a7d1b740100010100010100017d00007f
-=ByteQueue_size#1868d12d b8fe6473 4194304 42c980
-=ByteQueue_waiting#5d3cf368 00000000 2097152 000080
+=ByteQueue_push_back#e76544ca 4ae4b2e8 16777216 10dd800000763e808000017ad15a7f1b740100010100010100017f000080
+=ByteQueue_size#1868d12d b8fe6473 33554432 42c980
+=ByteQueue_waiting#5d3cf368 00000000 4194304 000080
 @./read_ahead
 =ReadAhead_note#af859af1 ef646a29 2097152 10dd8034507dbb347d56a87500017da8ff7f000080
 @./seekbuf
@@ -38,21 +38,24 @@
 =Device_write#2d2fba93 226fa55c 1048576 abc380000080000001
 =Device_write#7b3c80e9 226fa55c 1048576 abc380000080000001
 =Device_write#d2a321a1 226fa55c 524288 abc380000080000001
+=Device_write_at_end#57f097b5 226fa55c 2097152 abc380000080000001
+=Stream_append#73c97463 a1473e96 16777216 d15a805f0c80abc36d00016d00000100018070f680abc301bb34010000013e8080abc37e644b7a00017a206e012a3280
 =Stream_copy_ready#1e625c85 e87f54cb 1048576 404d80
 =Stream_copy_ready#2f10530b e87f54cb 524288 404d80
 =Stream_copy_ready#ecbad553 e87f54cb 524288 404d80
-=Stream_fetch#3593a489 a0c2941b 524288 d15a80abc3010000010000019a288045df803e8080585b012a3280000001000001
-=Stream_fetch#6047b343 a0c2941b 1048576 d15a80abc3680000680000019a288045df803e8080585b802a3280000001000001
-=Stream_fetch#ec397b30 a0c2941b 524288 d15a80abc3010000010000019a288045df803e8080585b012a3280000001000001
+=Stream_fetch#3593a489 ad9f3c65 524288 d15a80abc3010000010000019a288045df803e8080000201585b012a3280000001000001
+=Stream_fetch#6047b343 ad9f3c65 1048576 d15a80abc3680000680000019a288045df803e8080000280585b802a3280000001000001
+=Stream_fetch#ec397b30 ad9f3c65 524288 d15a80abc3010000010000019a288045df803e8080000201585b012a3280000001000001
 =Stream_fetch_after_output#95d43112 7b2aa0c7 524288 abc38082518000008000000110dd01abc301000001000001000001
 =Stream_fetch_after_output#deca9f9d 7b2aa0c7 524288 abc38082518000008000000110dd01abc301000001000001000001
-=Stream_flush#715125fc 226fa55c 524288 abc380000080000001
+=Stream_flush#715125fc 90dcd8a1 524288 000280abc301000101000101abc380000180000080000101000001
+=Stream_flush#b7a8f93f 90dcd8a1 32768 000280abc380000180000101abc368000168000080000101000001
 =Stream_flushes_by_line#22cb66af f0e05795 524288 22f780
-=Stream_flushes_by_line#a38aea36 f0e05795 16777216 22f780
+=Stream_flushes_by_line#a38aea36 f0e05795 67108864 22f780
 =Stream_flushes_by_line#fec2ea18 f0e05795 524288 22f780
-=Stream_look_and_receive#23b06a64 63865e61 524288 abc3805c25010002801b74013e800195d701000101000001abc380000080000001
-=Stream_look_and_receive#74c6eb19 63865e61 1048576 abc3805c25720002801b74723e807295d772000172000001abc380000080000001
-=Stream_look_and_receive#fb5db486 63865e61 524288 abc3805c25010002801b74013e800195d701000101000001abc380000080000001
+=Stream_look_and_receive#23b06a64 fdcd6d4c 524288 abc3805c25010002801b74013e8001000201abc30100010100000195d701000101000001abc380000080000001
+=Stream_look_and_receive#74c6eb19 fdcd6d4c 1048576 abc3805c25720002801b74723e8072000272abc30100010100000195d772000172000001abc380000080000001
+=Stream_look_and_receive#fb5db486 fdcd6d4c 524288 abc3805c25010002801b74013e8001000201abc30100010100000195d701000101000001abc380000080000001
 =Stream_make_room#7ee1173a bd9e305b 524288 3e8080000080abc3012a3201000001
 =Stream_make_room#85ddbfa8 bd9e305b 524288 3e8080000080abc3012a3201000001
 =Stream_make_room#fb56c99b bd9e305b 1048576 3e8080000079abc3802a3280000001
@@ -73,36 +76,38 @@
 =Stream_ready#7c30aee4 b29a103d 2097152 3e80802a32802a3201
 =Stream_ready#b4e31509 b29a103d 2097152 3e80802a32802a3201
 =Stream_ready#c9678a74 b29a103d 2097152 3e80802a32802a3201
-=Stream_receive#1c1a6317 5c9d3f23 524288 abc3803e8080abc301000001000001000280000001abc380fcdf800000012a3201
-=Stream_receive#e6721dfb 5c9d3f23 1048576 abc3803e8080abc380000080000001000201000001abc301fcdf010000012a3272
-=Stream_receive#ed55f621 5c9d3f23 524288 abc3803e8080abc301000001000001000280000001abc380fcdf800000012a3201
+=Stream_receive#1c1a6317 8393d6bf 524288 abc3803e8080000201abc301000101000001abc301000001000001000280000001abc380fcdf800000012a3201
+=Stream_receive#e6721dfb 8393d6bf 1048576 abc3803e8080000280abc301000101000001abc380000080000001000201000001abc301fcdf010000012a3272
+=Stream_receive#ed55f621 8393d6bf 524288 abc3803e8080000201abc301000101000001abc301000001000001000280000001abc380fcdf800000012a3201
 =Stream_receive_all#14522e2d e445f8cc 1048576 0001801b7482abc38010dd80bb3480000001000080
 =Stream_report#328953bf e4ae339d 1048576 10dd8000015b000080
+=Stream_save_backlog#746effd7 ccfdedcd 2097152 0001803e8082000080825180585b80000001
 =Stream_seek#293cd630 6f0c5ced 4194304 3e80803e808000018000010110dd8070f6801b748000017e00017e000280585b7e000080000001000001
 =Stream_seek_by#d10ff449 c59aae2e 1048576 825180000080000001
 =Stream_seek_from#30e2a473 afe8cf22 1048576 dee280bb348000010110dd80abc380000080000001000001
 =Stream_send#8b65780b 0b557b3b 262144 abc380d15a80abc36b00006b000001abc3803e8080abc37c1b74792a3278abc3770000770000012a327b2a327f000001000001
+=Stream_send_all#3219c85b a60e59a8 131072 0001801b7483abc381bb3481000001000080
 =Stream_turn_to_writing#e08b3a01 6637b412 262144 3e808075c28000018000010110dd80585b80000001585b01000080
 =Stream_undo_read#a15615fb 59c04675 4096 3e80808b74802a3201
-=Stream_unsaved_size#d6a9fe6a 4f99c18e 524288 2a3280
 =Stream_use_up#544c2793 29637a49 1048576 3e808030fd802a3201
 =Stream_use_up#b9780823 29637a49 1048576 3e808030fd802a3201
 =Stream_use_up#eff19ca5 29637a49 1048576 3e808030fd802a3201
 =Stream_write#836e3e5d 4641a68c 524288 3e8080abc38000008000000146ba01cb100100010110dd010001011b740110dd010001011b74011f2d01cb10011b740168a40100010100010100010100010110dd0100010110dd01585b01ca7701000101000101000201abc301000101000001000001
-=Stream_write#879df7e4 4641a68c 16777216 3e8080abc37d00007d00000146ba7ecb107e00017010dd7e00017a1b747e10dd790001011b747f1f2d7fcb107d1b748268a48200017600017d00017e00017e10dd7e00017e10dd76585b01ca777600017600017e00027eabc37000017000007e000001
+=Stream_write#879df7e4 4641a68c 33554432 3e8080abc37e00007e00000146ba7ecb107e00017c10dd7d0001781b747c10dd780001011b747e1f2d7dcb107b1b748168a48000017400017b00017c00017c10dd7d00017c10dd74585b01ca777400017400017d00027eabc37c00017c00007e000001
 =Stream_write#b7ea46ea 4641a68c 524288 3e8080abc38000008000000146ba01cb100100010110dd010001011b740110dd010001011b74011f2d01cb10011b740168a40100010100010100010100010110dd0100010110dd01585b01ca7701000101000101000201abc301000101000001000001
-=Stream_write_by_line#2dd328bd 654f9229 8388608 3e808034500110dd01cdcb01000101000101000280585b0134508010dd80cdcb8000016f00028034508010dd7b0001011b7481b7fb8100017bcb107f1b748542eb85c20a7f1b7401f578015c2501000101000280585b7c00017f10dd80caa27c2acb7c1b740110dd010001011b74011f2d01cb10011b740168a401000101000101000101000101bb347cf08001bb347f10dd8000008000000112166f30a46f00026f46ba6ecb106e00016e10dd010001011b740110dd010001011b74011f2d01cb10011b740168a40100010100010100010100010110dd0100010110dd01585b01ca770100010100010100016e00026fabc36f00016f00006f000001
-=Stream_write_by_line#5782f7a3 654f9229 524288 3e808034508010dd80cdcb80000158000180000280585b5834508010dd80cdcb8000010100028034508010dd010001011b7401b7fb01000101cb10801b748642eb85c20a801b7401f578015c2501000101000280585b0100018010dd80caa2012acb011b740110dd010001011b74011f2d01cb10011b740168a401000101000101000101000101bb3401f08001bb348010dd8000008000000112160130a40100020146ba01cb100100010110dd010001011b740110dd010001011b74011f2d01cb10011b740168a40100010100010100010100010110dd0100010110dd01585b01ca7701000101000101000101000201abc301000101000001000001
-=Stream_write_by_line#ef066999 654f9229 524288 3e808034508010dd01cdcb01000180000180000280585b8034508010dd80cdcb8000010100028034508010dd010001011b7401b7fb01000101cb10801b748242eb82c20a7c1b747ff5787f5c250100017f000280585b8000010110dd80caa2802acb801b748010dd800001801b74011f2d01cb10011b740168a401000101000101000101000180bb3480f08001bb340110dd8000008000000112160130a40100020146ba01cb100100010110dd010001011b740110dd010001011b74011f2d01cb10011b740168a40100010100010100010100010110dd0100010110dd01585b01ca7701000101000101000101000201abc301000101000001000001
+=Stream_write_by_line#2dd328bd acd096c3 16777216 3e808034500110dd01cdcb01000101000201000101000280585b0134508010dd7ecdcb7e00017e00028034507e10dd790001011b747fb7fb7f000179cb107d1b748342eb83c20a7d1b7401f578015c250100010100027e585b7a00017d10dd7ecaa27a2acb7a1b740110dd010001011b74011f2d01cb10011b740168a401000101000101000101000101bb347af08001bb347d10dd7e00007e00000112167e30a47e00027e46ba7dcb107d00017d10dd010001011b740110dd010001011b74011f2d01cb10011b740168a40100010100010100010100010110dd0100010110dd01585b01ca770100010100010100017d00027eabc37e00017e00007e000001
+=Stream_write_by_line#5782f7a3 acd096c3 524288 3e808034508010dd80cdcb80000158000280000158000280585b5834508010dd80cdcb8000010100028034508010dd010001011b7401b7fb01000101cb10801b748642eb85c20a801b7401f578015c2501000101000280585b0100018010dd80caa2012acb011b740110dd010001011b74011f2d01cb10011b740168a401000101000101000101000101bb3401f08001bb348010dd8000008000000112160130a40100020146ba01cb100100010110dd010001011b740110dd010001011b74011f2d01cb10011b740168a40100010100010100010100010110dd0100010110dd01585b01ca7701000101000101000101000201abc301000101000001000001
+=Stream_write_by_line#ef066999 acd096c3 524288 3e808034508010dd01cdcb01000180000280000180000280585b8034508010dd80cdcb8000010100028034508010dd010001011b7401b7fb01000101cb10801b748242eb82c20a7c1b747ff5787f5c250100017f000280585b8000010110dd80caa2802acb801b748010dd800001801b74011f2d01cb10011b740168a401000101000101000101000180bb3480f08001bb340110dd8000008000000112160130a40100020146ba01cb100100010110dd010001011b740110dd010001011b74011f2d01cb10011b740168a40100010100010100010100010110dd0100010110dd01585b01ca7701000101000101000101000201abc301000101000001000001
 =Stream_write_byte_slowly#34b498c4 67746cd1 32768 5f7b8046ba80cb108000018010dd010001011b740110dd010001011b74011f2d01cb10011b740168a40100010100010100010100010110dd0100010110dd01585b01ca7701000101000101000180000280abc3800001802a3280000001
-=Stream_write_slowly#f3316756 a60e59a8 131072 0001801b7483abc381bb3481000001000080
+=Stream_write_slowly#f3316756 1d9c61f0 16777216 000280abc380000180000001abc372000172000080000001
 =Tied_is_seekable_for_Device#dd3c771b 4f99c18e 1048576 2a3280
 =Tied_read_for_Device#c735c88c 50246c2c 524288 abc380abc380000080000001000001
 =Tied_wait_for_input#9963ed81 226fa55c 524288 abc380000080000001
 @./simulated
 =File_is_seekable_for_Device#a4952443 00000000 33554432 000080
 =File_read_for_Device#1219a3d6 df02c38c 1048576 cb108000005c1c3480
-=File_write_for_Device#ce074ca1 5a2be8b8 4194304 cb1080000001c040801b747f1b7401725d0100010100007f4f1a7b00010100007b
+=File_write_at_end_for_Device#878f4092 226fa55c 2097152 abc380000080000001
+=File_write_for_Device#ce074ca1 5a2be8b8 8388608 cb1080000001c040801b74801b7401725d010001010000804f1a7a00010100007a
 =Pipe_is_seekable_for_Device#8f3e61f3 00000000 4194304 000080
 =Pipe_read_for_Device#425b888e 6a656323 524288 3e80800002010000012a3280
 =Pipe_receive#000a9e10 00000000 524288 000080
@@ -122,7 +127,7 @@
 =Position_where#f52d5bb2 ab021bcf 4194304 cb1080cdcb80000080
 =Window_advance#272730a5 ddb0f0f7 4194304 f9e580
 =Window_ahead#30b6dbea 52a0584b 8388608 10dd802a3280000079
-=Window_capacity#058cefeb 00000000 8388608 000080
+=Window_capacity#058cefeb 00000000 33554432 000080
 =Window_has_room#29be11ec a7919878 2097152 10dd80c7c67f00007d
 =Window_load#31b2f8d4 2802c3c7 524288 ac1a80f9e580000001
 =Window_load#68ff38e9 2802c3c7 1048576 ac1a80f9e580000001
@@ -144,10 +149,11 @@
 =Window_step_back#23284daf ce25bdd3 4096 76ce80
 =Window_unsaved_size#ef8697b5 b8fe6473 524288 42c980
 =Window_valid_end#0eb282b2 10158797 16777216 f2e780
+=append_some#15202067 0d27deaf 2097152 abc3801b748000000110dd8000010100018010dd80000080000001000001
 =read_some#47217e00 4ce36efe 524288 abc3801b7480000001000080000001
 =read_some#49b108a9 4ce36efe 524288 abc3801b7480000001000080000001
 =read_some#4e14393b 4ce36efe 1048576 abc3801b7480000001000080000001
 =to_position#f85616c1 3da6531d 4194304 3e808000018000010110dd80000080000001
-=write_some#03d595ae b1f51d1a 524288 abc3801b748000000110dd80000001000080000001
-=write_some#2cf96af4 b1f51d1a 4194304 abc3801b748000000110dd80000001000080000001
-=write_some#bc2635cb b1f51d1a 1048576 abc3801b748000000110dd80000001000080000001
+=write_some#03d595ae 0d27deaf 524288 abc3801b748000000110dd8000010100018010dd80000080000001000001
+=write_some#2cf96af4 0d27deaf 4194304 abc3801b748000000110dd8000010100018010dd80000080000001000001
+=write_some#bc2635cb 0d27deaf 1048576 abc3801b748000000110dd8000010100018010dd80000080000001000001
