@@ -178,6 +178,17 @@ pub fn add_meanwhile(edit stream: Stream<File>, bytes: [u8]) {
   stream.device().bytes.extend(bytes)
 }
 
+// A write that appends, even one that fails, keeps the position and what was left to read.
+pub fn append_and_keep_input<D: Device>(edit stream: Stream<D>, bytes: [u8]) fails Error {
+  spec before = (old stream).view()
+  claim if (old stream).appends() { stream.position() == (old stream).position() }
+  claim if (old stream).appends() and before.kind is :file {
+    before.input.is_prefix_of(stream.view().input)
+  }
+
+  stream.write(bytes)
+}
+
 // This and the next name no view either.
 // Whatever another writer adds before a flush, the file keeps every byte, once and in order. This
 // also returns how many of the stream's bytes were saved before the other's.
