@@ -46,7 +46,7 @@
 - Pushing back follows C's `ungetc`: the file never changes, the position moves back, and a seek
   forgets the bytes. There's no limit on how many.
 - Pushed-back bytes may wait in a side list, beside the one buffer. So does input that was read
-  ahead from a pipe or a terminal, while output needs the buffer.
+  ahead from a pipe or a terminal, while output needs the buffer. Appended bytes wait in another.
 - A write to a file goes where the pushed-back bytes began, and forgets them even if it then fails.
   An appending write keeps them.
 - `discard_unsaved` keeps what was pushed back. A file's unsaved bytes that were only peeked at are

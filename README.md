@@ -35,16 +35,17 @@ tour, which includes retrying a failed write.
 ## Calls
 | Call | What it does |
 |-|-|
-| `Stream.new(device, capacity, flushing)` | The buffer is 8,192 bytes by default, and 1 means unbuffered. `flushing` is `:when_full` or `:each_line`. |
+| `Stream.new(device, capacity, flushing, mode)` | The buffer is 8,192 bytes by default, and 1 means unbuffered. `flushing` is `:when_full` or `:each_line`, and `mode` is `:overwrite` or `:append`. |
 | `read_byte()`, `read(edit into)` | Read a byte, or fill a slice. They only stop short at the end of the input. |
 | `read_some(edit into)` | Returns as soon as it has any bytes. |
 | `read_until(delimiter, edit list, max_bytes)` | Appends a line or a record to a list. |
 | `peek_byte()`, `peek(edit into)` | Look ahead, by any distance. |
 | `unread_byte(byte)`, `unread(bytes)` | Push back any bytes, as many as you like. They never change the file. |
-| `write_byte(byte)`, `write(bytes)`, `flush()` | Write at the position, and save what's unsaved. |
+| `write_byte(byte)`, `write(bytes)`, `flush()` | Write at the position, or append, and save what's unsaved. |
 | `unsaved_size()`, `discard_unsaved()` | Count the unsaved bytes, or give up on them. |
 | `position()`, `seek(offset)`, `seek_by(distance)` | These never call the device. |
 | `size()`, `seek_from_end(distance)` | These ask the device for its size. |
+| `set_size(size)` | Cuts a file or adds zeros, at once. The position stays, and what was pushed back is forgotten. |
 | `input.tie(output)`, `untie(input)` | Flush `input.device().output` before each read from the input's device. |
 | `device()` | Lends the device, to look at or to change. |
 | `into_parts()` | Ends a stream that has nothing unsaved, and returns `Parts { device, input, has_end }`. |
@@ -60,6 +61,50 @@ The retry counts only its own bytes, so it may return 0 with an unfinished last 
 **If you drive a filter through two pipes, don't tie them.** Tied output that would block fails the
 read, even when input is waiting. So once both pipes are full, you and the filter would each wait
 for the other. Keep the two streams apart, and read whenever a write or a flush would block.
+
+## Keeping a log
+With `mode: :append`, bytes go at the file's end as it is when they're saved, so they never replace
+another writer's. On a pipe or a terminal it changes nothing. This log recovers from a full disk:
+
+```stet
+import local/seekbuf { Error, Stream }
+import local/seekbuf/simulated { File }
+
+// Adds all of a record, or none of it. If the file has other writers, hold a lock around this.
+fn add_record(edit log: Stream<File>, record: Str) {
+  size = log.size()
+  {
+    log.write(record)
+    log.flush()
+  } catch error {
+    log.discard_unsaved()  // Otherwise set_size would try to save them first.
+    log.set_size(size)
+    fail error
+  }
+}
+
+fn main() {
+  var log = Stream.new(File { max_size: 6 }, mode: :append)
+  for record in ["ok\n", "hello\n", "hi\n"] {
+    add_record(edit log, record) catch Error { fault: :no_space, .. } { Log.line("no room") }
+  }
+
+  Console.print(log.device().bytes.utf8_lossy())  // ok and hi, with no "hel" between them
+}
+```
+
+**A cut takes every byte past it, whoever wrote it.** Appending needs no lock, but cutting a shared
+file does, and another stream that has buffered those bytes won't know that they've gone.
+
+- Small writes share a device call, and a write isn't split between calls. If it doesn't fit with
+  those that are waiting, they're saved first. When flushing by line, the text after a small write's
+  last line break still waits.
+- **If the device stops short, another writer's bytes may come in the middle of your write,** since
+  the remainder is appended by a later call.
+- The position starts at 0, and is only for reading. A write keeps it, and what was peeked at or
+  pushed back. Unsaved bytes wait beside the buffer, up to as many as it holds.
+- A read or a peek that needs the device first saves what's unsaved, and fails if that does. So does
+  `set_size`. On a stream that doesn't append, unsaved bytes before the cut stay unsaved.
 
 ## Handing a pipe on
 A stream reads ahead, and a pipe or a terminal won't give those bytes again. So `into_parts` gives
@@ -96,7 +141,9 @@ own device, and `device.output` stays as it was, with any unsaved bytes.
 ## Devices
 The module `simulated` has `File`, `Pipe` and `Terminal`. `Scripted` wraps any device, records its
 calls, and makes the ones that you choose stop short or fail. For a device of your own, write the
-four functions of the trait in device.stet. Its `view` is optional, and only for proofs.
+four functions of the trait in device.stet. Its `view` is optional, and only for proofs. A file may
+also have `write_at_end` and `set_file_size`. If it doesn't, a call that needs one fails with
+`:unsupported`, "the device can't do that".
 
 `device()` only lends the device, so `into_parts` is the one way to take it. Declare a pipe or a
 terminal of your own as a `unique type`, as `Pipe` and `Terminal` are, or a caller could pass a copy
@@ -114,6 +161,7 @@ by 20% or more, and they include the simulated devices' own work.
 | Split it into words, by peeking and pushing back | 1,000 |
 | Read it by lines | 80 |
 | Write it in pieces of 1 to 40 bytes, buffered or flushed by line | 175 or 330 |
+| Append it in the same pieces, buffered or flushed by line | 300 or 500 |
 | Copy it in transfers of 1 MB | 85 |
 | Patch a million records, in order or scattered | 20 or 145 |
 | Read a million records backward | 10 |
@@ -133,9 +181,15 @@ proved.stet has the claims that take several calls.
 - **Reads** of every kind give the next bytes, once and in order, and move the position by as many,
   even if they fail. They see unsaved writes, and don't change what a file will hold. On a file or
   a pipe, none reports an end before the input's real one.
-- **Writes** take exactly the bytes that they report, at a file's position or at the end of the
-  output. So retrying until a write and a flush succeed puts each byte on the device once. `flush`
-  succeeds exactly when it leaves nothing unsaved.
+- **Writes** take exactly the bytes that they report, at a file's position, or at the end of the
+  output or of a file that's appended to. So retrying until a write and a flush succeed puts each
+  byte on the device once. `flush` succeeds exactly when it leaves nothing unsaved.
+- **An appending stream** only ever adds to its file, except by `set_size`. Its writes keep the
+  position and what's left to read. If another writer adds to a `File` between its calls, those
+  bytes come before the unsaved ones, which are unchanged.
+- **`set_size`** leaves exactly the bytes before the cut, saved or not, and then zeros. Those are
+  all that's left to read or save, and the position stays. If it fails, the stream has the same
+  bytes as before. A bad size, a negative position or a pipe is refused, with no change at all.
 - **Peeks** show the next bytes and leave them there. **Pushed-back bytes** are the next to be read,
   even if `discard_unsaved` follows the push, and never change the file.
 - **`seek` and `seek_by`** succeed exactly when the device can seek and the offset is from 0 to
@@ -157,10 +211,12 @@ Where the proofs stop:
   device.stet. `File`, `Pipe` and `Terminal` do, and `Scripted` and `Tied` pass their input's on.
   Your own device needn't, and then only what's said of positions, device calls and panics applies.
 - They assume that nobody changes the device behind the stream's back. Sending more to an open
-  `Pipe` is proved harmless. Typing, receiving or closing between calls is only tested.
+  `Pipe`, or adding to a `File` that's appended to, is proved harmless. Typing, receiving or closing
+  between calls is only tested, as is another writer who adds to a file in the middle of a call.
 - On a scripted file or pipe, from a position of 0 to 2^59, a read, peek, write or flush only fails
   if a transfer failed or stalled. On other devices that's only tested, as is which fault it gives,
-  and when `size` and `seek_from_end` fail.
+  and when `size` and `seek_from_end` fail. `set_size` is proved to succeed on a `File` that has
+  room, from such a position, if nothing is waiting to be appended.
 - The claims on large transfers go by a record that the buffer keeps for the proofs. That the
   device's call is as large as the record says is only tested.
 
@@ -169,15 +225,18 @@ Where the proofs stop:
 - Whether an ended stream on a pipe or a terminal says that it held an end.
 - That a program can't move or copy a `Pipe` or a `Terminal` out of a stream (test/misuse.sh).
 - That small reads and writes are buffered at all, and cost a device call or two for each buffer.
+- That an appending write isn't split between device calls, and that a read saves before it asks.
+- That `set_size` is one device call, and that a device with only four functions still works.
 - How loads follow a reader who jumps or works backward.
 - That a stream on a pipe or a terminal sends its own output before it reads.
 
 Random mixes of calls, with short transfers and failures, are also compared with a plain file, with
 the two ends of a pipe and of a terminal, and with the screen of a tie. On a pipe or a terminal, some
-end the stream midway, and check what the next reader gets. test/full_load.sh runs the benchmark's
+end the stream midway, and check what the next reader gets. On a file, some set its size, and some
+append while other writers get in before any device call. test/full_load.sh runs the benchmark's
 jobs at full size, in about 1.2 GB. It compares each byte of the files and screens that they write,
 and sums of what they read, with answers from plain lists. It also hands on a pipe with 64 MB of
-held input.
+held input, and cuts a file of that size after peeking at all of it.
 
 ## What's checked at run time
 A stream panics if its device reports more bytes than it was asked to move, and `into_parts` does
