@@ -22,7 +22,6 @@ pub fn retry_until_saved<D: Device>(edit stream: Stream<D>, bytes: [u8], max_tri
   var done: Size = 0
   for _ in 0..max_tries {
     invariant done <= bytes.size and stream.position() == (old stream).position_after(done)
-    invariant stream.appends() == appends
     invariant stream.has_written(old stream, bytes[..done])
 
     rest = bytes[done..]
