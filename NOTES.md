@@ -1,11 +1,9 @@
 # Notes
 
 ## Open questions
-- When an appending stream flushes by line, a write shares a call with the waiting bytes "if all
-  fit". Does "all" include the text after its last line break? It does for now, as a write that
-  doesn't fit has those before it saved first. Leaving it out would keep a few more lines whole.
-- Is it all right that appended bytes wait in a side list of up to a buffer's size? A write has to
-  keep what was peeked at, which may fill the one buffer.
+- A changed buffer "starts empty, and the next read fills it from the device". Should that drop what
+  was pushed back, or read ahead from a pipe or a terminal? It doesn't for now, since those bytes
+  can't be read again (rules 4 and 8). They're read first, and then the device fills the buffer.
 
 ## Rules that must always hold
 1. Any mix of reads, writes and seeks gives me the bytes and positions of an unbuffered file. If I
@@ -26,6 +24,9 @@
 12. A stream that neither appends nor sets a size pays nothing for them, in device calls or time.
 13. A device that has only `is_seekable`, `read`, `write` and `size` works. If it's a file, a call
     that needs it to append or to set its size fails with `:unsupported`.
+14. Changing the buffer's size never loses or repeats a byte that I wrote, even if it fails and I
+    try again. Nor does it lose any input.
+15. A stream that never changes its buffer's size pays nothing for that, in device calls or time.
 
 ## Other rules
 - Lending the device is enough. A caller can still read from it, swap another in, or copy one that
@@ -46,7 +47,8 @@
 - Pushing back follows C's `ungetc`: the file never changes, the position moves back, and a seek
   forgets the bytes. There's no limit on how many.
 - Pushed-back bytes may wait in a side list, beside the one buffer. So does input that was read
-  ahead from a pipe or a terminal, while output needs the buffer. Appended bytes wait in another.
+  ahead from a pipe or a terminal, while output needs the buffer. Appended bytes wait in another,
+  of up to a buffer's size.
 - A write to a file goes where the pushed-back bytes began, and forgets them even if it then fails.
   An appending write keeps them.
 - `discard_unsaved` keeps what was pushed back. A file's unsaved bytes that were only peeked at are
@@ -58,7 +60,12 @@
   them.
 - If an appending write can't save its lines, it takes only the bytes that reached the file, so that
   a later flush can't send part of it alone.
-- An appending write fits if it and the waiting bytes are at most the buffer's size.
+- An appending write fits if it and the waiting bytes are at most the buffer's size. That counts the
+  whole write, even the text after its last line break when flushing by line.
+- Changing the buffer's size drops what was read ahead from a file, even if the size is the same.
+  That includes buffered bytes that were peeked at, or pushed back just as they were read, so the
+  next read gets them from the device.
+- After that change, loads are a whole buffer again, and earlier jumps and steps back don't count.
 - A pipe or a terminal refuses every seek, and every size that's set, with `:not_seekable`. Its
   position counts the bytes read and written.
 - A stream on a pipe or a terminal sends its own output before it reads. If that would block, it
