@@ -46,6 +46,8 @@ tour, which includes retrying a failed write.
 | `position()`, `seek(offset)`, `seek_by(distance)` | These never call the device. |
 | `size()`, `seek_from_end(distance)` | These ask the device for its size. |
 | `set_size(size)` | Cuts a file or adds zeros, at once. The position stays, and what was pushed back is forgotten. |
+| `capacity()` | The buffer's size. |
+| `set_capacity(capacity)` | Flushes, and then replaces the buffer with an empty one of that size. |
 | `input.tie(output)`, `untie(input)` | Flush `input.device().output` before each read from the input's device. |
 | `device()` | Lends the device, to look at or to change. |
 | `into_parts()` | Ends a stream that has nothing unsaved, and returns `Parts { device, input, has_end }`. |

@@ -5,6 +5,8 @@ pub type ByteQueue { bytes: List<u8> = [], first: Size = 0 } where first <= byte
 
 pub fn ByteQueue.new() -> ByteQueue { ByteQueue {} }
 
+pub fn ByteQueue.of(take bytes: List<u8>) -> ByteQueue { ByteQueue { bytes } }
+
 pub fn ByteQueue.size(self) -> Size { @bytes.size - @first }
 
 pub fn ByteQueue.is_empty(self) -> Bool { @first == @bytes.size }

@@ -66,10 +66,10 @@ pub unique type Stream<D: Device> {
   claim if @is_appending { @window.is_only_for_reading() } else { @backlog.is_empty() }
   claim @backlog.size() <= @window.capacity()
   claim every method except [device] {
-    @flush_byte == old @flush_byte
-      and @window.capacity() == old @window.capacity()
-      and @is_appending == old @is_appending
+    @flush_byte == old @flush_byte and @is_appending == old @is_appending
   }
+
+  claim every method except [device, set_capacity] { @window.capacity() == old @window.capacity() }
 
   // Appending never overwrites a byte.
   claim every method except [device, set_size] {
@@ -107,6 +107,25 @@ pub fn Stream.new(
 // Lends the device. Reading from it directly would skip the input that the stream holds, so to pass
 // it on, use `into_parts`.
 pub inline fn Stream.device(self) -> edit D { @device }
+
+// The buffer's size.
+pub fn Stream.capacity(self) -> Capacity { @window.capacity() }
+
+// Flushes, and then replaces the buffer with an empty one, even if the size is the same. What's
+// left to read stays. If the flush fails, the buffer keeps its size, and you can call this again.
+pub fn Stream.set_capacity(edit self, capacity: Capacity) fails Error {
+  @flush()
+
+  // Only a file can give again what was read ahead.
+  held = if @device.is_seekable() { [] } else { @window.ahead() }
+
+  // The side lists are replaced too, since each may have grown as large as the old buffer.
+  @pushback = ByteQueue.of(@pushback.waiting() + held)
+  @backlog = ByteQueue.new()
+  @window.advance(held.size)
+  @window.resize(capacity)
+  @read_ahead = ReadAhead.new(capacity)
+}
 
 fn Stream.flushes_by_line(self) -> Bool { @flush_byte != no_byte }
 

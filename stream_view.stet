@@ -72,8 +72,6 @@ pub spec fn Stream.is_saved(self) -> Bool {
   @view().kind is :unknown or @device.view().contents == @view().contents
 }
 
-pub spec fn Stream.capacity(self) -> Int { @window.capacity() }
-
 pub spec fn Stream.saves_each_line(self) -> Bool {
   @flush_byte == '\n' and @view().kind is not :unknown
 }

@@ -135,6 +135,12 @@ pub fn Window.slide(edit self) {
   (@settled_end, @unsaved_start, @unsaved_end) = (0, 0, 0)
 }
 
+// Slides, and gives the old memory back for new.
+pub fn Window.resize(edit self, capacity: Capacity) {
+  @slide()
+  @bytes = List.filled(capacity, u8(0))
+}
+
 // Forgets the bytes that are past a file's new size, even unsaved ones, and moves to the position.
 pub fn Window.cut(edit self, size: Size, position: Position) {
   kept = max(size - @start, 0)

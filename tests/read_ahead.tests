@@ -104,3 +104,18 @@ test "read_some reads from the device once, even on the way back" {
   stream.seek(5000)
   expect stream.read_some(edit into) == 3 and stream.device().calls == [:read(5000, 1024)]
 }
+
+test "changing the buffer's size forgets the jumps" {
+  var stream = after_jumping()
+  size = each(512, capacity, 2048)
+  stream.set_capacity(size)
+  expect_at(edit stream, 15_000, 8)
+  expect stream.device().calls == [:read(15_000, size)]
+}
+
+test "and it forgets a step back" {
+  var stream = after_stepping_back()
+  stream.set_capacity(capacity)
+  expect_at(edit stream, 5000, 8)
+  expect stream.device().calls == [:read(5000, 1024)]
+}
