@@ -2,9 +2,9 @@
 // transfers too little or fails.
 
 import random { Rng }
-import seekbuf { Device, Error, Flushing, Offset, Stream }
+import seekbuf { Capacity, Device, Error, Flushing, Offset, Stream }
 import seekbuf/simulated { File, Outcome, Scripted }
-import ./helpers { any_bytes, any_outcomes, open_log }
+import ./helpers { any_bytes, any_capacity, any_outcomes, open_log }
 
 const others_byte: u8 = 'X'
 
@@ -179,6 +179,34 @@ test "each byte is appended once and in order, and reads see the shared file" (s
     device = BusyFile { scripted: Scripted.new(File.new(file)), rng: random.new(seed +% 1) }
     var log = Logbook { stream: Stream.new(device, capacity, flushing, :append), flushing, file }
     for _ in 0..200 { log.take_any_step(edit rng, capacity) }
+    log.plan([])
+    log.flush()
+  }
+}
+
+fn Logbook.set_capacity(edit self, capacity: Capacity) {
+  before = @stream.capacity()
+  @stream.set_capacity(capacity) catch _ {
+    @catch_up()
+    expect @stream.capacity() == before
+    return @note_failure()
+  }
+
+  @catch_up()
+  expect @stream.capacity() == capacity and @unsaved.is_empty()
+}
+
+test "so it is when the buffer's size keeps changing" (seed: u64) {
+  var rng = random.new(seed)
+  for flushing in Flushing.all {
+    file = any_bytes(edit rng, rng.below(40))
+    device = BusyFile { scripted: Scripted.new(File.new(file)), rng: random.new(seed +% 1) }
+    var log = Logbook { stream: Stream.new(device, 8, flushing, :append), flushing, file }
+    for _ in 0..200 {
+      if rng.chance(0.2) { log.set_capacity(any_capacity(edit rng)) }
+      log.take_any_step(edit rng, log.stream.capacity())
+    }
+
     log.plan([])
     log.flush()
   }

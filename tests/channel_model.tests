@@ -4,7 +4,7 @@
 import random { Rng }
 import seekbuf { Capacity, Device, Error, Fault, Flushing, Offset, Stream }
 import seekbuf/simulated { Pipe, Scripted, Terminal, end_key }
-import ./helpers { any_bytes, any_outcomes, read_after_ending, read_up_to }
+import ./helpers { any_bytes, any_capacity, any_outcomes, read_after_ending, read_up_to }
 
 // A device whose input the test supplies.
 trait Channel: Device {
@@ -303,4 +303,40 @@ test "whenever a stream is ended, the next reader gets what it would have read" 
       end_midway(Terminal.new(), capacity, edit rng, extra_byte: end_key)
     }
   }
+}
+
+fn Exchange.set_capacity(edit self, capacity: Capacity) {
+  @stream.device().scripted.calls.clear()
+  {
+    @stream.set_capacity(capacity)
+    @capacity = capacity
+    expect @stream.device().written == @unsaved
+  } catch error {
+    @note_failure(error)
+  }
+
+  @note_saved()
+  expect @stream.capacity() == @capacity and @stream.position() == @position
+  expect @stream.device().scripted.calls.all(call => call is :write(_, _))
+}
+
+// Changes the buffer's size between steps, and then checks that all the input is still there.
+fn keep_resizing<D: Channel>(take device: D, edit rng: Rng, extra_byte: u8) {
+  var exchange = Exchange.new(device, any_capacity(edit rng), edit rng)
+  for _ in 0..300 {
+    while rng.chance(0.1) { exchange.supply([extra_byte]) }
+    exchange.take_any_step(edit rng)
+    if rng.chance(0.2) { exchange.set_capacity(any_capacity(edit rng)) }
+  }
+
+  exchange.finish_output()
+  exchange.supply("\n")
+  size = exchange.to_read.size + 1
+  expect read_after_ending(take exchange.stream, size) == exchange.to_read
+}
+
+test "changing the buffer's size loses no byte in either direction, and no end" (seed: u64) {
+  var rng = random.new(seed)
+  keep_resizing(Pipe.new(1 + rng.below(100)), edit rng, extra_byte: 'a')
+  keep_resizing(Terminal.new(), edit rng, extra_byte: end_key)
 }

@@ -2,9 +2,9 @@
 // transfers too little or fails.
 
 import random { Rng }
-import seekbuf { Flushing, Stream }
+import seekbuf { Capacity, Flushing, Stream }
 import seekbuf/simulated { File, Outcome, Scripted }
-import ./helpers { any_bytes, any_outcomes, open_file }
+import ./helpers { any_bytes, any_capacity, any_outcomes, open_file }
 
 type PlainFile { bytes: List<u8>, position: Int = 0, pushed: List<u8> = [] }
 
@@ -260,6 +260,36 @@ test "so does a mix that sometimes sets the size" (seed: u64) {
       reach = if rng.chance(0.3) { 2 * capacity } else { 4 }
       size = max(pair.model.position - reach + rng.below(2 * reach), 0)
       if rng.chance(0.15) { pair.set_size(size) }
+      if rng.chance(0.02) { pair.discard_unsaved() }
+      expect pair.stream.position() == pair.model.position
+    }
+
+    pair.plan([])
+    pair.flush()
+  }
+}
+
+fn Pair.set_capacity(edit self, capacity: Capacity) {
+  (calls, before) = (@stream.device().calls.size, @stream.capacity())
+  @stream.set_capacity(capacity) catch _ {
+    expect @stream.capacity() == before
+    return @note_failure()
+  }
+
+  expect @stream.capacity() == capacity and @stream.device().inner.bytes == @model.bytes
+  expect @stream.device().calls[calls..].all(call => call is :write(_, _))
+}
+
+test "so does a mix that sometimes changes the buffer's size" (seed: u64) {
+  var rng = random.new(seed)
+  for flushing in Flushing.all {
+    contents = any_bytes(edit rng, rng.below(200))
+    stream = open_file(contents, any_capacity(edit rng), flushing)
+    var pair = Pair { stream, model: PlainFile { bytes: contents }, flushing }
+    for _ in 0..300 {
+      pair.take_any_step(edit rng, pair.stream.capacity())
+      if rng.chance(0.2) { pair.set_capacity(any_capacity(edit rng)) }
+      if rng.chance(0.02) { pair.set_size(rng.below(200)) }
       if rng.chance(0.02) { pair.discard_unsaved() }
       expect pair.stream.position() == pair.model.position
     }

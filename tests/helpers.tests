@@ -66,6 +66,11 @@ pub fn any_bytes(edit rng: Rng, size: Size) -> List<u8> {
   List.filled_by(size, _ => "abcde\n"[rng.below(6)])
 }
 
+// Most are small, so that steps often reach past them.
+pub fn any_capacity(edit rng: Rng) -> Capacity {
+  1 + rng.below(if rng.chance(0.8) { 8 } else { 200 })
+}
+
 pub fn any_outcomes(edit rng: Rng) -> List<Outcome> {
   List.filled_by(rng.below(8), _ => match rng.below(5) {
     0 => Outcome.fault(:io_error)

@@ -4,7 +4,7 @@
 import random { Rng }
 import seekbuf { Device, Flushing, Stream, Tied, untie }
 import seekbuf/simulated { File, Pipe, Scripted, Terminal }
-import ./helpers { any_bytes, any_outcomes }
+import ./helpers { any_bytes, any_capacity, any_outcomes }
 
 const input_size = 2000
 
@@ -84,13 +84,28 @@ fn Dialog.take_any_step(edit self, edit rng: Rng) {
   expect @stream.device().output.device().inner.screen == @prompts[..shown_size]
 }
 
-fn converse<D: Device>(take device: D, take to_read: List<u8>, edit rng: Rng) {
+// The input has nothing to save, so changing its buffer can't fail, and leaves the output alone.
+fn Dialog.change_a_buffer(edit self, edit rng: Rng) {
+  capacity = any_capacity(edit rng)
+  if rng.chance(0.5) {
+    return @stream.device().output.set_capacity(capacity) catch _ {}
+  }
+
+  @stream.device().output.device().calls.clear()
+  @stream.set_capacity(capacity)
+  expect @stream.device().output.device().calls.is_empty()
+}
+
+fn converse<D: Device>(take device: D, take to_read: List<u8>, edit rng: Rng, is_resizing: Bool) {
   capacities = [1, 2, 3, 8, 32, 300]
   flushing = Flushing.all[rng.below(2)]
   output = Stream.new(Scripted.new(Terminal.new()), capacities[rng.below(6)], flushing)
   input = Stream.new(Scripted.new(device), capacities[rng.below(6)])
   var dialog = Dialog { stream: input.tie(output), to_read }
-  for _ in 0..200 { dialog.take_any_step(edit rng) }
+  for _ in 0..200 {
+    if is_resizing and rng.chance(0.2) { dialog.change_a_buffer(edit rng) }
+    dialog.take_any_step(edit rng)
+  }
 
   var (reader, writer) = untie(take dialog.stream)
   reader.device().plan_next([])
@@ -101,11 +116,14 @@ fn converse<D: Device>(take device: D, take to_read: List<u8>, edit rng: Rng) {
 }
 
 test "whatever fails, every prompt is shown once, and before the input is asked" (seed: u64) {
-  var rng = random.new(seed), pipe = Pipe.new(), terminal = Terminal.new()
-  text = any_bytes(edit rng, input_size)
-  pipe.send(text)
-  terminal.type_keys(text)
-  converse(pipe, text, edit rng)
-  converse(terminal, text, edit rng)
-  converse(File.new(text), text, edit rng)
+  var rng = random.new(seed)
+  for is_resizing in [false, true] {
+    var pipe = Pipe.new(), terminal = Terminal.new()
+    text = any_bytes(edit rng, input_size)
+    pipe.send(text)
+    terminal.type_keys(text)
+    converse(pipe, text, edit rng, is_resizing)
+    converse(terminal, text, edit rng, is_resizing)
+    converse(File.new(text), text, edit rng, is_resizing)
+  }
 }
