@@ -333,6 +333,7 @@ fn Stream.receive(edit self, edit into: [u8]) -> Size fails Fault {
     return @fetch(edit into)
   }
 
+  if @has_old_input { (@pushback, @has_old_input) = (ByteQueue.new(), false) }  // It's all read.
   if @has_pending_end { return 0 }
   count = @fetch_after_output(edit into)
   @has_pending_end = count == 0

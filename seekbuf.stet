@@ -49,6 +49,10 @@ pub unique type Stream<D: Device> {
   // to match the file.
   pushback: ByteQueue,
 
+  // The pushback usually keeps its memory for the next time. But what it takes over from a buffer
+  // that was replaced may be far more than the stream will need again.
+  has_old_input: Bool = false,
+
   // On a file that's appended to, unsaved bytes have no offset yet. So they wait in the backlog,
   // and the window is only for reading.
   is_appending: Bool,
@@ -121,6 +125,7 @@ pub fn Stream.set_capacity(edit self, capacity: Capacity) fails Error {
 
   // The side lists are replaced too, since each may have grown as large as the old buffer.
   @pushback = ByteQueue.of(@pushback.waiting() + held)
+  @has_old_input = not @pushback.is_empty()
   @backlog = ByteQueue.new()
   @window.advance(held.size)
   @window.resize(capacity)

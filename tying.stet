@@ -47,6 +47,7 @@ pub fn Stream.tie<D: Device, O: Device>(take self, take output: Stream<O>) -> St
     window,
     read_ahead,
     pushback,
+    has_old_input,
     is_appending,
     backlog,
     flush_byte,
@@ -58,6 +59,7 @@ pub fn Stream.tie<D: Device, O: Device>(take self, take output: Stream<O>) -> St
     window,
     read_ahead,
     pushback,
+    has_old_input,
     is_appending,
     backlog,
     flush_byte,
@@ -76,6 +78,7 @@ pub fn untie<I: Device, O: Device>(take tied: Stream<Tied<I, O>>) -> (Stream<I>,
     window,
     read_ahead,
     pushback,
+    has_old_input,
     is_appending,
     backlog,
     flush_byte,
@@ -89,6 +92,7 @@ pub fn untie<I: Device, O: Device>(take tied: Stream<Tied<I, O>>) -> (Stream<I>,
       window,
       read_ahead,
       pushback,
+      has_old_input,
       is_appending,
       backlog,
       flush_byte,
