@@ -66,7 +66,7 @@
   That includes buffered bytes that were peeked at, or pushed back just as they were read, so the
   next read gets them from the device.
 - On a pipe or a terminal, the input that's held at that change moves to a side list of just its
-  size. That memory is given back by the first read or peek that goes past it.
+  size. That memory is given back once it has all been read.
 - After that change, loads are a whole buffer again, and earlier jumps and steps back don't count.
 - A pipe or a terminal refuses every seek, and every size that's set, with `:not_seekable`. Its
   position counts the bytes read and written.

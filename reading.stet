@@ -333,7 +333,6 @@ fn Stream.receive(edit self, edit into: [u8]) -> Size fails Fault {
     return @fetch(edit into)
   }
 
-  if @has_old_input { (@pushback, @has_old_input) = (ByteQueue.new(), false) }  // It's all read.
   if @has_pending_end { return 0 }
   count = @fetch_after_output(edit into)
   @has_pending_end = count == 0
@@ -435,7 +434,15 @@ fn Stream.use_up(edit self, count: Size) {
 
   claim @position() == (old self).position() + count
 
-  if not @pushback.is_empty() { return @pushback.advance(count) }
-  @window.advance(count)
-  @window.open_fast_reads()
+  if @pushback.is_empty() {
+    @window.advance(count)
+    @window.open_fast_reads()
+  } else {
+    @pushback.advance(count)
+    if @has_old_input { @free_pushback_if_read() }
+  }
+}
+
+fn Stream.free_pushback_if_read(edit self) {
+  if @pushback.is_empty() { (@pushback, @has_old_input) = (ByteQueue.new(), false) }
 }

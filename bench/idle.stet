@@ -42,7 +42,6 @@ fn open_idle(use: Use, edit bytes: [u8]) -> Stream<Endless> {
   if use is :converse_on_pipe { _ = stream.read(edit bytes) }
   stream.set_capacity(small)
   if use is :read_pipe_afterward { _ = stream.read(edit bytes) }
-  _ = stream.read_byte()
   stream
 }
 
