@@ -243,6 +243,77 @@ pub fn flush_after_cut<D: Device>(edit stream: Stream<D>, cut: Size) fails Error
   stream.flush()
 }
 
+// However often a change of the buffer's size fails, retrying it leaves the device with just the
+// bytes that were written, and the stream with the same ones to read.
+pub fn retry_until_changed<D: Device>(
+  edit stream: Stream<D>,
+  capacity: Capacity,
+  max_tries: Size,
+) -> Bool {
+  spec before = (old stream).view()
+  claim stream.view().is_same_as(before)
+  claim if result and before.kind is not :unknown {
+    stream.device().view().contents == before.contents
+  }
+
+  for _ in 0..max_tries {
+    invariant stream.view().is_same_as(before)
+
+    stream.set_capacity(capacity) catch _ { continue }
+    return true
+  }
+
+  false
+}
+
+// This and the next two name no view.
+// What's written before and after a change reaches the file once, even if the first try fails.
+pub fn write_across_change(
+  capacity: Capacity,
+  new_capacity: Capacity,
+  flushing: Flushing,
+  mode: Mode,
+  plan: [Outcome],
+  first: [u8],
+  second: [u8],
+) -> File fails Error {
+  claim if succeeds { result.bytes == first + second }
+
+  var stream = Stream.new(Scripted.new(File.new()), capacity, flushing, mode)
+  stream.device().plan_next(plan)
+  stream.write(first)
+  stream.set_capacity(new_capacity) catch _ { stream.set_capacity(new_capacity) }
+  stream.write(second)
+  stream.flush()
+  stream.into_parts().device.inner
+}
+
+// A change doesn't lose the input that was read ahead from a pipe.
+pub fn read_across_change(
+  input: [u8],
+  capacity: Capacity,
+  new_capacity: Capacity,
+  plan: [Outcome],
+) -> u8? fails Error {
+  claim if succeeds { result == input.get(1) }
+
+  var pipe = Pipe.new()
+  pipe.send(input)
+  var stream = Stream.new(Scripted.new(pipe), capacity)
+  stream.device().plan_next(plan)
+  _ = stream.read_byte()
+  stream.set_capacity(new_capacity)
+  stream.read_byte()
+}
+
+// Changing a tied input's buffer neither flushes nor changes its output.
+pub fn change_tied_input<D: Device, O: Device>(edit stream: Stream<Tied<D, O>>, capacity: Capacity)
+    fails Error {
+  claim identical(stream.device().output, old stream.device().output)
+
+  stream.set_capacity(capacity)
+}
+
 pub type Call =
   | read_byte
   | read
@@ -253,6 +324,7 @@ pub type Call =
   | write_byte
   | write
   | flush
+  | set_capacity(Capacity)
 
 fn make_call<D: Device>(edit stream: Stream<D>, call: Call, edit bytes: List<u8>, byte: u8)
     fails Error {
@@ -266,6 +338,7 @@ fn make_call<D: Device>(edit stream: Stream<D>, call: Call, edit bytes: List<u8>
     :write_byte => stream.write_byte(byte)
     :write => stream.write(bytes)
     :flush => stream.flush()
+    :set_capacity(capacity) => stream.set_capacity(capacity)
   }
 }
 

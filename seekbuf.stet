@@ -118,6 +118,13 @@ pub fn Stream.capacity(self) -> Capacity { @window.capacity() }
 // Flushes, and then replaces the buffer with an empty one, even if the size is the same. What's
 // left to read stays. If the flush fails, the buffer keeps its size, and you can call this again.
 pub fn Stream.set_capacity(edit self, capacity: Capacity) fails Error {
+  claim @view().is_same_as((old self).view()) and @position() == (old self).position()
+  claim @capacity() == if succeeds { capacity } else { (old self).capacity() }
+  claim succeeds == (@unsaved_size() == 0)
+  claim if succeeds { @is_saved() and @window.is_blank() }
+  claim if (old self).unsaved_size() == 0 { succeeds and identical(@device, old @device) }
+  claim @has_pending_end == old @has_pending_end
+
   @flush()
 
   // Only a file can give again what was read ahead.
