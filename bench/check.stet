@@ -126,6 +126,24 @@ fn check_cutting(bytes: [u8]) {
   check("cutting", seen[..half] == bytes[..half] and seen[half..].all(byte => byte == 0))
 }
 
+// Copies a pipe to a file. Both buffers start as large as the input, and change with every piece.
+fn check_changing_buffers(bytes: [u8]) {
+  var pipe = Pipe.new(), rng = random.new(1), piece = List.filled(1 << 20, u8(0))
+  pipe.send(bytes)
+  pipe.close()
+  var input = Stream.new(pipe, bytes.size), output = Stream.new(File.new(), bytes.size)
+  while input.read_byte() is some(byte) {
+    output.write_byte(byte)
+    input.set_capacity(1 << rng.below(27))
+    output.set_capacity(1 << rng.below(27))
+    count = input.read(edit piece)
+    output.write(piece[..count])
+  }
+
+  output.flush()
+  check("changing_buffers", output.device().bytes == bytes)
+}
+
 fn main() {
   var inputs = Inputs.new()
   check_text_jobs(edit inputs)
@@ -133,4 +151,5 @@ fn main() {
   check_prompts()
   check_handing_on(inputs.records.device().bytes)
   check_cutting(inputs.records.device().bytes)
+  check_changing_buffers(inputs.records.device().bytes)
 }
