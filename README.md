@@ -56,13 +56,22 @@ A transfer that's at least as large as the buffer goes directly to or from your 
 device stops short, a remainder that's smaller than the buffer goes through the buffer.
 
 A call fails with `Error { fault, transferred }`. It did its job for the first `transferred` bytes,
-so to retry `write(bytes)`, write `bytes[error.transferred..]`. To retry `write_byte` or `flush`,
-call it again. To retry `read_until`, pass the same list, and take `transferred` off `max_bytes`.
-The retry counts only its own bytes, so it may return 0 with an unfinished last line in the list.
+so to retry `write(bytes)`, write `bytes[error.transferred..]`. To retry `write_byte`, `flush` or
+`set_capacity`, call it again. To retry `read_until`, pass the same list, and take `transferred` off
+`max_bytes`. The retry counts only its own bytes, so it may return 0 with an unfinished last line in
+the list.
 
 **If you drive a filter through two pipes, don't tie them.** Tied output that would block fails the
 read, even when input is waiting. So once both pipes are full, you and the filter would each wait
 for the other. Keep the two streams apart, and read whenever a write or a flush would block.
+
+## Changing the buffer's size
+`set_capacity` takes any size that `Stream.new` does, and gives the old buffer's memory back. If
+its flush fails, so does the change, and the buffer keeps its size. It makes no other device call.
+
+The position, flushing by line, appending and any tie stay, and so does what's left to read. What
+was read ahead from a file is loaded again. A pipe or a terminal can't give it again, so it waits
+beside the new buffer, as pushed-back bytes do, and that memory is given back once you've read it.
 
 ## Keeping a log
 With `mode: :append`, bytes go at the file's end as it is when they're saved, so they never replace
@@ -192,6 +201,10 @@ proved.stet has the claims that take several calls.
 - **`set_size`** leaves exactly the bytes before the cut, saved or not, and then zeros. Those are
   all that's left to read or save, and the position stays. If it fails, the stream has the same
   bytes as before. A bad size, a negative position or a pipe is refused, with no change at all.
+- **`set_capacity`** keeps the position, what's been written and what's left to read, even if it
+  fails. It succeeds exactly when it leaves nothing unsaved, and the buffer is then empty and of the
+  new size. Otherwise it keeps its size. So retrying puts each byte on the device once. With nothing
+  unsaved, it succeeds and leaves the device alone. On a tied input, it never changes the output.
 - **Peeks** show the next bytes and leave them there. **Pushed-back bytes** are the next to be read,
   even if `discard_unsaved` follows the push, and never change the file.
 - **`seek` and `seek_by`** succeed exactly when the device can seek and the offset is from 0 to
@@ -215,10 +228,10 @@ Where the proofs stop:
 - They assume that nobody changes the device behind the stream's back. Sending more to an open
   `Pipe`, or adding to a `File` that's appended to, is proved harmless. Typing, receiving or closing
   between calls is only tested, as is another writer who adds to a file in the middle of a call.
-- On a scripted file or pipe, from a position of 0 to 2^59, a read, peek, write or flush only fails
-  if a transfer failed or stalled. On other devices that's only tested, as is which fault it gives,
-  and when `size` and `seek_from_end` fail. `set_size` is proved to succeed on a `File` that has
-  room, from such a position, if nothing is waiting to be appended.
+- On a scripted file or pipe, from a position of 0 to 2^59, a read, peek, write, flush or
+  `set_capacity` only fails if a transfer failed or stalled. On other devices that's only tested, as
+  is which fault it gives, and when `size` and `seek_from_end` fail. `set_size` is proved to succeed
+  on a `File` that has room, from such a position, if nothing is waiting to be appended.
 - The claims on large transfers go by a record that the buffer keeps for the proofs. That the
   device's call is as large as the record says is only tested.
 
@@ -229,16 +242,19 @@ Where the proofs stop:
 - That small reads and writes are buffered at all, and cost a device call or two for each buffer.
 - That an appending write isn't split between device calls, and that a read saves before it asks.
 - That `set_size` is one device call, and that a device with only four functions still works.
-- How loads follow a reader who jumps or works backward.
+- How loads follow a reader who jumps or works backward, and that `set_capacity` starts them afresh.
+- That `set_capacity` makes only a flush's device calls, and gives memory back. test/idle_memory.sh
+  keeps 2,000 streams open that each began with 1 MB, and they take about 4 MB in all.
 - That a stream on a pipe or a terminal sends its own output before it reads.
 
 Random mixes of calls, with short transfers and failures, are also compared with a plain file, with
 the two ends of a pipe and of a terminal, and with the screen of a tie. On a pipe or a terminal, some
 end the stream midway, and check what the next reader gets. On a file, some set its size, and some
-append while other writers get in before any device call. test/full_load.sh runs the benchmark's
-jobs at full size, in about 1.2 GB. It compares each byte of the files and screens that they write,
-and sums of what they read, with answers from plain lists. It also hands on a pipe with 64 MB of
-held input, and cuts a file of that size after peeking at all of it.
+append while other writers get in before any device call. On each device, some keep changing the
+buffer's size. test/full_load.sh runs the benchmark's jobs at full size, in about 1.2 GB. It
+compares each byte of the files and screens that they write, and sums of what they read, with
+answers from plain lists. It also hands on a pipe with 64 MB of held input, copies one while both
+buffers change size, and cuts a file of that size after peeking at all of it.
 
 ## What's checked at run time
 A stream panics if its device reports more bytes than it was asked to move, and `into_parts` does
