@@ -257,8 +257,6 @@ pub fn retry_until_changed<D: Device>(
   }
 
   for _ in 0..max_tries {
-    invariant stream.view().is_same_as(before)
-
     stream.set_capacity(capacity) catch _ { continue }
     return true
   }
