@@ -186,9 +186,9 @@ package.counts guides how the compiler lays out the code, and changes no answer.
 code, renew it with `stet build bench/mix.stet -o tmp/mix --profile --for-package -- tmp/mix 1`.
 
 ## What's proved
-model.stet says what reading and writing mean with no buffer, and each call's claims use its terms.
-They're proved for any capacity, with a short transfer or a failure possible at any device call.
-proved.stet has the claims that take several calls.
+These rules are proved for any size of buffer, even if any device call stops short or fails. Each
+call's claims are beside its code, and those that take several calls are in proved.stet. They use
+the terms of model.stet, which says what reading and writing mean with no buffer.
 - **Reads** of every kind give the next bytes, once and in order, and move the position by as many,
   even if they fail. They see unsaved writes, and don't change what a file will hold. On a file or
   a pipe, none reports an end before the input's real one.
@@ -202,38 +202,43 @@ proved.stet has the claims that take several calls.
   all that's left to read or save, and the position stays. If it fails, the stream has the same
   bytes as before. A bad size, a negative position or a pipe is refused, with no change at all.
 - **`set_capacity`** keeps the position, what's been written and what's left to read, even if it
-  fails. It succeeds exactly when it leaves nothing unsaved, and the buffer is then empty and of the
-  new size. Otherwise it keeps its size. So retrying puts each byte on the device once. With nothing
-  unsaved, it succeeds and leaves the device alone. On a tied input, it never changes the output.
+  fails, so retrying puts each byte on the device once. If it succeeds, nothing is unsaved, and the
+  buffer is empty and of the new size. If it fails, some bytes are still unsaved, and the buffer
+  keeps its size. With nothing to save, it leaves the device alone. On a tied input, it never
+  changes the output.
 - **Peeks** show the next bytes and leave them there. **Pushed-back bytes** are the next to be read,
   even if `discard_unsaved` follows the push, and never change the file.
 - **`seek` and `seek_by`** succeed exactly when the device can seek and the offset is from 0 to
   2^56. They land there or change nothing. `size` and `seek_from_end` count the unsaved bytes.
-- **The device is left alone** by `seek` and `seek_by`, and by a `read` or a `peek` of bytes that
-  are in the buffer.
+- **The device is left alone** by `seek` and `seek_by`, and by a read or a peek of bytes that are in
+  the buffer. That isn't proved of `read_until`.
 - **A write to a pipe or a terminal** keeps all of the input, including what was read ahead.
 - **Ending a stream** leaves the device as it is. On a pipe or a terminal, the bytes that you get
   back and then the device's are exactly those that were left to read, and a new stream that has
   them pushed back has the same bytes to read. A file gives back no bytes and no end.
-- **When flushing by line,** a write that returns has saved everything up to its last line break.
-- **A large write** that succeeds has started with a direct transfer of all of your bytes. So has a
-  `read` that needed a buffer's worth or more from the device, and got some of it.
+- **When flushing by line,** a write that succeeds has saved everything up to its last line break.
+- **Large transfers start directly.** If a write of a buffer's worth or more succeeds, the device
+  was offered all of it straight from your memory. If a `read` needs that much from the device, and
+  succeeds with some of it, the device was asked to put it all straight into your memory.
 - **A tied input's** device is only read once all of the tied output is on its own device.
 - **No index or sum can panic,** and every loop ends if the device's calls do.
 
 Where the proofs stop:
-- What they say of bytes and lines holds for a device that gives a `view`, and proves the claims in
-  device.stet. `File`, `Pipe` and `Terminal` do, and `Scripted` and `Tied` pass their input's on.
-  Your own device needn't, and then only what's said of positions, device calls and panics applies.
-- They assume that nobody changes the device behind the stream's back. Sending more to an open
-  `Pipe`, or adding to a `File` that's appended to, is proved harmless. Typing, receiving or closing
-  between calls is only tested, as is another writer who adds to a file in the middle of a call.
-- On a scripted file or pipe, from a position of 0 to 2^59, a read, peek, write, flush or
-  `set_capacity` only fails if a transfer failed or stalled. On other devices that's only tested, as
-  is which fault it gives, and when `size` and `seek_from_end` fail. `set_size` is proved to succeed
-  on a `File` that has room, from such a position, if nothing is waiting to be appended.
-- The claims on large transfers go by a record that the buffer keeps for the proofs. That the
-  device's call is as large as the record says is only tested.
+- The rules about bytes and lines need a device that gives a `view` of what it holds, and proves the
+  claims in device.stet. `File`, `Pipe` and `Terminal` do, even inside `Scripted` or a tie. If your
+  own device doesn't, only the rules about positions, device calls and panics are proved for it.
+- They assume that nobody changes the device behind the stream's back, with two exceptions. Between
+  calls, the far end may send more to an open `Pipe`, and another writer may add to a `File` that
+  you append to. That writer's bytes may still land in the middle of one of your writes. Typing,
+  receiving and closing between calls are only tested, as is adding to a file during a call.
+- That a call doesn't fail for no reason is only partly proved, for positions from 0 to 2^59. On a
+  scripted file or pipe, a read, peek, write, flush or `set_capacity` only fails if a transfer
+  failed or stalled. `set_size` succeeds on a `File` that has room, if nothing is waiting to be
+  appended. Other devices, `size`, `seek_from_end` and which fault a call gives are only tested.
+- The rule on large transfers goes by the stream's own record of what it hands the device. That the
+  record matches the device's calls is only tested.
+- They say nothing of time or memory. **A buffer that memory can't hold stops the program,** in
+  `Stream.new` or `set_capacity`, so limit any size that comes from your input.
 
 ## What's only tested
 - Where a terminal's ends of input fall, that each is reported once, and its echo.
