@@ -63,3 +63,80 @@ These look deliberate, but each could hurt a user.
 - **Tied output that would block fails every read,** even with input waiting.
 - **Handing a terminal on as the sample does a pipe loses an end of input.** After a peek past
   "a\n" and Ctrl-D, the next stream reads straight on into the next line.
+
+## 2027-01-07, again, at e5801be
+The code hasn't changed, so the bugs above still stand. I looked where that review didn't.
+- I added the package to programs with devices of their own, over a real file and over standard
+  input and output, and tried to release them.
+- 200,000 random runs of 300 calls on a tied terminal matched plain lists. Its output was a
+  terminal, a narrow pipe, a file or a log. The runs had faults, ends of input, discards, untying,
+  handing on and changes of either buffer's size. No byte, end or prompt was lost, repeated or late.
+- I timed sliding peeks, reading and patching backward, binary search, updating a header, filtering
+  a file in place and waiting for a large message, and counted their device calls.
+
+### Bugs, worst first
+1. **A program that writes to a real file through a device of its own can't be released.**
+   - Input: in a new project, add the package as README.md says, and run `stet release` on this.
+     ```stet
+     import io
+     import local/seekbuf { Device, Fault, Offset, Stream }
+
+     unique type Disk { file: io.File }
+
+     Disk is Device {
+       fn is_seekable(self) -> Bool { true }
+
+       fn read(edit self, at: Offset, edit into: [u8]) -> Size {
+         @file.read_at(at, edit into) catch _ { fail Fault.io_error }
+       }
+
+       fn write(edit self, at: Offset, bytes: [u8]) -> Size {
+         @file.write_at(at, bytes) catch _ { fail Fault.io_error }
+         bytes.size
+       }
+
+       fn size(edit self) -> Size {
+         @file.size() catch _ { fail Fault.io_error }
+       }
+     }
+
+     fn main() {
+       var file = Stream.new(Disk { file: io.open_to_write("data.txt") })
+       file.write("hello")
+       file.flush()
+     }
+     ```
+   - Right answer: it's released. README.md says that the package "works over any type that meets
+     its `Device` trait", and rule 13 of NOTES.md that a device with these four functions works. The
+     same program is released with the package as it was at 1d41b63. It fails from bfa3c48, after
+     the ticket on logs, which asked that such a device work "unchanged".
+   - What it did: "release: FAILED: 3 claims aren't proved", at the package's appending.stet:8,
+     appending.stet:52 and writing.stet:138. `stet prove` fails too, though `stet build` works.
+   - It still fails with all six functions, without `unique`, with the file in a `Box`, or if the
+     device holds an `io.File` that it never uses. Inside `Scripted`, it fails at device.stet:49 and
+     65. It's released if it only reads, or if the device holds no `io.File`.
+2. **Filtering a file in place loads a whole buffer for each line.**
+   - Input: a file has 16 MB of the line "0123456789abcd\r\n", and the buffer is 1 MB. To drop the
+     carriage returns, repeat this: seek to the reading offset, `read_until('\n', …)`, seek to the
+     writing offset, and write the line without its "\r".
+   - Right answer: a few seconds at most. The two offsets are less than a buffer apart, and the job
+     takes 3 s with a buffer of 64 bytes and 10 s with none. README.md says that small reads and
+     writes "cost a device call or two for each buffer".
+   - What it did: it took 60 s on a real file. The default buffer shows the same waste: with 1 MB of
+     those lines, the first 8,000 took 14,977 calls, such as `write(119955, 15)`,
+     `read(127968, 8192)`, `write(119970, 15)` and `read(127984, 8192)`.
+3. **Peeking until a large message has arrived takes quadratic time.**
+   - Input: an open pipe has the default buffer. The far end sends 4,096 bytes at a time, and after
+     each piece I `peek` at 64 MB, which fails with `:would_block` until it's all there.
+   - Right answer: well under a second. README.md lets a peek "look ahead, by any distance", and a
+     peek that fails reports no bytes. Retrying `read` in the same way takes 14 ms.
+   - What it did: it took 266 s. For 16 MB it took 18 s, and for 4 MB, 0.9 s.
+
+### For the owner to decide
+- **Handing a file on as the sample does a pipe reads the header again.** With
+  `File.new("header\nbody")` in place of the pipe, the "body" is "header\n". `Parts` has no
+  position, and a new stream starts at 0. That would hit code whose input may be either, such as
+  standard input. README.md doesn't say to carry the position over.
+- **Writes that work backward aren't buffered.** Write 4 MB as 16-byte records from last to first,
+  and peek at a byte after each. Every record costs a write and a load of the whole buffer, so with
+  a buffer of 1 MB the device reads 240 GB, in 12 s.
