@@ -27,6 +27,8 @@
 14. Changing the buffer's size never loses or repeats a byte that I wrote, even if it fails and I
     try again. Nor does it lose any input.
 15. A stream that never changes its buffer's size pays nothing for that, in device calls or time.
+16. The package's claims don't stop my release because of what my device holds, even if it's
+    scripted or tied.
 
 ## Other rules
 - Lending the device is enough. A caller can still read from it, swap another in, or copy one that

@@ -227,6 +227,7 @@ Where the proofs stop:
 - The rules about bytes and lines need a device that gives a `view` of what it holds, and proves the
   claims in device.stet. `File`, `Pipe` and `Terminal` do, even inside `Scripted` or a tie. If your
   own device doesn't, only the rules about positions, device calls and panics are proved for it.
+  Nothing is claimed about a device's other fields, even those that its functions never change.
 - They assume that nobody changes the device behind the stream's back, with two exceptions. Between
   calls, the far end may send more to an open `Pipe`, and another writer may add to a `File` that
   you append to. That writer's bytes may still land in the middle of one of your writes. Typing,
@@ -247,6 +248,8 @@ Where the proofs stop:
 - That small reads and writes are buffered at all, and cost a device call or two for each buffer.
 - That an appending write isn't split between device calls, and that a read saves before it asks.
 - That `set_size` is one device call, and that a device with only four functions still works.
+- That a program whose device holds a real file is released, with no proof from you
+  (test/release.sh), even if it's scripted or on either side of a tie (slow/release_every_call.sh).
 - How loads follow a reader who jumps or works backward, and that `set_capacity` starts them afresh.
 - That `set_capacity` makes only a flush's device calls, and gives memory back. test/idle_memory.sh
   keeps 2,000 streams open that each began with 1 MB, and they take about 4 MB in all.

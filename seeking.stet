@@ -48,6 +48,7 @@ pub fn Stream.size(edit self) -> Offset fails Error {
   claim if succeeds and (old self).view().kind is :file { result == @view().contents.size }
 
   if not @device.is_seekable() { fail Error { fault: :not_seekable } }
+  may_change(edit @device)
   saved_size = @device.size() catch fault { fail Error { fault } }
   max(saved_size + @backlog.size(), @window.unsaved_extent())
 }
@@ -78,6 +79,7 @@ pub fn Stream.set_size(edit self, size: Int) fails Error {
   new_size = Size.of(size) else fail Error { fault: :out_of_range }
   position = Position.of(@position()) else fail Error { fault: :out_of_range }
   if @is_appending { @flush() }
+  may_change(edit @device)
   @device.set_file_size(new_size) catch fault { fail Error { fault } }
   @pushback.clear()
   @window.cut(new_size, position)

@@ -7,7 +7,7 @@ must terminate
 
 import ./byte_queue { ByteQueue }
 import ./model { View }
-import ./seekbuf { Device, Fault, Offset }
+import ./seekbuf { Device, Fault, Offset, may_change }
 
 // A file on a disk that has room for `max_size` bytes.
 pub data File { bytes: List<u8> = [], max_size: Size = 1 << 30 }
@@ -191,6 +191,7 @@ pub fn Scripted.plan_next(edit self, outcomes: [Outcome]) {
 fn Scripted.admit(edit self, call: Call, wanted: Size) -> Size fails Fault {
   claim if succeeds { min(wanted, 1) <= result <= wanted }
 
+  may_change(edit @inner)
   @calls.push(call)
   match @plan.pop_front() else :normal {
     :normal => wanted

@@ -20,18 +20,31 @@ pub Tied<D, O> is Device {
     @wait_for_input(at, edit into)
   }
 
-  fn write(edit self, at: Offset, bytes: [u8]) -> Size { @input.write(at, bytes) }
+  fn write(edit self, at: Offset, bytes: [u8]) -> Size {
+    may_change(edit @input)
+    @input.write(at, bytes)
+  }
 
-  fn size(edit self) -> Size { @input.size() }
+  fn size(edit self) -> Size {
+    may_change(edit @input)
+    @input.size()
+  }
 
-  fn write_at_end(edit self, bytes: [u8]) -> Size { @input.write_at_end(bytes) }
+  fn write_at_end(edit self, bytes: [u8]) -> Size {
+    may_change(edit @input)
+    @input.write_at_end(bytes)
+  }
 
-  fn set_file_size(edit self, size: Size) { @input.set_file_size(size) }
+  fn set_file_size(edit self, size: Size) {
+    may_change(edit @input)
+    @input.set_file_size(size)
+  }
 }
 
 fn Tied.wait_for_input(edit self, at: Offset, edit into: [u8]) -> Size fails Fault {
   proved require @output.unsaved_size() == 0  // Tied output is flushed before input waits.
 
+  may_change(edit @input)
   @input.read(at, edit into)
 }
 

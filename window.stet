@@ -15,7 +15,7 @@ part window_view
 
 import ./model { View, bytes_from, overwritten }
 import ./read_ahead { Miss }
-import ./seekbuf { Capacity, Device, Error, Fault, Offset }
+import ./seekbuf { Capacity, Device, Error, Fault, Offset, may_change }
 import ./short
 
 // No seek goes past 2^56, so it takes an exabyte of transfers to run out of these.
@@ -528,6 +528,7 @@ pub inline fn Window.append_by_line<D: Device>(edit self, edit device: D, bytes:
 fn read_some<D: Device>(edit device: D, at: Offset, edit into: [u8]) -> Size fails Fault {
   claim if succeeds { result <= into.size }
 
+  may_change(edit device)
   count = device.read(at, edit into)
   if count > into.size {
     panic("the device says that it read more than it was asked for")
@@ -539,12 +540,14 @@ fn read_some<D: Device>(edit device: D, at: Offset, edit into: [u8]) -> Size fai
 fn write_some<D: Device>(edit device: D, at: Offset, bytes: [u8]) -> Size fails Fault {
   claim if succeeds { 0 < result <= bytes.size }
 
+  may_change(edit device)
   checked_count(device.write(at, bytes), bytes.size)
 }
 
 pub fn append_some<D: Device>(edit device: D, bytes: [u8]) -> Size fails Fault {
   claim if succeeds { 0 < result <= bytes.size }
 
+  may_change(edit device)
   checked_count(device.write_at_end(bytes), bytes.size)
 }
 
