@@ -188,6 +188,19 @@ pub fn append_and_keep_input<D: Device>(edit stream: Stream<D>, bytes: [u8]) fai
   stream.write(bytes)
 }
 
+// This is how README.md adds a record to a log.
+pub fn add_record<D: Device>(edit log: Stream<D>, record: Str) fails Error {
+  size = log.size()
+  {
+    log.write(record)
+    log.flush()
+  } catch error {
+    log.discard_unsaved()  // Otherwise set_size would try to save them first.
+    log.set_size(size)
+    fail error
+  }
+}
+
 // This and the next name no view either.
 // Whatever another writer adds before a flush, the file keeps every byte, once and in order. This
 // also returns how many of the stream's bytes were saved before the other's.
