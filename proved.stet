@@ -188,8 +188,21 @@ pub fn append_and_keep_input<D: Device>(edit stream: Stream<D>, bytes: [u8]) fai
   stream.write(bytes)
 }
 
-// This is how README.md adds a record to a log.
-pub fn add_record<D: Device>(edit log: Stream<D>, record: Str) fails Error {
+// This is how README.md adds a record to a log. Whatever was unsaved and whatever fails, the log
+// keeps every earlier byte, and gains only the record's. It's left with just part of the record
+// only if the cut fails too.
+pub fn add_record(edit log: Stream<Scripted<File>>, record: Str) fails Error {
+  spec before = (old log).view().contents
+  spec is_log = (old log).appends() and (old log).view().kind is :file
+  claim if is_log {
+    log.view().kind is :file
+      and before.is_prefix_of(log.view().contents)
+      and log.view().contents.is_prefix_of(before + record.bytes)
+  }
+
+  claim if is_log and succeeds { log.device().inner.bytes == before + record.bytes }
+  claim if is_log and fails and Stream.set_size never failed _ { log.view().contents == before }
+
   size = log.size()
   {
     log.write(record)

@@ -5,10 +5,13 @@ import ./tests/helpers { open_log }
 const readme: Str = embed "README.md"
 const proofs: Str = embed "proved.stet"
 
+// Leaves out its heading and its claims.
 fn lines_of_add_record(source: Str) -> List<Text> {
   start = source.find_bytes("fn add_record") else panic("the function is missing")
   (function, _) = source[start..].cut_text("\n}\n")
-  function.lines()[1..].map(line => Text(line))
+  lines = function.lines().filter(line => not line.is_empty())
+  last_claim = lines.find_last_where(line => line.starts_with("  claim")) else 0
+  lines[last_claim + 1..].map(line => Text(line))
 }
 
 test "the sample is the function that's tested here" {
