@@ -29,6 +29,8 @@
 15. A stream that never changes its buffer's size pays nothing for that, in device calls or time.
 16. The package's claims don't stop my release because of what my device holds, even if it's
     scripted or tied.
+17. If adding a record as README.md's sample does fails, every earlier record is still whole, saved
+    or waiting, and the log has no byte that nobody wrote.
 
 ## Other rules
 - Lending the device is enough. A caller can still read from it, swap another in, or copy one that

@@ -81,8 +81,10 @@ another writer's. On a pipe or a terminal it changes nothing. This log recovers 
 import local/seekbuf { Error, Stream }
 import local/seekbuf/simulated { File }
 
-// Adds all of a record, or none of it. If the file has other writers, hold a lock around this.
+// Adds all of a record, or none of it, though part may stay if the cut fails too. If the file has
+// other writers, hold a lock around this.
 fn add_record(edit log: Stream<File>, record: Str) {
+  log.flush()  // Otherwise a failure would discard earlier records along with this one.
   size = log.size()
   {
     log.write(record)
@@ -198,6 +200,9 @@ the terms of model.stet, which says what reading and writing mean with no buffer
 - **An appending stream** only ever adds to its file, except by `set_size`. Its writes keep the
   position and what's left to read. If another writer adds to a `File` between its calls, those
   bytes come before the unsaved ones, which are unchanged.
+- **The sample's `add_record`,** on a scripted `File`, keeps every earlier byte of the log, saved or
+  waiting, and adds none but the record's. If it succeeds, all of them are saved. If it fails, none
+  of the record stays, unless the cut failed too.
 - **`set_size`** leaves exactly the bytes before the cut, saved or not, and then zeros. Those are
   all that's left to read or save, and the position stays. If it fails, the stream has the same
   bytes as before. A bad size, a negative position or a pipe is refused, with no change at all.

@@ -203,6 +203,7 @@ pub fn add_record(edit log: Stream<Scripted<File>>, record: Str) fails Error {
   claim if is_log and succeeds { log.device().inner.bytes == before + record.bytes }
   claim if is_log and fails and Stream.set_size never failed _ { log.view().contents == before }
 
+  log.flush()  // Otherwise a failure would discard earlier records along with this one.
   size = log.size()
   {
     log.write(record)
