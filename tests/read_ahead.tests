@@ -119,3 +119,27 @@ test "and it forgets a step back" {
   expect_at(edit stream, 5000, 8)
   expect stream.device().calls == [:read(5000, 1024)]
 }
+
+// How many bytes the device was asked to read and write.
+fn moved_size(calls: [Call]) -> Int {
+  calls.sum(call => if call is :read(_, size) | :write(_, size) { size } else { 0 })
+}
+
+test "filtering a file in place doesn't load a whole buffer for each line" {
+  set_time_limit(120s)
+  text = "0123456789abcd\r\n".bytes.repeat(65_536)
+  var stream = open_file(text, each(8192, 65_536)), read_at = 0, write_at = 0
+  while read_at < text.size {
+    var line = List<u8>()
+    stream.seek(read_at)
+    read_at += stream.read_until('\n', edit line)
+    stream.seek(write_at)
+    stream.write(line.replace("\r", ""))
+    write_at = stream.position()
+  }
+
+  stream.flush()
+  stream.set_size(write_at)
+  expect stream.device().inner.bytes == "0123456789abcd\n".bytes.repeat(65_536)
+  expect moved_size(stream.device().calls) <= 20 * text.size
+}
