@@ -1,5 +1,6 @@
 // How much a stream loads, and from where, as its reader's habits change.
 
+import random
 import seekbuf { Error, Stream }
 import seekbuf/simulated { Call, File, Scripted }
 import ./helpers { open_file, read_up_to }
@@ -142,4 +143,38 @@ test "filtering a file in place doesn't load a whole buffer for each line" {
   stream.set_size(write_at)
   expect stream.device().inner.bytes == "0123456789abcd\n".bytes.repeat(65_536)
   expect moved_size(stream.device().calls) <= 20 * text.size
+}
+
+fn read_a_little(edit stream: Stream<Scripted<File>>, way: Size, size: Size) {
+  var into = List.filled(size, u8(0))
+  match way {
+    0 => _ = stream.read(edit into)
+    1 => _ = stream.read_some(edit into)
+    2 => _ = stream.peek(edit into)
+    3 => _ = stream.read_until('\n', edit into, max_bytes: size)
+    else => for _ in 0..size { _ = stream.read_byte() }
+  }
+}
+
+// The reader creeps forward or backward, or jumps about. Before each read it writes close by,
+// which may or may not take the buffer away. Either way, it can't go on loading what it won't read.
+test "loads that keep going mostly unread don't stay large" (seed: u64) {
+  (large, rounds) = (16_384, 500)
+  var rng = random.new(seed), zeros = List.filled(20 * large, u8(0))
+  var stream = open_file(zeros, large), offset = 6 * large
+  (size, way) = (1 + rng.below(16), rng.below(5))
+  stride = each(size, -size, 5 * large)
+  gap = each(-size, size, rng.below(2 * large), -rng.below(2 * large))
+  for _ in 0..rounds {
+    offset = (offset + stride) % (13 * large)
+    stream.seek(3 * large + offset + gap)
+    stream.write(zeros[..size])
+    stream.seek(3 * large + offset)
+    read_a_little(edit stream, way, size)
+  }
+
+  // It takes some whole buffers to find out, and then no load should be more than a small part of
+  // one.
+  loads = stream.device().calls.filter(call => call is :read(_, _))
+  expect moved_size(loads) <= 64 * large + rounds * large / 32
 }
