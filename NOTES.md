@@ -31,6 +31,8 @@
     scripted or tied.
 17. If adding a record as README.md's sample does fails, every earlier record is still whole, saved
     or waiting, and the log has no byte that nobody wrote.
+18. Loads that keep going mostly unread don't stay large, within the limits that README.md gives.
+    That costs no device call when I read in order or backward, or patch records or chunks in turn.
 
 ## Other rules
 - Lending the device is enough. A caller can still read from it, swap another in, or copy one that
@@ -41,6 +43,9 @@
   Those count as unsaved, even once a cut has taken the second write.
 - A read loads a whole buffer, until the reader has jumped far 16 times in a row. Then loads halve,
   down to 64 bytes or what the read asks for. They double each time that the reader stays near.
+- Loads from a file also halve once 16 in a row have gone mostly unread, even for a reader who works
+  backward, and double after each that hasn't. Only the bytes beyond what the read asked for count.
+  A load that's followed by a far jump counts toward the rule above, and not this one.
 - When the reader steps back out of the buffer twice in a row, by at most half its size, the load
   starts before the position. `read_some` always loads from the position.
 - A read that has to move the buffer saves it first, so it can fail with a write's fault.

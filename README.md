@@ -65,6 +65,19 @@ the list.
 read, even when input is waiting. So once both pipes are full, you and the filter would each wait
 for the other. Keep the two streams apart, and read whenever a write or a flush would block.
 
+## How much a read loads
+A stream can't know where you'll go next, so it goes by one rule: **loads that keep going mostly
+unread don't stay large.** After 16 in a row, they halve, down to 64 bytes, and they double after
+one that you get halfway through. So filtering a file in place, where each write takes the buffer
+away from the reader, wastes about 32 buffers' worth and then little more.
+
+The rule has limits:
+- It goes by where you've been, so bytes that you skip count as read. If you get halfway through
+  one load in 16, or often jump to within two buffers of the last, loads stay large.
+- It only saves bytes. Going back and forth between two places that the buffer doesn't hold together
+  still costs a device call for each visit, and loads that have shrunk take a few calls to grow.
+  To filter faster, read and write many lines at a time.
+
 ## Changing the buffer's size
 `set_capacity` takes any size that `Stream.new` does, and gives the old buffer's memory back. If
 its flush fails, so does the change, and the buffer keeps its size. It makes no other device call.
@@ -255,7 +268,8 @@ Where the proofs stop:
 - That `set_size` is one device call, and that a device with only four functions still works.
 - That a program whose device holds a real file is released, with no proof from you
   (test/release.sh), even if it's scripted or on either side of a tie (slow/release_every_call.sh).
-- How loads follow a reader who jumps or works backward, and that `set_capacity` starts them afresh.
+- How loads follow a reader who jumps, works backward or leaves them unread, and that `set_capacity`
+  starts them afresh.
 - That `set_capacity` makes only a flush's device calls, and gives memory back. test/idle_memory.sh
   keeps 2,000 streams open that each began with 1 MB, and they take about 4 MB in all.
 - That a stream on a pipe or a terminal sends its own output before it reads.

@@ -298,7 +298,10 @@ fn Stream.look_and_receive(edit self, edit into: [u8]) -> Size fails Fault {
   is_going_back = @read_ahead.last_miss is :behind and @window.miss() is :behind
   if is_going_back and into.size < capacity and @pushback.is_empty() {
     if @is_appending { @save_backlog() }
-    @window.load_behind(edit @device, max(into.size, capacity / 8))  // It may read on a little.
+    size = max(min(@read_ahead.size_behind(), capacity), into.size)
+    ahead = max(into.size, size / 8)  // It may read on a little.
+    @window.load_behind(edit @device, size, ahead)
+    @read_ahead.note_load(@window.position(), behind: size - ahead, ahead: ahead - into.size)
   }
 
   @receive(edit into)
@@ -359,13 +362,20 @@ fn Stream.fetch(edit self, edit into: [u8]) -> Size fails Fault {
   claim if succeeds and into.size >= @capacity() { @has_gone_directly(old self, into.size) }
   claim (old @window.direct_sizes).is_prefix_of(@window.direct_sizes)
 
-  if into.size >= @window.capacity() { return @window.read_directly(edit @device, edit into) }
-  @read_ahead.note(@window.miss(), @window.capacity())
-  @make_room()
-  @window.load(edit @device, max(@read_ahead.size, into.size))
+  if into.size >= @window.capacity() {
+    @read_ahead.note_position(@window.position())
+    return @window.read_directly(edit @device, edit into)
+  }
 
-  // What's read is often patched.
-  if @device.is_seekable() and not @is_appending { @window.open_fast_writes() }
+  @read_ahead.note_miss(@window.miss())
+  @make_room()
+  @window.load(edit @device, max(@read_ahead.size(), into.size))
+  if @device.is_seekable() {
+    ahead = max(@window.ahead().size - into.size, 0)
+    @read_ahead.note_load(@window.position(), behind: 0, ahead)
+    if not @is_appending { @window.open_fast_writes() }  // What's read is often patched.
+  }
+
   @copy_ready(edit into)
 }
 

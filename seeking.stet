@@ -90,6 +90,7 @@ fn Stream.seek_from(edit self, base: Int, distance: Int) fails Error {
 }
 
 fn Stream.move_to(edit self, position: Position) {
+  @read_ahead.note_position(@window.position())
   @pushback.clear()
   @window.move_to(position)
 }

@@ -265,18 +265,19 @@ pub fn Window.load<D: Device>(edit self, edit device: D, size: Size) fails Fault
   @settled_end = end + read_some(edit device, @start + end, edit @bytes[end..limit])
 }
 
-// Moves the window so that it has room for `ahead` bytes after the position, and loads all of it.
-pub fn Window.load_behind<D: Device>(edit self, edit device: D, ahead: Size) fails Fault {
-  require ahead <= @bytes.size
+// Moves the window, and loads `size` bytes, of which at least `ahead` are after the position.
+pub fn Window.load_behind<D: Device>(edit self, edit device: D, size: Size, ahead: Size)
+    fails Fault {
+  require ahead <= size <= @bytes.size
   spec before = (old self).view((old device).view())
   claim if before.kind is :file { @view(device.view()) == before }
   claim @position() == (old self).position()
 
   @save(edit device)
   position = to_position(@position())
-  @move_to(max(position + ahead - @bytes.size, 0))
+  @move_to(max(position + ahead - size, 0))
   @slide()
-  @load(edit device, @bytes.size) catch fault {
+  @load(edit device, size) catch fault {
     @move_to(position)
     fail fault
   }

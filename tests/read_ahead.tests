@@ -178,3 +178,33 @@ test "loads that keep going mostly unread don't stay large" (seed: u64) {
   loads = stream.device().calls.filter(call => call is :read(_, _))
   expect moved_size(loads) <= 64 * large + rounds * large / 32
 }
+
+type Job = read_in_order | read_backward | patch_in_order | patch_backward | patch_chunks
+
+fn calls_for(job: Job, record_size: Size) -> Int {
+  count = 600
+  var record = List.filled(record_size, u8(0))
+  var stream = open_file(if job is :patch_chunks { [] } else { record.repeat(count) }, capacity)
+  for step in 0..count {
+    at = record_size * if job is :read_backward | :patch_backward { count - 1 - step } else { step }
+    stream.seek(at)
+    if job is :patch_chunks {
+      stream.write(record)
+      stream.seek(at)
+    }
+
+    _ = stream.read(edit record[..8])
+    if job is :read_in_order | :read_backward { continue }
+    stream.seek(at)
+    stream.write(record[..8])
+  }
+
+  stream.flush()
+  stream.device().calls.size
+}
+
+// Most of these bytes are skipped, but smaller loads would take more calls.
+test "a reader who passes through its loads keeps them large" {
+  expect Job.all.map(job => [24, 300, 700].map(size => calls_for(job, size)))
+    == [[14, 155, 309], [18, 202, 600], [28, 310, 618], [36, 404, 1200], [316, 600, 1200]]
+}
