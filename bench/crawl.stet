@@ -2,7 +2,8 @@
 // test/crawl.sh runs this.
 
 import seekbuf { Stream }
-import seekbuf/simulated { File, Scripted }
+import unix
+import seekbuf/simulated { File, Pipe, Scripted }
 
 const line_count = 1 << 20
 
@@ -10,6 +11,16 @@ data Problem { job: Text, what: Text }
 
 fn check(job: Str, what: Str, is_right: Bool) {
   if not is_right { fail Problem { job, what } }
+}
+
+// Unlike the clock, this doesn't count the time that other programs take.
+fn cpu_time() -> Duration {
+  :ok(user, system, _) = Process.resource_usage() else panic("the CPU time is unknown")
+  1us * (user + system)
+}
+
+fn check_time(job: Str, start: Duration, limit: Duration) {
+  check(job, "it took over {limit}", cpu_time() - start <= limit)
 }
 
 fn filter_in_place() {
@@ -38,4 +49,33 @@ fn filter_in_place() {
   Console.print("filter_in_place: the device moved {moved >> 20} MB")
 }
 
-fn main() { filter_in_place() }
+// Each of these is 16 bytes.
+fn numbered_lines(count: Size) -> List<u8> {
+  var lines = List<u8>()
+  for number in 0..count { lines.extend("{number.zero_pad(15)}\n") }
+  lines
+}
+
+fn change_for_each_line() {
+  var pipe = Pipe.new(), lines = numbered_lines(line_count), line = List<u8>()
+  start = cpu_time()
+  pipe.send(lines)
+  pipe.close()
+  var stream = Stream.new(pipe, 16 << 20)
+  for number in 0..line_count {
+    line.clear()
+    _ = stream.read_until('\n', edit line)
+    check("change_for_each_line", "a line is wrong", line == lines[16 * number..][..16])
+    stream.set_capacity(64 << (number % 2))
+    if number % 256 == 0 { check_time("change_for_each_line", start, 1s) }
+  }
+
+  check("change_for_each_line", "the end is missing", stream.read_byte() is none)
+  check_time("change_for_each_line", start, 1s)
+  Console.print("change_for_each_line: {cpu_time() - start}")
+}
+
+fn main() {
+  filter_in_place()
+  change_for_each_line()
+}
