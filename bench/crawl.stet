@@ -1,7 +1,8 @@
 // Runs jobs that are quick only if no call repeats earlier work, and checks what they cost.
 // test/crawl.sh runs this.
 
-import seekbuf { Stream }
+import random { Rng }
+import seekbuf { Device, Stream }
 import unix
 import seekbuf/simulated { File, Pipe, Scripted }
 
@@ -75,7 +76,75 @@ fn change_for_each_line() {
   Console.print("change_for_each_line: {cpu_time() - start}")
 }
 
+// Each of these moves only a few bytes.
+type SmallCall =
+  | read_byte
+  | read_some
+  | read_line
+  | peek
+  | unread
+  | unread_and_read
+  | write
+  | flush
+  | discard_unsaved
+  | set_capacity
+
+fn make_call<D: Device>(edit stream: Stream<D>, call: SmallCall, edit rng: Rng) {
+  var few = List.filled(1 + rng.below(16), u8(0))
+  match call {
+    :read_byte => _ = stream.read_byte()
+    :read_some => _ = stream.read_some(edit few)
+    :read_line => _ = stream.read_until('\n', edit few)
+    :peek => _ = stream.peek(edit few)
+    :unread => stream.unread(few)
+    :unread_and_read => {
+      stream.unread(few)
+      _ = stream.read(edit few)
+    }
+    :write => stream.write(few)
+    :flush => stream.flush()
+    :discard_unsaved => stream.discard_unsaved()
+    :set_capacity => stream.set_capacity(1 + rng.below(200))
+  }
+}
+
+type Holding = read_ahead | peeked | pushed_back
+
+// Repeats a few calls, chosen at random. Were any of them to copy the input, it would take seconds.
+fn repeat_calls<D: Device>(take device: D, edit input: [u8], edit rng: Rng) {
+  holding = Holding.all[rng.below(3)]
+  var stream =
+    Stream.new(device, if holding is :read_ahead { input.size } else { 64 }, mode: :append)
+  match holding {
+    :read_ahead => _ = stream.peek_byte()
+    :peeked => _ = stream.peek(edit input)
+    :pushed_back => stream.unread(input)
+  }
+
+  calls = List.filled_by(1 + rng.below(4), _ => SmallCall.all[rng.below(SmallCall.all.size)])
+  start = cpu_time()
+  for round in 0..=8192 {
+    for call in calls { make_call(edit stream, call, edit rng) }
+    if round % 256 == 0 {
+      check_time("{calls} on input that's {holding}", start, 250ms)
+    }
+  }
+}
+
+fn repeat_small_calls() {
+  var rng = random.new(1), input = numbered_lines(1 << 18)
+  for _ in 0..400 {
+    var pipe = Pipe.new(1 << 20)
+    pipe.send(input)
+    repeat_calls(pipe, edit input, edit rng)
+    repeat_calls(File.new(input), edit input, edit rng)
+  }
+
+  Console.print("repeat_small_calls: none is slow")
+}
+
 fn main() {
   filter_in_place()
+  repeat_small_calls()
   change_for_each_line()
 }
