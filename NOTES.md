@@ -1,9 +1,7 @@
 # Notes
 
 ## Open questions
-- A changed buffer "starts empty, and the next read fills it from the device". Should that drop what
-  was pushed back, or read ahead from a pipe or a terminal? It doesn't for now, since those bytes
-  can't be read again (rules 4 and 8). They're read first, and then the device fills the buffer.
+None.
 
 ## Rules that must always hold
 1. Any mix of reads, writes and seeks gives me the bytes and positions of an unbuffered file. If I
@@ -25,7 +23,8 @@
 13. A device that has only `is_seekable`, `read`, `write` and `size` works. If it's a file, a call
     that needs it to append or to set its size fails with `:unsupported`.
 14. Changing the buffer's size never loses or repeats a byte that I wrote, even if it fails and I
-    try again. Nor does it lose any input.
+    try again. Nor does it lose any input: it keeps what I pushed back, what was read ahead from a
+    pipe or a terminal, and an end that's held. Those are read first, and then the device.
 15. A stream that never changes its buffer's size pays nothing for that, in device calls or time.
 16. The package's claims don't stop my release because of what my device holds, even if it's
     scripted or tied.
@@ -75,7 +74,8 @@
   That includes buffered bytes that were peeked at, or pushed back just as they were read, so the
   next read gets them from the device.
 - On a pipe or a terminal, the input that's held at that change moves to a side list of just its
-  size. That memory is given back once it has all been read.
+  size. That memory is given back once it has all been read. Later changes leave it there, unless
+  most of it has been read, so repeating a change costs no more because much input is held.
 - After that change, loads are a whole buffer again, and earlier jumps and steps back don't count.
 - A pipe or a terminal refuses every seek, and every size that's set, with `:not_seekable`. Its
   position counts the bytes read and written.

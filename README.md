@@ -85,6 +85,7 @@ its flush fails, so does the change, and the buffer keeps its size. It makes no 
 The position, flushing by line, appending and any tie stay, and so does what's left to read. What
 was read ahead from a file is loaded again. A pipe or a terminal can't give it again, so it waits
 beside the new buffer, as pushed-back bytes do, and that memory is given back once you've read it.
+Repeating a change doesn't cost more because much input is held.
 
 ## Keeping a log
 With `mode: :append`, bytes go at the file's end as it is when they're saved, so they never replace

@@ -11,6 +11,9 @@ pub fn ByteQueue.size(self) -> Size { @bytes.size - @first }
 
 pub fn ByteQueue.is_empty(self) -> Bool { @first == @bytes.size }
 
+// Whether more of its memory is in front of the waiting bytes than they take themselves.
+pub fn ByteQueue.is_mostly_spent(self) -> Bool { @first > @size() }
+
 pub fn ByteQueue.waiting(self) -> [u8] { @bytes[@first..] }
 
 pub fn ByteQueue.advance(edit self, count: Size) {
@@ -45,7 +48,8 @@ pub fn ByteQueue.push_front(edit self, bytes: [u8]) {
   claim @waiting() == bytes + (old self).waiting()
 
   if @first < bytes.size {
-    room = bytes.size + @size()  // Doubling keeps a long run of pushes linear.
+    // Growing by half keeps a long run of pushes linear. Any more would leave it mostly spent.
+    room = bytes.size + @size() / 2
     var grown = List.filled(room, u8(0))
     grown.extend(@bytes[@first..])
     (@bytes, @first) = (grown, room)

@@ -130,8 +130,10 @@ pub fn Stream.set_capacity(edit self, capacity: Capacity) fails Error {
   // Only a file can give again what was read ahead.
   held = if @device.is_seekable() { [] } else { @window.ahead() }
 
-  // The side lists are replaced too, since each may have grown as large as the old buffer.
-  @pushback = ByteQueue.of(@pushback.waiting() + held)
+  // The side lists are replaced too, since each may have grown as large as the old buffer. But what
+  // an earlier change moved is only moved again if that gives most of its memory back.
+  is_settled = @has_old_input and held.is_empty() and not @pushback.is_mostly_spent()
+  if not is_settled { @pushback = ByteQueue.of(@pushback.waiting() + held) }
   @has_old_input = not @pushback.is_empty()
   @backlog = ByteQueue.new()
   @window.advance(held.size)

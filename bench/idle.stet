@@ -32,7 +32,7 @@ Endless is Device {
 }
 
 // Each of these fills the buffer, or one of the lists beside it.
-type Use = read_file | append_to_file | converse_on_pipe | read_pipe_afterward
+type Use = read_file | append_to_file | converse_on_pipe | read_pipe_afterward | change_pipe_again
 
 fn open_idle(use: Use, edit bytes: [u8]) -> Stream<Endless> {
   device = Endless { is_file: use is :read_file | :append_to_file }
@@ -42,6 +42,11 @@ fn open_idle(use: Use, edit bytes: [u8]) -> Stream<Endless> {
   if use is :converse_on_pipe { _ = stream.read(edit bytes) }
   stream.set_capacity(small)
   if use is :read_pipe_afterward { _ = stream.read(edit bytes) }
+  if use is :change_pipe_again {
+    _ = stream.read(edit bytes[small..])
+    stream.set_capacity(small)
+  }
+
   stream
 }
 
