@@ -2,7 +2,7 @@
 // test/crawl.sh runs this.
 
 import random { Rng }
-import seekbuf { Device, Stream }
+import seekbuf { Device, Error, Stream }
 import unix
 import seekbuf/simulated { File, Pipe, Scripted }
 
@@ -76,6 +76,30 @@ fn change_for_each_line() {
   Console.print("change_for_each_line: {cpu_time() - start}")
 }
 
+fn peek_until_it_arrives() {
+  job = "peek_until_it_arrives"
+  message = numbered_lines(4 * line_count)
+  start = cpu_time()
+  var stream = Stream.new(Pipe.new()), seen = List.filled(message.size, u8(0)), failures = 0
+  var count = 0
+  for piece in message.chunks(4096) {
+    stream.device().send(piece)
+    count = stream.peek(edit seen) catch Error { fault: :would_block, transferred: 0 } {
+      failures += 1
+      0
+    }
+
+    check_time(job, start, 2s)
+  }
+
+  check(job, "the last peek is wrong", count == message.size and seen == message)
+  check(job, "an earlier peek is wrong", failures == 16_383 and stream.position() == 0)
+  seen.fill(0)
+  check(job, "the read is wrong", stream.read(edit seen) == message.size and seen == message)
+  check_time(job, start, 2s)
+  Console.print("{job}: {cpu_time() - start}")
+}
+
 // Each of these moves only a few bytes.
 type SmallCall =
   | read_byte
@@ -147,4 +171,5 @@ fn main() {
   filter_in_place()
   repeat_small_calls()
   change_for_each_line()
+  peek_until_it_arrives()
 }
