@@ -106,6 +106,7 @@ type SmallCall =
   | read_some
   | read_line
   | peek
+  | failed_peek
   | unread
   | unread_and_read
   | write
@@ -113,13 +114,24 @@ type SmallCall =
   | discard_unsaved
   | set_capacity
 
-fn make_call<D: Device>(edit stream: Stream<D>, call: SmallCall, edit rng: Rng) {
+fn make_call<D: Device>(
+  edit stream: Stream<Scripted<D>>,
+  call: SmallCall,
+  edit large: [u8],
+  edit rng: Rng,
+) {
   var few = List.filled(1 + rng.below(16), u8(0))
   match call {
     :read_byte => _ = stream.read_byte()
     :read_some => _ = stream.read_some(edit few)
     :read_line => _ = stream.read_until('\n', edit few)
     :peek => _ = stream.peek(edit few)
+    :failed_peek => {
+      stream.flush()
+      stream.device().plan_next([:short(few.size), :fault(:would_block)])
+      _ = stream.peek(edit large) catch Error { fault: :would_block, .. } { return }
+      panic("the peek should have failed")
+    }
     :unread => stream.unread(few)
     :unread_and_read => {
       stream.unread(few)
@@ -132,23 +144,25 @@ fn make_call<D: Device>(edit stream: Stream<D>, call: SmallCall, edit rng: Rng) 
   }
 }
 
+const held_size = 4 << 20
+
 type Holding = read_ahead | peeked | pushed_back
 
 // Repeats a few calls, chosen at random. Were any of them to copy the input, it would take seconds.
-fn repeat_calls<D: Device>(take device: D, edit input: [u8], edit rng: Rng) {
+fn repeat_calls<D: Device>(take device: D, edit large: [u8], edit rng: Rng) {
   holding = Holding.all[rng.below(3)]
-  var stream =
-    Stream.new(device, if holding is :read_ahead { input.size } else { 64 }, mode: :append)
+  capacity = if holding is :read_ahead { held_size } else { 64 }
+  var stream = Stream.new(Scripted.new(device), capacity, mode: :append)
   match holding {
     :read_ahead => _ = stream.peek_byte()
-    :peeked => _ = stream.peek(edit input)
-    :pushed_back => stream.unread(input)
+    :peeked => _ = stream.peek(edit large[..held_size])
+    :pushed_back => stream.unread(large[..held_size])
   }
 
   calls = List.filled_by(1 + rng.below(4), _ => SmallCall.all[rng.below(SmallCall.all.size)])
   start = cpu_time()
   for round in 0..=8192 {
-    for call in calls { make_call(edit stream, call, edit rng) }
+    for call in calls { make_call(edit stream, call, edit large, edit rng) }
     if round % 256 == 0 {
       check_time("{calls} on input that's {holding}", start, 250ms)
     }
@@ -156,12 +170,12 @@ fn repeat_calls<D: Device>(take device: D, edit input: [u8], edit rng: Rng) {
 }
 
 fn repeat_small_calls() {
-  var rng = random.new(1), input = numbered_lines(1 << 18)
+  var rng = random.new(1), input = numbered_lines(2 * held_size / 16), large = copy input
   for _ in 0..400 {
     var pipe = Pipe.new(1 << 20)
     pipe.send(input)
-    repeat_calls(pipe, edit input, edit rng)
-    repeat_calls(File.new(input), edit input, edit rng)
+    repeat_calls(pipe, edit large, edit rng)
+    repeat_calls(File.new(input), edit large, edit rng)
   }
 
   Console.print("repeat_small_calls: none is slow")
