@@ -32,6 +32,8 @@ None.
     or waiting, and the log has no byte that nobody wrote.
 18. Loads that keep going mostly unread don't stay large, within the limits that README.md gives.
     That costs no device call when I read in order or backward, or patch records or chunks in turn.
+19. Repeating a change of the buffer's size costs no more because much input is held, and nor does a
+    peek that fails again, apart from a file's buffered bytes.
 
 ## Other rules
 - Lending the device is enough. A caller can still read from it, swap another in, or copy one that
@@ -75,7 +77,7 @@ None.
   next read gets them from the device.
 - On a pipe or a terminal, the input that's held at that change moves to a side list of just its
   size. That memory is given back once it has all been read. Later changes leave it there, unless
-  most of it has been read, so repeating a change costs no more because much input is held.
+  most of it has been read.
 - After that change, loads are a whole buffer again, and earlier jumps and steps back don't count.
 - A pipe or a terminal refuses every seek, and every size that's set, with `:not_seekable`. Its
   position counts the bytes read and written.

@@ -61,6 +61,10 @@ so to retry `write(bytes)`, write `bytes[error.transferred..]`. To retry `write_
 `max_bytes`. The retry counts only its own bytes, so it may return 0 with an unfinished last line in
 the list.
 
+A peek that fails reports no bytes, and may leave anything in your slice. The stream keeps what has
+arrived, so you can wait for a large message by retrying: each try that fails costs about as much as
+the bytes that are new. On a file, it may also copy what's in the buffer.
+
 **If you drive a filter through two pipes, don't tie them.** Tied output that would block fails the
 read, even when input is waiting. So once both pipes are full, you and the filter would each wait
 for the other. Keep the two streams apart, and read whenever a write or a flush would block.
@@ -273,6 +277,8 @@ Where the proofs stop:
   starts them afresh.
 - That `set_capacity` makes only a flush's device calls, and gives memory back. test/idle_memory.sh
   keeps 2,000 streams open that each began with 1 MB, and they take about 4 MB in all.
+- That filtering in place, changing the buffer's size for each line and retrying a large peek don't
+  crawl, and that no small call costs more because much input is held (test/crawl.sh).
 - That a stream on a pipe or a terminal sends its own output before it reads.
 
 Random mixes of calls, with short transfers and failures, are also compared with a plain file, with

@@ -152,7 +152,7 @@ fn Stream.peek_byte_slowly(edit self) -> u8? fails Error {
 }
 
 // Like `read`, but the bytes are still there to be read, even if it fails. `into` may be larger
-// than the buffer.
+// than the buffer. If it fails, `into` may hold anything.
 pub fn Stream.peek(edit self, edit into: [u8]) -> Size fails Error {
   spec before = (old self).view()
   claim @view().is_same_as(before)
@@ -172,24 +172,77 @@ fn Stream.peek_slowly(edit self, edit into: [u8]) -> Size fails Error {
   claim @position() == (old self).position()
   claim if into.size <= (old self).buffered_size() { succeeds and identical(@device, old @device) }
 
-  pushed_size = @pushback.size()
-  count = @receive_all(edit into) catch error {
-    @undo_read(into[..error.transferred], pushed_size)
-    fail Error { fault: error.fault }
+  if @pushback.is_empty() { return @read_and_undo(edit into) }
+
+  // These are copied last, so that a peek which keeps failing doesn't copy them each time.
+  pushed_size = min(@pushback.size(), into.size)
+  count = if pushed_size < into.size { @peek_past_pushback(edit into[pushed_size..]) } else { 0 }
+  into[..pushed_size].copy_from(@pushback.waiting()[..pushed_size])
+  pushed_size + count
+}
+
+// Peeks at what comes after the pushback, which is set aside meanwhile.
+fn Stream.peek_past_pushback(edit self, edit into: [u8]) -> Size fails Error {
+  spec before = (old self).view()
+  spec pushed = old @pushback.waiting()
+  claim @view().is_same_as(before) and pushed.is_prefix_of(@pushback.waiting())
+  claim if succeeds {
+    result <= into.size and before.starts_with(pushed + into[..result])
   }
 
-  @undo_read(into[..count], pushed_size)
+  claim if succeeds {
+    result == into.size or before.may_end_after(pushed.size + result)
+  }
+
+  claim @position() == (old self).position()
+  claim if into.size <= old @window.ahead().size { succeeds and identical(@device, old @device) }
+
+  set_aside = replace(edit @pushback, ByteQueue.new())
+  had_old_input = replace(edit @has_old_input, false)
+  count = @read_and_undo(edit into) catch error {
+    @restore_pushback(set_aside, had_old_input)
+    fail error
+  }
+
+  @restore_pushback(set_aside, had_old_input)
   count
 }
 
-// Gives back bytes that were just read, of which the first `pushed_size` came from the pushback.
-// The others are a file's own, so the cursor may move back over them even if they're unsaved.
-fn Stream.undo_read(edit self, bytes: [u8], pushed_size: Size) {
+// Whatever has been pushed back since goes after those bytes.
+fn Stream.restore_pushback(edit self, take set_aside: ByteQueue, has_old_input: Bool) {
+  claim @view().has_unread((old self).view(), set_aside.waiting())
+  claim @pushback.waiting() == set_aside.waiting() + old @pushback.waiting()
+
+  @window.close_fast_paths()
+  newer = replace(edit @pushback, set_aside)
+  @pushback.push_back(newer.waiting())
+  @has_old_input = has_old_input
+}
+
+fn Stream.read_and_undo(edit self, edit into: [u8]) -> Size fails Error {
+  spec before = (old self).view()
+  claim @view().is_same_as(before)
+  claim if succeeds { result <= into.size and before.starts_with(into[..result]) }
+  claim if succeeds { result == into.size or before.may_end_after(result) }
+  claim @position() == (old self).position()
+  claim if into.size <= (old self).buffered_size() { succeeds and identical(@device, old @device) }
+
+  count = @receive_all(edit into) catch error {
+    @undo_read(into[..error.transferred])
+    fail Error { fault: error.fault }
+  }
+
+  @undo_read(into[..count])
+  count
+}
+
+// Gives back bytes that were just read, with nothing pushed back before them. So a file's are its
+// own, and the cursor may move back over them even if they're unsaved.
+fn Stream.undo_read(edit self, bytes: [u8]) {
   claim @view().has_unread((old self).view(), bytes)
   claim @position() == (old self).position() - bytes.size
 
-  if not @device.is_seekable() { return @unread(bytes) }
-  @put_back(bytes, max(bytes.size - pushed_size, 0))
+  if @device.is_seekable() { @put_back(bytes, bytes.size) } else { @unread(bytes) }
 }
 
 // Makes this the next byte to be read.

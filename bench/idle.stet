@@ -32,7 +32,13 @@ Endless is Device {
 }
 
 // Each of these fills the buffer, or one of the lists beside it.
-type Use = read_file | append_to_file | converse_on_pipe | read_pipe_afterward | change_pipe_again
+type Use =
+  | read_file
+  | append_to_file
+  | converse_on_pipe
+  | read_pipe_afterward
+  | change_pipe_again
+  | peek_past_held_input
 
 fn open_idle(use: Use, edit bytes: [u8]) -> Stream<Endless> {
   device = Endless { is_file: use is :read_file | :append_to_file }
@@ -45,6 +51,12 @@ fn open_idle(use: Use, edit bytes: [u8]) -> Stream<Endless> {
   if use is :change_pipe_again {
     _ = stream.read(edit bytes[small..])
     stream.set_capacity(small)
+  }
+
+  if use is :peek_past_held_input {
+    _ = stream.read_byte()
+    _ = stream.peek(edit bytes)
+    _ = stream.read(edit bytes)
   }
 
   stream
