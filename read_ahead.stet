@@ -41,7 +41,7 @@ pub type ReadAhead {
   loaded_at: Offset = 0,
   halfway_back: Size = 0,
   halfway_on: Size = 0,
-  has_been_halfway: Bool = false,
+  has_been_halfway: Bool = true,
 }
 
 pub fn ReadAhead.new(capacity: Capacity) -> ReadAhead {
@@ -60,14 +60,16 @@ pub fn ReadAhead.note_miss(edit self, miss: Miss) {
 }
 
 // Notes a position that the reader is about to leave.
-pub fn ReadAhead.note_position(edit self, position: Offset) {
-  if @is_past_halfway(position) == true { @has_been_halfway = true }
+pub inline fn ReadAhead.note_position(edit self, position: Offset) {
+  if not @has_been_halfway { @has_been_halfway = @is_past_halfway(position) else false }
 }
 
 // Notes a load from a file, which got so many bytes on each side of those that were asked for. The
 // one before went mostly unread if the reader is still short of halfway, or left without getting
 // there. A far miss has already counted against the other limit.
 pub fn ReadAhead.note_load(edit self, position: Offset, behind: Size, ahead: Size) {
+  // Jumps have shrunk this one as far as it can go.
+  if @last_miss is :far and ahead == 0 { return }
   if @is_past_halfway(position) else @has_been_halfway {
     @for_unread.note_use(@capacity)
   } else if @last_miss is not :far {
