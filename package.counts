@@ -22,7 +22,13 @@
 =ByteQueue_size#1868d12d b8fe6473 33554432 42c980
 =ByteQueue_waiting#5d3cf368 00000000 4194304 000080
 @./read_ahead
-=ReadAhead_note#af859af1 ef646a29 2097152 10dd8034507dbb347d56a87500017da8ff7f000080
+=Limit_note_use#26c18dcc 44d7f019 2097152 c24180
+=Limit_note_waste#4dde3164 db119a9e 524288 345080bb348056a878000080
+=ReadAhead_is_past_halfway#4b0b1085 c208cd80 131072 54c880f0807a00018028da8000007570f680cdcb80000080
+=ReadAhead_note_load#99930d73 2a3f551a 1048576 10dd8010dd80000080abc37a00027900026f585b7a10dd65585b01000165e9017a
+=ReadAhead_note_miss#e09e073b d5f38544 2097152 10dd80585b7d585b7f000080
+=ReadAhead_size#7d263ad7 8b05a646 2097152 a21980
+=ReadAhead_size_behind#612599be 00000000 8192 000080
 @./seekbuf
 =Device_is_seekable#41befc0c 4f99c18e 4194304 2a3280
 =Device_is_seekable#54d8ee4d 4f99c18e 1048576 2a3280
@@ -43,9 +49,9 @@
 =Stream_copy_ready#1e625c85 e87f54cb 1048576 404d80
 =Stream_copy_ready#2f10530b e87f54cb 524288 404d80
 =Stream_copy_ready#ecbad553 e87f54cb 524288 404d80
-=Stream_fetch#3593a489 ad9f3c65 524288 d15a80abc3010000010000019a288045df803e8080000201585b012a3280000001000001
-=Stream_fetch#6047b343 ad9f3c65 1048576 d15a80abc3680000680000019a288045df803e8080000280585b802a3280000001000001
-=Stream_fetch#ec397b30 ad9f3c65 524288 d15a80abc3010000010000019a288045df803e8080000201585b012a3280000001000001
+=Stream_fetch#3593a489 5b560887 524288 d15a803e8001abc301000101000101abc301000001000001fd098092ee803e8080855201585b010001012a3280000001000001
+=Stream_fetch#6047b343 5b560887 1048576 d15a803e8068abc358000158000158abc368000068000001fd098092ee803e8080855280585b800001802a3280000001000001
+=Stream_fetch#ec397b30 5b560887 524288 d15a803e8001abc301000101000101abc301000001000001fd098092ee803e8080855201585b010001012a3280000001000001
 =Stream_fetch_after_output#95d43112 7b2aa0c7 524288 abc38082518000008000000110dd01abc301000001000001000001
 =Stream_fetch_after_output#deca9f9d 7b2aa0c7 524288 abc38082518000008000000110dd01abc301000001000001000001
 =Stream_flush#715125fc 90dcd8a1 524288 000280abc301000101000101abc380000180000080000101000001
@@ -53,19 +59,20 @@
 =Stream_flushes_by_line#22cb66af f0e05795 524288 22f780
 =Stream_flushes_by_line#a38aea36 f0e05795 67108864 22f780
 =Stream_flushes_by_line#fec2ea18 f0e05795 524288 22f780
-=Stream_look_and_receive#23b06a64 fdcd6d4c 524288 abc3805c25010002801b74013e8001000201abc30100010100000195d701000101000001abc380000080000001
-=Stream_look_and_receive#74c6eb19 fdcd6d4c 1048576 abc3805c25720002801b74723e8072000272abc30100010100000195d772000172000001abc380000080000001
-=Stream_look_and_receive#fb5db486 fdcd6d4c 524288 abc3805c25010002801b74013e8001000201abc30100010100000195d701000101000001abc380000080000001
+=Stream_look_and_receive#23b06a64 cec540af 524288 abc3805c25010002801b74013e8001000201abc301000101000001d99001806201000001abc380000080000001
+=Stream_look_and_receive#74c6eb19 cec540af 1048576 abc3805c25720002801b74723e8072000272abc301000101000001d99072806272000001abc380000080000001
+=Stream_look_and_receive#fb5db486 cec540af 524288 abc3805c25010002801b74013e8001000201abc301000101000001d99001806201000001abc380000080000001
 =Stream_make_room#7ee1173a bd9e305b 524288 3e8080000080abc3012a3201000001
 =Stream_make_room#85ddbfa8 bd9e305b 524288 3e8080000080abc3012a3201000001
 =Stream_make_room#fb56c99b bd9e305b 1048576 3e8080000079abc3802a3280000001
 =Stream_make_way_for_output#c537356d ad45e635 524288 121680000001e09280
-=Stream_move_to#70c57e7b 62aef67a 2097152 30fd80
+=Stream_move_to#70c57e7b 4c92e3b7 2097152 3e8080abc37100017100017130fd80
 =Stream_peek#e2edd898 09024bea 4096 345080000180bb3401000280000001abc380000080000001
 =Stream_peek_byte_slowly#bb3787bd 1a627800 4096 abc38010dd80000067000080000001
-=Stream_peek_slowly#8750720f d05036c1 4096 8251802a32802a3201
+=Stream_peek_slowly#8750720f 5d66f727 4096 3e8080abc380000080000001016001abc301000101000001bc7701
 =Stream_position#de37c4db 57ed0606 4194304 4f2e80
 =Stream_put_back#bf6a7fa2 82f6d352 4096 3e8080497b8010dd800000800df801
+=Stream_read_and_undo#30269402 197b82b2 4096 abc3802a32802a3201
 =Stream_read_byte_slowly#d864595b ab7cc54d 32768 10dd80345080000180bb3401000280bb3401000180000280000101abc380585b8000010110dd8010dd80000060000080000001
 =Stream_read_until#06c6ce2a d3753a2d 2097152 3450801b7480000174bb34801b748810dd8838b901e040885f7b801f6001000101585b010001010001801b748c10dd8c38b97ee0408c3ae5801b748c46ba8c38b980e0408c602a8000010119f280000180585b0100018010dd80bb348000010110dd80000180abc374000174000080000001
 =Stream_read_until#b99ade37 d3753a2d 524288 3450801b7401000180bb34011b740110dd0138b901e040015f7b011f6001000101585b010001010001011b740110dd0138b901e040013ae5011b740146ba0138b901e04001602a0100010119f201000101585b0100010110dd01bb340100010110dd80000101abc380000180000080000001
@@ -88,7 +95,7 @@
 =Stream_send#8b65780b 0b557b3b 262144 abc380d15a80abc36b00006b000001abc3803e8080abc37c1b74792a3278abc3770000770000012a327b2a327f000001000001
 =Stream_send_all#3219c85b a60e59a8 131072 0001801b7483abc381bb3481000001000080
 =Stream_turn_to_writing#e08b3a01 6637b412 262144 3e808075c28000018000010110dd80585b80000001585b01000080
-=Stream_undo_read#a15615fb 59c04675 4096 3e80808b74802a3201
+=Stream_undo_read#a15615fb 6dc0a73a 4096 3e8080585b80585b01000080
 =Stream_use_up#544c2793 7003798b 1048576 3e808043af803e8001585b01000101000080
 =Stream_use_up#b9780823 7003798b 1048576 3e808043af803e8001585b01000101000080
 =Stream_use_up#eff19ca5 7003798b 1048576 3e808043af803e8001585b01000101000080
@@ -102,7 +109,7 @@
 =Stream_write_slowly#f3316756 1d9c61f0 16777216 000280abc380000180000001abc372000172000080000001
 =Tied_is_seekable_for_Device#dd3c771b 4f99c18e 1048576 2a3280
 =Tied_read_for_Device#c735c88c 50246c2c 524288 abc380abc380000080000001000001
-=Tied_wait_for_input#9963ed81 226fa55c 524288 abc380000080000001
+=Tied_wait_for_input#9963ed81 2b0a3f58 524288 10dd80000101abc380000080000001
 @./simulated
 =File_is_seekable_for_Device#a4952443 00000000 33554432 000080
 =File_read_for_Device#1219a3d6 df02c38c 1048576 cb108000005c1c3480
@@ -113,7 +120,7 @@
 =Pipe_receive#000a9e10 00000000 524288 000080
 =Pipe_send#fc42150d 4f99c18e 524288 2a3280
 =Pipe_write_for_Device#306cebbc 6a5825d1 1048576 00028000000110dd800000017c1680
-=Scripted_admit#bf6e970b 9d881ddf 1048576 abc380000176000180000480000080a21976000001000001
+=Scripted_admit#bf6e970b ce62e186 1048576 10dd80000101abc380000176000180000480000080a21976000001000001
 =Scripted_is_seekable_for_Device#0306cbd9 4f99c18e 4194304 2a3280
 =Scripted_plan_next#f1a3a33b 30ee5a9c 32768 585b801b7482c64180000080
 =Scripted_read_for_Device#ab806350 50246c2c 524288 abc380abc380000080000001000001
@@ -149,11 +156,11 @@
 =Window_step_back#23284daf ce25bdd3 4096 76ce80
 =Window_unsaved_size#ef8697b5 b8fe6473 524288 42c980
 =Window_valid_end#0eb282b2 10158797 16777216 f2e780
-=append_some#15202067 0d27deaf 2097152 abc3801b748000000110dd8000010100018010dd80000080000001000001
-=read_some#47217e00 4ce36efe 524288 abc3801b7480000001000080000001
-=read_some#49b108a9 4ce36efe 524288 abc3801b7480000001000080000001
-=read_some#4e14393b 4ce36efe 1048576 abc3801b7480000001000080000001
+=append_some#15202067 ed030eec 2097152 10dd80000101abc3801b748000000110dd8000010100018010dd80000080000001000001
+=read_some#47217e00 c4f4ddcd 524288 10dd80000101abc3801b7480000001000080000001
+=read_some#49b108a9 c4f4ddcd 524288 10dd80000101abc3801b7480000001000080000001
+=read_some#4e14393b c4f4ddcd 1048576 10dd80000101abc3801b7480000001000080000001
 =to_position#f85616c1 3da6531d 4194304 3e808000018000010110dd80000080000001
-=write_some#03d595ae 0d27deaf 524288 abc3801b748000000110dd8000010100018010dd80000080000001000001
-=write_some#2cf96af4 0d27deaf 4194304 abc3801b748000000110dd8000010100018010dd80000080000001000001
-=write_some#bc2635cb 0d27deaf 1048576 abc3801b748000000110dd8000010100018010dd80000080000001000001
+=write_some#03d595ae ed030eec 524288 10dd80000101abc3801b748000000110dd8000010100018010dd80000080000001000001
+=write_some#2cf96af4 ed030eec 4194304 10dd80000101abc3801b748000000110dd8000010100018010dd80000080000001000001
+=write_some#bc2635cb ed030eec 1048576 10dd80000101abc3801b748000000110dd8000010100018010dd80000080000001000001
