@@ -1,7 +1,9 @@
 # Notes
 
 ## Open questions
-None.
+- Which wins where loads go mostly unread, but smaller ones take more device calls? Shrinking does
+  (rule 18). Writing at random and reading just after it takes up to 1% more calls than whole buffers
+  would. Patching a small file backward while rewriting its header can take several times as many.
 
 ## Rules that must always hold
 1. Any mix of reads, writes and seeks gives me the bytes and positions of an unbuffered file. If I
