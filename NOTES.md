@@ -2,8 +2,9 @@
 
 ## Open questions
 - Which wins where loads go mostly unread, but smaller ones take more device calls? Shrinking does
-  (rule 18). Writing at random and reading just after it takes up to 1% more calls than whole buffers
-  would. Patching a small file backward while rewriting its header can take several times as many.
+  (rule 18). So writing at random and reading just after it, or patching scattered fields of records
+  from last to first, can take 1 or 2% more calls. Patching a file of about one buffer backward,
+  while rewriting its header, can take several times as many.
 
 ## Rules that must always hold
 1. Any mix of reads, writes and seeks gives me the bytes and positions of an unbuffered file. If I
@@ -33,7 +34,7 @@
 17. If adding a record as README.md's sample does fails, every earlier record is still whole, saved
     or waiting, and the log has no byte that nobody wrote.
 18. Loads that keep going mostly unread don't stay large, within the limits that README.md gives.
-    That costs no device call when I read in order or backward, or patch records or chunks in turn.
+    That costs no device call when I read in order or backward, or patch records or chunks in order.
 19. Repeating a change of the buffer's size costs no more because much input is held, and nor does a
     peek that fails again, apart from a file's buffered bytes.
 

@@ -272,7 +272,8 @@ Where the proofs stop:
 - That an appending write isn't split between device calls, and that a read saves before it asks.
 - That `set_size` is one device call, and that a device with only four functions still works.
 - That a program whose device holds a real file is released, with no proof from you
-  (test/release.sh), even if it's scripted or on either side of a tie (slow/release_every_call.sh).
+  (test/release.sh), even if it's scripted or on either side of a tie
+  (slow/release_every_call.sh).
 - How loads follow a reader who jumps, works backward or leaves them unread, and that `set_capacity`
   starts them afresh.
 - That `set_capacity` makes only a flush's device calls, and gives memory back. test/idle_memory.sh
