@@ -186,10 +186,9 @@ fn Stream.peek_past_pushback(edit self, edit into: [u8]) -> Size fails Error {
   spec before = (old self).view()
   spec pushed = old @pushback.waiting()
   claim @view().is_same_as(before) and pushed.is_prefix_of(@pushback.waiting())
-  claim if succeeds {
-    result <= into.size and before.starts_with(pushed + into[..result])
-  }
-
+  claim @pushback.size() >= old @pushback.size()
+  claim if succeeds { result <= into.size }
+  claim if succeeds { before.starts_with(pushed + into[..result]) }
   claim if succeeds {
     result == into.size or before.may_end_after(pushed.size + result)
   }
@@ -222,7 +221,8 @@ fn Stream.restore_pushback(edit self, take set_aside: ByteQueue, has_old_input: 
 fn Stream.read_and_undo(edit self, edit into: [u8]) -> Size fails Error {
   spec before = (old self).view()
   claim @view().is_same_as(before)
-  claim if succeeds { result <= into.size and before.starts_with(into[..result]) }
+  claim if succeeds { result <= into.size }
+  claim if succeeds { before.starts_with(into[..result]) }
   claim if succeeds { result == into.size or before.may_end_after(result) }
   claim @position() == (old self).position()
   claim if into.size <= (old self).buffered_size() { succeeds and identical(@device, old @device) }
