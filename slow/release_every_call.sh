@@ -45,3 +45,15 @@ fn main() {
   make_every_call(edit plain)
 }
 END
+
+# The input has a view here, so its claims take far more proving than a real file's.
+expect_released "$required" '' 'name?' <<'END'
+import local/seekbuf/simulated { Terminal }
+
+fn main() {
+  var input = Stream.new(Terminal.new()).tie(Stream.new(open_disk()))
+  input.device().input.type_keys("y\n")
+  input.device().output.write("name?")
+  _ = input.read_byte()
+}
+END
