@@ -301,7 +301,7 @@ fn Stream.receive_all(edit self, edit into: [u8]) -> Size fails Error {
     @has_gone_directly(old self, into.size - buffered)
   }
 
-  var done: Size = 0
+  var done = 0
   while done < into.size {
     invariant if done <= buffered {
       @buffered_size() == buffered - done
@@ -315,11 +315,11 @@ fn Stream.receive_all(edit self, edit into: [u8]) -> Size fails Error {
       fail Error { fault, transferred: done }
     }
 
-    if count == 0 { break }
+    if count == 0 { return done }
     done += count
   }
 
-  done
+  into.size
 }
 
 // Like `receive`, but if this is the reader's second step back in a row, it first loads what's
