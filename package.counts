@@ -69,7 +69,7 @@
 =Stream_move_to#70c57e7b 4c92e3b7 2097152 3e8080abc37100017100017130fd80
 =Stream_peek#e2edd898 09024bea 4096 345080000180bb3401000280000001abc380000080000001
 =Stream_peek_byte_slowly#bb3787bd 1a627800 4096 abc38010dd80000067000080000001
-=Stream_peek_slowly#8750720f 5d66f727 4096 3e8080abc380000080000001016001abc301000101000001bc7701
+=Stream_peek_slowly#8750720f 93085150 4096 3e8080abc380000080000001016001abc30100010100000197cd01
 =Stream_position#de37c4db 57ed0606 4194304 4f2e80
 =Stream_put_back#bf6a7fa2 82f6d352 4096 3e8080497b8010dd800000800df801
 =Stream_read_and_undo#30269402 197b82b2 4096 abc3802a32802a3201
@@ -86,7 +86,7 @@
 =Stream_receive#1c1a6317 8393d6bf 524288 abc3803e8080000201abc301000101000001abc301000001000001000280000001abc380fcdf800000012a3201
 =Stream_receive#e6721dfb 8393d6bf 1048576 abc3803e8080000280abc301000101000001abc380000080000001000201000001abc301fcdf010000012a3272
 =Stream_receive#ed55f621 8393d6bf 524288 abc3803e8080000201abc301000101000001abc301000001000001000280000001abc380fcdf800000012a3201
-=Stream_receive_all#14522e2d e445f8cc 1048576 0001801b7482abc38010dd80bb3480000001000080
+=Stream_receive_all#14522e2d 175992a0 1048576 0001801b7482abc38010dd8000005cbb3480000001000080
 =Stream_report#328953bf e4ae339d 1048576 10dd8000015b000080
 =Stream_save_backlog#746effd7 ccfdedcd 2097152 0001803e8082000080825180585b80000001
 =Stream_seek#293cd630 6f0c5ced 4194304 3e80803e808000018000010110dd8070f6801b748000017e00017e000280585b7e000080000001000001
