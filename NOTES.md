@@ -1,11 +1,5 @@
 # Notes
 
-## Open questions
-- Which wins where loads go mostly unread, but smaller ones take more device calls? Shrinking does
-  (rule 18). So writing at random and reading just after it, or patching scattered fields of records
-  from last to first, can take 1 or 2% more calls. Patching a file of about one buffer backward,
-  while rewriting its header, can take several times as many.
-
 ## Rules that must always hold
 1. Any mix of reads, writes and seeks gives me the bytes and positions of an unbuffered file. If I
    append, my writes go at its end as they're saved, and the position is only for reading.
@@ -34,7 +28,8 @@
 17. If adding a record as README.md's sample does fails, every earlier record is still whole, saved
     or waiting, and the log has no byte that nobody wrote.
 18. Loads that keep going mostly unread don't stay large, within the limits that README.md gives.
-    That costs no device call when I read in order or backward, or patch records or chunks in order.
+    They shrink even where smaller loads take more device calls. But that costs no call when I read
+    in order or backward, or patch records or chunks in order.
 19. Repeating a change of the buffer's size costs no more because much input is held, and nor does a
     peek that fails again, apart from a file's buffered bytes.
 
@@ -45,6 +40,7 @@
   file grow.
 - Two writes to one buffer are saved by one call, which rewrites the unchanged bytes between them.
   Those count as unsaved, even once a cut has taken the second write.
+- Writes that work backward, outside what's buffered, each cost a device call.
 - A read loads a whole buffer, until the reader has jumped far 16 times in a row. Then loads halve,
   down to 64 bytes or what the read asks for. They double each time that the reader stays near.
 - Loads from a file also halve once 16 in a row have gone mostly unread, even for a reader who works
@@ -77,13 +73,15 @@
   whole write, even the text after its last line break when flushing by line.
 - Changing the buffer's size drops what was read ahead from a file, even if the size is the same.
   That includes buffered bytes that were peeked at, or pushed back just as they were read, so the
-  next read gets them from the device.
+  next read gets them from the device. But after a peek that went past the buffer's end, the peeked
+  bytes may outlast the change. So may their memory, even after a seek.
 - On a pipe or a terminal, the input that's held at that change moves to a side list of just its
   size. That memory is given back once it has all been read. Later changes leave it there, unless
   most of it has been read.
 - After that change, loads are a whole buffer again, and earlier jumps and steps back don't count.
 - A pipe or a terminal refuses every seek, and every size that's set, with `:not_seekable`. Its
-  position counts the bytes read and written.
+  position counts the bytes read and written. A `seek_by` whose sum overflows fails with
+  `:out_of_range` instead.
 - A stream on a pipe or a terminal sends its own output before it reads. If that would block, it
   reads anyway, so that the two ends can't wait for each other. Any other fault fails the read.
 - While output is blocked, a small read loads a buffer's worth, but at most 8,192 bytes. The output
@@ -93,5 +91,6 @@
 - On a pipe or a terminal, an end of input that a peek or a short read came across is kept until a
   read returns nothing. The read after that asks the device again.
 - Ending a stream calls no device. On a file, it forgets what was pushed back, as a seek does.
+  A file that's handed on starts again at 0, unless I seek.
 - A simulated file holds at most 1 GiB, unless it's given another `max_size`. One that starts
   out larger can still be cut to any smaller size.
