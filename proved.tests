@@ -48,3 +48,12 @@ test "a full disk leaves the rest of what was unsaved waiting" {
   log.flush()
   expect log.device().inner.bytes == "a\nstart\n"
 }
+
+test "if the cut fails too, part of the record stays, and nothing is unsaved" {
+  var log = open_log("a\n")
+  log.device().inner.max_size = 5
+  log.device().plan_next([:normal, :normal, :normal, :fault(:io_error)])
+  expect add_record(edit log, "hello\n") fails Error { fault: :io_error, .. }
+  expect log.device().calls.last() == :set_size(2)
+  expect log.device().inner.bytes == "a\nhel" and log.unsaved_size() == 0
+}

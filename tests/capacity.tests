@@ -1,6 +1,6 @@
 // Changing the buffer's size on an open stream.
 
-import seekbuf { Error, Stream }
+import seekbuf { Error, Stream, untie }
 import seekbuf/simulated { Terminal, end_key }
 import ./helpers {
   open_file, open_log, open_pipe, open_terminal, read_after_ending, read_up_to, read_with_ends,
@@ -109,6 +109,14 @@ test "a write still goes where the pushed-back bytes began" {
   expect stream.device().inner.bytes == "a!cdef"
 }
 
+test "a file's bytes may stay too, after a peek that went past the buffer's end" {
+  var stream = open_file(letters, 4), seen = [u8(0); 2]
+  expect read_up_to(edit stream, 3) == "abc" and stream.peek(edit seen) == 2
+  stream.device().calls.clear()
+  stream.set_capacity(16)
+  expect read_up_to(edit stream, 2) == "de" and stream.device().calls == [:read(4, 16)]
+}
+
 test "what was read ahead from a pipe comes after what was pushed back, and needs no device" {
   var stream = open_pipe("abcdefghij", 8)
   capacity = each(1, 2, 8, 16)
@@ -130,4 +138,28 @@ test "an end that a peek came across stays, whether the stream reads on or is en
   } else {
     expect read_after_ending(stream, 9) == keys
   }
+}
+
+test "a pipe's held input outlasts a peek that fails, and the retry adds to it" {
+  var stream = open_pipe("abc", 4), seen = [u8(0); 8]
+  expect stream.read_byte() == 'a'
+  stream.unread("XY")
+  stream.set_capacity(2)
+  expect stream.peek(edit seen) fails Error { fault: :would_block, .. }
+  expect stream.position() == -1
+  stream.device().inner.send("defgh")
+  expect stream.peek(edit seen) == 8 and seen[..] == "XYbcdefg" and stream.position() == -1
+  expect read_up_to(edit stream, 9) == "XYbcdefgh"
+}
+
+test "tying and untying keep the new size, the held input and its end" {
+  var stream = open_terminal(concat(["ab\n", [end_key], "c\n"]), 8), seen = [u8(0); 4]
+  expect stream.peek(edit seen) == 3
+  stream.set_capacity(2)
+  var tied = stream.tie(Stream.new(Terminal.new()))
+  expect tied.read_byte() == 'a'
+  var (input, _) = untie(tied)
+  expect read_up_to(edit input, 9) == "b\n"
+  expect read_up_to(edit input, 9) == ""
+  expect read_up_to(edit input, 2) == "c\n" and input.capacity() == 2
 }

@@ -81,6 +81,15 @@ test "a file gives back nothing, even if it was read to its end" {
   expect input.is_empty() and not has_end and device.inner.bytes == "hello"
 }
 
+test "a file that's handed on starts again at 0" {
+  var stream = open_file("header\nbody", 8192), line = List<u8>()
+  expect stream.read_until('\n', edit line) == 7 and stream.position() == 7
+  Parts { device, input, .. } = stream.into_parts()
+  expect input.is_empty()
+  var next = Stream.new(device)
+  expect next.position() == 0 and read_up_to(edit next, 7) == "header\n"
+}
+
 test "a tied terminal gives back its input, and its output stays as it is" {
   var stream = open_terminal("ab\n", 8).tie(Stream.new(Terminal.new()))
   expect stream.read_byte() == 'a'

@@ -11,6 +11,13 @@ test "a pipe can't seek, even within the buffer" {
   expect stream.read_byte() == 'b' and stream.device().calls.size == 1
 }
 
+test "a seek_by whose sum overflows is out of range, even on a pipe" {
+  var stream = open_pipe("abc", 8)
+  expect stream.read_byte() == 'a'
+  expect stream.seek_by(Int.max_value()) fails Error { fault: :out_of_range, .. }
+  expect stream.read_byte() == 'b'
+}
+
 test "a write keeps what was read ahead or pushed back, and is still buffered" {
   var stream = open_pipe("abcdefgh", 4)
   expect stream.read_byte() == 'a'

@@ -145,6 +145,19 @@ test "filtering a file in place doesn't load a whole buffer for each line" {
   expect moved_size(stream.device().calls) <= 20 * text.size
 }
 
+test "loads that a write keeps taking away halve after every 16, down to 64 bytes" {
+  var stream = open_file(contents[..8192], capacity)
+  for number in 0..100 {
+    expect_at(edit stream, 1000 + 8 * number, 8)
+    stream.seek(8 * number)
+    stream.write([u8(7); 8])
+  }
+
+  sizes = stream.device().calls.filter_map(call => if call is :read(_, size) { size } else { none })
+  runs = sizes.chunks_by(size => size).map(run => (run.size, run[0]))
+  expect runs == [(17, 1024), (16, 512), (16, 256), (16, 128), (35, 64)]
+}
+
 fn read_a_little(edit stream: Stream<Scripted<File>>, way: Size, size: Size) {
   var into = List.filled(size, u8(0))
   match way {

@@ -1,5 +1,5 @@
 import seekbuf { Device, Error, Offset, Stream }
-import seekbuf/simulated { File }
+import seekbuf/simulated { File, Scripted }
 import ./helpers { open_file, read_up_to }
 
 test "writing by the byte calls the device once for each buffer" {
@@ -21,6 +21,18 @@ test "reads and writes share the buffer, and only the changed part is saved" {
   stream.flush()
   expect stream.device().inner.bytes == "abXYefgh"
   expect stream.device().calls == [:read(0, 8), :write(2, 2)]
+}
+
+test "writes that work backward, outside what's buffered, each cost a device call" {
+  var stream = Stream.new(Scripted.new(File.new()))
+  for (at, bytes) in [(4, "cc"), (2, "bb"), (0, "aa")] {
+    stream.seek(at)
+    stream.write(bytes)
+  }
+
+  stream.flush()
+  expect stream.device().calls == [:write(4, 2), :write(2, 2), :write(0, 2)]
+  expect stream.device().inner.bytes == "aabbcc"
 }
 
 test "a read after a write sees the rest of the file" {
