@@ -172,50 +172,48 @@ fn Stream.peek_slowly(edit self, edit into: [u8]) -> Size fails Error {
   claim @position() == (old self).position()
   claim if into.size <= (old self).buffered_size() { succeeds and identical(@device, old @device) }
 
-  if @pushback.is_empty() { return @read_and_undo(edit into) }
+  if @held.is_empty() { return @read_and_undo(edit into) }
 
   // These are copied last, so that a peek which keeps failing doesn't copy them each time.
-  pushed_size = min(@pushback.size(), into.size)
-  count = if pushed_size < into.size { @peek_past_pushback(edit into[pushed_size..]) } else { 0 }
-  into[..pushed_size].copy_from(@pushback.waiting()[..pushed_size])
-  pushed_size + count
+  held_size = min(@held.size(), into.size)
+  count = if held_size < into.size { @peek_past_held(edit into[held_size..]) } else { 0 }
+  into[..held_size].copy_from(@held.waiting()[..held_size])
+  held_size + count
 }
 
-// Peeks at what comes after the pushback, which is set aside meanwhile.
-fn Stream.peek_past_pushback(edit self, edit into: [u8]) -> Size fails Error {
+// Peeks at what comes after the held input, which is set aside meanwhile.
+fn Stream.peek_past_held(edit self, edit into: [u8]) -> Size fails Error {
   spec before = (old self).view()
-  spec pushed = old @pushback.waiting()
-  claim @view().is_same_as(before) and pushed.is_prefix_of(@pushback.waiting())
-  claim @pushback.size() >= old @pushback.size()
+  spec held = old @held.waiting()
+  claim @view().is_same_as(before) and held.is_prefix_of(@held.waiting())
+  claim @held.size() >= old @held.size()
   claim if succeeds { result <= into.size }
-  claim if succeeds { before.starts_with(pushed + into[..result]) }
+  claim if succeeds { before.starts_with(held + into[..result]) }
   claim if succeeds {
-    result == into.size or before.may_end_after(pushed.size + result)
+    result == into.size or before.may_end_after(held.size + result)
   }
 
   claim @position() == (old self).position()
   claim if into.size <= old @window.ahead().size { succeeds and identical(@device, old @device) }
 
-  set_aside = replace(edit @pushback, ByteQueue.new())
-  had_old_input = replace(edit @has_old_input, false)
+  set_aside = replace(edit @held, HeldInput.new())
   count = @read_and_undo(edit into) catch error {
-    @restore_pushback(set_aside, had_old_input)
+    @restore_held(set_aside)
     fail error
   }
 
-  @restore_pushback(set_aside, had_old_input)
+  @restore_held(set_aside)
   count
 }
 
-// Whatever has been pushed back since goes after those bytes.
-fn Stream.restore_pushback(edit self, take set_aside: ByteQueue, has_old_input: Bool) {
+// Whatever has come to be held since goes after those bytes.
+fn Stream.restore_held(edit self, take set_aside: HeldInput) {
   claim @view().has_unread((old self).view(), set_aside.waiting())
-  claim @pushback.waiting() == set_aside.waiting() + old @pushback.waiting()
+  claim @held.waiting() == set_aside.waiting() + old @held.waiting()
 
   @window.close_fast_paths()
-  newer = replace(edit @pushback, set_aside)
-  @pushback.push_back(newer.waiting())
-  @has_old_input = has_old_input
+  newer = replace(edit @held, set_aside)
+  @held.push_back(newer.waiting())
 }
 
 fn Stream.read_and_undo(edit self, edit into: [u8]) -> Size fails Error {
@@ -236,7 +234,7 @@ fn Stream.read_and_undo(edit self, edit into: [u8]) -> Size fails Error {
   count
 }
 
-// Gives back bytes that were just read, with nothing pushed back before them. So a file's are its
+// Gives back bytes that were just read, with no held input before them. So a file's are its
 // own, and the cursor may move back over them even if they're unsaved.
 fn Stream.undo_read(edit self, bytes: [u8]) {
   claim @view().has_unread((old self).view(), bytes)
@@ -274,10 +272,10 @@ fn Stream.put_back(edit self, bytes: [u8], max_step: Size) {
   claim @position() == (old self).position() - bytes.size
   claim identical(@device, old @device) and @window.holds_same_as(old @window)
 
-  matched = if @pushback.is_empty() { @window.step_back(bytes.last_items(max_step)) } else { 0 }
+  matched = if @held.is_empty() { @window.step_back(bytes.last_items(max_step)) } else { 0 }
   if matched == bytes.size { return }
-  @window.close_fast_paths()  // They know nothing of the pushback.
-  @pushback.push_front(bytes[..bytes.size - matched])
+  @window.close_fast_paths()  // They know nothing of the held input.
+  @held.push_front(bytes[..bytes.size - matched])
 }
 
 // Passes on the count that a read is about to return. A count of 0 uses up the end of the input.
@@ -349,7 +347,7 @@ fn Stream.look_and_receive(edit self, edit into: [u8]) -> Size fails Fault {
 
   capacity = @window.capacity()
   is_going_back = @read_ahead.last_miss is :behind and @window.miss() is :behind
-  if is_going_back and into.size < capacity and @pushback.is_empty() {
+  if is_going_back and into.size < capacity and @held.is_empty() {
     if @is_appending { @save_backlog() }
     size = max(min(@read_ahead.size_behind(), capacity), into.size)
     ahead = max(into.size, size / 8)  // It may read on a little.
@@ -455,7 +453,7 @@ fn Stream.fetch_after_output(edit self, edit into: [u8]) -> Size fails Fault {
   @fetch(edit into)
 }
 
-// Output has the window, so what's read ahead waits with the bytes that were pushed back.
+// Output has the window, so what's read ahead is held beside it.
 fn Stream.fetch_past_output(edit self, edit into: [u8]) -> Size fails Fault {
   load_size = min(@window.capacity(), max_side_load)
   if into.size >= load_size { return @window.read_past_unsaved(edit @device, edit into) }
@@ -485,7 +483,7 @@ fn Stream.copy_ready(edit self, edit into: [u8]) -> Size {
 
 // The next run of bytes that can be read without the device.
 fn Stream.ready(self) -> [u8] {
-  if @pushback.is_empty() { @window.ahead() } else { @pushback.waiting() }
+  if @held.is_empty() { @window.ahead() } else { @held.waiting() }
 }
 
 // Moves past the start of that run.
@@ -497,15 +495,10 @@ fn Stream.use_up(edit self, count: Size) {
 
   claim @position() == (old self).position() + count
 
-  if @pushback.is_empty() {
+  if @held.is_empty() {
     @window.advance(count)
     @window.open_fast_reads()
   } else {
-    @pushback.advance(count)
-    if @has_old_input { @free_pushback_if_read() }
+    @held.advance(count)
   }
-}
-
-fn Stream.free_pushback_if_read(edit self) {
-  if @pushback.is_empty() { (@pushback, @has_old_input) = (ByteQueue.new(), false) }
 }

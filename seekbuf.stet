@@ -11,6 +11,7 @@ must terminate
 part device, stream_view, reading, writing, appending, seeking, tying
 
 import ./byte_queue { ByteQueue }
+import ./held_input { HeldInput }
 import ./model { View, writes_join, bytes_from, resized }
 import ./read_ahead { ReadAhead }
 import ./window { Position, Window, append_some }
@@ -47,11 +48,7 @@ pub unique type Stream<D: Device> {
 
   // Bytes that are read before those in the window. They can't go in the window itself, which has
   // to match the file.
-  pushback: ByteQueue,
-
-  // The pushback usually keeps its memory for the next time. But what it takes over from a buffer
-  // that was replaced may be far more than the stream will need again.
-  has_old_input: Bool = false,
+  held: HeldInput,
 
   // On a file that's appended to, unsaved bytes have no offset yet. So they wait in the backlog,
   // and the window is only for reading.
@@ -65,8 +62,8 @@ pub unique type Stream<D: Device> {
   // or a short read came across is kept, until a read reports it by returning nothing.
   has_pending_end: Bool = false,
 }
-  // No fast read or seek can skip bytes that were pushed back.
-  claim @pushback.is_empty() or not @window.has_fast_reads()
+  // No fast read or seek can skip the held input.
+  claim @held.is_empty() or not @window.has_fast_reads()
   claim if @is_appending { @window.is_only_for_reading() } else { @backlog.is_empty() }
   claim @backlog.size() <= @window.capacity()
   claim every method except [device] {
@@ -101,7 +98,7 @@ pub fn Stream.new(
     device,
     window: Window.new(capacity),
     read_ahead: ReadAhead.new(capacity),
-    pushback: ByteQueue.new(),
+    held: HeldInput.new(),
     is_appending,
     backlog: ByteQueue.new(),
     flush_byte,
@@ -128,15 +125,10 @@ pub fn Stream.set_capacity(edit self, capacity: Capacity) fails Error {
   @flush()
 
   // Only a file can give again what was read ahead.
-  held = if @device.is_seekable() { [] } else { @window.ahead() }
-
-  // The side lists are replaced too, since each may have grown as large as the old buffer. But what
-  // an earlier change moved is only moved again if that gives most of its memory back.
-  is_settled = @has_old_input and held.is_empty() and not @pushback.is_mostly_spent()
-  if not is_settled { @pushback = ByteQueue.of(@pushback.waiting() + held) }
-  @has_old_input = not @pushback.is_empty()
-  @backlog = ByteQueue.new()
-  @window.advance(held.size)
+  ahead = if @device.is_seekable() { [] } else { @window.ahead() }
+  @held.inherit(ahead)
+  @backlog = ByteQueue.new()  // It may have grown as large as the old buffer.
+  @window.advance(ahead.size)
   @window.resize(capacity)
   @read_ahead = ReadAhead.new(capacity)
 }
@@ -160,7 +152,7 @@ pub fn Stream.into_parts(take self) -> Parts<D> {
     return Parts { device: take @device, input: [], has_end: false }
   }
 
-  input = @pushback.waiting() + @window.ahead()
+  input = @held.waiting() + @window.ahead()
   Parts { device: take @device, input, has_end: @has_pending_end }
 }
 

@@ -4,7 +4,7 @@ part of seekbuf
 
 // The offset of the next byte. It's negative while bytes are pushed back before the start. On a
 // device that can't seek, it's the number of bytes that have been read and written.
-pub fn Stream.position(self) -> Int { @window.position() - @pushback.size() }
+pub fn Stream.position(self) -> Int { @window.position() - @held.size() }
 
 // Moves to an offset from 0 to 2^56, which may be past the end of the file. This never calls the
 // device: if the offset is outside the buffer, the next read or write does what's needed.
@@ -81,7 +81,7 @@ pub fn Stream.set_size(edit self, size: Int) fails Error {
   if @is_appending { @flush() }
   may_change(edit @device)
   @device.set_file_size(new_size) catch fault { fail Error { fault } }
-  @pushback.clear()
+  @held.clear()
   @window.cut(new_size, position)
 }
 
@@ -91,6 +91,6 @@ fn Stream.seek_from(edit self, base: Int, distance: Int) fails Error {
 
 fn Stream.move_to(edit self, position: Position) {
   @read_ahead.note_position(@window.position())
-  @pushback.clear()
+  @held.clear()
   @window.move_to(position)
 }

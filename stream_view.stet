@@ -10,17 +10,17 @@ pub spec fn Stream.view(self) -> View {
   buffered = @window.view(device)
   if device.kind is :file {
     // A fast write would go at the cursor, and not where the pushed-back bytes begin.
-    if @window.has_fast_writes() and not @pushback.is_empty() { return View {} }
+    if @window.has_fast_writes() and not @held.is_empty() { return View {} }
     if buffered.kind is :file and not @backlog.is_empty() {
       contents = device.contents + @backlog.waiting()
-      input = @pushback.waiting() + bytes_from(contents, @window.position())
+      input = @held.waiting() + bytes_from(contents, @window.position())
       return View { kind: :file, contents, input }
     }
   } else if @is_appending or (@has_pending_end and not device.may_end_after(0)) {
     return View {}
   }
 
-  View { ..buffered, input: @pushback.waiting() + buffered.input }
+  View { ..buffered, input: @held.waiting() + buffered.input }
 }
 
 // Whether the window is given over to a pipe's or a terminal's output.
@@ -48,7 +48,7 @@ spec fn Stream.has_appended(self, before: Stream<D>, bytes: [u8]) -> Bool {
   was.kind is :unknown
     or (now.kind is :file
       and now.contents == was.contents + bytes
-      and @pushback.waiting() == before.pushback.waiting())
+      and @held.waiting() == before.held.waiting())
 }
 
 // On a file, they're at the position, and reading carries on after them. A write that takes nothing
@@ -77,7 +77,7 @@ pub spec fn Stream.saves_each_line(self) -> Bool {
 }
 
 spec fn Stream.writes_at_cursor(self) -> Bool {
-  @view().is_channel() or (@view().kind is :file and @pushback.is_empty())
+  @view().is_channel() or (@view().kind is :file and @held.is_empty())
 }
 
 pub spec fn Stream.has_settings_of<D: Device, E: Device>(self, other: Stream<E>) -> Bool {
@@ -99,8 +99,8 @@ pub spec fn Stream.has_saved_lines(self, bytes: [u8]) -> Bool {
 // Whether the buffer has this part of a file.
 pub spec fn Stream.buffers(self, at: Int, size: Int) -> Bool { @window.holds(at, size) }
 
-// How many of the next bytes were pushed back or are in the buffer.
-pub spec fn Stream.buffered_size(self) -> Int { @pushback.size() + @window.ahead().size }
+// How many of the next bytes are held or are in the buffer.
+pub spec fn Stream.buffered_size(self) -> Int { @held.size() + @window.ahead().size }
 
 // No byte has passed through the buffer.
 pub spec fn Stream.has_buffer_of(self, before: Stream<D>) -> Bool {

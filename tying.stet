@@ -59,8 +59,7 @@ pub fn Stream.tie<D: Device, O: Device>(take self, take output: Stream<O>) -> St
     device: input,
     window,
     read_ahead,
-    pushback,
-    has_old_input,
+    held,
     is_appending,
     backlog,
     flush_byte,
@@ -71,8 +70,7 @@ pub fn Stream.tie<D: Device, O: Device>(take self, take output: Stream<O>) -> St
     device: Tied { input, output },
     window,
     read_ahead,
-    pushback,
-    has_old_input,
+    held,
     is_appending,
     backlog,
     flush_byte,
@@ -86,17 +84,8 @@ pub fn untie<I: Device, O: Device>(take tied: Stream<Tied<I, O>>) -> (Stream<I>,
   claim result.0.view() == tied.view() and result.0.position() == tied.position()
   claim identical(result.1, tied.device.output)
 
-  Stream {
-    device,
-    window,
-    read_ahead,
-    pushback,
-    has_old_input,
-    is_appending,
-    backlog,
-    flush_byte,
-    has_pending_end,
-  } = take tied
+  Stream { device, window, read_ahead, held, is_appending, backlog, flush_byte, has_pending_end } =
+    take tied
 
   Tied { input, output } = take device
   (
@@ -104,8 +93,7 @@ pub fn untie<I: Device, O: Device>(take tied: Stream<Tied<I, O>>) -> (Stream<I>,
       device: input,
       window,
       read_ahead,
-      pushback,
-      has_old_input,
+      held,
       is_appending,
       backlog,
       flush_byte,

@@ -172,7 +172,7 @@ fn Stream.turn_to_writing(edit self) fails Fault {
   proved require not @is_appending
   spec before = (old self).view()
   claim @has_written(old self, []) and @position() == (old self).position()
-  claim if succeeds and before.kind is :file { @pushback.is_empty() }
+  claim if succeeds and before.kind is :file { @held.is_empty() }
   claim if before.is_channel() { succeeds and @window.is_clear_for_output() }
   claim succeeds or not (0 <= @position() <= 1 << 60)
 
@@ -183,15 +183,15 @@ fn Stream.turn_to_writing(edit self) fails Fault {
   }
 }
 
-// Input that was read ahead from a device that can't seek can't be read again, so it's pushed back
-// to free the window.
+// Input that was read ahead from a device that can't seek can't be read again, so it's held
+// beside the window, to free that.
 fn Stream.make_way_for_output(edit self) {
   proved require not @is_appending
   claim if (old self).view().is_channel() { @view() == (old self).view() }
   claim @position() == (old self).position() and @window.is_clear_for_output()
 
   if @window.unsaved_size() > 0 { return }
-  @pushback.push_back(@window.ahead())
+  @held.push_back(@window.ahead())
   @window.advance(@window.ahead().size)
   @window.slide()
   @window.open_fast_writes()
