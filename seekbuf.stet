@@ -60,7 +60,7 @@ pub unique type Stream<D: Device> {
 
   // A terminal reports each end of input only once, and then waits for more. So an end that a peek
   // or a short read came across is kept, until a read reports it by returning nothing.
-  has_pending_end: Bool = false,
+  has_pending_end: Bool,
 }
   // No fast read or seek can skip the held input.
   claim @held.is_empty() or not @window.has_fast_reads()
@@ -102,6 +102,7 @@ pub fn Stream.new(
     is_appending,
     backlog: ByteQueue.new(),
     flush_byte,
+    has_pending_end: false,
   }
 }
 

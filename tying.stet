@@ -55,27 +55,9 @@ pub fn Stream.tie<D: Device, O: Device>(take self, take output: Stream<O>) -> St
   claim result.view() == @view() and result.position() == @position()
   claim identical(result.device.output, output)
 
-  Stream {
-    device: input,
-    window,
-    read_ahead,
-    held,
-    is_appending,
-    backlog,
-    flush_byte,
-    has_pending_end,
-  } = take self
-
-  Stream {
-    device: Tied { input, output },
-    window,
-    read_ahead,
-    held,
-    is_appending,
-    backlog,
-    flush_byte,
-    has_pending_end,
-  }
+  (detached, input) = @swap_device(NoDevice {})
+  (tied, _) = detached.swap_device(Tied { input, output })
+  tied
 }
 
 // Returns the input and the output as separate streams again.
@@ -84,21 +66,34 @@ pub fn untie<I: Device, O: Device>(take tied: Stream<Tied<I, O>>) -> (Stream<I>,
   claim result.0.view() == tied.view() and result.0.position() == tied.position()
   claim identical(result.1, tied.device.output)
 
-  Stream { device, window, read_ahead, held, is_appending, backlog, flush_byte, has_pending_end } =
-    take tied
-
+  (detached, device) = tied.swap_device(NoDevice {})
   Tied { input, output } = take device
-  (
-    Stream {
-      device: input,
-      window,
-      read_ahead,
-      held,
-      is_appending,
-      backlog,
-      flush_byte,
-      has_pending_end,
-    },
-    output,
-  )
+  (untied, _) = detached.swap_device(input)
+  (untied, output)
+}
+
+// Returns the same stream over another device, which may be of another type, and the old device.
+fn Stream.swap_device<D: Device, E: Device>(take self, take device: E) -> (Stream<E>, D) {
+  stream = Stream {
+    device,
+    window: take @window,
+    read_ahead: @read_ahead,
+    held: take @held,
+    is_appending: @is_appending,
+    backlog: take @backlog,
+    flush_byte: @flush_byte,
+    has_pending_end: @has_pending_end,
+  }
+
+  (stream, take @device)
+}
+
+// Takes a device's place while that's being wrapped or unwrapped. It's never called.
+type NoDevice {}
+
+NoDevice is Device {
+  fn is_seekable(self) -> Bool { false }
+  fn read(edit self, _at: Offset, edit _into: [u8]) -> Size { fail Fault.unsupported }
+  fn write(edit self, _at: Offset, _bytes: [u8]) -> Size { fail Fault.unsupported }
+  fn size(edit self) -> Size { fail Fault.unsupported }
 }
