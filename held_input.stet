@@ -21,9 +21,10 @@ pub fn HeldInput.is_empty(self) -> Bool { @queue.is_empty() }
 
 pub fn HeldInput.waiting(self) -> [u8] { @queue.waiting() }
 
-pub fn HeldInput.push_front(edit self, bytes: [u8]) { @queue.push_front(bytes) }
+// The pushes are inline so that a caller's guards can rest on the queue's own claims.
+pub inline fn HeldInput.push_front(edit self, bytes: [u8]) { @queue.push_front(bytes) }
 
-pub fn HeldInput.push_back(edit self, bytes: [u8]) { @queue.push_back(bytes) }
+pub inline fn HeldInput.push_back(edit self, bytes: [u8]) { @queue.push_back(bytes) }
 
 // Forgets the bytes, and keeps the memory.
 pub fn HeldInput.clear(edit self) { @queue.clear() }
