@@ -56,6 +56,6 @@ fn Stream.save_backlog(edit self) fails Fault {
   while not @backlog.is_empty() {
     decreases @backlog.size()
 
-    @backlog.advance(append_some(edit @device, @backlog.waiting()))
+    @backlog.advance(device_calls.append_some(edit @device, @backlog.waiting()))
   }
 }

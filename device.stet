@@ -82,12 +82,3 @@ pub trait Device: Owned {
     fail :unsupported
   }
 }
-
-// Does nothing, but has to come before each call that edits a device. Otherwise Stet works out
-// which parts of the device its callers leave alone, and an importer's release has to prove that.
-// It can't if one of those parts is the host's, as an `io.File` is. slow/release_every_call.sh
-// checks this.
-internal inline fn may_change<D: Device>(edit device: D) {
-  var nothing: D? = none
-  if edit nothing is some(other) { swap(edit device, edit other) }
-}

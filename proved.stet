@@ -1,10 +1,10 @@
 // Claims that take several calls to state, or that are about a particular device. Each call's own
 // claims are beside its code, and hold for any device that gives a view.
 
+import ./device_calls { append_some, read_some, write_some }
 import ./model { overwritten, writes_join }
 import ./seekbuf { Capacity, Device, Error, Flushing, Mode, Parts, Stream, Tied }
 import ./simulated { File, Outcome, Pipe, Scripted, Terminal }
-import ./window
 
 // However often a write fails, retrying from where it stopped puts each byte on the device once.
 pub fn retry_until_saved<D: Device>(edit stream: Stream<D>, bytes: [u8], max_tries: Size) -> Bool {
@@ -397,7 +397,7 @@ pub fn make_calls<D: Device>(
 // range, it only fails if a transfer to or from its device does.
 
 spec fn has_device_failed() -> Bool {
-  window.read_some failed _ or window.write_some failed _ or window.append_some failed _
+  read_some failed _ or write_some failed _ or append_some failed _
 }
 
 pub fn on_file(edit stream: Stream<Scripted<File>>, call: Call, edit bytes: List<u8>, byte: u8)

@@ -11,10 +11,11 @@ must terminate
 part device, stream_view, reading, writing, appending, seeking, tying
 
 import ./byte_queue { ByteQueue }
+import ./device_calls
 import ./held_input { HeldInput }
 import ./model { View, writes_join, bytes_from, resized }
 import ./read_ahead { ReadAhead }
-import ./window { Position, Window, append_some }
+import ./window { Position, Window }
 
 pub type Capacity = Size where it >= 1
 

@@ -48,8 +48,7 @@ pub fn Stream.size(edit self) -> Offset fails Error {
   claim if succeeds and (old self).view().kind is :file { result == @view().contents.size }
 
   if not @device.is_seekable() { fail Error { fault: :not_seekable } }
-  may_change(edit @device)
-  saved_size = @device.size() catch fault { fail Error { fault } }
+  saved_size = device_calls.size(edit @device) catch fault { fail Error { fault } }
   max(saved_size + @backlog.size(), @window.unsaved_extent())
 }
 
@@ -79,8 +78,7 @@ pub fn Stream.set_size(edit self, size: Int) fails Error {
   new_size = Size.of(size) else fail Error { fault: :out_of_range }
   position = Position.of(@position()) else fail Error { fault: :out_of_range }
   if @is_appending { @flush() }
-  may_change(edit @device)
-  @device.set_file_size(new_size) catch fault { fail Error { fault } }
+  device_calls.set_file_size(edit @device, new_size) catch fault { fail Error { fault } }
   @held.clear()
   @window.cut(new_size, position)
 }

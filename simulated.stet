@@ -6,8 +6,9 @@ must only panic explicitly
 must terminate
 
 import ./byte_queue { ByteQueue }
+import ./device_calls
 import ./model { View }
-import ./seekbuf { Device, Fault, Offset, may_change }
+import ./seekbuf { Device, Fault, Offset }
 
 // A file on a disk that has room for `max_size` bytes.
 pub data File { bytes: List<u8> = [], max_size: Size = 1 << 30 }
@@ -191,7 +192,6 @@ pub fn Scripted.plan_next(edit self, outcomes: [Outcome]) {
 fn Scripted.admit(edit self, call: Call, wanted: Size) -> Size fails Fault {
   claim if succeeds { min(wanted, 1) <= result <= wanted }
 
-  may_change(edit @inner)
   @calls.push(call)
   match @plan.pop_front() else :normal {
     :normal => wanted
@@ -207,26 +207,26 @@ pub Scripted<D> is Device {
 
   fn read(edit self, at: Offset, edit into: [u8]) -> Size {
     count = @admit(:read(at, into.size), into.size)
-    @inner.read(at, edit into[..count])
+    device_calls.read(edit @inner, at, edit into[..count])
   }
 
   fn write(edit self, at: Offset, bytes: [u8]) -> Size {
     count = @admit(:write(at, bytes.size), bytes.size)
-    @inner.write(at, bytes[..count])
+    device_calls.write(edit @inner, at, bytes[..count])
   }
 
   fn size(edit self) -> Size {
     _ = @admit(:size, 0)
-    @inner.size()
+    device_calls.size(edit @inner)
   }
 
   fn write_at_end(edit self, bytes: [u8]) -> Size {
     count = @admit(:append(bytes.size), bytes.size)
-    @inner.write_at_end(bytes[..count])
+    device_calls.write_at_end(edit @inner, bytes[..count])
   }
 
   fn set_file_size(edit self, size: Size) {
     _ = @admit(:set_size(size), 0)
-    @inner.set_file_size(size)
+    device_calls.set_file_size(edit @inner, size)
   }
 }

@@ -21,31 +21,20 @@ pub Tied<D, O> is Device {
   }
 
   fn write(edit self, at: Offset, bytes: [u8]) -> Size {
-    may_change(edit @input)
-    @input.write(at, bytes)
+    device_calls.write(edit @input, at, bytes)
   }
 
-  fn size(edit self) -> Size {
-    may_change(edit @input)
-    @input.size()
-  }
+  fn size(edit self) -> Size { device_calls.size(edit @input) }
 
-  fn write_at_end(edit self, bytes: [u8]) -> Size {
-    may_change(edit @input)
-    @input.write_at_end(bytes)
-  }
+  fn write_at_end(edit self, bytes: [u8]) -> Size { device_calls.write_at_end(edit @input, bytes) }
 
-  fn set_file_size(edit self, size: Size) {
-    may_change(edit @input)
-    @input.set_file_size(size)
-  }
+  fn set_file_size(edit self, size: Size) { device_calls.set_file_size(edit @input, size) }
 }
 
 fn Tied.wait_for_input(edit self, at: Offset, edit into: [u8]) -> Size fails Fault {
   proved require @output.unsaved_size() == 0  // Tied output is flushed before input waits.
 
-  may_change(edit @input)
-  @input.read(at, edit into)
+  device_calls.read(edit @input, at, edit into)
 }
 
 // Returns this stream, with all that it has buffered, as one that flushes `output` before each read

@@ -13,9 +13,10 @@
 
 part window_view
 
+import ./device_calls { append_some, read_some, write_some }
 import ./model { View, bytes_from, overwritten }
 import ./read_ahead { Miss }
-import ./seekbuf { Capacity, Device, Error, Fault, Offset, may_change }
+import ./seekbuf { Capacity, Device, Error, Fault, Offset }
 import ./short
 
 // No seek goes past 2^56, so it takes an exabyte of transfers to run out of these.
@@ -522,41 +523,4 @@ pub inline fn Window.append_by_line<D: Device>(edit self, edit device: D, bytes:
   rest = bytes[line_break + 1..]
   if not device.is_seekable() { short.copy_bytes(edit @bytes[..rest.size], rest) }  // It has slid.
   (@cursor, @unsaved_end) = (@cursor + rest.size, @cursor + rest.size)
-}
-
-// Every transfer goes through these three, which hold the device to its contract.
-
-fn read_some<D: Device>(edit device: D, at: Offset, edit into: [u8]) -> Size fails Fault {
-  claim if succeeds { result <= into.size }
-
-  may_change(edit device)
-  count = device.read(at, edit into)
-  if count > into.size {
-    panic("the device says that it read more than it was asked for")
-  }
-
-  count
-}
-
-fn write_some<D: Device>(edit device: D, at: Offset, bytes: [u8]) -> Size fails Fault {
-  claim if succeeds { 0 < result <= bytes.size }
-
-  may_change(edit device)
-  checked_count(device.write(at, bytes), bytes.size)
-}
-
-pub fn append_some<D: Device>(edit device: D, bytes: [u8]) -> Size fails Fault {
-  claim if succeeds { 0 < result <= bytes.size }
-
-  may_change(edit device)
-  checked_count(device.write_at_end(bytes), bytes.size)
-}
-
-inline fn checked_count(count: Size, given: Size) -> Size fails Fault {
-  if count > given {
-    panic("the device says that it wrote more than it was given")
-  }
-
-  if count == 0 { fail :stalled }  // Trying again could go on forever.
-  count
 }
