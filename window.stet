@@ -483,14 +483,14 @@ pub inline fn Window.try_write(edit self, bytes: [u8]) -> Bool {
 }
 
 // Whether so many bytes can go straight after the unsaved ones, without replacing any.
-pub inline fn Window.can_append(self, size: Size) -> Bool {
+pub inline fn Window.can_extend(self, size: Size) -> Bool {
   @cursor + size < @write_limit and @cursor == @unsaved_end and @settled_end <= @cursor
 }
 
 // Takes the bytes, and saves up to their last line break. If that fails, only what's before that
 // line break is taken. The bytes replace nothing, so they can be stored before that's known.
-pub inline fn Window.append_by_line<D: Device>(edit self, edit device: D, bytes: [u8]) fails Error {
-  require @can_append(bytes.size)
+pub inline fn Window.extend_by_line<D: Device>(edit self, edit device: D, bytes: [u8]) fails Error {
+  require @can_extend(bytes.size)
   spec before = (old self).view((old device).view())
   claim if succeeds { @position() == old @position() + bytes.size }
   claim if succeeds and bytes.find_last('\n') is some(at) {

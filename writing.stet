@@ -48,11 +48,11 @@ fn Stream.write_by_line(edit self, bytes: [u8]) fails Error {
   claim if fails Error(error) { @has_written(old self, bytes[..error.transferred]) }
   claim if succeeds and bytes.size >= @capacity() { @has_gone_directly(old self, bytes.size) }
 
-  if not (@device.is_seekable() or @window.can_append(bytes.size) or @is_appending) {
+  if not (@device.is_seekable() or @window.can_extend(bytes.size) or @is_appending) {
     @make_way_for_output()
   }
 
-  if @window.can_append(bytes.size) { return @window.append_by_line(edit @device, bytes) }
+  if @window.can_extend(bytes.size) { return @window.extend_by_line(edit @device, bytes) }
   can_wait = bytes.size < @window.capacity() and not bytes.has('\n')
   if not (can_wait and @window.try_write(bytes)) { @write_slowly(bytes) }
 }
