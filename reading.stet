@@ -345,14 +345,9 @@ fn Stream.look_and_receive(edit self, edit into: [u8]) -> Size fails Fault {
 
   claim (old @window.direct_sizes).is_prefix_of(@window.direct_sizes)
 
-  capacity = @window.capacity()
-  is_going_back = @read_ahead.last_miss is :behind and @window.miss() is :behind
-  if is_going_back and into.size < capacity and @held.is_empty() {
+  if @read_ahead.is_going_back(@window, into.size) and @held.is_empty() {
     if @is_appending { @save_backlog() }
-    size = max(min(@read_ahead.size_behind(), capacity), into.size)
-    ahead = max(into.size, size / 8)  // It may read on a little.
-    @window.load_behind(edit @device, size, ahead)
-    @read_ahead.note_load(@window.position(), behind: size - ahead, ahead: ahead - into.size)
+    @read_ahead.load_behind(edit @window, edit @device, into.size)
   }
 
   @receive(edit into)
@@ -414,19 +409,13 @@ fn Stream.fetch(edit self, edit into: [u8]) -> Size fails Fault {
   claim (old @window.direct_sizes).is_prefix_of(@window.direct_sizes)
 
   if into.size >= @window.capacity() {
-    @read_ahead.note_position(@window.position())
-    return @window.read_directly(edit @device, edit into)
+    return @read_ahead.read_directly(edit @window, edit @device, edit into)
   }
 
-  @read_ahead.note_miss(@window.miss())
-  @make_room()
-  @window.load(edit @device, max(@read_ahead.size(), into.size))
-  if @device.is_seekable() {
-    ahead = max(@window.ahead().size - into.size, 0)
-    @read_ahead.note_load(@window.position(), behind: 0, ahead)
-    if not @is_appending { @window.open_fast_writes() }  // What's read is often patched.
-  }
+  @read_ahead.load(edit @window, edit @device, into.size)
 
+  // What's read from a file is often patched.
+  if @device.is_seekable() and not @is_appending { @window.open_fast_writes() }
   @copy_ready(edit into)
 }
 

@@ -157,16 +157,3 @@ pub fn Stream.into_parts(take self) -> Parts<D> {
   input = @held.waiting() + @window.ahead()
   Parts { device: take @device, input, has_end: @has_pending_end }
 }
-
-// Makes sure that bytes can be added at the cursor. Using the room that the window has left keeps
-// what's already in it within reach.
-fn Stream.make_room(edit self) fails Fault {
-  claim if old @window.has_room() { succeeds and identical(self, old self) }
-
-  claim @view().is_same_as((old self).view()) and @position() == (old self).position()
-  claim if succeeds { @window.has_room() }
-
-  if @window.has_room() { return }
-  @window.save(edit @device)
-  @window.slide()
-}

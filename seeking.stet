@@ -88,7 +88,6 @@ fn Stream.seek_from(edit self, base: Int, distance: Int) fails Error {
 }
 
 fn Stream.move_to(edit self, position: Position) {
-  @read_ahead.note_position(@window.position())
   @held.clear()
-  @window.move_to(position)
+  @read_ahead.move_to(edit @window, position)
 }

@@ -15,7 +15,6 @@ part window_view
 
 import ./device_calls { append_some, read_some, write_some }
 import ./model { View, bytes_from, overwritten }
-import ./read_ahead { Miss }
 import ./seekbuf { Capacity, Device, Error, Fault, Offset }
 import ./short
 
@@ -39,7 +38,7 @@ pub type Window {
 
   // While the position is outside the valid bytes, this is its distance from `start`, and the
   // cursor is 0. A cursor that can't be negative saves every fast path a comparison.
-  detour: Int where -(1 << 60) <= it <= 1 << 60 = 0,
+  pub readonly detour: Int where -(1 << 60) <= it <= 1 << 60 = 0,
 
   read_limit: Size = 0,
   write_limit: Size = 0,
@@ -116,12 +115,6 @@ pub fn Window.step_back(edit self, bytes: [u8]) -> Size {
   count = @bytes[..@cursor].common_suffix(bytes).size
   (@cursor, @byte_limit) = (@cursor - count, 0)
   count
-}
-
-// Where the position is, for a read that found no bytes ahead of it.
-pub fn Window.miss(self) -> Miss {
-  if 0 <= @detour < @bytes.size { return :near }
-  if -@bytes.size / 2 <= @detour < 0 { :behind } else { :far }
 }
 
 // Whether more bytes can be added at the position without leaving a gap in the valid part.
@@ -228,6 +221,22 @@ pub fn Window.save<D: Device>(edit self, edit device: D) fails Fault {
     @slide()  // Its next output gets a whole window.
     @open_fast_writes()
   }
+}
+
+// Makes sure that bytes can be added at the cursor. Using the room that the window has left keeps
+// what's already in it within reach.
+pub fn Window.make_room<D: Device>(edit self, edit device: D) fails Fault {
+  claim if old @has_room() {
+    succeeds and identical(self, old self) and identical(device, old device)
+  }
+
+  claim @view(device.view()).is_same_as((old self).view((old device).view()))
+  claim @position() == old @position()
+  claim if succeeds { @has_room() }
+
+  if @has_room() { return }
+  @save(edit device)
+  @slide()
 }
 
 // Stores one byte at the cursor and saves the window. If that fails, the byte is taken out again.

@@ -157,7 +157,7 @@ fn Stream.send(edit self, bytes: [u8]) -> Size fails Fault {
 
   @turn_to_writing()
   if bytes.size >= @window.capacity() { return @window.write_directly(edit @device, bytes) }
-  @make_room()
+  @window.make_room(edit @device)
   if not @flushes_by_line() { return @window.put(bytes) }
   line_break = bytes.find_last('\n') else return @window.put(bytes)
   if line_break > 0 { return @window.put(bytes[..line_break]) }
