@@ -8,7 +8,8 @@ pub module
 must only panic explicitly
 must terminate
 
-part device, stream_view, reading, writing, appending, seeking, tying
+part device, stream_view
+part reading, peeking, pushing_back, fetching, writing, appending, seeking, tying
 
 import ./byte_queue { ByteQueue }
 import ./device_calls
