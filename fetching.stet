@@ -6,8 +6,22 @@ part of seekbuf
 // large the buffer is and however little input has arrived.
 const max_side_load = 8192
 
-// Reads from the device once.
-fn Stream.fetch(edit self, edit into: [u8]) -> Size fails Fault {
+// If this is the reader's second step back in a row, loads what's before the position. Should that
+// stop short, the read that follows calls the device again.
+fn Stream.load_if_going_back(edit self, wanted: Size) fails Fault {
+  claim @view().is_same_as((old self).view()) and @position() == (old self).position()
+  claim if (old self).buffered_size() > 0 or wanted >= @capacity() {
+    succeeds and identical(self, old self)
+  }
+
+  if @read_ahead.is_going_back(@window, wanted) and @held.is_empty() {
+    if @is_appending { @save_backlog() }
+    @read_ahead.load_behind(edit @window, edit @device, wanted)
+  }
+}
+
+// Reads from the device once: straight into `into` if that's large, or else through the window.
+fn Stream.fetch_from_device(edit self, edit into: [u8]) -> Size fails Fault {
   spec before = (old self).view()
   spec is_due = (old self).buffered_size() == 0 < into.size
     and old @backlog.is_empty()
@@ -57,7 +71,7 @@ fn Stream.fetch_after_output(edit self, edit into: [u8]) -> Size fails Fault {
 
   @window.save(edit @device) catch :would_block { return @fetch_past_output(edit into) }
   @window.slide()
-  @fetch(edit into)
+  @fetch_from_device(edit into)
 }
 
 // Output has the window, so what's read ahead is held beside it.

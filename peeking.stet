@@ -94,7 +94,7 @@ fn Stream.read_and_undo(edit self, edit into: [u8]) -> Size fails Error {
   claim @position() == (old self).position()
   claim if into.size <= (old self).buffered_size() { succeeds and identical(@device, old @device) }
 
-  count = @receive_all(edit into) catch error {
+  count = @read_fully(edit into) catch error {
     @undo_read(into[..error.transferred])
     fail Error { fault: error.fault }
   }

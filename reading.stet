@@ -44,7 +44,7 @@ pub inline fn Stream.read(edit self, edit into: [u8]) -> Size fails Error {
   }
 
   if into.is_empty() or @window.try_read(edit into) { return into.size }
-  @report(@receive_all(edit into))
+  @report(@read_fully(edit into))
 }
 
 // Like `read`, but returns as soon as it has any bytes, and so reads from the device at most once.
@@ -60,7 +60,7 @@ pub fn Stream.read_some(edit self, edit into: [u8]) -> Size fails Error {
   }
 
   if into.is_empty() or @window.try_read(edit into) { return into.size }
-  @report(@receive(edit into)) catch fault { fail Error { fault } }
+  @report(@read_piece(edit into)) catch fault { fail Error { fault } }
 }
 
 // Appends bytes to `into`, up to and including the delimiter, and returns how many. It stops
@@ -112,7 +112,13 @@ fn Stream.read_until_slowly(edit self, delimiter: u8, edit into: List<u8>, max_b
     ready = @ready().first_items(max_bytes - done)
     if ready.is_empty() {
       var one = [u8(0); 1]
-      count = @look_and_receive(edit one) catch fault { fail Error { fault, transferred: done } }
+      count = {
+        @load_if_going_back(1)
+        @read_piece(edit one)
+      } catch fault {
+        fail Error { fault, transferred: done }
+      }
+
       if count == 0 { return @report(done) }
       into.push(one[0])
       done += 1
@@ -135,7 +141,8 @@ fn Stream.report(edit self, count: Size) -> Size {
   count
 }
 
-fn Stream.receive_all(edit self, edit into: [u8]) -> Size fails Error {
+// Reads piece after piece, until `into` is full or the input ends.
+fn Stream.read_fully(edit self, edit into: [u8]) -> Size fails Error {
   spec buffered = (old self).buffered_size()
   spec before = (old self).view()
   claim if succeeds { @view().has_read(before, into[..result]) }
@@ -160,7 +167,10 @@ fn Stream.receive_all(edit self, edit into: [u8]) -> Size fails Error {
       @has_gone_directly(old self, into.size - buffered)
     }
 
-    count = @look_and_receive(edit into[done..]) catch fault {
+    count = {
+      @load_if_going_back(into.size - done)
+      @read_piece(edit into[done..])
+    } catch fault {
       fail Error { fault, transferred: done }
     }
 
@@ -171,41 +181,9 @@ fn Stream.receive_all(edit self, edit into: [u8]) -> Size fails Error {
   into.size
 }
 
-// Like `receive`, but if this is the reader's second step back in a row, it first loads what's
-// before the position. Should that stop short, `receive` calls the device again.
-fn Stream.look_and_receive(edit self, edit into: [u8]) -> Size fails Fault {
-  require not into.is_empty()
-  spec before = (old self).view()
-  claim if succeeds { @view().has_read_some(before, into[..result]) }
-  claim if fails { @view().is_same_as(before) }
-  claim if succeeds { result <= into.size }
-  claim if succeeds { @position() == (old self).position() + result }
-  claim if fails { @position() == (old self).position() }
-  claim if (old self).buffered_size() > 0 {
-    succeeds
-      and result > 0
-      and identical(@device, old @device)
-      and @buffered_size() == (old self).buffered_size() - result
-      and @window.direct_sizes == old @window.direct_sizes
-  }
-
-  claim if into.size >= @capacity() { @has_buffer_of(old self) }
-  claim if succeeds and (old self).buffered_size() == 0 < result and into.size >= @capacity() {
-    @has_gone_directly(old self, into.size)
-  }
-
-  claim (old @window.direct_sizes).is_prefix_of(@window.direct_sizes)
-
-  if @read_ahead.is_going_back(@window, into.size) and @held.is_empty() {
-    if @is_appending { @save_backlog() }
-    @read_ahead.load_behind(edit @window, edit @device, into.size)
-  }
-
-  @receive(edit into)
-}
-
-// Fills the start of `into`, which isn't empty. Returns 0 only at the end of the input.
-fn Stream.receive(edit self, edit into: [u8]) -> Size fails Fault {
+// Fills the start of `into`, from what's ready or else by one read from the device. Returns 0 only
+// at the end of the input.
+fn Stream.read_piece(edit self, edit into: [u8]) -> Size fails Fault {
   require not into.is_empty()
   spec before = (old self).view()
   claim if succeeds { @view().has_read_some(before, into[..result]) }
@@ -230,7 +208,7 @@ fn Stream.receive(edit self, edit into: [u8]) -> Size fails Fault {
   if not @ready().is_empty() { return @copy_ready(edit into) }
   if @device.is_seekable() {
     if @is_appending { @save_backlog() }
-    return @fetch(edit into)
+    return @fetch_from_device(edit into)
   }
 
   if @has_pending_end { return 0 }

@@ -8,8 +8,8 @@ pub module
 must only panic explicitly
 must terminate
 
-part device, stream_view
-part reading, peeking, pushing_back, fetching, writing, appending, seeking, tying
+part device, stream_view, seeking, tying
+part reading, peeking, pushing_back, fetching, writing, appending
 
 import ./byte_queue { ByteQueue }
 import ./device_calls
