@@ -34,13 +34,6 @@ pub fn Stream.peek(edit self, edit into: [u8]) -> Size fails Error {
 }
 
 fn Stream.peek_slowly(edit self, edit into: [u8]) -> Size fails Error {
-  spec before = (old self).view()
-  claim @view().is_same_as(before)
-  claim if succeeds { before.starts_with(into[..result]) }
-  claim if succeeds { result == into.size or before.may_end_after(result) }
-  claim @position() == (old self).position()
-  claim if into.size <= (old self).buffered_size() { succeeds and identical(@device, old @device) }
-
   if @held.is_empty() { return @read_and_undo(edit into) }
 
   // These are copied last, so that a peek which keeps failing doesn't copy them each time.
@@ -85,14 +78,9 @@ fn Stream.restore_held(edit self, take set_aside: HeldInput) {
   @held.push_back(newer.waiting())
 }
 
+// Peeks while no input is held.
 fn Stream.read_and_undo(edit self, edit into: [u8]) -> Size fails Error {
-  spec before = (old self).view()
-  claim @view().is_same_as(before)
   claim if succeeds { result <= into.size }
-  claim if succeeds { before.starts_with(into[..result]) }
-  claim if succeeds { result == into.size or before.may_end_after(result) }
-  claim @position() == (old self).position()
-  claim if into.size <= (old self).buffered_size() { succeeds and identical(@device, old @device) }
 
   count = @read_fully(edit into) catch error {
     @undo_read(into[..error.transferred])

@@ -93,22 +93,14 @@ pub fn Stream.read_until(
 
 fn Stream.read_until_slowly(edit self, delimiter: u8, edit into: List<u8>, max_bytes: Size) -> Size
     fails Error {
-  spec before = (old self).view()
-  spec kept = old into.size
-  claim (old into).is_prefix_of(into) and @view().has_read(before, into[kept..])
-  claim @position() == (old self).position() + into.size - kept
-  claim every i in kept..into.size - 1 { into[i] != delimiter }
-  claim if succeeds { result == into.size - kept <= max_bytes }
-  claim if succeeds {
-    (result > 0 and into.last() == delimiter) or result == max_bytes or before.may_end_after(result)
-  }
-
-  claim if fails Error(error) {
-    error.transferred == into.size - kept and not into[kept..].has(delimiter)
-  }
-
   var done: Size = 0
   while done < max_bytes {
+    // The proof of `read_until` needs a long search without these, and importers repeat it.
+    invariant into.size == old into.size + done and (old into).is_prefix_of(into)
+    invariant @view().has_read((old self).view(), into[old into.size..])
+    invariant @position() == (old self).position() + done
+    invariant every i in old into.size..into.size { into[i] != delimiter }
+
     ready = @ready().first_items(max_bytes - done)
     if ready.is_empty() {
       var one = [u8(0); 1]

@@ -1,5 +1,8 @@
 // One buffer over a file, a pipe or a terminal, for any mix of reading, writing, seeking and
 // pushing bytes back.
+//
+// Each public call states its promise in its own claims. A helper that only finishes the call's job
+// doesn't repeat them, since the prover reads its code.
 
 pub module
 

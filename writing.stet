@@ -12,10 +12,6 @@ pub inline fn Stream.write_byte(edit self, byte: u8) fails Error {
 }
 
 fn Stream.write_byte_slowly(edit self, byte: u8) fails Error {
-  claim if succeeds { @has_written(old self, [byte]) } else { @has_written(old self, []) }
-  claim @position() == (old self).position_after(if succeeds { 1 } else { 0 })
-  claim if succeeds and (old self).saves_each_line() and byte == '\n' { @unsaved_size() == 0 }
-
   if not (byte != @flush_byte and @window.try_write([byte])) { @write_slowly([byte]) }
   @window.open_fast_bytes()
 }
@@ -38,16 +34,6 @@ pub fn Stream.write(edit self, bytes: [u8]) fails Error {
 }
 
 fn Stream.write_by_line(edit self, bytes: [u8]) fails Error {
-  claim if succeeds { @position() == (old self).position_after(bytes.size) }
-  claim if fails Error(error) {
-    error.transferred < bytes.size and @position() == (old self).position_after(error.transferred)
-  }
-
-  claim if succeeds { @has_written(old self, bytes) }
-  claim if succeeds and (old self).saves_each_line() { @has_saved_lines(bytes) }
-  claim if fails Error(error) { @has_written(old self, bytes[..error.transferred]) }
-  claim if succeeds and bytes.size >= @capacity() { @has_gone_directly(old self, bytes.size) }
-
   if not (@device.is_seekable() or @window.can_extend(bytes.size) or @is_appending) {
     @make_way_for_output()
   }
@@ -63,15 +49,6 @@ fn Stream.write_slowly(edit self, bytes: [u8]) fails Error {
 
 fn Stream.send_all(edit self, bytes: [u8]) fails Error {
   proved require not @is_appending
-  claim if succeeds { @position() == (old self).position() + bytes.size }
-  claim if fails Error(error) {
-    error.transferred < bytes.size and @position() == (old self).position() + error.transferred
-  }
-
-  claim if succeeds { @has_written(old self, bytes) }
-  claim if succeeds and (old self).saves_each_line() { @has_saved_lines(bytes) }
-  claim if fails Error(error) { @has_written(old self, bytes[..error.transferred]) }
-  claim if succeeds and bytes.size >= @capacity() { @has_gone_directly(old self, bytes.size) }
 
   var done: Size = 0
   while done < bytes.size {
