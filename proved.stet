@@ -1,10 +1,73 @@
 // Claims that take several calls to state, or that are about a particular device. Each call's own
 // claims are beside its code, and hold for any device that gives a view.
+//
+// There's a section for each rule. A claim that names no view speaks only of plain bytes, so a
+// mistake in a view couldn't hide the harm that it rules out. Keep it that way.
 
 import ./device_calls { append_some, read_some, write_some }
 import ./model { overwritten, writes_join }
 import ./seekbuf { Capacity, Device, Error, Flushing, Mode, Parts, Stream, Tied }
 import ./simulated { File, Outcome, Pipe, Scripted, Terminal }
+
+// ## Reading, seeking and pushing back
+
+// Reading, peeking and pushing back don't damage a file.
+// It names no view.
+pub fn look_and_flush(contents: [u8], capacity: Capacity, edit into: [u8], pushed: [u8]) -> File
+    fails Error {
+  claim if succeeds { result.bytes == contents }
+
+  var stream = Stream.new(File.new(contents), capacity)
+  _ = stream.read(edit into)
+  stream.unread(pushed)
+  _ = stream.peek(edit into)
+  stream.flush()
+  stream.into_parts().device
+}
+
+// Pushed-back bytes are the next to be read, even if the unsaved ones are discarded first.
+pub fn push_back_and_discard<D: Device>(edit stream: Stream<D>, bytes: [u8], byte: u8) {
+  claim if (old stream).view().kind is not :unknown { stream.view().starts_with([byte] + bytes) }
+
+  stream.unread(bytes)
+  stream.unread_byte(byte)
+  stream.discard_unsaved()
+}
+
+// Seeking to a part of a file that's in the buffer, and reading it, leaves the device alone.
+pub fn seek_and_read<D: Device>(edit stream: Stream<D>, at: Size, edit into: [u8]) -> Size
+    fails Error {
+  claim if (old stream).view().kind is :file and (old stream).buffers(at, into.size) {
+    succeeds and identical(stream.device(), old stream.device())
+  }
+
+  stream.seek(at)
+  stream.read(edit into)
+}
+
+// ## Writing, retrying and flushing by line
+
+// What's written to a file reads back, before any flush.
+// It names no view.
+pub fn write_and_read_back(
+  contents: [u8],
+  capacity: Capacity,
+  flushing: Flushing,
+  plan: [Outcome],
+  at: Int,
+  bytes: [u8],
+) -> List<u8> fails Error {
+  claim if succeeds { result == bytes }
+
+  var stream = Stream.new(Scripted.new(File.new(contents)), capacity, flushing)
+  stream.device().plan_next(plan)
+  stream.seek(at)
+  stream.write(bytes)
+  stream.seek(at)
+  var into = List.filled(bytes.size, u8(0))
+  into.truncate(stream.read(edit into))
+  into
+}
 
 // However often a write fails, retrying from where it stopped puts each byte on the device once.
 pub fn retry_until_saved<D: Device>(edit stream: Stream<D>, bytes: [u8], max_tries: Size) -> Bool {
@@ -43,42 +106,22 @@ pub fn retry_until_saved<D: Device>(edit stream: Stream<D>, bytes: [u8], max_tri
   false
 }
 
-// This and the next three name no view, so a mistake in one couldn't hide these harms.
-// What's written to a file reads back, before any flush.
-pub fn write_and_read_back(
-  contents: [u8],
-  capacity: Capacity,
-  flushing: Flushing,
-  plan: [Outcome],
-  at: Int,
-  bytes: [u8],
-) -> List<u8> fails Error {
-  claim if succeeds { result == bytes }
+// When a write that flushes by line returns, the device has everything up to each line break.
+pub fn write_lines<D: Device>(edit stream: Stream<D>, bytes: [u8]) fails Error {
+  spec before = (old stream).view()
+  spec is_in_place = before.kind is :file and not (old stream).appends()
+  spec start = if is_in_place { (old stream).position() } else { before.contents.size }
+  claim if succeeds and (old stream).saves_each_line() and bytes.find_last('\n') is some(at) {
+    stream.view().contents[..start + at + 1].is_prefix_of(stream.device().view().contents)
+  }
 
-  var stream = Stream.new(Scripted.new(File.new(contents)), capacity, flushing)
-  stream.device().plan_next(plan)
-  stream.seek(at)
   stream.write(bytes)
-  stream.seek(at)
-  var into = List.filled(bytes.size, u8(0))
-  into.truncate(stream.read(edit into))
-  into
 }
 
-// Reading, peeking and pushing back don't damage a file.
-pub fn look_and_flush(contents: [u8], capacity: Capacity, edit into: [u8], pushed: [u8]) -> File
-    fails Error {
-  claim if succeeds { result.bytes == contents }
-
-  var stream = Stream.new(File.new(contents), capacity)
-  _ = stream.read(edit into)
-  stream.unread(pushed)
-  _ = stream.peek(edit into)
-  stream.flush()
-  stream.into_parts().device
-}
+// ## Pipes and terminals keep their input
 
 // A write to a pipe, even one that fails, doesn't lose the input that was read ahead.
+// It names no view.
 pub fn read_after_writing(
   input: [u8],
   capacity: Capacity,
@@ -97,7 +140,31 @@ pub fn read_after_writing(
   stream.read_byte()
 }
 
+// The far end of an open pipe can send more at any time, and the stream's claims still apply.
+pub fn send_more(edit stream: Stream<Pipe>, bytes: [u8]) {
+  spec before = (old stream).view()
+  claim if before.kind is :open_pipe {
+    stream.view().kind is :open_pipe and stream.view().input == before.input + bytes
+  }
+
+  stream.device().send(bytes)
+}
+
+// ## Handing a pipe on
+
+// This is how README.md hands a pipe on. The new stream has all of the old one's input.
+pub fn hand_on<D: Device>(take stream: Stream<D>, capacity: Capacity) -> Stream<D> {
+  require stream.unsaved_size() == 0
+  claim if stream.view().is_channel() { result.view() == stream.view() }
+
+  Parts { device, input, .. } = stream.into_parts()
+  var next = Stream.new(device, capacity)
+  next.unread(input)
+  next
+}
+
 // Whoever takes a pipe over from a stream gets the byte after the one that the stream read.
+// It names no view.
 pub fn read_after_handing_on(input: [u8], capacity: Capacity, plan: [Outcome]) -> u8? fails Error {
   claim if succeeds { result == input.get(1) }
 
@@ -111,57 +178,17 @@ pub fn read_after_handing_on(input: [u8], capacity: Capacity, plan: [Outcome]) -
   next.read_byte()
 }
 
-// This is how README.md hands a pipe on. The new stream has all of the old one's input.
-pub fn hand_on<D: Device>(take stream: Stream<D>, capacity: Capacity) -> Stream<D> {
-  require stream.unsaved_size() == 0
-  claim if stream.view().is_channel() { result.view() == stream.view() }
+// ## Appending to a log
 
-  Parts { device, input, .. } = stream.into_parts()
-  var next = Stream.new(device, capacity)
-  next.unread(input)
-  next
-}
-
-// Pushed-back bytes are the next to be read, even if the unsaved ones are discarded first.
-pub fn push_back_and_discard<D: Device>(edit stream: Stream<D>, bytes: [u8], byte: u8) {
-  claim if (old stream).view().kind is not :unknown { stream.view().starts_with([byte] + bytes) }
-
-  stream.unread(bytes)
-  stream.unread_byte(byte)
-  stream.discard_unsaved()
-}
-
-// When a write that flushes by line returns, the device has everything up to each line break.
-pub fn write_lines<D: Device>(edit stream: Stream<D>, bytes: [u8]) fails Error {
+// A write that appends, even one that fails, keeps the position and what was left to read.
+pub fn append_and_keep_input<D: Device>(edit stream: Stream<D>, bytes: [u8]) fails Error {
   spec before = (old stream).view()
-  spec is_in_place = before.kind is :file and not (old stream).appends()
-  spec start = if is_in_place { (old stream).position() } else { before.contents.size }
-  claim if succeeds and (old stream).saves_each_line() and bytes.find_last('\n') is some(at) {
-    stream.view().contents[..start + at + 1].is_prefix_of(stream.device().view().contents)
+  claim if (old stream).appends() { stream.position() == (old stream).position() }
+  claim if (old stream).appends() and before.kind is :file {
+    before.input.is_prefix_of(stream.view().input)
   }
 
   stream.write(bytes)
-}
-
-// Seeking to a part of a file that's in the buffer, and reading it, leaves the device alone.
-pub fn seek_and_read<D: Device>(edit stream: Stream<D>, at: Size, edit into: [u8]) -> Size
-    fails Error {
-  claim if (old stream).view().kind is :file and (old stream).buffers(at, into.size) {
-    succeeds and identical(stream.device(), old stream.device())
-  }
-
-  stream.seek(at)
-  stream.read(edit into)
-}
-
-// The far end of an open pipe can send more at any time, and the stream's claims still apply.
-pub fn send_more(edit stream: Stream<Pipe>, bytes: [u8]) {
-  spec before = (old stream).view()
-  claim if before.kind is :open_pipe {
-    stream.view().kind is :open_pipe and stream.view().input == before.input + bytes
-  }
-
-  stream.device().send(bytes)
 }
 
 // Another writer can add to a file at any time. Its bytes come before an appending stream's unsaved
@@ -177,15 +204,28 @@ pub fn add_meanwhile(edit stream: Stream<File>, bytes: [u8]) {
   stream.device().bytes.extend(bytes)
 }
 
-// A write that appends, even one that fails, keeps the position and what was left to read.
-pub fn append_and_keep_input<D: Device>(edit stream: Stream<D>, bytes: [u8]) fails Error {
-  spec before = (old stream).view()
-  claim if (old stream).appends() { stream.position() == (old stream).position() }
-  claim if (old stream).appends() and before.kind is :file {
-    before.input.is_prefix_of(stream.view().input)
+// Whatever another writer adds before a flush, the file keeps every byte, once and in order. This
+// also returns how many of the stream's bytes were saved before the other's.
+// It names no view.
+pub fn append_beside_another(
+  contents: [u8],
+  capacity: Capacity,
+  flushing: Flushing,
+  plan: [Outcome],
+  mine: [u8],
+  theirs: [u8],
+) -> (File, Int) fails Error {
+  claim if succeeds {
+    result.0.bytes == contents + mine[..result.1] + theirs + mine[result.1..]
   }
 
-  stream.write(bytes)
+  var stream = Stream.new(Scripted.new(File.new(contents)), capacity, flushing, :append)
+  stream.device().plan_next(plan)
+  stream.write(mine)
+  saved_size = mine.size - stream.unsaved_size()
+  stream.device().inner.bytes.extend(theirs)
+  stream.flush()
+  (stream.into_parts().device.inner, saved_size)
 }
 
 // This is how README.md adds a record to a log. Whatever was unsaved and whatever fails, the log
@@ -215,31 +255,10 @@ pub fn add_record(edit log: Stream<Scripted<File>>, record: Str) fails Error {
   }
 }
 
-// This and the next name no view either.
-// Whatever another writer adds before a flush, the file keeps every byte, once and in order. This
-// also returns how many of the stream's bytes were saved before the other's.
-pub fn append_beside_another(
-  contents: [u8],
-  capacity: Capacity,
-  flushing: Flushing,
-  plan: [Outcome],
-  mine: [u8],
-  theirs: [u8],
-) -> (File, Int) fails Error {
-  claim if succeeds {
-    result.0.bytes == contents + mine[..result.1] + theirs + mine[result.1..]
-  }
-
-  var stream = Stream.new(Scripted.new(File.new(contents)), capacity, flushing, :append)
-  stream.device().plan_next(plan)
-  stream.write(mine)
-  saved_size = mine.size - stream.unsaved_size()
-  stream.device().inner.bytes.extend(theirs)
-  stream.flush()
-  (stream.into_parts().device.inner, saved_size)
-}
+// ## Setting a file's size
 
 // Nothing that was read ahead, pushed back or unsaved comes back when a cut file grows again.
+// It names no view.
 pub fn read_past_cut(
   contents: [u8],
   capacity: Capacity,
@@ -260,7 +279,7 @@ pub fn read_past_cut(
   stream.read_byte()
 }
 
-// Nor does a flush put it back in the file, whatever the stream held.
+// A flush doesn't put back what was cut from a file, whatever the stream held.
 pub fn flush_after_cut<D: Device>(edit stream: Stream<D>, cut: Size) fails Error {
   claim if succeeds and (old stream).view().kind is :file {
     stream.device().view().contents.size == cut
@@ -269,6 +288,17 @@ pub fn flush_after_cut<D: Device>(edit stream: Stream<D>, cut: Size) fails Error
   stream.set_size(cut)
   stream.flush()
 }
+
+// A stream with nothing to append can set any size that its file has room for.
+pub fn set_size_with_room(edit stream: Stream<File>, size: Size) fails Error {
+  spec must_save = (old stream).appends() and (old stream).unsaved_size() > 0
+  spec has_room = size <= old stream.device().max_size
+  claim if has_room and not must_save and 0 <= (old stream).position() <= 1 << 59 { succeeds }
+
+  stream.set_size(size)
+}
+
+// ## Changing the buffer's size
 
 // However often a change of the buffer's size fails, retrying it leaves the device with just the
 // bytes that were written, and the stream with the same ones to read.
@@ -291,8 +321,8 @@ pub fn retry_until_changed<D: Device>(
   false
 }
 
-// This and the next two name no view.
 // What's written before and after a change reaches the file once, even if the first try fails.
+// It names no view.
 pub fn write_across_change(
   capacity: Capacity,
   new_capacity: Capacity,
@@ -314,6 +344,7 @@ pub fn write_across_change(
 }
 
 // A change doesn't lose the input that was read ahead from a pipe.
+// It names no view.
 pub fn read_across_change(
   input: [u8],
   capacity: Capacity,
@@ -338,6 +369,8 @@ pub fn change_tied_input<D: Device, O: Device>(edit stream: Stream<Tied<D, O>>, 
 
   stream.set_capacity(capacity)
 }
+
+// ## The claims apply after any run of calls
 
 pub type Call =
   | read_byte
@@ -393,9 +426,10 @@ pub fn make_calls<D: Device>(
   stream.into_parts().device
 }
 
-// A stream that refused every call would meet the claims above. But from a position that's in
-// range, it only fails if a transfer to or from its device does.
+// ## A call only fails if its device does
 
+// A stream that refused every call would meet most claims. But from a position that's in range, it
+// only fails if a transfer to or from its device does.
 spec fn has_device_failed() -> Bool {
   read_some failed _ or write_some failed _ or append_some failed _
 }
@@ -412,13 +446,4 @@ pub fn on_pipe(edit stream: Stream<Scripted<Pipe>>, call: Call, edit bytes: List
   claim if fails and 0 <= (old stream).position() <= 1 << 59 { has_device_failed() }
 
   make_call(edit stream, call, edit bytes, byte)
-}
-
-// A stream with nothing to append can set any size that its file has room for.
-pub fn set_size_with_room(edit stream: Stream<File>, size: Size) fails Error {
-  spec must_save = (old stream).appends() and (old stream).unsaved_size() > 0
-  spec has_room = size <= old stream.device().max_size
-  claim if has_room and not must_save and 0 <= (old stream).position() <= 1 << 59 { succeeds }
-
-  stream.set_size(size)
 }
