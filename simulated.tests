@@ -1,9 +1,4 @@
-// Returns what one call reads.
-fn read_once<D: Device>(edit device: D, at: Offset, size: Size) -> List<u8> {
-  var into = List.filled(size, u8(0))
-  into.truncate(device.read(at, edit into))
-  into
-}
+import ./tests/helpers { read_once }
 
 test "a file is read up to its end" {
   var file = File.new("abcde")

@@ -3,8 +3,8 @@
 
 import random { Rng }
 import seekbuf { Capacity, Device, Flushing, Stream }
-import seekbuf/simulated { File, Pipe, Scripted, Terminal }
-import ./helpers { any_bytes, any_outcomes }
+import seekbuf/simulated { File, Scripted }
+import ./helpers { any_bytes, any_outcomes, pipe_with, terminal_with }
 
 const buffers_in_run = 12
 const max_steps = 8
@@ -70,18 +70,6 @@ fn expect_cheap_writes<D: Device>(take device: D, capacity: Capacity, edit rng: 
 // More than the steps and the run can use up. It's one line, so a terminal can give any part of it.
 fn long_line(capacity: Capacity) -> List<u8> {
   concat([List.filled((2 * max_steps + 2 * buffers_in_run) * capacity, u8('a')), "\n"])
-}
-
-fn pipe_with(input: [u8], room: Size) -> Pipe {
-  var pipe = Pipe.new(room)
-  pipe.send(input)
-  pipe
-}
-
-fn terminal_with(keys: [u8]) -> Terminal {
-  var terminal = Terminal.new()
-  terminal.type_keys(keys)
-  terminal
 }
 
 test "small reads cost a call or two for each buffer, in any state" (seed: u64) {

@@ -1,5 +1,5 @@
 import random { Rng }
-import seekbuf { Capacity, Device, Error, Flushing, Parts, Stream }
+import seekbuf { Capacity, Device, Error, Flushing, Offset, Parts, Stream }
 import seekbuf/simulated { File, Outcome, Pipe, Scripted, Terminal, end_key }
 
 pub fn open_file(
@@ -18,21 +18,36 @@ pub fn open_log(
   Stream.new(Scripted.new(File.new(contents)), capacity, flushing, :append)
 }
 
+pub fn pipe_with(input: [u8], room: Size = 65_536) -> Pipe {
+  var pipe = Pipe.new(room)
+  pipe.send(input)
+  pipe
+}
+
+pub fn terminal_with(keys: [u8]) -> Terminal {
+  var terminal = Terminal.new()
+  terminal.type_keys(keys)
+  terminal
+}
+
 pub fn open_pipe(
   input: [u8],
   capacity: Capacity,
   room: Size = 100,
   flushing: Flushing = :when_full,
 ) -> Stream<Scripted<Pipe>> {
-  var pipe = Pipe.new(room)
-  pipe.send(input)
-  Stream.new(Scripted.new(pipe), capacity, flushing)
+  Stream.new(Scripted.new(pipe_with(input, room)), capacity, flushing)
 }
 
 pub fn open_terminal(keys: [u8], capacity: Capacity) -> Stream<Terminal> {
-  var terminal = Terminal.new()
-  terminal.type_keys(keys)
-  Stream.new(terminal, capacity)
+  Stream.new(terminal_with(keys), capacity)
+}
+
+// Returns what one call of the device reads.
+pub fn read_once<D: Device>(edit device: D, at: Offset, size: Size) -> List<u8> {
+  var into = List.filled(size, u8(0))
+  into.truncate(device.read(at, edit into))
+  into
 }
 
 // Returns the next `size` bytes, or all that are left.

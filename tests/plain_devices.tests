@@ -1,17 +1,8 @@
 // Compares the simulated pipe and terminal with plain ones that move a byte at a time.
 
 import random
-import seekbuf { Device }
 import seekbuf/simulated { Pipe, Terminal, end_key }
-import ./helpers { any_bytes }
-
-// Returns what one call reads, or none if it would block.
-fn read_once<D: Device>(edit device: D, size: Size) -> List<u8>? {
-  var into = List.filled(size, u8(0))
-  count = device.read(0, edit into) catch :would_block { return none }
-  into.truncate(count)
-  into
-}
+import ./helpers { any_bytes, read_once }
 
 fn dequeue(edit queue: Deque<u8>, size: Size) -> List<u8> {
   var bytes = List<u8>()
@@ -33,6 +24,7 @@ fn PlainTerminal.type_keys(edit self, keys: [u8]) {
   }
 }
 
+// Returns none if it would block.
 fn PlainTerminal.read(edit self, size: Size) -> List<u8>? {
   if @echoed.is_empty() {
     line = try @finished_lines.pop_front()
@@ -52,7 +44,10 @@ test "a terminal gives and echoes what a plain one does" (seed: u64) {
       plain.type_keys(keys)
     } else {
       size = 1 + rng.below(5)
-      expect read_once(edit terminal, size) == plain.read(size)
+      match plain.read(size) {
+        some(bytes) => expect read_once(edit terminal, 0, size) == bytes
+        none => expect read_once(edit terminal, 0, size) fails :would_block
+      }
     }
 
     expect terminal.screen == plain.screen
@@ -68,9 +63,9 @@ test "a pipe gives what a plain queue does" (seed: u64) {
       pipe.send(bytes)
       for byte in bytes { plain.push_back(byte) }
     } else if plain.is_empty() {
-      expect read_once(edit pipe, size) is none
+      expect read_once(edit pipe, 0, size) fails :would_block
     } else {
-      expect read_once(edit pipe, size) == dequeue(edit plain, size)
+      expect read_once(edit pipe, 0, size) == dequeue(edit plain, size)
     }
   }
 }

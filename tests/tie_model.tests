@@ -3,8 +3,8 @@
 
 import random { Rng }
 import seekbuf { Device, Flushing, Stream, Tied, untie }
-import seekbuf/simulated { File, Pipe, Scripted, Terminal }
-import ./helpers { any_bytes, any_capacity, any_outcomes }
+import seekbuf/simulated { File, Scripted, Terminal }
+import ./helpers { any_bytes, any_capacity, any_outcomes, pipe_with, terminal_with }
 
 const input_size = 2000
 
@@ -118,12 +118,9 @@ fn converse<D: Device>(take device: D, take to_read: List<u8>, edit rng: Rng, is
 test "whatever fails, every prompt is shown once, and before the input is asked" (seed: u64) {
   var rng = random.new(seed)
   for is_resizing in [false, true] {
-    var pipe = Pipe.new(), terminal = Terminal.new()
     text = any_bytes(edit rng, input_size)
-    pipe.send(text)
-    terminal.type_keys(text)
-    converse(pipe, text, edit rng, is_resizing)
-    converse(terminal, text, edit rng, is_resizing)
+    converse(pipe_with(text), text, edit rng, is_resizing)
+    converse(terminal_with(text), text, edit rng, is_resizing)
     converse(File.new(text), text, edit rng, is_resizing)
   }
 }

@@ -1,13 +1,11 @@
 import seekbuf { Error, Stream, Tied, untie }
 import seekbuf/simulated { File, Pipe, Scripted, Terminal }
-import ./helpers { open_file, read_up_to }
+import ./helpers { open_file, pipe_with, read_up_to }
 
 type Dialog = Stream<Tied<Scripted<Pipe>, Scripted<Terminal>>>
 
 fn open_dialog(input: [u8]) -> Dialog {
-  var pipe = Pipe.new()
-  pipe.send(input)
-  Stream.new(Scripted.new(pipe), 8).tie(Stream.new(Scripted.new(Terminal.new()), 16))
+  Stream.new(Scripted.new(pipe_with(input)), 8).tie(Stream.new(Scripted.new(Terminal.new()), 16))
 }
 
 type Way = read_byte | read | read_directly | read_some | read_until | peek_byte | peek
@@ -43,9 +41,7 @@ test "the input isn't asked until all of the prompt is out" {
 }
 
 test "tied output that would block holds the input up, until it's taken" {
-  var input = Pipe.new()
-  input.send("reply")
-  var stream = Stream.new(input).tie(Stream.new(Pipe.new(4)))
+  var stream = Stream.new(pipe_with("reply")).tie(Stream.new(Pipe.new(4)))
   stream.device().output.write("request")
   expect stream.read_byte() fails Error { fault: :would_block, transferred: 0 }
   expect stream.device().output.device().receive() == "requ"
