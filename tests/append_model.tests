@@ -4,7 +4,7 @@
 import random { Rng }
 import seekbuf { Capacity, Device, Error, Flushing, Offset, Stream }
 import seekbuf/simulated { File, Outcome, Scripted }
-import ./helpers { any_bytes, any_capacity, any_outcomes, open_log }
+import ./helpers { PlannedFaults, any_bytes, any_capacity, any_outcomes, open_log }
 
 const others_byte: u8 = 'X'
 
@@ -47,18 +47,18 @@ unique type Logbook {
   unsaved: List<u8> = [],
   pushed: List<u8> = [],
   position: Int = 0,
-  faults_left: Int = 0,
+  faults: PlannedFaults = PlannedFaults.new(),
 }
 
-fn Logbook.plan(edit self, outcomes: [Outcome]) {
-  @stream.device().scripted.plan_next(outcomes)
-  @faults_left = outcomes.count(outcome => outcome is :fault(_))
+fn Logbook.new(file: [u8], capacity: Capacity, flushing: Flushing, seed: u64) -> Logbook {
+  device = BusyFile { scripted: Scripted.new(File.new(file)), rng: random.new(seed) }
+  Logbook { stream: Stream.new(device, capacity, flushing, :append), flushing, file: copy file }
 }
 
-// A stream may only fail because its device did.
-fn Logbook.note_failure(edit self) {
-  @faults_left -= 1
-  expect @faults_left >= 0
+// With no more faults planned, a flush saves everything.
+fn Logbook.finish(edit self) {
+  @faults.plan(edit @stream.device().scripted, [])
+  @flush()
 }
 
 // The file has only grown, by others' bytes and by the oldest unsaved ones.
@@ -82,7 +82,7 @@ fn Logbook.expect_next(edit self, bytes: [u8], has_ended: Bool) {
 fn Logbook.read(edit self, size: Size) {
   var into = List.filled(size, u8(0)), has_failed = false
   count = @stream.read(edit into) catch error {
-    @note_failure()
+    @faults.note_failure()
     has_failed = true
     error.transferred
   }
@@ -94,7 +94,7 @@ fn Logbook.read(edit self, size: Size) {
 
 fn Logbook.peek(edit self, size: Size) {
   var into = List.filled(size, u8(0))
-  count = @stream.peek(edit into) catch _ { return @note_failure() }
+  count = @stream.peek(edit into) catch _ { return @faults.note_failure() }
   @expect_next(into[..count], count < size)
 }
 
@@ -115,7 +115,7 @@ fn Logbook.write(edit self, bytes: [u8]) {
   } catch error {
     expect error.transferred < bytes.size
     @unsaved.extend(bytes[..error.transferred])
-    return @note_failure()
+    return @faults.note_failure()
   }
 
   @unsaved.extend(bytes)
@@ -124,7 +124,7 @@ fn Logbook.write(edit self, bytes: [u8]) {
 }
 
 fn Logbook.flush(edit self) {
-  @stream.flush() catch _ { return @note_failure() }
+  @stream.flush() catch _ { return @faults.note_failure() }
   @catch_up()
   expect @unsaved.is_empty()
 }
@@ -135,7 +135,7 @@ fn Logbook.discard_unsaved(edit self) {
 }
 
 fn Logbook.check_size(edit self) {
-  size = @stream.size() catch _ { return @note_failure() }
+  size = @stream.size() catch _ { return @faults.note_failure() }
   @catch_up()
   expect size == @file.size + @unsaved.size
 }
@@ -143,7 +143,7 @@ fn Logbook.check_size(edit self) {
 // The cut is within what was already on the device, so it takes all that was unsaved.
 fn Logbook.cut(edit self, size: Size) {
   @stream.set_size(size) catch error {
-    if error.fault == :out_of_range { expect @position < 0 } else { @note_failure() }
+    if error.fault == :out_of_range { expect @position < 0 } else { @faults.note_failure() }
     return
   }
 
@@ -164,7 +164,7 @@ fn Logbook.take_any_step(edit self, edit rng: Rng, capacity: Size) {
     13 => if rng.chance(0.3) { @discard_unsaved() } else { @flush() }
     14 => @check_size()
     15 => @cut(max(@file.size - size, 0))
-    else => @plan(any_outcomes(edit rng))
+    else => @faults.plan(edit @stream.device().scripted, any_outcomes(edit rng))
   }
 
   @catch_up()
@@ -175,12 +175,9 @@ test "each byte is appended once and in order, and reads see the shared file" (s
   var rng = random.new(seed)
   for capacity in [1, 2, 3, 8, 32] {
     file = any_bytes(edit rng, rng.below(40))
-    flushing = Flushing.all[rng.below(2)]
-    device = BusyFile { scripted: Scripted.new(File.new(file)), rng: random.new(seed +% 1) }
-    var log = Logbook { stream: Stream.new(device, capacity, flushing, :append), flushing, file }
+    var log = Logbook.new(file, capacity, Flushing.all[rng.below(2)], seed +% 1)
     for _ in 0..200 { log.take_any_step(edit rng, capacity) }
-    log.plan([])
-    log.flush()
+    log.finish()
   }
 }
 
@@ -189,7 +186,7 @@ fn Logbook.set_capacity(edit self, capacity: Capacity) {
   @stream.set_capacity(capacity) catch _ {
     @catch_up()
     expect @stream.capacity() == before
-    return @note_failure()
+    return @faults.note_failure()
   }
 
   @catch_up()
@@ -200,15 +197,13 @@ test "so it is when the buffer's size keeps changing" (seed: u64) {
   var rng = random.new(seed)
   for flushing in Flushing.all {
     file = any_bytes(edit rng, rng.below(40))
-    device = BusyFile { scripted: Scripted.new(File.new(file)), rng: random.new(seed +% 1) }
-    var log = Logbook { stream: Stream.new(device, 8, flushing, :append), flushing, file }
+    var log = Logbook.new(file, 8, flushing, seed +% 1)
     for _ in 0..200 {
       if rng.chance(0.2) { log.set_capacity(any_capacity(edit rng)) }
       log.take_any_step(edit rng, log.stream.capacity())
     }
 
-    log.plan([])
-    log.flush()
+    log.finish()
   }
 }
 

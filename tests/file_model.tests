@@ -3,8 +3,8 @@
 
 import random { Rng }
 import seekbuf { Capacity, Flushing, Stream }
-import seekbuf/simulated { File, Outcome, Scripted }
-import ./helpers { any_bytes, any_capacity, any_outcomes, open_file }
+import seekbuf/simulated { File, Scripted }
+import ./helpers { PlannedFaults, any_bytes, any_capacity, any_outcomes, open_file }
 
 type PlainFile { bytes: List<u8>, position: Int = 0, pushed: List<u8> = [] }
 
@@ -56,22 +56,24 @@ unique type Pair {
   stream: Stream<Scripted<File>>,
   model: PlainFile,
   flushing: Flushing,
-  faults_left: Int = 0,
+  faults: PlannedFaults = PlannedFaults.new(),
 }
 
-fn Pair.plan(edit self, outcomes: [Outcome]) {
-  @stream.device().plan_next(outcomes)
-  @faults_left = outcomes.count(outcome => outcome is :fault(_))
+fn Pair.new(contents: [u8], capacity: Capacity, flushing: Flushing) -> Pair {
+  stream = open_file(contents, capacity, flushing)
+  Pair { stream, model: PlainFile { bytes: copy contents }, flushing }
 }
 
-// A stream may only fail because its device did.
-fn Pair.note_failure(edit self) {
-  @faults_left -= 1
-  expect @faults_left >= 0
+fn Pair.expect_same_position(self) { expect @stream.position() == @model.position }
+
+// With no more faults planned, a flush leaves the device with the model's bytes.
+fn Pair.finish(edit self) {
+  @faults.plan(edit @stream.device(), [])
+  @flush()
 }
 
 fn Pair.read_byte(edit self) {
-  byte = @stream.read_byte() catch _ { return @note_failure() }
+  byte = @stream.read_byte() catch _ { return @faults.note_failure() }
   expect byte == @model.read(1).first()
 }
 
@@ -79,7 +81,7 @@ fn Pair.read(edit self, size: Size) {
   var into = List.filled(size, u8(0))
   count = @stream.read(edit into) catch error {
     expect into[..error.transferred] == @model.read(error.transferred)
-    return @note_failure()
+    return @faults.note_failure()
   }
 
   expect into[..count] == @model.read(size)
@@ -87,7 +89,7 @@ fn Pair.read(edit self, size: Size) {
 
 fn Pair.read_some(edit self, size: Size) {
   var into = List.filled(size, u8(0))
-  count = @stream.read_some(edit into) catch _ { return @note_failure() }
+  count = @stream.read_some(edit into) catch _ { return @faults.note_failure() }
   expect into[..count] == @model.read(max(count, min(size, 1)))
 }
 
@@ -96,20 +98,20 @@ fn Pair.read_line(edit self, max_bytes: Size) {
   if expected.find('\n') is some(at) { expected.truncate(at + 1) }
   count = @stream.read_until('\n', edit line, max_bytes) catch error {
     expect line == @model.read(error.transferred) and not line.has('\n')
-    return @note_failure()
+    return @faults.note_failure()
   }
 
   expect line == expected and line == @model.read(count)
 }
 
 fn Pair.peek_byte(edit self) {
-  byte = @stream.peek_byte() catch _ { return @note_failure() }
+  byte = @stream.peek_byte() catch _ { return @faults.note_failure() }
   expect byte == @model.peek(1).first()
 }
 
 fn Pair.peek(edit self, size: Size) {
   var into = List.filled(size, u8(0))
-  count = @stream.peek(edit into) catch _ { return @note_failure() }
+  count = @stream.peek(edit into) catch _ { return @faults.note_failure() }
   expect into[..count] == @model.peek(size)
 }
 
@@ -129,7 +131,7 @@ fn Pair.write(edit self, bytes: [u8]) {
     }
 
     @model.write(bytes[..error.transferred])
-    return @note_failure()
+    return @faults.note_failure()
   }
 
   if not bytes.is_empty() { @note_written(bytes) }
@@ -145,7 +147,7 @@ fn Pair.note_written(edit self, bytes: [u8]) {
 }
 
 fn Pair.flush(edit self) {
-  @stream.flush() catch _ { return @note_failure() }
+  @stream.flush() catch _ { return @faults.note_failure() }
   expect @stream.device().inner.bytes == @model.bytes and @stream.unsaved_size() == 0
 }
 
@@ -171,7 +173,7 @@ fn Pair.seek_by(edit self, distance: Int) {
 fn Pair.seek_from_end(edit self, distance: Int) {
   target = @model.bytes.size + distance
   @stream.seek_from_end(distance) catch error {
-    if error.fault == :out_of_range { expect target < 0 } else { @note_failure() }
+    if error.fault == :out_of_range { expect target < 0 } else { @faults.note_failure() }
     return
   }
 
@@ -196,7 +198,7 @@ fn Pair.take_any_step(edit self, edit rng: Rng, capacity: Size) {
     15 => @unread(any_bytes(edit rng, 1))
     16 => @unread(any_bytes(edit rng, size))
     17 => @read_line(3 * size)
-    else => @plan(any_outcomes(edit rng))
+    else => @faults.plan(edit @stream.device(), any_outcomes(edit rng))
   }
 }
 
@@ -204,16 +206,13 @@ test "any mix of steps gives the bytes and positions of an unbuffered file" (see
   var rng = random.new(seed)
   for capacity in [1, 2, 3, 5, 8, 32] {
     contents = any_bytes(edit rng, rng.below(40))
-    flushing = Flushing.all[rng.below(2)]
-    stream = open_file(contents, capacity, flushing)
-    var pair = Pair { stream, model: PlainFile { bytes: contents }, flushing }
+    var pair = Pair.new(contents, capacity, Flushing.all[rng.below(2)])
     for _ in 0..300 {
       pair.take_any_step(edit rng, capacity)
-      expect pair.stream.position() == pair.model.position
+      pair.expect_same_position()
     }
 
-    pair.plan([])
-    pair.flush()
+    pair.finish()
   }
 }
 
@@ -221,24 +220,21 @@ test "so does a mix that sometimes gives up on its unsaved bytes" (seed: u64) {
   var rng = random.new(seed)
   for capacity in [2, 5, 32, 200] {
     contents = any_bytes(edit rng, rng.below(4 * capacity))
-    flushing = Flushing.all[rng.below(2)]
-    stream = open_file(contents, capacity, flushing)
-    var pair = Pair { stream, model: PlainFile { bytes: contents }, flushing }
+    var pair = Pair.new(contents, capacity, Flushing.all[rng.below(2)])
     for _ in 0..150 {
       pair.take_any_step(edit rng, capacity)
       if rng.chance(0.1) { pair.discard_unsaved() }
-      expect pair.stream.position() == pair.model.position
+      pair.expect_same_position()
     }
 
-    pair.plan([])
-    pair.flush()
+    pair.finish()
   }
 }
 
 fn Pair.set_size(edit self, size: Size) {
   calls = @stream.device().calls.size
   @stream.set_size(size) catch error {
-    if error.fault == :out_of_range { expect @model.position < 0 } else { @note_failure() }
+    if error.fault == :out_of_range { expect @model.position < 0 } else { @faults.note_failure() }
     return
   }
 
@@ -252,20 +248,17 @@ test "so does a mix that sometimes sets the size" (seed: u64) {
   var rng = random.new(seed)
   for capacity in [1, 3, 8, 32, 200] {
     contents = any_bytes(edit rng, rng.below(4 * capacity))
-    flushing = Flushing.all[rng.below(2)]
-    stream = open_file(contents, capacity, flushing)
-    var pair = Pair { stream, model: PlainFile { bytes: contents }, flushing }
+    var pair = Pair.new(contents, capacity, Flushing.all[rng.below(2)])
     for _ in 0..150 {
       pair.take_any_step(edit rng, capacity)
       reach = if rng.chance(0.3) { 2 * capacity } else { 4 }
       size = max(pair.model.position - reach + rng.below(2 * reach), 0)
       if rng.chance(0.15) { pair.set_size(size) }
       if rng.chance(0.02) { pair.discard_unsaved() }
-      expect pair.stream.position() == pair.model.position
+      pair.expect_same_position()
     }
 
-    pair.plan([])
-    pair.flush()
+    pair.finish()
   }
 }
 
@@ -273,7 +266,7 @@ fn Pair.set_capacity(edit self, capacity: Capacity) {
   (calls, before) = (@stream.device().calls.size, @stream.capacity())
   @stream.set_capacity(capacity) catch _ {
     expect @stream.capacity() == before
-    return @note_failure()
+    return @faults.note_failure()
   }
 
   expect @stream.capacity() == capacity and @stream.device().inner.bytes == @model.bytes
@@ -284,18 +277,16 @@ test "so does a mix that sometimes changes the buffer's size" (seed: u64) {
   var rng = random.new(seed)
   for flushing in Flushing.all {
     contents = any_bytes(edit rng, rng.below(200))
-    stream = open_file(contents, any_capacity(edit rng), flushing)
-    var pair = Pair { stream, model: PlainFile { bytes: contents }, flushing }
+    var pair = Pair.new(contents, any_capacity(edit rng), flushing)
     for _ in 0..300 {
       pair.take_any_step(edit rng, pair.stream.capacity())
       if rng.chance(0.2) { pair.set_capacity(any_capacity(edit rng)) }
       if rng.chance(0.02) { pair.set_size(rng.below(200)) }
       if rng.chance(0.02) { pair.discard_unsaved() }
-      expect pair.stream.position() == pair.model.position
+      pair.expect_same_position()
     }
 
-    pair.plan([])
-    pair.flush()
+    pair.finish()
   }
 }
 
@@ -306,9 +297,7 @@ test "so does a reader whose habits change" (seed: u64) {
   var rng = random.new(seed)
   capacity = 100 + rng.below(200)
   contents = any_bytes(edit rng, 2000)
-  flushing = Flushing.all[rng.below(2)]
-  stream = open_file(contents, capacity, flushing)
-  var pair = Pair { stream, model: PlainFile { bytes: contents }, flushing }
+  var pair = Pair.new(contents, capacity, Flushing.all[rng.below(2)])
   for _ in 0..40 {
     pair.seek((max(pair.model.position, 0) + 700 + rng.below(600)) % 2100)
     pair.read(1 + rng.below(8))
@@ -317,16 +306,15 @@ test "so does a reader whose habits change" (seed: u64) {
   for _ in 0..60 {
     if rng.chance(0.3) { pair.seek(rng.below(2100)) }
     pair.take_any_step(edit rng, 40)
-    expect pair.stream.position() == pair.model.position
+    pair.expect_same_position()
   }
 
   stride = 1 + rng.below(capacity / 2)
   for step in 0..60 {
     pair.seek((2100 - step * stride).floor_mod(2100))
     if rng.chance(0.5) { pair.read(stride) } else { pair.take_any_step(edit rng, 40) }
-    expect pair.stream.position() == pair.model.position
+    pair.expect_same_position()
   }
 
-  pair.plan([])
-  pair.flush()
+  pair.finish()
 }

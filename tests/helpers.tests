@@ -94,3 +94,19 @@ pub fn any_outcomes(edit rng: Rng) -> List<Outcome> {
     else => Outcome.short(1 + rng.below(4))
   })
 }
+
+// The faults that a test has planned for a device. A stream may only fail because its device did,
+// so each failure has to use one up.
+pub type PlannedFaults { left: Int = 0 }
+
+pub fn PlannedFaults.new() -> PlannedFaults { PlannedFaults {} }
+
+pub fn PlannedFaults.plan(edit self, edit device: Scripted<File>, outcomes: [Outcome]) {
+  device.plan_next(outcomes)
+  @left = outcomes.count(outcome => outcome is :fault(_))
+}
+
+pub fn PlannedFaults.note_failure(edit self) {
+  @left -= 1
+  expect @left >= 0
+}
