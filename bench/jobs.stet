@@ -1,5 +1,5 @@
 // A runtime library's everyday work, with the default buffer. mix.stet times these jobs, and
-// check.stet checks their answers.
+// checks/full_load.stet checks their answers.
 
 import random { Rng }
 import seekbuf { Flushing, Parts, Stream, untie }

@@ -2,5 +2,5 @@
 # Checks that large buffers and large messages don't make jobs crawl, in an optimized build.
 set -eu
 
-stet build bench/crawl.stet -o tmp/crawl
+stet build checks/crawl.stet -o tmp/crawl
 tmp/crawl

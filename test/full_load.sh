@@ -2,5 +2,5 @@
 # Checks the answers of the benchmark's jobs at their full size, in an optimized build.
 set -eu
 
-stet build bench/check.stet -o tmp/check
-tmp/check
+stet build checks/full_load.stet -o tmp/full_load
+tmp/full_load

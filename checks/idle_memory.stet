@@ -3,6 +3,7 @@
 
 import seekbuf { Device, Offset, Stream }
 import unix
+import ./checking { check }
 
 const stream_count = 2000
 const large = 1 << 20
@@ -10,8 +11,6 @@ const small = 64
 
 // Keeping a large buffer for each stream would take 2 GB.
 const max_peak = 100 << 20
-
-data TooMuchMemory { use: Text, peak: Int }
 
 // A device that holds nothing, so that only the streams take memory.
 type Endless { is_file: Bool }
@@ -68,7 +67,7 @@ fn main() {
     var streams = List<Stream<Endless>>()
     for _ in 0..stream_count { streams.push(open_idle(use, edit bytes)) }
     :ok(_, _, peak) = Process.resource_usage() else panic("the peak memory is unknown")
-    if peak > max_peak { fail TooMuchMemory { use: use.name, peak } }
+    check(use.name, "the peak was {peak >> 20} MB", peak <= max_peak)
     Console.print("{use.name}: {streams.size} idle streams, with a peak of {peak >> 20} MB")
   }
 }

@@ -1,15 +1,14 @@
-// Runs each job at its full size, and compares its answer with one that's worked out on plain
+// Runs each benchmark job at full size, and compares its answer with one that's worked out on plain
 // lists, with no stream. test/full_load.sh runs this.
 
 import random { Rng }
 import seekbuf { Parts, Stream }
 import seekbuf/simulated { File, Pipe }
-import ./jobs { Inputs, million, record_count, record_size }
+import ./checking { check }
+import /bench/jobs { Inputs, million, record_count, record_size }
 
-data WrongAnswer { job: Text }
-
-fn check(job: Str, is_right: Bool) {
-  if not is_right { fail WrongAnswer { job } }
+fn check_answer(job: Str, is_right: Bool) {
+  check(job, "the answer is wrong", is_right)
   Console.print("{job} is right")
 }
 
@@ -45,20 +44,26 @@ fn plain_chunks(text: [u8], job_rng: Rng) -> List<u8> {
 
 fn check_text_jobs(edit inputs: Inputs) {
   text = copy inputs.text.device().bytes
-  check("copy_bytes", jobs.copy_bytes(edit inputs.text) == text)
+  check_answer("copy_bytes", jobs.copy_bytes(edit inputs.text) == text)
   inputs.text.seek(0)
-  check("split_words", jobs.split_words(edit inputs.text) == plain_split_words(text))
+  check_answer("split_words", jobs.split_words(edit inputs.text) == plain_split_words(text))
   inputs.text.seek(0)
-  check("read_lines", jobs.read_lines(edit inputs.text) == plain_line_sum(text, text.size))
+  check_answer("read_lines", jobs.read_lines(edit inputs.text) == plain_line_sum(text, text.size))
   inputs.text.seek(0)
-  check("copy_blocks", jobs.copy_blocks(edit inputs.text) == text)
-  check("write_pieces", jobs.write_pieces(text, inputs.piece_sizes, :when_full) == text)
-  check("write_pieces_by_line", jobs.write_pieces(text, inputs.piece_sizes, :each_line) == text)
-  check("append_pieces", jobs.append_pieces(text, inputs.piece_sizes, :when_full) == text)
-  check("append_pieces_by_line", jobs.append_pieces(text, inputs.piece_sizes, :each_line) == text)
+  check_answer("copy_blocks", jobs.copy_blocks(edit inputs.text) == text)
+  check_answer("write_pieces", jobs.write_pieces(text, inputs.piece_sizes, :when_full) == text)
+  check_answer(
+    "write_pieces_by_line",
+    jobs.write_pieces(text, inputs.piece_sizes, :each_line) == text,
+  )
+  check_answer("append_pieces", jobs.append_pieces(text, inputs.piece_sizes, :when_full) == text)
+  check_answer(
+    "append_pieces_by_line",
+    jobs.append_pieces(text, inputs.piece_sizes, :each_line) == text,
+  )
   chunks = plain_chunks(text, inputs.rng)
-  check("write_chunks", jobs.write_chunks(text, edit inputs.rng) == chunks)
-  check(
+  check_answer("write_chunks", jobs.write_chunks(text, edit inputs.rng) == chunks)
+  check_answer(
     "exchange_lines",
     jobs.exchange_lines(text, edit inputs.rng) == plain_line_sum(text, million),
   )
@@ -73,18 +78,18 @@ fn check_record_jobs(edit inputs: Inputs) {
   var plain = copy inputs.records.device().bytes, plain_rng = copy inputs.rng
   jobs.patch_in_order(edit inputs.records)
   for number in 0..record_count { plain_patch(edit plain, number) }
-  check("patch_in_order", inputs.records.device().bytes == plain)
+  check_answer("patch_in_order", inputs.records.device().bytes == plain)
 
   jobs.patch_scattered(edit inputs.records, edit inputs.rng)
   for _ in 0..million { plain_patch(edit plain, plain_rng.below(record_count)) }
-  check("patch_scattered", inputs.records.device().bytes == plain)
+  check_answer("patch_scattered", inputs.records.device().bytes == plain)
 
   var sum: u64 = 0
   for number in reverse 0..record_count {
     sum = sum *% 31 +% plain.load_le64(number * record_size + 8)
   }
 
-  check("read_backward", jobs.read_backward(edit inputs.records) == Int.wrap(sum))
+  check_answer("read_backward", jobs.read_backward(edit inputs.records) == Int.wrap(sum))
 }
 
 fn check_prompts() {
@@ -92,7 +97,7 @@ fn check_prompts() {
   for number in 0..million { typed.extend(jobs.answers[number % jobs.answers.size]) }
   session = jobs.answer_prompts()
   has_read_all = session.read_size == typed.size and session.keyboard.screen == typed
-  check(
+  check_answer(
     "answer_prompts",
     has_read_all and session.display.screen == "What next? ".repeat(million).bytes,
   )
@@ -110,7 +115,7 @@ fn check_handing_on(bytes: [u8]) {
   second.unread(input)
   seen.fill(0)
   count = second.read(edit seen)
-  check("handing_on", has_end and seen[..count] == bytes)
+  check_answer("handing_on", has_end and seen[..count] == bytes)
 }
 
 // Appends in one write, peeks at all of it, cuts it in half and grows it again.
@@ -123,7 +128,7 @@ fn check_cutting(bytes: [u8]) {
   log.set_size(bytes.size)
   seen.fill(1)
   _ = log.read(edit seen)
-  check("cutting", seen[..half] == bytes[..half] and seen[half..].all(byte => byte == 0))
+  check_answer("cutting", seen[..half] == bytes[..half] and seen[half..].all(byte => byte == 0))
 }
 
 // Copies a pipe to a file. Both buffers start as large as the input, and change with every piece.
@@ -141,7 +146,7 @@ fn check_changing_buffers(bytes: [u8]) {
   }
 
   output.flush()
-  check("changing_buffers", output.device().bytes == bytes)
+  check_answer("changing_buffers", output.device().bytes == bytes)
 }
 
 fn main() {

@@ -5,14 +5,9 @@ import random { Rng }
 import seekbuf { Device, Error, Stream }
 import unix
 import seekbuf/simulated { File, Pipe, Scripted }
+import ./checking { check }
 
 const line_count = 1 << 20
-
-data Problem { job: Text, what: Text }
-
-fn check(job: Str, what: Str, is_right: Bool) {
-  if not is_right { fail Problem { job, what } }
-}
 
 // Unlike the clock, this doesn't count the time that other programs take.
 fn cpu_time() -> Duration {
