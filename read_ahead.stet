@@ -5,7 +5,7 @@
 // buffer elsewhere, though the reader has hardly moved. A reader who works backward needs what's
 // before the position, and not what's after it.
 //
-// A stream keeps none of this itself. Each call here that changes its window also makes the notes.
+// Each call here that loads or moves the window also makes its own notes, in the right order.
 
 import ./seekbuf { Capacity, Device, Fault, Offset }
 import ./window { Position, Window }
@@ -13,11 +13,17 @@ import ./window { Position, Window }
 pub type ReadAhead {
   capacity: Capacity,
   last_miss: Miss = :near,
-  last_load: Load = Load { was_left_past_halfway: true },  // So the first load isn't a waste.
 
   // These are apart because a reader who stops jumping to work backward gets whole buffers at once.
   for_jumps: LoadSize,
   for_unread: LoadSize,
+
+  // Where the reader was at the last load from a file, and how far it has to go back or on from
+  // there to be halfway through what it hadn't asked for.
+  loaded_at: Offset = 0,
+  halfway_back: Size = 0,
+  halfway_on: Size = 0,
+  has_left_past_halfway: Bool = true,  // So the first load has no waste to count.
 }
 
 pub fn ReadAhead.new(capacity: Capacity) -> ReadAhead {
@@ -63,12 +69,12 @@ pub inline fn ReadAhead.read_directly<D: Device>(
   edit device: D,
   edit into: [u8],
 ) -> Size fails Fault {
-  @last_load.note_leaving(window.position(), @capacity)
+  @note_leaving(window.position())
   window.read_directly(edit device, edit into)
 }
 
 pub inline fn ReadAhead.move_to(edit self, edit window: Window, position: Position) {
-  @last_load.note_leaving(window.position(), @capacity)
+  @note_leaving(window.position())
   window.move_to(position)
 }
 
@@ -91,49 +97,30 @@ fn ReadAhead.note_miss(edit self, miss: Miss) {
 fn ReadAhead.note_load(edit self, position: Offset, behind: Size, ahead: Size) {
   // Jumps have shrunk this one as far as it can go.
   if @last_miss is :far and ahead == 0 { return }
-  if @last_load.was_used(position, @capacity) {
+  if @has_used_last_load(position) {
     @for_unread.note_use(@capacity)
   } else if @last_miss is not :far {
     @for_unread.note_waste()
   }
 
-  @last_load = Load.new(position, behind, ahead)
-}
+  (@loaded_at, @has_left_past_halfway) = (position, false)
 
-// A load from a file: where the reader was, and how far it has to go back or on from there to be
-// halfway through what it hadn't asked for.
-type Load {
-  position: Offset = 0,
-  halfway_back: Size = 0,
-  halfway_on: Size = 0,
-  was_left_past_halfway: Bool = false,
-}
-
-fn Load.new(position: Offset, behind: Size, ahead: Size) -> Load {
   // A forward load has nothing behind. Half of that would make any step back, or none, count as
   // using it. So the reader has to go as far back as it would have to go on.
-  Load { position, halfway_back: max(behind, ahead) / 2, halfway_on: ahead / 2 }
+  (@halfway_back, @halfway_on) = (max(behind, ahead) / 2, ahead / 2)
 }
 
-// A position that's any further away says nothing about how much of the load was read.
-fn Load.is_near(self, position: Offset, capacity: Capacity) -> Bool {
-  (position - @position).abs() <= 2 * capacity
+// Notes a position that the reader is about to leave.
+inline fn ReadAhead.note_leaving(edit self, position: Offset) {
+  if not @has_left_past_halfway { @has_left_past_halfway = @has_used_last_load(position) }
 }
 
-fn Load.is_past_halfway(self, position: Offset) -> Bool {
-  distance = position - @position
+// A reader who's still near the load is judged by where it is now. A position that's over two
+// buffers away says nothing about the load, so that reader is judged by where it has been.
+fn ReadAhead.has_used_last_load(self, position: Offset) -> Bool {
+  distance = position - @loaded_at
+  if distance.abs() > 2 * @capacity { return @has_left_past_halfway }
   distance <= -@halfway_back or distance >= @halfway_on
-}
-
-inline fn Load.note_leaving(edit self, position: Offset, capacity: Capacity) {
-  if not @was_left_past_halfway and @is_near(position, capacity) {
-    @was_left_past_halfway = @is_past_halfway(position)
-  }
-}
-
-// A reader who's still near is judged by where it is now, and any other by where it left from.
-fn Load.was_used(self, position: Offset, capacity: Capacity) -> Bool {
-  if @is_near(position, capacity) { @is_past_halfway(position) } else { @was_left_past_halfway }
 }
 
 // So many wasted loads in a row halve the size. One that isn't doubles it, so a size that turns out

@@ -51,14 +51,14 @@ pub unique type Stream<D: Device> {
   window: Window,
   read_ahead: ReadAhead,
 
-  // Bytes that are read before those in the window. They can't go in the window itself, which has
-  // to match the file.
-  held: HeldInput,
-
   // On a file that's appended to, unsaved bytes have no offset yet. So they wait in the backlog,
   // and the window is only for reading.
   is_appending: Bool,
   backlog: ByteQueue,
+
+  // Bytes that are read before those in the window. They can't go in the window itself, which has
+  // to match the file.
+  held: HeldInput,
 
   // The byte that ends a line, or else one that no byte equals. Either way it's one comparison.
   flush_byte: Int,

@@ -88,6 +88,6 @@ fn Stream.seek_from(edit self, base: Int, distance: Int) fails Error {
 }
 
 fn Stream.move_to(edit self, position: Position) {
-  @held.clear()
   @read_ahead.move_to(edit @window, position)
+  @held.clear()
 }
