@@ -1,97 +1,114 @@
 # seekbuf
-One buffer over a file, a pipe or a terminal, for any mix of reading, writing, seeking and pushing
-bytes back. It comes with simulated devices, and works over any type that meets its `Device` trait.
+seekbuf is a Stet package that makes small reads and writes cheap. It puts one buffer in front of a
+*device*, which is a file, a pipe or a terminal, so that the device is called about once for each
+buffer of bytes, and not once for each byte. You can mix reading, writing, seeking, peeking and
+pushing bytes back in any order, and you get the same bytes and positions as with no buffer.
 
-Add it to a program with `stet add DIR local/seekbuf`, where DIR is this folder.
+The package comes with simulated devices that live in memory. To use a real file, you write
+[a device of your own](#writing-a-device-of-your-own), which takes four short functions.
+
+That no byte is lost, repeated or misplaced is [proved](#whats-proved) for the simulated devices,
+even when they stop short or fail. Speed, memory and most counts of device calls are
+[only tested](#whats-only-tested).
+
+## Getting started
+In your own project, run `stet add DIR local/seekbuf`, where DIR is this folder. Then put this in
+src/main.stet, and run it with `stet run src/main.stet`. It edits a file in place.
 
 ```stet
 import local/seekbuf { Stream }
-import local/seekbuf/simulated { File, Terminal }
+import local/seekbuf/simulated { File }
 
 fn main() {
-  // Edit a file in place. The device gets one read and one write.
   var file = Stream.new(File.new("hello world"))
+
+  // Read the first word, and write over the second.
   var word = List<u8>()
   _ = file.read_until(' ', edit word)
   file.write("there")
+
+  // Go back, change one byte, and save both changes.
   file.seek(0)
   file.write_byte('H')
   file.flush()
-  Console.print(file.device().bytes.utf8_lossy())  // Hello there
+  Console.print(file.device().bytes.utf8_lossy())
+}
+```
 
-  // Tie a screen to a keyboard, so that a prompt is shown before the input waits.
+The device gets one read and one write, and the program prints:
+
+```text
+Hello there
+```
+
+A byte that you've written is *unsaved* until the stream sends it to the device. **Flush a stream
+before you drop it,** or its unsaved bytes are silently lost. demo/main.stet is a longer tour.
+
+## The calls
+| Call | What it does |
+|-|-|
+| `Stream.new(device, capacity, flushing, mode)` | Opens a stream at position 0. The buffer is 8,192 bytes by default, and 1 means unbuffered. `flushing` is `:when_full` or `:each_line`, and `mode` is `:overwrite` or `:append`. |
+| `read_byte()`, `read(edit into)` | Read a byte, or fill a slice. They only stop short at the end of the input. |
+| `read_some(edit into)` | Reads, and returns as soon as it has any bytes. |
+| `read_until(delimiter, edit list, max_bytes)` | Appends a line or a record to a list. |
+| `peek_byte()`, `peek(edit into)` | Look ahead by any distance, and leave the bytes to be read. |
+| `unread_byte(byte)`, `unread(bytes)` | Push back any bytes, as many as you like, and move the position back. The bytes never change the file, and a seek forgets them. |
+| `write_byte(byte)`, `write(bytes)` | Write at the position, or append. |
+| `flush()` | Saves what's unsaved. |
+| `unsaved_size()`, `discard_unsaved()` | Count the unsaved bytes, or give up on them. |
+| `position()`, `seek(offset)`, `seek_by(distance)` | Give the position, or move it. They never call the device. |
+| `size()`, `seek_from_end(distance)` | Give a file's size, or move to its end plus a distance. They ask the device for its size. |
+| `set_size(size)` | Cuts a file or adds zeros, at once. The position stays, and what was pushed back is forgotten. |
+| `capacity()`, `set_capacity(capacity)` | Give the buffer's size, or flush and then change it. |
+| `input.tie(output)`, `untie(input)` | Tie an output to an input, so that it's flushed before the input waits, or separate them again. |
+| `device()` | Lends the device, to look at or to change. |
+| `into_parts()` | Ends a stream that has nothing unsaved, and returns `Parts { device, input, has_end }`. |
+
+A pipe or a terminal can't seek, so its position just counts the bytes that were read and written.
+
+## When a call fails
+A call fails with `Error { fault, transferred }`. It did its job for the first `transferred` bytes,
+and not for the rest.
+- To retry `write(bytes)`, write `bytes[error.transferred..]`.
+- To retry `write_byte`, `flush`, `set_capacity` or a peek, call it again. A peek that fails reports
+  no bytes, and may leave anything in your slice.
+- To retry `read_until`, pass the same list, and take `transferred` off `max_bytes`. The retry
+  counts only its own bytes, so it may return 0 with an unfinished last line in the list.
+
+On a pipe or a terminal, a seek or `set_size` fails with `:not_seekable`. The exception is a
+`seek_by` whose sum overflows, which fails with `:out_of_range`.
+
+## Other jobs
+### Showing a prompt before the input waits
+Tie an output to an input, and the output is flushed before each read from the input's device. The
+input owns that output until you call `untie`, and you reach it as `device().output`.
+
+```stet
+import local/seekbuf { Stream }
+import local/seekbuf/simulated { Terminal }
+
+fn main() {
   var input = Stream.new(Terminal.new()).tie(Stream.new(Terminal.new(), flushing: :each_line))
   input.device().input.type_keys("y\n")
-  input.device().output.write("Save? ")
+  input.device().output.write("Save?")
   if input.read_byte() == 'y' {
-    Console.print(input.device().output.device().screen.utf8_lossy())  // Save?
+    Console.print(input.device().output.device().screen.utf8_lossy())
   }
 }
 ```
 
-**Flush a stream before you drop it,** or its unsaved bytes are lost. demo/main.stet is a longer
-tour, which includes retrying a failed write.
+The prompt has no line break, but it's on the screen by the time the answer is read:
 
-## Calls
-| Call | What it does |
-|-|-|
-| `Stream.new(device, capacity, flushing, mode)` | The buffer is 8,192 bytes by default, and 1 means unbuffered. `flushing` is `:when_full` or `:each_line`, and `mode` is `:overwrite` or `:append`. |
-| `read_byte()`, `read(edit into)` | Read a byte, or fill a slice. They only stop short at the end of the input. |
-| `read_some(edit into)` | Returns as soon as it has any bytes. |
-| `read_until(delimiter, edit list, max_bytes)` | Appends a line or a record to a list. |
-| `peek_byte()`, `peek(edit into)` | Look ahead, by any distance. |
-| `unread_byte(byte)`, `unread(bytes)` | Push back any bytes, as many as you like. They never change the file. |
-| `write_byte(byte)`, `write(bytes)`, `flush()` | Write at the position, or append, and save what's unsaved. |
-| `unsaved_size()`, `discard_unsaved()` | Count the unsaved bytes, or give up on them. |
-| `position()`, `seek(offset)`, `seek_by(distance)` | These never call the device. |
-| `size()`, `seek_from_end(distance)` | These ask the device for its size. |
-| `set_size(size)` | Cuts a file or adds zeros, at once. The position stays, and what was pushed back is forgotten. |
-| `capacity()` | The buffer's size. |
-| `set_capacity(capacity)` | Flushes, and then replaces the buffer with an empty one of that size. |
-| `input.tie(output)`, `untie(input)` | Flush `input.device().output` before each read from the input's device. |
-| `device()` | Lends the device, to look at or to change. |
-| `into_parts()` | Ends a stream that has nothing unsaved, and returns `Parts { device, input, has_end }`. |
+```text
+Save?
+```
 
-A transfer that's at least as large as the buffer goes directly to or from your memory. If the
-device stops short, a remainder that's smaller than the buffer goes through the buffer.
+If the tied output can't be flushed, the read fails with that fault. **So if you drive a filter
+through two pipes, don't tie them.** Output that would block fails the read even when input is
+waiting, and once both pipes are full, you and the filter would each wait for the other. Keep the
+two streams apart, and read whenever a write or a flush would block.
 
-A call fails with `Error { fault, transferred }`. It did its job for the first `transferred` bytes,
-so to retry `write(bytes)`, write `bytes[error.transferred..]`. To retry `write_byte`, `flush` or
-`set_capacity`, call it again. To retry `read_until`, pass the same list, and take `transferred` off
-`max_bytes`. The retry counts only its own bytes, so it may return 0 with an unfinished last line in
-the list.
-
-A peek that fails reports no bytes, and may leave anything in your slice. The stream keeps what has
-arrived, so you can wait for a large message by retrying: each try that fails costs about as much as
-the bytes that are new. On a file, it may also copy what's in the buffer.
-
-**If you drive a filter through two pipes, don't tie them.** Tied output that would block fails the
-read, even when input is waiting. So once both pipes are full, you and the filter would each wait
-for the other. Keep the two streams apart, and read whenever a write or a flush would block.
-
-## How much a read loads
-A stream can't know where you'll go next, so it goes by one rule: **loads that keep going mostly
-unread don't stay large.** After 16 in a row, they halve, down to 64 bytes, and they double after
-one that you get halfway through. So filtering a file in place, where each write takes the buffer
-away from the reader, wastes about 32 buffers' worth and then little more.
-
-The rule has limits:
-- It goes by where you've been, so bytes that you skip count as read. If you get halfway through
-  one load in 16, or often jump to within two buffers of the last, loads stay large.
-- It only saves bytes. Going back and forth between two places that the buffer doesn't hold together
-  still costs a device call for each visit, and loads that have shrunk take a few calls to grow.
-  To filter faster, read and write many lines at a time.
-
-## Changing the buffer's size
-`set_capacity` takes any size that `Stream.new` does, and gives the old buffer's memory back. If
-its flush fails, so does the change, and the buffer keeps its size. It makes no other device call.
-
-The position, flushing by line, appending and any tie stay, and so does what's left to read. What
-was read ahead from a file is loaded again. A pipe or a terminal can't give it again, so it waits
-beside the new buffer, as pushed-back bytes do, and that memory is given back once you've read it.
-Repeating a change doesn't cost more because much input is held.
-
-## Keeping a log
+### Keeping a log
 With `mode: :append`, bytes go at the file's end as it is when they're saved, so they never replace
 another writer's. On a pipe or a terminal it changes nothing. This log recovers from a full disk:
 
@@ -120,8 +137,15 @@ fn main() {
     add_record(edit log, record) catch Error { fault: :no_space, .. } { Log.line("no room") }
   }
 
-  Console.print(log.device().bytes.utf8_lossy())  // ok and hi, with no "hel" between them
+  Console.print(log.device().bytes.utf8_lossy().trim())
 }
+```
+
+The second record doesn't fit, so "no room" goes to standard error, and the log holds the other two:
+
+```text
+ok
+hi
 ```
 
 **A cut takes every byte past it, whoever wrote it.** Appending needs no lock, but cutting a shared
@@ -137,7 +161,7 @@ file does, and another stream that has buffered those bytes won't know that they
 - A read or a peek that needs the device first saves what's unsaved, and fails if that does. So does
   `set_size`. On a stream that doesn't append, unsaved bytes before the cut stay unsaved.
 
-## Handing a pipe on
+### Handing a device on
 A stream reads ahead, and a pipe or a terminal won't give those bytes again. So `into_parts` gives
 them back as `input`, after any that you pushed back. Push them back on the next stream:
 
@@ -156,8 +180,14 @@ fn main() {
   var second = Stream.new(device)
   second.unread(input)
   _ = second.read_until('\n', edit body)
-  Console.print(body.utf8_lossy())  // body
+  Console.print(body.utf8_lossy())
 }
+```
+
+It prints:
+
+```text
+body
 ```
 
 As after any push, the new stream's position starts below 0, by the size of `input`.
@@ -166,44 +196,38 @@ As after any push, the new stream's position starts below 0, by the size of `inp
 read has yet reported it by returning nothing. A closed pipe gives its end again, so the example
 ignores it. **A terminal doesn't,** so treat `input` as the last bytes before that end.
 
-A file still has its bytes, so it gives back none, and no end. A tied input follows the rule of its
-own device, and `device.output` stays as it was, with any unsaved bytes.
+**A file that's handed on starts again at 0, unless you seek.** It still has its bytes, so it gives
+back none, and no end, and what you pushed back is forgotten. To carry on from the same place, note
+`position()` before you end the first stream, and seek there in the second.
 
-## Devices
-The module `simulated` has `File`, `Pipe` and `Terminal`. `Scripted` wraps any device, records its
-calls, and makes the ones that you choose stop short or fail. For a device of your own, write the
-four functions of the trait in device.stet. Its `view` is optional, and only for proofs. A file may
-also have `write_at_end` and `set_file_size`. If it doesn't, a call that needs one fails with
-`:unsupported`, "the device can't do that".
+A tied input follows the rule of its own device, and `device.output` stays as it was, with any
+unsaved bytes.
+
+### Changing the buffer's size
+`set_capacity` takes any size that `Stream.new` does. It flushes, replaces the buffer with an empty
+one, and gives the old one's memory back. If its flush fails, so does the change, and the buffer
+keeps its size. It makes no other device call.
+
+The position, flushing by line, appending and any tie stay, and so does what's left to read.
+- A pipe or a terminal can't give again what was read ahead. So that input waits beside the new
+  buffer, as pushed-back bytes do, and its memory is given back once you've read it. Repeating a
+  change doesn't cost more because much input is held.
+- What was read ahead from a file is loaded again. But after a peek that went past the buffer's end,
+  the peeked bytes may outlast the change. So may their memory, even after a seek.
+
+### Writing a device of your own
+The module `simulated` has `File`, `Pipe` and `Terminal`. It also has `Scripted`, which wraps any
+device, records its calls, and makes the ones that you choose stop short or fail.
+
+For anything else, write `is_seekable`, `read`, `write` and `size`, as the `Device` trait in
+device.stet describes them. test/real_file.sh has them for a real file. A file may also have
+`write_at_end` and `set_file_size`. If it doesn't, a call that needs one fails with `:unsupported`,
+"the device can't do that". The trait's `view` is optional, and only for proofs.
 
 `device()` only lends the device, so `into_parts` is the one way to take it. Declare a pipe or a
 terminal of your own as a `unique type`, as `Pipe` and `Terminal` are, or a caller could pass a copy
 on by mistake. Reading from a lent device, or swapping another in, goes behind the stream's back:
 the stream keeps the input that it holds.
-
-## Speed
-bench/mix.stet times a mix of everyday work, with the default buffer. Build it with
-`stet build bench/mix.stet -o tmp/mix`. These are best times on one x86-64 machine, where runs vary
-by 20% or more, and they include the simulated devices' own work.
-
-| Job | ms |
-|-|-|
-| Copy 256 MB a byte at a time | 550 |
-| Split it into words, by peeking and pushing back | 1,000 |
-| Read it by lines | 80 |
-| Write it in pieces of 1 to 40 bytes, buffered or flushed by line | 175 or 330 |
-| Append it in the same pieces, buffered or flushed by line | 300 or 500 |
-| Copy it in transfers of 1 MB | 85 |
-| Patch a million records, in order or scattered | 20 or 145 |
-| Read a million records backward | 10 |
-| Write a million chunks, and seek back to give each its length | 95 |
-| Exchange a million lines over a pipe | 120 |
-| Answer a million prompts | 50 |
-
-bench/main.stet times each kind of call alone: `read_byte` takes about 0.6 ns, and `write_byte` 1.3.
-
-package.counts guides how the compiler lays out the code, and changes no answer. After editing the
-code, renew it with `stet build bench/mix.stet -o tmp/mix --profile --for-package -- tmp/mix 1`.
 
 ## What's proved
 These rules are proved for any size of buffer, even if any device call stops short or fails. Each
@@ -218,9 +242,9 @@ the terms of model.stet, which says what reading and writing mean with no buffer
 - **An appending stream** only ever adds to its file, except by `set_size`. Its writes keep the
   position and what's left to read. If another writer adds to a `File` between its calls, those
   bytes come before the unsaved ones, which are unchanged.
-- **The sample's `add_record`,** on a scripted `File`, keeps every earlier byte of the log, saved or
-  waiting, and adds none but the record's. If it succeeds, all of them are saved. If it fails, none
-  of the record stays, unless the cut failed too.
+- **The log sample's `add_record`,** on a scripted `File`, keeps every earlier byte of the log,
+  saved or waiting, and adds none but the record's. If it succeeds, all of them are saved. If it
+  fails, none of the record stays, unless the cut failed too.
 - **`set_size`** leaves exactly the bytes before the cut, saved or not, and then zeros. Those are
   all that's left to read or save, and the position stays. If it fails, the stream has the same
   bytes as before. A bad size, a negative position or a pipe is refused, with no change at all.
@@ -246,7 +270,7 @@ the terms of model.stet, which says what reading and writing mean with no buffer
 - **A tied input's** device is only read once all of the tied output is on its own device.
 - **No index or sum can panic,** and every loop ends if the device's calls do.
 
-Where the proofs stop:
+### Where the proofs stop
 - The rules about bytes and lines need a device that gives a `view` of what it holds, and proves the
   claims in device.stet. `File`, `Pipe` and `Terminal` do, even inside `Scripted` or a tie. If your
   own device doesn't, only the rules about positions, device calls and panics are proved for it.
@@ -265,10 +289,12 @@ Where the proofs stop:
   `Stream.new` or `set_capacity`, so limit any size that comes from your input.
 
 ## What's only tested
+Tests check the following, and no proof does.
 - Where a terminal's ends of input fall, that each is reported once, and its echo.
 - Whether an ended stream on a pipe or a terminal says that it held an end.
 - That a program can't move or copy a `Pipe` or a `Terminal` out of a stream (test/misuse.sh).
-- That small reads and writes are buffered at all, and cost a device call or two for each buffer.
+- That small reads and writes are buffered at all, and that those in order cost a device call or two
+  for each buffer.
 - That an appending write isn't split between device calls, and that a read saves before it asks.
 - That `set_size` is one device call, and that a device with only four functions still works.
 - That a program whose device holds a real file is released, with no proof from you
@@ -281,12 +307,13 @@ Where the proofs stop:
 - That filtering in place, changing the buffer's size for each line and retrying a large peek don't
   crawl, and that no small call costs more because much input is held (test/crawl.sh).
 - That a stream on a pipe or a terminal sends its own output before it reads.
+- That the samples on this page print what it shows (test/readme.sh).
 
 Random mixes of calls, with short transfers and failures, are also compared with a plain file, with
-the two ends of a pipe and of a terminal, and with the screen of a tie. On a pipe or a terminal, some
-end the stream midway, and check what the next reader gets. On a file, some set its size, and some
-append while other writers get in before any device call. On each device, some keep changing the
-buffer's size. test/full_load.sh runs the benchmark's jobs at full size, in about 1.2 GB. It
+the two ends of a pipe and of a terminal, and with the screen of a tie. On a pipe or a terminal,
+some end the stream midway, and check what the next reader gets. On a file, some set its size, and
+some append while other writers get in before any device call. On each device, some keep changing
+the buffer's size. test/full_load.sh runs the benchmark's jobs at full size, in about 1.2 GB. It
 compares each byte of the files and screens that they write, and sums of what they read, with
 answers from plain lists. It also hands on a pipe with 64 MB of held input, copies one while both
 buffers change size, and cuts a file of that size after peeking at all of it.
@@ -294,3 +321,72 @@ buffers change size, and cuts a file of that size after peeking at all of it.
 ## What's checked at run time
 A stream panics if its device reports more bytes than it was asked to move, and `into_parts` does
 if there are unsaved bytes. A stream may also panic once transfers take its position past 2^60.
+
+## What calls cost
+A transfer that's at least as large as the buffer goes directly to or from your memory. If the
+device stops short, a remainder that's smaller than the buffer goes through the buffer.
+
+Small writes share a device call when they go forward, or stay within what's buffered. **Writes that
+work backward, outside what's buffered, each cost a device call.**
+
+A stream keeps what has arrived for a peek that fails, so you can wait for a large message by
+retrying. Each try costs about as much as the bytes that are new. On a file, it may also copy what's
+in the buffer.
+
+### How much a read loads
+A *load* is a read from the device into the buffer. A stream can't know where you'll go next, so it
+goes by one rule: **loads that keep going mostly unread don't stay large.** After 16 in a row, they
+halve, down to 64 bytes, and they double after one that you get halfway through. So filtering a file
+in place, where each write takes the buffer away from the reader, wastes about 32 buffers' worth and
+then little more. Changing the buffer's size starts the rule afresh.
+
+The rule has three limits:
+- Shrinking wins, even where smaller loads take more device calls. Writing at random and reading
+  just after it, or patching scattered fields of records from last to first, can take 1 or 2% more
+  calls. Patching a file of about one buffer backward, while rewriting its header, can take several
+  times as many.
+- It goes by where you've been, so bytes that you skip count as read. If you get halfway through
+  one load in 16, or often jump to within two buffers of the last, loads stay large.
+- It only saves bytes. Going back and forth between two places that the buffer doesn't hold together
+  still costs a device call for each visit, and loads that have shrunk take a few calls to grow.
+  To filter faster, read and write many lines at a time.
+
+### Speed
+bench/mix.stet times a mix of everyday work, with the default buffer. Build it with
+`stet build bench/mix.stet -o tmp/mix`. These are best times on one x86-64 machine, where runs vary
+by 20% or more, and they include the simulated devices' own work.
+
+| Job | ms |
+|-|-|
+| Copy 256 MB a byte at a time | 550 |
+| Split it into words, by peeking and pushing back | 1,000 |
+| Read it by lines | 80 |
+| Write it in pieces of 1 to 40 bytes, buffered or flushed by line | 175 or 330 |
+| Append it in the same pieces, buffered or flushed by line | 300 or 500 |
+| Copy it in transfers of 1 MB | 85 |
+| Patch a million records, in order or scattered | 20 or 145 |
+| Read a million records backward | 10 |
+| Write a million chunks, and seek back to give each its length | 95 |
+| Exchange a million lines over a pipe | 120 |
+| Answer a million prompts | 50 |
+
+bench/main.stet times each kind of call alone: `read_byte` takes about 0.6 ns, and `write_byte` 1.3.
+
+## Working on the package
+NOTES.md has the rules that must always hold, and the finer ones that this page leaves out. To check
+a change, run `stet prove --thorough` and then `stet test --thorough --scripts`. If it touches a
+claim or a call of the device, run slow/release_every_call.sh too.
+
+| Where | What's there |
+|-|-|
+| seekbuf.stet and its parts | They have `Stream` and the `Device` trait, with a file for each kind of call. |
+| window.stet, held_input.stet | These are the buffer, and the input that waits beside it. |
+| read_ahead.stet | This is the rule on loads. |
+| device_calls.stet | Every call that edits a device has to go through it. |
+| model.stet, `*_view.stet`, proved.stet | They have the claims' terms, and the claims that take several calls. |
+| tests/ | It has the tests, with a file for each subject. |
+| test/, checks/ | The scripts in test/ try built programs, including those in checks/. |
+| bench/ | It has the benchmarks. |
+
+package.counts guides how the compiler lays out the code, and changes no answer. After editing the
+code, renew it with `stet build bench/mix.stet -o tmp/mix --profile --for-package -- tmp/mix 1`.
