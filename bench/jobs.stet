@@ -2,7 +2,7 @@
 // checks/full_load.stet checks their answers.
 
 import random { Rng }
-import seekbuf { Flushing, Parts, Stream, untie }
+import seekbuf { Device, Flushing, Parts, Stream, untie }
 import seekbuf/simulated { File, Pipe, Scripted, Terminal }
 
 const text_size = 256 << 20
@@ -216,4 +216,54 @@ pub fn answer_prompts() -> Session {
     keyboard: keyboard.into_parts().device,
     display: display.into_parts().device,
   }
+}
+
+pub const pangram = "Pack my box with five dozen liquor jugs, and send it by the mail\n"
+
+// Pushes back a line and reads it a byte at a time, as a macro expander does.
+pub fn read_pushed_back<D: Device>(edit input: Stream<D>, line_count: Size) -> Int {
+  var sum = 0
+  for _ in 0..line_count {
+    input.unread(pangram)
+    for _ in 0..pangram.size { sum += input.read_byte() else panic("a byte is missing") }
+  }
+
+  sum
+}
+
+// Requests arrive 512 at a time, and each is written back before the next is read. So the rest wait
+// beside the buffer. Returns how many bytes the far end receives.
+pub fn answer_waiting_lines(batch_count: Size) -> Int {
+  var pipe = Stream.new(Pipe.new()), request = List<u8>(), received = 0
+  batch = pangram.repeat(512)
+  for _ in 0..batch_count {
+    pipe.device().send(batch)
+    for _ in 0..512 {
+      request.clear()
+      _ = pipe.read_until('\n', edit request)
+      pipe.write(request)
+    }
+
+    pipe.flush()
+    received += pipe.device().receive().size
+  }
+
+  received
+}
+
+// The same, but a byte at a time.
+pub fn answer_waiting_bytes(batch_count: Size) -> Int {
+  var pipe = Stream.new(Pipe.new()), received = 0
+  batch = pangram.repeat(512)
+  for _ in 0..batch_count {
+    pipe.device().send(batch)
+    for _ in 0..batch.size {
+      pipe.write_byte(pipe.read_byte() else panic("a byte is missing"))
+    }
+
+    pipe.flush()
+    received += pipe.device().receive().size
+  }
+
+  received
 }

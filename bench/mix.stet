@@ -6,6 +6,8 @@
 // goes to standard error.
 
 import io
+import seekbuf { Stream }
+import seekbuf/simulated { File }
 import ./jobs { Inputs }
 
 type Job =
@@ -23,6 +25,9 @@ type Job =
   | answer_prompts
   | append_pieces
   | append_pieces_by_line
+  | read_pushed_back
+  | answer_waiting_lines
+  | answer_waiting_bytes
 
 // Samples the bytes, since summing them all would take longer than some of the jobs.
 fn digest(bytes: [u8]) -> Int {
@@ -63,6 +68,12 @@ fn run(job: Job, edit inputs: Inputs) -> Int {
       digest(jobs.append_pieces(text.device().bytes, inputs.piece_sizes, :when_full))
     :append_pieces_by_line =>
       digest(jobs.append_pieces(text.device().bytes, inputs.piece_sizes, :each_line))
+    :read_pushed_back => {
+      var empty = Stream.new(File.new())
+      jobs.read_pushed_back(edit empty, 524_288)
+    }
+    :answer_waiting_lines => jobs.answer_waiting_lines(8192)
+    :answer_waiting_bytes => jobs.answer_waiting_bytes(1024)
   }
 }
 

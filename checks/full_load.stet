@@ -3,7 +3,7 @@
 
 import random { Rng }
 import seekbuf { Parts, Stream }
-import seekbuf/simulated { File, Pipe }
+import seekbuf/simulated { File, Pipe, Scripted }
 import ./checking { check }
 import /bench/jobs { Inputs, million, record_count, record_size }
 
@@ -103,6 +103,17 @@ fn check_prompts() {
   )
 }
 
+fn check_held_input_jobs() {
+  var empty = Stream.new(Scripted.new(File.new()))
+  sum = jobs.read_pushed_back(edit empty, 524_288)
+  check_answer(
+    "read_pushed_back",
+    sum == 3_066_036_224 and empty.position() == 0 and empty.device().calls.is_empty(),
+  )
+  check_answer("answer_waiting_lines", jobs.answer_waiting_lines(8192) == 272_629_760)
+  check_answer("answer_waiting_bytes", jobs.answer_waiting_bytes(1024) == 34_078_720)
+}
+
 // Ends a stream that has peeked at all of a pipe, and reads it all from the next one.
 fn check_handing_on(bytes: [u8]) {
   var pipe = Pipe.new(), seen = List.filled(bytes.size + 1, u8(0))
@@ -154,6 +165,7 @@ fn main() {
   check_text_jobs(edit inputs)
   check_record_jobs(edit inputs)
   check_prompts()
+  check_held_input_jobs()
   check_handing_on(inputs.records.device().bytes)
   check_cutting(inputs.records.device().bytes)
   check_changing_buffers(inputs.records.device().bytes)

@@ -29,6 +29,19 @@ test "a write keeps what was read ahead or pushed back, and is still buffered" {
   expect stream.device().inner.receive() == "123"
 }
 
+test "requests that arrive together take one read, and their answers one write" {
+  var stream = open_pipe("a\nb\nc\n", 8192)
+  for _ in 0..3 {
+    var request = List<u8>()
+    expect stream.read_until('\n', edit request) == 2
+    stream.write(request)
+  }
+
+  stream.flush()
+  expect stream.device().calls == [:read(0, 8192), :write(6, 6)]
+  expect stream.device().inner.receive() == "a\nb\nc\n" and stream.position() == 12
+}
+
 test "a pushed byte isn't confused with the same byte of output" {
   var stream = open_pipe("", 8)
   stream.write("a")

@@ -51,6 +51,16 @@ test "bytes that are pushed before the start can be read, but not written over" 
   expect read_up_to(edit stream, 9) == "XYab"
 }
 
+test "the device is only called once the pushed bytes have been read" {
+  var stream = open_file("", 8192)
+  stream.unread("abc\n")
+  expect stream.position() == -4
+  for byte in "abc\n".bytes { expect stream.read_byte() == byte }
+  expect stream.device().calls.is_empty() and stream.position() == 0
+  expect stream.read_byte() is none
+  expect stream.device().calls == [:read(0, 8192)]
+}
+
 test "there's no limit on pushing back" {
   var stream = open_file("", 2)
   for n in 0..50_000 { stream.unread_byte(u8(n % 251)) }
