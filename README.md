@@ -389,4 +389,8 @@ claim or a call of the device, run slow/release_every_call.sh too.
 | bench/ | It has the benchmarks. |
 
 package.counts guides how the compiler lays out the code, and changes no answer. After editing the
-code, renew it with `stet build bench/mix.stet -o tmp/mix --profile --for-package -- tmp/mix 1`.
+code, renew it with this. It leaves out the jobs that read held input, which would slow the others.
+
+```sh
+stet build bench/mix.stet -o tmp/mix --profile --for-package -- tmp/mix for_counts
+```

@@ -1,9 +1,10 @@
 // Times a mix of a runtime library's everyday work, with the default buffer.
 //
 //     mix [ROUNDS [JOB…]]
+//     mix for_counts
 //
 // Each job's answer goes to standard output, so that two builds can be compared, and its best time
-// goes to standard error.
+// goes to standard error. `for_counts` runs the jobs that package.counts is taken from, once each.
 
 import io
 import seekbuf { Stream }
@@ -28,6 +29,12 @@ type Job =
   | read_pushed_back
   | answer_waiting_lines
   | answer_waiting_bytes
+
+// These stay out of package.counts. They miss the fast paths on nearly every call, so the compiler
+// would favor the slow ones, and ordinary reads would take up to a third more instructions.
+fn Job.reads_held_input(self) -> Bool {
+  self is :read_pushed_back | :answer_waiting_lines | :answer_waiting_bytes
+}
 
 // Samples the bytes, since summing them all would take longer than some of the jobs.
 fn digest(bytes: [u8]) -> Int {
@@ -83,10 +90,12 @@ fn print_time(name: Str, time: Duration) {
 
 fn main() {
   args = Env.args()
-  rounds = args.first()?.to_int() else 3
+  is_for_counts = args is ["for_counts"]
+  rounds = if is_for_counts { 1 } else { args.first()?.to_int() else 3 }
   var inputs = Inputs.new(), total = 0s
   for job in Job.all {
     if args.size > 1 and not args.any(arg => arg == job.name) { continue }
+    if is_for_counts and job.reads_held_input() { continue }
     var best = 1h
     for _ in 0..rounds {
       start = Clock.monotonic()
