@@ -29,14 +29,15 @@ pub inline fn HeldInput.push_back(edit self, bytes: [u8]) { @queue.push_back(byt
 // Forgets the bytes, and keeps the memory.
 pub fn HeldInput.clear(edit self) { @queue.clear() }
 
-// Moves past bytes that have been read.
-pub fn HeldInput.advance(edit self, count: Size) {
+// Moves past bytes that have been read. Every read of held input comes here, but package.counts has
+// that as rare, so the compiler wouldn't inline it unasked.
+pub inline fn HeldInput.advance(edit self, count: Size) {
   require count <= @size()
   claim @waiting() == (old self).waiting()[count..]
   claim @size() == old @size() - count
 
   @queue.advance(count)
-  if @has_inherited_memory and @is_empty() { self = HeldInput.new() }
+  if @is_empty() and @has_inherited_memory { self = HeldInput.new() }
 }
 
 // Adds the input of a buffer that's being replaced, and moves to memory of just the right size,

@@ -109,9 +109,9 @@
 =Stream_send_all#3219c85b a60e59a8 131072 0001801b7483abc381bb3481000001000080
 =Stream_turn_to_writing#e08b3a01 6637b412 262144 3e808075c28000018000010110dd80585b80000001585b01000080
 =Stream_undo_read#a15615fb 6dc0a73a 4096 3e8080585b80585b01000080
-=Stream_use_up#544c2793 1b2ac5aa 1048576 3e808043af80585b01000080
-=Stream_use_up#b9780823 1b2ac5aa 1048576 3e808043af80585b01000080
-=Stream_use_up#eff19ca5 1b2ac5aa 1048576 3e808043af80585b01000080
+=Stream_use_up#544c2793 818a65e5 1048576 3e808043af8075c201000201585b01000101000080
+=Stream_use_up#b9780823 818a65e5 1048576 3e808043af8075c201000201585b01000101000080
+=Stream_use_up#eff19ca5 818a65e5 1048576 3e808043af8075c201000201585b01000101000080
 =Stream_write#836e3e5d 4641a68c 524288 3e8080abc38000008000000146ba01cb100100010110dd010001011b740110dd010001011b74011f2d01cb10011b740168a40100010100010100010100010110dd0100010110dd01585b01ca7701000101000101000201abc301000101000001000001
 =Stream_write#879df7e4 4641a68c 33554432 3e8080abc37e00007e00000146ba7ecb107e00017c10dd7d0001781b747c10dd780001011b747e1f2d7dcb107b1b748168a48000017400017b00017c00017c10dd7d00017c10dd74585b01ca777400017400017d00027eabc37c00017c00007e000001
 =Stream_write#b7ea46ea 4641a68c 524288 3e8080abc38000008000000146ba01cb100100010110dd010001011b740110dd010001011b74011f2d01cb10011b740168a40100010100010100010100010110dd0100010110dd01585b01ca7701000101000101000201abc301000101000001000001
