@@ -32,6 +32,8 @@
     in order or backward, or patch records or chunks in order.
 16. Repeating a change of the buffer's size costs no more because much input is held, and nor does a
     peek that fails again, apart from a file's buffered bytes.
+17. Reading input that I pushed back, or that waited while I wrote, is no slower than at c2fdde6.
+    For the benchmark's jobs, that means at most 1% more instructions, and no measurably longer.
 
 ## Other rules
 ### Files

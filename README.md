@@ -306,6 +306,8 @@ Tests check the following, and no proof does.
   keeps 2,000 streams open that each began with 1 MB, and they take about 4 MB in all.
 - That filtering in place, changing the buffer's size for each line and retrying a large peek don't
   crawl, and that no small call costs more because much input is held (test/crawl.sh).
+- How many instructions each kind of read or peek takes when the input was pushed back, or waits
+  beside the buffer (test/instructions.sh, which needs valgrind and x86-64 with AVX2).
 - That a stream on a pipe or a terminal sends its own output before it reads.
 - That the samples on this page print what it shows (test/readme.sh).
 
@@ -369,6 +371,9 @@ by 20% or more, and they include the simulated devices' own work.
 | Write a million chunks, and seek back to give each its length | 95 |
 | Exchange a million lines over a pipe | 120 |
 | Answer a million prompts | 50 |
+| Push back half a million lines, and read each a byte at a time | 330 |
+| Answer 4 million lines that wait on a pipe | 135 |
+| Answer half a million of them a byte at a time | 470 |
 
 bench/main.stet times each kind of call alone: `read_byte` takes about 0.6 ns, and `write_byte` 1.3.
 
